@@ -1,0 +1,1 @@
+// Checks whether an origami crease pattern folds flat.
