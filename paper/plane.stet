@@ -50,7 +50,10 @@ pub fn Segment.distance(self, place: Point) -> F64 {
 pub fn Segment.crossing(self, other: Segment) -> Point? {
   (start, end) = (other.side(@from), other.side(@to))
   if start * end >= 0.0 or @side(other.from) * @side(other.to) >= 0.0 { return none }
-  @at(start / (start - end))
+
+  // Rounding can make two segments of one line seem to straddle each other.
+  place = @at(start / (start - end))
+  if 0.0 <= other.fraction(place) <= 1.0 { place } else { none }
 }
 
 // This is positive to the left of the segment's line, and negative to its right.
