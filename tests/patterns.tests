@@ -1,11 +1,19 @@
 // Crease patterns for the tests to share.
 
 import /paper/drawing { Crease, Drawing, Fold, Tolerances }
+import /paper/joining { join_lines }
+import /paper/mesh { Mesh }
 import /paper/plane { Point, point }
 
 pub data Pattern { outline: List<Point>, creases: List<Crease> }
 
 pub fn Pattern.drawing(self) -> Drawing { Drawing(@outline, @creases, Tolerances {}) }
+
+pub fn Pattern.mesh(self) -> Mesh {
+  Mesh(@drawing(), join_lines(@drawing(), _ => {}))
+}
+
+pub fn polygon(corners: [(F64, F64)]) -> List<Point> { corners.map(((x, y)) => point(x, y)) }
 
 pub fn rectangle(width: F64, height: F64) -> List<Point> {
   [point(0, 0), point(width, 0), point(width, height), point(0, height)]

@@ -1,0 +1,112 @@
+// The crease pattern as a graph: the edges that lie on the sheet, once each, between its vertices.
+
+import ./drawing { BadPattern, Clash, Drawing, Fold }
+import ./joining { Network }
+import ./plane { Point, Segment, area, encloses, segment }
+
+// An edge of the outline has no fold and no creases, and has the sheet on its left. Any other lists
+// the drawn creases that it's part of.
+pub data Edge { from: Int, to: Int, fold: Fold?, creases: List<Int> }
+
+pub fn Edge.other_end(self, vertex: Int) -> Int {
+  if vertex == @from { @to } else { @from }
+}
+
+// A part of a drawn crease that was left out.
+pub data Scrap { crease: Int, at: Point, is_on_outline: Bool }
+
+pub data Mesh {
+  points: List<Point>,
+  edges: List<Edge>,
+  // The edges at each vertex, counterclockwise. A vertex that's off the sheet has none.
+  fans: List<List<Int>>,
+  scraps: List<Scrap>,
+}
+
+pub fn Mesh.new(drawing: Drawing, network: Network) -> Mesh {
+  border = border_of(drawing, network)
+  corners = border.map(vertex => network.points[vertex])
+  var edges = List<Edge>(), edge_between = Map<(Int, Int), Int>(), scraps = List<Scrap>()
+  for at, from in border {
+    to = border[(at + 1) % border.size]
+    edge_between[unordered(from, to)] = edges.size
+    edges.push(Edge { from, to, fold: none, creases: [] })
+  }
+
+  for line in network.lines {
+    crease = line.crease else continue
+    fold = drawing.creases[crease].fold
+    for step in 1..line.path.size {
+      (from, to) = (line.path[step - 1], line.path[step])
+      at = segment(network.points[from], network.points[to]).at(0.5)
+      if edge_between.get(unordered(from, to)) is some(known) {
+        edit edge = edges[known]
+        if edge.fold is none {
+          scraps.push(Scrap { crease, at, is_on_outline: true })
+        } else if edge.fold == fold {
+          edge.creases.push(crease)
+        } else {
+          fail clash(edge.creases[0], crease, fold, drawing.frame.outward(at))
+        }
+      } else if encloses(corners, at) {
+        edge_between[unordered(from, to)] = edges.size
+        edges.push(Edge { from, to, fold, creases: [crease] })
+      } else {
+        scraps.push(Scrap { crease, at, is_on_outline: false })
+      }
+    }
+  }
+
+  Mesh { points: network.points, fans: fans_of(network.points, edges), edges, scraps }
+}
+
+pub fn unordered(a: Int, b: Int) -> (Int, Int) { (min(a, b), max(a, b)) }
+
+fn clash(earlier: Int, later: Int, later_fold: Fold, at: Point) -> BadPattern {
+  :mountain_on_valley(match later_fold {
+    :mountain => Clash { mountain: later, valley: earlier, at }
+    :valley => Clash { mountain: earlier, valley: later, at }
+  })
+}
+
+// Returns the vertices of the outline, counterclockwise.
+fn border_of(drawing: Drawing, network: Network) -> List<Int> fails BadPattern {
+  var border = Set<Int>()
+  for line in network.lines[..drawing.outline.size] {
+    for vertex in line.path[..line.path.size - 1] {
+      if not border.add(vertex) {
+        fail :outline_touches_itself(drawing.frame.outward(network.points[vertex]))
+      }
+    }
+  }
+
+  if border.size < 3 { fail :no_sheet }
+  cycle = border.keys()
+  if area(cycle.map(vertex => network.points[vertex])) > 0.0 { cycle } else { cycle.reversed() }
+}
+
+fn fans_of(points: [Point], edges: [Edge]) -> List<List<Int>> {
+  var fans = List.filled(points.size, List<Int>())
+  for index, edge in edges {
+    fans[edge.from].push(index)
+    fans[edge.to].push(index)
+  }
+
+  for vertex in 0..points.size {
+    fans[vertex].sort_by(edge => {
+      heading = points[edges[edge].other_end(vertex)] - points[vertex]
+      heading.y.atan2(heading.x)
+    })
+  }
+
+  fans
+}
+
+pub fn Mesh.segment(self, edge: Int) -> Segment {
+  segment(@points[@edges[edge].from], @points[@edges[edge].to])
+}
+
+// The drawn creases that some edges are part of, in order.
+pub fn Mesh.creases_of(self, edges: [Int]) -> List<Int> {
+  Set.of(edges.flat_map(edge => @edges[edge].creases)).keys().sorted()
+}
