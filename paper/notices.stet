@@ -1,0 +1,129 @@
+// Tells the designer where her drawing was changed, or may not be what she meant.
+
+import ./drawing { Drawing }
+import ./joining { Line, Network }
+import ./mesh { Mesh }
+import ./plane { Bounds, Point, each_touching_pair, rounding }
+import /progress { Canceled, Progress }
+
+pub type NoticeKind =
+  // Lines that missed each other by up to `join` were made to meet.
+  | joined
+  // Lines miss each other by more than `join` and at most `flag`, and were left as they are.
+  | near_miss
+  // Part of a crease is off the sheet, and was left out.
+  | off_sheet
+  // Part of a crease runs along the outline, and was left out.
+  | on_outline
+  // A crease's ends were joined to each other, so it was left out.
+  | too_short
+  // Creases lie on top of each other, and count as one.
+  | doubled
+
+pub data Notice {
+  kind: NoticeKind,
+  at: Point,
+  // For `joined` and `near_miss`, by how much the lines miss. It's 0 for the others.
+  gap: F64,
+  creases: List<Int>,
+}
+
+// Returns the notices, in the designer's coordinates.
+pub fn find_notices(
+  drawing: Drawing,
+  network: Network,
+  mesh: Mesh,
+  tell: fn(Progress) fails Canceled,
+) -> List<Notice> {
+  all = joins(network, mesh)
+    + near_misses(mesh, drawing.tolerances.flag, tell)
+    + left_out(network, mesh)
+  frame = drawing.frame
+  all.map(notice => Notice { ..notice, at: frame.outward(notice.at), gap: notice.gap * frame.size })
+}
+
+// Gives a notice for each vertex on the sheet that some line had to be moved to.
+fn joins(network: Network, mesh: Mesh) -> List<Notice> {
+  var notices = network.points.map(at => Notice { kind: :joined, at, gap: 0.0, creases: [] })
+  for line in network.lines {
+    for vertex in line.path {
+      if mesh.fans[vertex].is_empty() { continue }
+
+      edit notice = notices[vertex]
+      notice.gap = max(notice.gap, displacement(line, vertex, notice.at))
+      if line.crease is some(crease) { notice.creases.push(crease) }
+    }
+  }
+
+  notices.filter(notice => notice.gap > rounding)
+}
+
+// How far a line was moved to pass through one of its vertices, which is at `place`.
+fn displacement(line: Line, vertex: Int, place: Point) -> F64 {
+  var gap = line.drawn.distance(place)
+  if line.path.first() == vertex { gap = max(gap, line.drawn.from.distance(place)) }
+  if line.path.last() == vertex { gap = max(gap, line.drawn.to.distance(place)) }
+  gap
+}
+
+data Miss { gap: F64, edges: List<Int> }
+
+// Gives a notice for each vertex that's close to an edge that doesn't end there.
+fn near_misses(mesh: Mesh, limit: F64, tell: fn(Progress) fails Canceled) -> List<Notice> {
+  bounds = mesh.edges.map(edge => {
+    Bounds.around([mesh.points[edge.from], mesh.points[edge.to]], limit)
+  })
+
+  var misses = Map<Int, Miss>()
+  each_touching_pair(
+    bounds,
+    done => tell(Progress { stage: :joining, done, total: bounds.size }),
+    (a, b) => {
+      // A curved outline has many short sides, which don't miss anything.
+      if mesh.edges[a].fold is none and mesh.edges[b].fold is none { return }
+
+      (one, other) = (mesh.edges[a], mesh.edges[b])
+      for (vertex, edge) in [(one.from, b), (one.to, b), (other.from, a), (other.to, a)] {
+        gap = mesh.segment(edge).distance(mesh.points[vertex])
+        if gap > limit or mesh.fans[vertex].has(edge) { continue }
+
+        edit miss = misses.get_or_insert(vertex, Miss { gap, edges: mesh.fans[vertex] })
+        miss.gap = min(miss.gap, gap)
+        miss.edges.push_unique(edge)
+      }
+    },
+  )
+
+  misses.map((vertex, miss) => {
+    Notice {
+      kind: :near_miss,
+      at: mesh.points[vertex],
+      gap: miss.gap,
+      creases: mesh.creases_of(miss.edges),
+    }
+  })
+}
+
+// Gives a notice for each way that a crease lost some of its length, at the first place that it
+// did.
+fn left_out(network: Network, mesh: Mesh) -> List<Notice> {
+  var places = Map<(NoticeKind, List<Int>), Point>()
+  for line in network.lines {
+    if line.crease is some(crease) and line.path.size == 1 {
+      places[(:too_short, [crease])] = line.drawn.from
+    }
+  }
+
+  for scrap in mesh.scraps {
+    kind: NoticeKind = if scrap.is_on_outline { :on_outline } else { :off_sheet }
+    _ = places.get_or_insert((kind, [scrap.crease]), scrap.at)
+  }
+
+  for index, edge in mesh.edges {
+    if edge.creases.size > 1 {
+      _ = places.get_or_insert((:doubled, edge.creases), mesh.segment(index).at(0.5))
+    }
+  }
+
+  places.map(((kind, creases), at) => Notice { kind, at, gap: 0.0, creases })
+}
