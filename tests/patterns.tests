@@ -28,3 +28,35 @@ pub fn mountain(x0: F64, y0: F64, x1: F64, y1: F64) -> Crease {
 pub fn valley(x0: F64, y0: F64, x1: F64, y1: F64) -> Crease {
   Crease { from: point(x0, y0), to: point(x1, y1), fold: :valley }
 }
+
+// Gives a pattern the folds that the bits of `choice` stand for.
+pub fn Pattern.assigned(self, choice: Int) -> Pattern {
+  creases = List.filled_by(@creases.size, index => {
+    Crease { ..@creases[index], fold: Fold.all[(choice >> index) & 1] }
+  })
+
+  Pattern { outline: @outline, creases }
+}
+
+// Reads folds that are written as M and V.
+pub fn Pattern.spelled(self, folds: Str) -> Pattern {
+  var choice = 0
+  for index, letter in folds.bytes { choice += Int(letter == 'V') << index }
+  @assigned(choice)
+}
+
+// Creases that run from (0, 0) to the edge of a square around it, in directions given in degrees.
+pub fn star(directions: [Int]) -> Pattern {
+  creases = directions.map(degrees => {
+    (x, y) = (F64(degrees).to_radians().cos(), F64(degrees).to_radians().sin())
+    reach = max(x.abs(), y.abs())
+    mountain(0, 0, x / reach, y / reach)
+  })
+
+  Pattern { outline: polygon([(-1, -1), (1, -1), (1, 1), (-1, 1)]), creases }
+}
+
+// The same on the upper half of the square, which puts the vertex on the outline.
+pub fn half_star(directions: [Int]) -> Pattern {
+  Pattern { ..star(directions), outline: polygon([(-1, 0), (1, 0), (1, 1), (-1, 1)]) }
+}
