@@ -84,6 +84,13 @@ pub fn encloses(corners: [Point], place: Point) -> Bool {
   is_inside
 }
 
+// How far a place is from the nearest side of a polygon.
+pub fn distance_to_rim(corners: [Point], place: Point) -> F64 {
+  var least = F64.infinity()
+  for index in 0..corners.size { least = min(least, side_of(corners, index).distance(place)) }
+  least
+}
+
 // Returns the convex hull, counterclockwise, with no corner in the middle of a side.
 pub fn hull(places: [Point]) -> List<Point> {
   sorted = places.sorted_by(place => (place.x, place.y))

@@ -1,0 +1,126 @@
+// Divides the faces into convex panels, which are what gets stacked.
+//
+// Two faces that aren't convex can overlap in several places, and either may be on top in each. Two
+// convex panels overlap in one place at most, so one of them is simply above the other. On a convex
+// sheet that can fold flat, every face is a single panel.
+
+import ./drawing { Fold }
+import ./faces { Faces }
+import ./mesh { Mesh, unordered }
+import ./plane { Point, distance_to_rim, hull, rounding, segment, side_of }
+import /progress { Canceled, Progress }
+
+// Its vertices run counterclockwise. `dent` is how far they fall short of being convex.
+pub data Patch { face: Int, rim: List<Int>, dent: F64 }
+
+// Where two panels are attached, between two vertices. That's an edge of the mesh if it folds, and
+// otherwise a seam inside a face.
+pub data Joint { left: Int, right: Int, from: Int, to: Int, edge: Int?, fold: Fold? }
+
+pub data Panels { patches: List<Patch>, joints: List<Joint> }
+
+// The paper around this vertex has a shape that only the tolerance let through.
+pub data TooFine { vertex: Int }
+
+// A dent that's no deeper than `tolerance` is left in.
+pub fn Panels.new(
+  mesh: Mesh,
+  faces: Faces,
+  tolerance: F64,
+  tell: fn(Progress) fails Canceled,
+) -> Panels {
+  var patches = List<Patch>()
+  for face, whole in faces.rims {
+    var rims: List<List<Int>> = [whole]
+    while rims.pop() is some(rim) {
+      tell(Progress { stage: :folding, done: face, total: faces.rims.size })
+      corners = rim.map(vertex => mesh.points[vertex])
+      (deepest, dent) = deepest_dent(corners)
+      if dent <= tolerance {
+        patches.push(Patch { face, rim, dent })
+        continue
+      }
+
+      other = best_cut(corners, deepest) else fail TooFine { vertex: rim[deepest] }
+      (first, last) = unordered(deepest, other)
+      rims.push(rim[first..last + 1])
+      rims.push(rim[last..] + rim[..first + 1])
+    }
+  }
+
+  Panels { joints: joints_between(mesh, patches), patches }
+}
+
+// Returns the right-turning corner that's farthest inside the hull, and how far that is.
+fn deepest_dent(corners: [Point]) -> (Int, F64) {
+  outer = hull(corners)
+  var deepest = 0, depth = 0.0
+  for at, corner in corners {
+    arriving = side_of(corners, (at + corners.size - 1) % corners.size)
+    if arriving.side(side_of(corners, at).to) > 0.0 { continue }
+
+    distance = distance_to_rim(outer, corner)
+    if distance > depth { (deepest, depth) = (at, distance) }
+  }
+
+  (deepest, depth)
+}
+
+// Chooses a corner to cut to from the one at `start`. To avoid slivers, it prefers a cut that
+// halves the angle there and stays clear of the other corners.
+fn best_cut(corners: [Point], start: Int) -> Int? {
+  origin = corners[start]
+  ahead = side_of(corners, start).to - origin
+  opening = ahead.angle_to(corners[(start + corners.size - 1) % corners.size] - origin)
+  var best: Int? = none, best_score = rounding
+  for step in 2..corners.size - 1 {
+    end = (start + step) % corners.size
+    angle = ahead.angle_to(corners[end] - origin)
+    if angle >= opening { continue }
+
+    score = min(angle, opening - angle) * clearance(corners, start, end)
+    if score > best_score { (best, best_score) = (end, score) }
+  }
+
+  best
+}
+
+// How near a cut comes to the other corners, or 0 if it crosses a side.
+fn clearance(corners: [Point], start: Int, end: Int) -> F64 {
+  cut = segment(corners[start], corners[end])
+  var least = F64.infinity()
+  for at, corner in corners {
+    if cut.crossing(side_of(corners, at)) is not none { return 0.0 }
+    if at != start and at != end { least = min(least, cut.distance(corner)) }
+  }
+
+  least
+}
+
+fn joints_between(mesh: Mesh, patches: [Patch]) -> List<Joint> {
+  var panel_left_of = Map<(Int, Int), Int>(), joints = List<Joint>()
+  for panel, patch in patches {
+    for at, from in patch.rim {
+      panel_left_of[(from, patch.rim[(at + 1) % patch.rim.size])] = panel
+    }
+  }
+
+  for index, edge in mesh.edges {
+    if edge.fold is none { continue }
+
+    // Only an island's shore has no panel. An island can't pass the vertex checks, unless its sides
+    // are so short that their angles can't be told.
+    (from, to) = (edge.from, edge.to)
+    left = panel_left_of.swap_remove((from, to)) else fail TooFine { vertex: from }
+    right = panel_left_of.swap_remove((to, from)) else fail TooFine { vertex: from }
+    joints.push(Joint { left, right, from, to, edge: index, fold: edge.fold })
+  }
+
+  for (from, to), left in panel_left_of {
+    if from < to and panel_left_of.get((to, from)) is some(right) {
+      joints.push(Joint { left, right, from, to, edge: none, fold: none })
+    }
+  }
+
+  joints
+}
