@@ -1,0 +1,44 @@
+// Puzzles for the tests to share, which don't come from any crease pattern.
+
+import ./patterns { polygon, rectangle }
+import /layers/puzzle { Above, Puzzle, Rule, above }
+import /layers/relation { Relation }
+import /layers/shapes { Shape }
+
+fn all_overlapping(shapes: [Shape], rules: [Rule]) -> Puzzle {
+  var overlaps = Relation(shapes.size)
+  for a in 0..shapes.size {
+    for b in 0..shapes.size {
+      if a != b { overlaps.add(a, b) }
+    }
+  }
+
+  Puzzle { shapes, overlaps, rules }
+}
+
+// Equal squares, all in one place.
+pub fn in_a_pile(size: Size, rules: [Rule]) -> Puzzle {
+  all_overlapping(List.filled(size, Shape(rectangle(1, 1), 1e-5)), rules)
+}
+
+// Three bars that form a triangle.
+pub fn in_a_ring(rules: [Rule]) -> Puzzle {
+  bars = [rectangle(6, 1), rectangle(1, 6), polygon([(5, 0), (6, 0), (0, 6), (0, 5)])]
+  all_overlapping(bars.map(bar => Shape(bar, 1e-5)), rules)
+}
+
+pub fn top_down(pile: [Int]) -> List<Above> {
+  var order = List<Above>()
+  for at, upper in pile {
+    for lower in pile[at + 1..] { order.push(above(upper, lower)) }
+  }
+
+  order
+}
+
+pub fn permutations(size: Int) -> List<List<Int>> {
+  if size == 0 { return [[]] }
+  permutations(size - 1).flat_map(shorter => {
+    List.filled_by(size, at => shorter[..at] + [size - 1] + shorter[at..])
+  })
+}
