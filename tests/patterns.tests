@@ -1,6 +1,8 @@
 // Crease patterns for the tests to share.
 
+import /layers/layout { Layout }
 import /paper/drawing { Crease, Drawing, Fold, Tolerances }
+import /paper/faces { Faces }
 import /paper/joining { join_lines }
 import /paper/mesh { Mesh }
 import /paper/plane { Point, point }
@@ -11,6 +13,11 @@ pub fn Pattern.drawing(self) -> Drawing { Drawing(@outline, @creases, Tolerances
 
 pub fn Pattern.mesh(self) -> Mesh {
   Mesh(@drawing(), join_lines(@drawing(), _ => {}))
+}
+
+pub fn Pattern.layout(self) -> Layout {
+  mesh = @mesh()
+  Layout(mesh, Faces(mesh), Tolerances {}, _ => {})
 }
 
 pub fn polygon(corners: [(F64, F64)]) -> List<Point> { corners.map(((x, y)) => point(x, y)) }

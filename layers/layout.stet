@@ -1,0 +1,60 @@
+// The folded shape before its layers have an order, and how finely it can be trusted.
+
+import ./shapes { thickness }
+import /paper/drawing { Fold, Tolerances }
+import /paper/faces { Faces }
+import /paper/mesh { Mesh }
+import /paper/panels { Panels, TooFine }
+import /paper/placing { place_faces, widest_tear }
+import /paper/plane { Point, Segment, rounding, segment }
+import /progress { Canceled, Progress }
+
+// A panel's vertices, and where they are once it's folded.
+pub data Leaf { face: Int, rim: List<Int>, corners: List<Point>, is_face_up: Bool }
+
+// A joint between two panels, and where it is once it's folded. A seam has no fold.
+pub data Hinge { left: Int, right: Int, line: Segment, fold: Fold?, vertex: Int }
+
+// Folded edges that are within `resolution` of each other count as lying on each other.
+pub data Layout { leaves: List<Leaf>, hinges: List<Hinge>, resolution: F64 }
+
+// The folded faces come apart by more than the tolerances allow.
+pub data Torn {}
+
+// The resolution is this many times the largest error that can be seen, to cover those that can't.
+const error_margin = 4.0
+
+// A panel has to be this many resolutions thick. A much thinner one would overlap nothing, and so
+// let its neighbors pass through each other.
+const thickness_margin = 8.0
+
+pub fn Layout.new(
+  mesh: Mesh,
+  faces: Faces,
+  tolerances: Tolerances,
+  tell: fn(Progress) fails Canceled,
+) -> Layout {
+  placements = place_faces(mesh, faces)
+  var error = max(widest_tear(mesh, faces, placements), rounding)
+  if error > tolerances.flag { fail Torn {} }
+
+  panels = Panels(mesh, faces, tolerances.join, tell)
+  for patch in panels.patches { error = max(error, patch.dent) }
+  leaves = panels.patches.map(patch => {
+    placement = placements[patch.face]
+    corners = patch.rim.map(vertex => placement.move(mesh.points[vertex]))
+    Leaf { face: patch.face, rim: patch.rim, corners, is_face_up: placement.is_face_up() }
+  })
+
+  hinges = panels.joints.map(joint => {
+    placement = placements[leaves[joint.left].face]
+    line = segment(placement.move(mesh.points[joint.from]), placement.move(mesh.points[joint.to]))
+    Hinge { left: joint.left, right: joint.right, line, fold: joint.fold, vertex: joint.from }
+  })
+
+  thinnest = leaves.min_by(leaf => thickness(leaf.corners)) else panic("a sheet has a panel")
+  finest = error * error_margin
+  coarsest = thickness(thinnest.corners) / thickness_margin
+  if finest > coarsest { fail TooFine { vertex: thinnest.rim[0] } }
+  Layout { resolution: tolerances.join.clamp(finest, coarsest), leaves, hinges }
+}
