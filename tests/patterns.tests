@@ -67,3 +67,27 @@ pub fn star(directions: [Int]) -> Pattern {
 pub fn half_star(directions: [Int]) -> Pattern {
   Pattern { ..star(directions), outline: polygon([(-1, 0), (1, 0), (1, 1), (-1, 1)]) }
 }
+
+// A row of panels with the given widths.
+pub fn strip(widths: [F64]) -> Pattern {
+  creases = List.filled_by(widths.size - 1, at => {
+    x = widths[..at + 1].sum()
+    mountain(x, 0, x, 1)
+  })
+
+  Pattern { outline: rectangle(widths.sum(), 1), creases }
+}
+
+// A grid of unit squares, with a crease for each side. The upright creases come first, row by row.
+pub fn map(columns: Int, rows: Int) -> Pattern {
+  var creases = List<Crease>()
+  for y in 0..rows {
+    for x in 1..columns { creases.push(mountain(F64(x), F64(y), F64(x), F64(y + 1))) }
+  }
+
+  for y in 1..rows {
+    for x in 0..columns { creases.push(mountain(F64(x), F64(y), F64(x + 1), F64(y))) }
+  }
+
+  Pattern { outline: rectangle(F64(columns), F64(rows)), creases }
+}

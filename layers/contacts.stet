@@ -1,0 +1,112 @@
+// Finds where folded panels and hinges touch, and writes down the rule for each such place.
+
+import ./layout { Hinge, Layout }
+import ./puzzle { Puzzle, Rule }
+import ./relation { Relation }
+import ./shapes { Shape }
+import /paper/panels { TooFine }
+import /paper/plane { Segment, each_touching_pair }
+import /progress { Canceled, Progress }
+
+pub fn puzzle_of(layout: Layout, tell: fn(Progress) fails Canceled) -> Puzzle {
+  shapes = layout.leaves.map(leaf => Shape(leaf.corners, layout.resolution))
+  total = shapes.size + layout.hinges.size
+  var overlaps = Relation(shapes.size)
+  each_touching_pair(
+    shapes.map(shape => shape.bounds),
+    done => tell(Progress { stage: :overlapping, done, total }),
+    (a, b) => {
+      if shapes[a].overlaps(shapes[b]) {
+        overlaps.add(a, b)
+        overlaps.add(b, a)
+      }
+    },
+  )
+
+  contacts = Contacts { layout, shapes, overlaps, hinges_of: hinges_by_panel(layout) }
+  var rules = List<Rule>()
+  for index, hinge in layout.hinges {
+    tell(Progress { stage: :overlapping, done: shapes.size + index, total })
+    if hinge.fold is not none {
+      // If the two sides of a crease don't overlap, no order could say which way it folds.
+      if not overlaps.has(hinge.left, hinge.right) { fail TooFine { vertex: hinge.vertex } }
+      rules.push(crease_rule(layout, hinge))
+    }
+
+    for panel in overlaps.partners(hinge.left) { contacts.add_rules(index, panel, edit rules) }
+  }
+
+  Puzzle { shapes, overlaps, rules }
+}
+
+// A valley lays the other panel on the front of this one, and a mountain lays it on the back.
+fn crease_rule(layout: Layout, hinge: Hinge) -> Rule {
+  is_right_above = (hinge.fold == :valley) == layout.leaves[hinge.left].is_face_up
+  if is_right_above { :crease(hinge.right, hinge.left) } else { :crease(hinge.left, hinge.right) }
+}
+
+fn hinges_by_panel(layout: Layout) -> List<List<Int>> {
+  var hinges_of = List.filled(layout.leaves.size, List<Int>())
+  for index, hinge in layout.hinges {
+    hinges_of[hinge.left].push(index)
+    hinges_of[hinge.right].push(index)
+  }
+
+  hinges_of
+}
+
+type Contacts {
+  layout: read Layout,
+  shapes: [Shape],
+  overlaps: read Relation,
+  hinges_of: List<List<Int>>,
+}
+
+// Adds the rules between a hinge, whose panels are a and b, and a panel c that overlaps a. Whether
+// two hinges on one line have their panels on the same side of it is told by which panels overlap.
+fn Contacts.add_rules(self, index: Int, c: Int, edit rules: List<Rule>) {
+  hinge = @layout.hinges[index]
+  (a, b, resolution) = (hinge.left, hinge.right, @layout.resolution)
+  if c == b { return }
+
+  var is_closed = @overlaps.has(b, c) and @shapes[c].is_entered_by(hinge.line, resolution)
+  for other_index in @hinges_of[c] {
+    other = @layout.hinges[other_index]
+    if not run_together(hinge.line, other.line, resolution) { continue }
+
+    d = if other.left == c { other.right } else { other.left }
+    is_first_visit = index < other_index
+    match (hinge.fold, other.fold) {
+      (some(_), some(_)) => if is_first_visit and c == other.left and @all_overlap(a, b, c, d) {
+        rules.push(:nested(a, b, c, d))
+      }
+      (none, none) => if is_first_visit and @overlaps.has(b, d) {
+        rules.push(:parallel(a, b, c, d))
+      }
+      // To a fold, a sheet with a seam in it is as solid as any other.
+      (some(_), none) => is_closed = is_closed or @overlaps.has(b, c)
+      (none, some(_)) => {}
+    }
+  }
+
+  if is_closed { rules.push(:closed(a, b, c)) }
+}
+
+fn Contacts.all_overlap(self, a: Int, b: Int, c: Int, d: Int) -> Bool {
+  @overlaps.has(a, c) and @overlaps.has(a, d) and @overlaps.has(b, c) and @overlaps.has(b, d)
+}
+
+// Whether two hinges lie on each other for some length. They may be two resolutions apart, and a
+// hinge that's one resolution inside a panel has entered it, so no distance escapes both tests.
+// Where both apply, the rules for entering imply the ones for running together.
+fn run_together(one: Segment, other: Segment, resolution: F64) -> Bool {
+  (from, to) = (one.fraction(other.from), one.fraction(other.to))
+  (start, end) = (max(min(from, to), 0.0), min(max(from, to), 1.0))
+  length = one.length()
+  if (end - start) * length <= 4.0 * resolution { return false }
+
+  [start, end].all(fraction => {
+    beside = other.at((fraction - from) / (to - from))
+    one.side(beside).abs() <= 2.0 * resolution * length
+  })
+}
