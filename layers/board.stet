@@ -210,6 +210,11 @@ pub fn Board.drop_lessons(edit self, ids: [Int]) {
   for _, edit watching in @watchers { watching.retain(id => not @lessons[id].is_empty()) }
 }
 
+// The step that put a fact on the board.
+pub fn Board.step_to(self, fact: Above) -> Step {
+  Step { fact, reason: @origin(fact).reason else panic("a guess needs no explaining") }
+}
+
 // The facts on the board that a step was deduced from.
 pub fn Board.premises(self, step: Step) -> List<Above> {
   (fact, opposite) = (step.fact, step.fact.flipped())
