@@ -1,5 +1,6 @@
 // Puzzles for the tests to share, which don't come from any crease pattern.
 
+import random
 import ./patterns { polygon, rectangle }
 import /layers/puzzle { Above, Puzzle, Rule, above }
 import /layers/relation { Relation }
@@ -41,4 +42,26 @@ pub fn permutations(size: Int) -> List<List<Int>> {
   permutations(size - 1).flat_map(shorter => {
     List.filled_by(size, at => shorter[..at] + [size - 1] + shorter[at..])
   })
+}
+
+// A pile with rules that are drawn at random. If `is_solvable`, only rules that one shuffled pile
+// obeys are kept.
+pub fn random_pile(seed: Int, size: Size, rule_count: Int, is_solvable: Bool) -> Puzzle {
+  var rng = random.new(seed), height = List.filled_by(size, panel => panel), rules = List<Rule>()
+  rng.shuffle(edit height)
+  while rules.size < rule_count {
+    [a, b, c, d] = rng.sample(List.filled_by(size, panel => panel), 4) else panic("too few panels")
+    (ac, bc) = (height[a] > height[c], height[b] > height[c])
+    (ad, bd) = (height[a] > height[d], height[b] > height[d])
+    (rule, is_obeyed) = match rng.below(16) {
+      0 => (Rule.crease(a, c), ac)
+      1 => (Rule.parallel(a, b, c, d), ac == bd)
+      2..=7 => (Rule.closed(a, b, c), ac == bc)
+      else => (Rule.nested(a, b, c, d), (ac == bc) == (ad == bd))
+    }
+
+    if is_obeyed or not is_solvable { rules.push(rule) }
+  }
+
+  in_a_pile(size, rules)
 }

@@ -1,0 +1,173 @@
+// Searches for an order by guessing, and learning a lesson from each dead end (as a CDCL solver
+// does). Each lesson goes through the ledger, and `solve` checks the result.
+
+import ./agenda { Agenda }
+import ./board { Board }
+import ./cause { cause_of }
+import ./ledger { Ledger, Step }
+import ./puzzle { Above, Puzzle }
+import /progress { Canceled, Progress }
+
+// `steps` lead from the ledger's lessons to a contradiction, and `panels` has all that were used.
+pub data Refutation { ledger: Ledger, steps: List<Step>, panels: List<Int> }
+
+pub type Proposal = order(List<Above>) | refutation(Refutation)
+
+// The search starts afresh after a multiple of this many dead ends, and keeps what it has learned.
+const restart_unit = 100
+
+// Half of the lessons are dropped when there are more than this. The limit grows by a tenth of
+// itself each time.
+const first_lesson_limit = 2000
+
+type Search {
+  board: Board,
+  ledger: Ledger,
+  agenda: Agenda,
+  // Whether each pair was last decided against `pairs.facts`. A guess tries the same again.
+  is_flipped: List<Bool>,
+  // Whether the ledger has a lesson that says how a pair has to be, with no guess.
+  is_settled: List<Bool>,
+  is_involved: List<Bool>,
+  // How many guesses' facts each of the board's lessons has. Fewer makes a more useful lesson.
+  spreads: Map<Int, Int> = Map(),
+  free_ids: List<Int> = [],
+  lesson_limit: Int,
+}
+
+pub fn search(
+  puzzle: Puzzle,
+  tell: fn(Progress) fails Canceled,
+  lesson_limit: Int = first_lesson_limit,
+) -> Proposal {
+  claim if succeeds and result is :refutation(found) { identical(found.ledger.puzzle, puzzle) }
+
+  var state = Search.new(puzzle, lesson_limit), restarts = 0, patience = restart_unit
+  var dead_end = state.board.apply_creases()
+  loop {
+    if dead_end is none { dead_end = state.board.deduce(tell) }
+    if dead_end.take() is some(step) {
+      if state.board.level() == 0 { return :refutation(state.refute(step)) }
+      state.learn(step)
+      patience -= 1
+    } else if patience <= 0 {
+      state.restart()
+      restarts += 1
+      patience = restart_unit * luby(restarts + 1)
+    } else if not state.guess() {
+      return :order(state.board.trail)
+    }
+  }
+}
+
+// The sequence 1, 1, 2, 1, 1, 2, 4, and so on, counted from 1.
+fn luby(index: Int) -> Int {
+  var at = index
+  while not u64(at + 1).is_power_of_two() { at -= (1 << (u64(at).bit_width() - 1)) - 1 }
+  (at + 1) / 2
+}
+
+fn Search.new(puzzle: Puzzle, lesson_limit: Int) -> Search {
+  board = Board(puzzle)
+  size = board.pairs.facts.size
+  Search {
+    board,
+    ledger: Ledger(puzzle),
+    agenda: Agenda(size),
+    is_flipped: List.filled(size, false),
+    is_settled: List.filled(size, false),
+    is_involved: List.filled(puzzle.shapes.size, false),
+    lesson_limit,
+  }
+}
+
+// Returns false if there's nothing left to guess at.
+fn Search.guess(edit self) -> Bool {
+  pair = @agenda.first_open(pair => @board.is_open(@board.pairs.facts[pair])) else return false
+  fact = @board.pairs.facts[pair]
+  @board.guess(if @is_flipped[pair] { fact.flipped() } else { fact })
+  true
+}
+
+fn Search.undo_to(edit self, level: Int) {
+  @board.undo_to(level, (pair, fact) => {
+    @is_flipped[pair] = fact.upper > fact.lower
+    @agenda.reopen(pair)
+  })
+}
+
+fn Search.restart(edit self) {
+  @undo_to(0)
+  if @spreads.size <= @lesson_limit { return }
+
+  ranked = @spreads.entry_list().sorted_by(entry => (entry.value, @board.lessons[entry.key].size))
+  dropped = ranked[ranked.size / 2..].map(entry => entry.key).filter(id => not @board.relies_on(id))
+  @board.drop_lessons(dropped)
+  for id in dropped {
+    @ledger.forget(id)
+    _ = @spreads.swap_remove(id)
+  }
+
+  @free_ids.extend(dropped)
+  @lesson_limit += @lesson_limit / 10
+}
+
+// Learns a lesson from a dead end, goes back to where it first applies, and applies it.
+fn Search.learn(edit self, dead_end: Step) {
+  cause = cause_of(@board, dead_end)
+  id = @free_ids.pop() else @board.lessons.size
+  steps = @settle(cause.givens) + cause.steps
+  @submit(id, cause.facts, steps)
+  @agenda.promote(cause.seen.map(fact => @board.pairs.number(fact)))
+
+  levels = cause.facts.map(fact => @board.origin(fact).level)
+  @spreads[id] = Set.of(levels).size
+  @undo_to(if levels.size > 1 { levels[1] } else { 0 })
+  @board.add_lesson(id, cause.facts)
+  _ = @board.force(Step { fact: cause.facts[0].flipped(), reason: :lesson(id) })
+}
+
+fn Search.refute(take self, dead_end: Step) -> Refutation {
+  givens = @board.premises(dead_end) + [dead_end.fact.flipped()]
+  steps = @settle(givens) + [dead_end]
+  for step in steps { @involve(step.fact) }
+  panels = List.filled_by(@is_involved.size, panel => panel).filter(panel => @is_involved[panel])
+  Refutation { ledger: @ledger, steps, panels }
+}
+
+// Returns steps for some facts that need no guess. Most such facts are never used in a lesson, so
+// the ledger only hears of one, and of what it came from, the first time that it is.
+fn Search.settle(edit self, givens: [Above]) -> List<Step> {
+  var unsettled = List<Above>(), waiting = copy givens
+  while waiting.pop() is some(fact) {
+    if replace(edit @is_settled[@board.pairs.number(fact)], true) { continue }
+    unsettled.push(fact)
+    waiting.append(@board.premises(@board.step_to(fact)))
+  }
+
+  for fact in unsettled.sorted_by(fact => @board.origin(fact).position) {
+    step = @board.step_to(fact)
+    steps = @board.premises(step).map(premise => @settled_step(premise)) + [step]
+    @submit(@settled_id(fact), [fact.flipped()], steps)
+  }
+
+  givens.map(fact => @settled_step(fact))
+}
+
+// These ids are negative, to keep them apart from those of the board's lessons.
+fn Search.settled_id(self, fact: Above) -> Int { -1 - @board.pairs.number(fact) }
+
+fn Search.settled_step(self, fact: Above) -> Step {
+  Step { fact, reason: :lesson(@settled_id(fact)) }
+}
+
+fn Search.submit(edit self, id: Int, facts: [Above], steps: [Step]) {
+  if not @ledger.learn(id, facts, steps) { panic("the search drew a lesson that doesn't follow") }
+  for fact in facts { @involve(fact) }
+  for step in steps { @involve(step.fact) }
+}
+
+fn Search.involve(edit self, fact: Above) {
+  @is_involved[fact.upper] = true
+  @is_involved[fact.lower] = true
+}

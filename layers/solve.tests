@@ -1,0 +1,26 @@
+import ./puzzle { Rule, above }
+import /tests/puzzles { in_a_pile, in_a_ring, permutations, random_pile, top_down }
+
+test "a loop of creases is fine in a ring, and a conflict in a pile" {
+  rules: List<Rule> = [:crease(0, 1), :crease(1, 2), :crease(2, 0)]
+  expect solve(in_a_ring(rules), _ => {}) == :order([above(0, 1), above(1, 2), above(2, 0)])
+  expect solve(in_a_pile(5, rules), _ => {}) == :conflict([0, 1, 2])
+}
+
+test "a single panel needs no order" {
+  expect solve(in_a_pile(1, []), _ => {}) == :order([])
+}
+
+test "the search agrees with trying every pile" (seed: u32) {
+  puzzle = random_pile(seed, 5, 3 + seed % 8, false)
+  can_be_piled = permutations(5).any(pile => puzzle.accepts(top_down(pile), _ => {}))
+  expect (solve(puzzle, _ => {}) is :order(_)) == can_be_piled
+}
+
+test "a pile that's known to have an order gets one" (seed: u32) {
+  expect solve(random_pile(seed, 12, 50, true), _ => {}) is :order(_)
+}
+
+test "a search that's canceled has no answer" {
+  expect solve(random_pile(1, 12, 50, true), _ => fail Canceled {}) fails Canceled {}
+}
