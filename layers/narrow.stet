@@ -1,0 +1,69 @@
+// Narrows a conflict down to a few panels that can't be stacked even on their own.
+
+import ./puzzle { Puzzle, Rule }
+import ./relation { Relation }
+import ./solve { solve }
+import /progress { Canceled, Progress }
+
+// The verdict is known by now, so this only gets so many steps of search. They take a few seconds.
+const default_budget = 5_000_000
+
+// `panels` have to be in conflict, and in order. No panel of the result can be left out, unless the
+// budget ran out or the caller canceled, and even then they're in conflict.
+pub fn narrow(
+  puzzle: Puzzle,
+  panels: [Int],
+  tell: fn(Progress) fails Canceled,
+  budget: Int = default_budget,
+) -> List<Int> {
+  var kept = copy panels, part = only(puzzle, panels), spent = 0
+
+  // Leaving out long runs first gets rid of many bystanders at once.
+  var run = max(kept.size / 2, 1), start = 0
+  while start < kept.size or run > 1 {
+    if start >= kept.size { (run, start) = (run / 2, 0) }
+
+    rest = List.filled_by(kept.size, at => at).filter(at => at < start or at >= start + run)
+    answer = solve(only(part, rest), _ => {
+      if spent == budget { fail Canceled {} }
+      spent += 1
+      tell(Progress { stage: :narrowing, done: spent, total: budget })
+    }) catch Canceled { .. } {
+      return kept
+    }
+
+    if answer is :conflict(found) {
+      needed = found.map(at => rest[at])
+      part = only(part, needed)
+      kept = needed.map(at => kept[at])
+      start = needed.count(at => at < start)
+    } else {
+      start += run
+    }
+  }
+
+  kept
+}
+
+// The puzzle that's left when all but some panels are cut away. They're numbered afresh.
+pub fn only(puzzle: Puzzle, panels: [Int]) -> Puzzle {
+  var numbers = List<Int?>.filled(puzzle.shapes.size, none), overlaps = Relation(panels.size)
+  for number, panel in panels { numbers[panel] = number }
+  for a, panel in panels {
+    for other in puzzle.overlaps.partners(panel) {
+      if numbers[other] is some(b) { overlaps.add(a, b) }
+    }
+  }
+
+  rules = puzzle.rules.filter_map(rule => renumbered(rule, numbers))
+  Puzzle { shapes: panels.map(panel => puzzle.shapes[panel]), overlaps, rules }
+}
+
+fn renumbered(rule: Rule, to: [Int?]) -> Rule? {
+  match rule {
+    :crease(a, b) => :crease(try to[a], try to[b])
+    :closed(a, b, c) => :closed(try to[a], try to[b], try to[c])
+    :nested(a, b, c, d) => :nested(try to[a], try to[b], try to[c], try to[d])
+    :parallel(a, b, c, d) => :parallel(try to[a], try to[b], try to[c], try to[d])
+  }
+}
