@@ -1,1 +1,114 @@
 // Checks whether an origami crease pattern folds flat.
+
+import graph { Graph }
+import ./layers/contacts { puzzle_of }
+import ./layers/layout { Layout, Torn }
+import ./layers/narrow { narrow }
+import ./layers/puzzle { Above }
+import ./layers/solve { solve }
+import ./paper/drawing { BadPattern, Crease, Drawing, Tolerances }
+import ./paper/faces { Faces }
+import ./paper/joining { join_lines }
+import ./paper/mesh { Mesh }
+import ./paper/notices { find_notices }
+import ./paper/panels { TooFine }
+import ./paper/plane { Point }
+import ./paper/vertices { least_balanced }
+import ./progress { Canceled, Progress, Stage }
+import ./report { Conflict, Face, Panel, Report, Stacking, Verdict }
+import ./sheet { Sheet }
+
+export fn default_tolerances() -> Tolerances { Tolerances {} }
+
+// Says in English why a drawing was refused.
+export fn explain(problem: BadPattern) -> Text { "{problem}" }
+
+// Checks a pattern. The outline is a simple polygon, which may run either way. Creases may cross,
+// and needn't be split where they do.
+//
+// `keep_going` is called often, on this thread, so it should be quick. Once it returns false, it
+// isn't called again, and the verdict is `undecided`, unless the pattern was already known to be
+// impossible.
+export fn check(
+  outline: [Point],
+  creases: [Crease],
+  tolerances: Tolerances,
+  keep_going: fn(Progress) -> Bool,
+) -> Report fails BadPattern {
+  drawing = Drawing(outline, creases, tolerances)
+  canceled: Verdict = :undecided(:canceled)
+  var report = Report { verdict: canceled, notices: [], faces: [], panels: [], resolution: 0.0 }
+  var pace = Pace {}
+  verdict = examine(drawing, edit report, progress => {
+    if pace.is_due(progress.stage) and not keep_going(progress) { fail Canceled {} }
+  }) catch Canceled { .. } {
+    canceled
+  }
+
+  report.verdict = verdict
+  report
+}
+
+// The caller hears of the first step of each stage, and then of one step in this many.
+const steps_per_call = 64
+
+type Pace { stage: Stage? = none, steps: Int = 0 }
+
+fn Pace.is_due(edit self, stage: Stage) -> Bool {
+  @steps = if @stage == stage { (@steps + 1) % steps_per_call } else { 0 }
+  @stage = stage
+  @steps == 0
+}
+
+// Adds each finding to the report as it's made, so that a check that stops early keeps them.
+fn examine(drawing: Drawing, edit report: Report, tell: fn(Progress) fails Canceled) -> Verdict {
+  network = join_lines(drawing, tell)
+  mesh = Mesh(drawing, network)
+  report.notices = find_notices(drawing, network, mesh, tell)
+
+  sheet = Sheet { frame: drawing.frame, faces: Faces(mesh), mesh }
+  report.faces = sheet.faces.rims.map(rim => Face { corners: sheet.places(rim) })
+
+  conflicts = sheet.vertex_conflicts(drawing.tolerances.join)
+  if not conflicts.is_empty() { return :impossible(conflicts) }
+
+  fold(sheet, drawing.tolerances, edit report, tell) catch failure {
+    match failure {
+      Torn(_) => :undecided(:imprecise(sheet.spot_at(least_balanced(sheet.mesh))))
+      TooFine(fine) => :undecided(:too_fine(sheet.spot_at(fine.vertex)))
+      Canceled(_) => :undecided(:canceled)
+    }
+  }
+}
+
+fn fold(
+  sheet: Sheet,
+  tolerances: Tolerances,
+  edit report: Report,
+  tell: fn(Progress) fails Canceled,
+) -> Verdict {
+  layout = Layout(sheet.mesh, sheet.faces, tolerances, tell)
+  report.resolution = layout.resolution * sheet.frame.size
+  report.panels = layout.leaves.map(leaf => Panel {
+    face: leaf.face,
+    corners: sheet.places(leaf.rim),
+    folded: leaf.corners.map(corner => sheet.frame.outward(corner)),
+    is_face_up: leaf.is_face_up,
+  })
+
+  puzzle = puzzle_of(layout, tell)
+  match take solve(puzzle, tell) {
+    :order(order) => :folds(Stacking { bottom_up: bottom_up(layout.leaves.size, order), order })
+    :conflict(panels) => {
+      spot = sheet.spot_of_panels(layout, narrow(puzzle, panels, tell))
+      :impossible([Conflict { flaw: :layers_collide, spot }])
+    }
+  }
+}
+
+fn bottom_up(panel_count: Size, order: [Above]) -> List<Int> {
+  lies_on = Graph.from_edges(panel_count, order.map(pair => (pair.upper, pair.lower)))
+    else panic("an order is of the panels")
+  sorted = lies_on.reverse_toposort() catch _ { return [] }
+  sorted.map(panel => Int(panel))
+}

@@ -12,8 +12,8 @@ import /progress { Canceled, Progress }
 // A panel's vertices, and where they are once it's folded.
 pub data Leaf { face: Int, rim: List<Int>, corners: List<Point>, is_face_up: Bool }
 
-// A joint between two panels, and where it is once it's folded. A seam has no fold.
-pub data Hinge { left: Int, right: Int, line: Segment, fold: Fold?, vertex: Int }
+// A joint between two panels, and where it is once it's folded. A seam has no fold and no edge.
+pub data Hinge { left: Int, right: Int, line: Segment, fold: Fold?, edge: Int?, vertex: Int }
 
 // Folded edges that are within `resolution` of each other count as lying on each other.
 pub data Layout { leaves: List<Leaf>, hinges: List<Hinge>, resolution: F64 }
@@ -49,7 +49,14 @@ pub fn Layout.new(
   hinges = panels.joints.map(joint => {
     placement = placements[leaves[joint.left].face]
     line = segment(placement.move(mesh.points[joint.from]), placement.move(mesh.points[joint.to]))
-    Hinge { left: joint.left, right: joint.right, line, fold: joint.fold, vertex: joint.from }
+    Hinge {
+      left: joint.left,
+      right: joint.right,
+      line,
+      fold: joint.fold,
+      edge: joint.edge,
+      vertex: joint.from,
+    }
   })
 
   thinnest = leaves.min_by(leaf => thickness(leaf.corners)) else panic("a sheet has a panel")

@@ -44,6 +44,16 @@ pub fn vertex_flaw(mesh: Mesh, vertex: Int, tolerance: F64) -> Flaw? {
   if can_fold(wedges, true, slack) { none } else { :trapped_wedge }
 }
 
+// Returns the vertex inside the sheet whose angles are the furthest off. There has to be one.
+pub fn least_balanced(mesh: Mesh) -> Int {
+  inner = List.filled_by(mesh.points.size, vertex => vertex).filter(vertex => {
+    fan = mesh.fans[vertex]
+    not fan.is_empty() and fan.all(edge => mesh.edges[edge].fold is not none)
+  })
+
+  inner.max_by(vertex => imbalance(wedges_at(mesh, vertex))) else panic("no vertex is inside")
+}
+
 fn leaves_along_outline(mesh: Mesh, edge: Int, vertex: Int) -> Bool {
   mesh.edges[edge].fold is none and mesh.edges[edge].from == vertex
 }

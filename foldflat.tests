@@ -1,0 +1,110 @@
+import math { tau }
+import ./paper/plane { encloses, point }
+import ./tests/patterns { Pattern, map, mountain, on_square, star, strip, valley }
+
+fn Pattern.report(self) -> Report { check(@outline, @creases, default_tolerances(), _ => true) }
+
+fn Pattern.conflicts(self) -> List<Conflict> {
+  if @report().verdict is :impossible(conflicts) { conflicts } else { [] }
+}
+
+test "a bare sheet folds" {
+  report = on_square([]).report()
+  expect report.verdict == :folds(Stacking { order: [], bottom_up: [0] })
+  expect report.faces == [Face { corners: on_square([]).outline }]
+}
+
+test "a letter folds with its flaps on top, in the designer's units" {
+  report = strip([2, 4, 3]).spelled("VV").report()
+  :folds(stacking) = report.verdict else panic("it should fold")
+  expect report.panels.map(panel => panel.is_face_up) == [false, true, false]
+  expect stacking.order.size == 3 and stacking.bottom_up[0] == 1
+  expect report.panels[0].corners[0] == point(0, 0)
+  expect report.panels[0].folded[0].distance(point(4, 0)) < 1e-12
+  expect (report.resolution - 9e-5).abs() < 1e-12
+}
+
+test "each vertex that fails is reported with its creases and faces" {
+  conflicts = map(3, 2).spelled("MMMMMMM").conflicts()
+  expect conflicts.map(conflict => (conflict.flaw, conflict.spot.at, conflict.spot.creases)) == [
+    (:unbalanced_folds, point(1, 1), [0, 2, 4, 5]),
+    (:unbalanced_folds, point(2, 1), [1, 3, 5, 6]),
+  ]
+
+  expect conflicts.all(conflict => conflict.spot.faces.size == 4)
+}
+
+test "two flaps that are too long for the panel between them collide" {
+  pattern = strip([1, 5, 3, 2, 3, 7]).spelled("MMVVM")
+  [conflict] = pattern.conflicts() else panic("there should be one conflict")
+  expect conflict.flaw == :layers_collide and conflict.spot.creases == [2, 3]
+  expect conflict.spot.at.distance(point(10, 0.5)) < 1e-12
+
+  faces = pattern.report().faces
+  middles = [point(7.5, 0.5), point(10, 0.5), point(12.5, 0.5)]
+  expect conflict.spot.faces.size == 3
+  expect middles.all(at => conflict.spot.faces.any(face => encloses(faces[face].corners, at)))
+}
+
+test "a crease that stops short is joined, or else flagged beside the conflict" {
+  joined = on_square([valley(0.5, 0, 0.5, 0.999995)]).report()
+  expect joined.verdict is :folds(_) and joined.notices.map(notice => notice.kind) == [:joined]
+
+  flagged = on_square([valley(0.5, 0, 0.5, 0.9995)]).report()
+  expect flagged.verdict is :impossible([conflict]) and conflict.flaw == :odd_creases
+  expect flagged.notices.map(notice => (notice.kind, notice.at))
+    == [(:near_miss, point(0.5, 0.9995))]
+}
+
+test "a curve of many short creases passes at each vertex, but isn't said to fold" {
+  circle = List.filled_by(1001, at => {
+    angle = tau * F64(at) / 1000.0
+    point(0.5, 0.5) + point(angle.cos(), angle.sin()) * 0.25
+  })
+
+  creases =
+    List.filled_by(1000, at => Crease { from: circle[at], to: circle[at + 1], fold: :valley })
+  expect on_square(creases).report().verdict is :undecided(:imprecise(_))
+}
+
+test "a sliver that's lost in the drawing's errors is undecided, and pointed out" {
+  var pattern = star([0, 90, 180, 270]).spelled("MMMV")
+  pattern.creases[0].to.y += 2e-5
+  pattern.creases.push(valley(0.9998, 1, 1, 0.9998))
+  expect pattern.report().verdict is :undecided(:too_fine(spot))
+    and spot.at.distance(point(1, 1)) < 1e-3
+}
+
+test "a check that's canceled at any call is undecided, unless it's already impossible" {
+  pattern = each(strip(List.filled(24, 1.0)), strip([3, 2, 3]))
+  var calls = List<Progress>()
+  whole = check(pattern.outline, pattern.creases, default_tolerances(), progress => {
+    calls.push(progress)
+    true
+  })
+
+  expect calls.any(progress => progress.stage == :searching)
+  expect calls.all(progress => 0 <= progress.done <= progress.total)
+  expect calls.map(progress => Int(progress.stage)).is_sorted()
+  for last, progress in calls {
+    var count = 0
+    report = check(pattern.outline, pattern.creases, default_tolerances(), _ => {
+      count += 1
+      count <= last
+    })
+
+    expect count == last + 1
+    expect report.verdict
+      == if progress.stage == :narrowing { whole.verdict } else { :undecided(:canceled) }
+  }
+}
+
+test "a drawing that isn't a pattern is refused, with a reason" {
+  creases = [mountain(0, 0.5, 1, 0.5), valley(0, 0.5, 1, 0.5)]
+  _ = on_square(creases).report() catch problem {
+    expect explain(problem) == "mountain 0 lies on valley 1 at (0.5, 0.5)"
+    return
+  }
+
+  panic("it should be refused")
+}

@@ -1,0 +1,53 @@
+// What a check tells the application. Places are in its own coordinates. A crease is an index into
+// the list that it passed, and a face or a panel is an index into the report's own lists.
+
+import /layers/puzzle { Above }
+import /paper/notices { Notice }
+import /paper/plane { Point }
+import /paper/vertices { Flaw }
+
+pub data Report {
+  verdict: Verdict,
+  // Where lines were joined, almost meet or were left out. Show these whatever the verdict is.
+  notices: List<Notice>,
+  // This and `notices` are empty if the check was canceled while it was joining lines.
+  faces: List<Face>,
+  // The folded shape. It's empty if the check ended before the faces were folded.
+  panels: List<Panel>,
+  // Folded edges within about this distance count as lying on each other. It's 0 with no panels.
+  resolution: F64,
+}
+
+pub type Verdict = folds(Stacking) | impossible(List<Conflict>) | undecided(Doubt)
+
+pub data Face { corners: List<Point> }
+
+// A convex part of a face. A face that's convex is one panel.
+pub data Panel {
+  face: Int,
+  // Its corners on the sheet, and the same corners in the folded shape.
+  corners: List<Point>,
+  folded: List<Point>,
+  is_face_up: Bool,
+}
+
+pub data Stacking {
+  // Each pair of panels that overlap, once.
+  order: List<Above>,
+  // All the panels, in an order to paint them in. It's empty if some lie in a ring, as in a twist.
+  bottom_up: List<Int>,
+}
+
+// A place on the sheet, with the creases and the faces that are involved there.
+pub data Spot { at: Point, creases: List<Int>, faces: List<Int> }
+
+pub data Conflict { flaw: Flaw, spot: Spot }
+
+pub type Doubt =
+  // The callback asked to stop.
+  | canceled
+  // Each vertex is within the tolerance, but their errors add up to pull the folded faces apart.
+  // The spot is the vertex whose angles are the furthest off.
+  | imprecise(Spot)
+  // The paper here is too narrow to be told from the errors in the drawing.
+  | too_fine(Spot)
