@@ -1,0 +1,88 @@
+// A small caller, which checks a few patterns on a 150 mm square and prints what it's told.
+#include <chrono>
+#include <iostream>
+#include <vector>
+
+#include "foldflat.hpp"
+
+using foldflat::items, foldflat::mountain, foldflat::valley;
+
+namespace {
+
+std::ostream& operator<<(std::ostream& out, foldflat::Point at) {
+  return out << "(" << at.x << ", " << at.y << ")";
+}
+
+std::ostream& operator<<(std::ostream& out, const foldflat_IntList& list) {
+  for (auto index : items(list)) out << " " << index;
+  return out;
+}
+
+std::ostream& operator<<(std::ostream& out, const foldflat_Spot& spot) {
+  return out << "at " << spot.at << ", creases" << spot.creases << ", faces" << spot.faces;
+}
+
+const char* describe_notice(foldflat_NoticeKind kind) {
+  switch (kind) {
+    case foldflat_NoticeKind_joined: return "lines were joined";
+    case foldflat_NoticeKind_near_miss: return "lines almost meet";
+    case foldflat_NoticeKind_doubled: return "creases lie on each other";
+    default: return "part of a crease was left out";
+  }
+}
+
+const char* describe_flaw(foldflat_Flaw flaw) {
+  switch (flaw) {
+    case foldflat_Flaw_odd_creases: return "an odd number of creases";
+    case foldflat_Flaw_unbalanced_angles: return "the angles don't balance";
+    case foldflat_Flaw_unbalanced_folds: return "mountains and valleys don't differ by two";
+    case foldflat_Flaw_trapped_wedge: return "a narrow wedge is trapped";
+    default: return "the layers collide";
+  }
+}
+
+void show(const char* title, const std::vector<foldflat::Crease>& creases) {
+  const std::vector<foldflat::Point> square = {{0, 0}, {150, 0}, {150, 150}, {0, 150}};
+
+  // An application would move its progress bar here, and look at its Cancel button.
+  auto deadline = std::chrono::steady_clock::now() + std::chrono::seconds(30);
+  auto keep_going = [&](const foldflat::Progress&) {
+    return std::chrono::steady_clock::now() < deadline;
+  };
+  auto report = foldflat::check(square, creases, {.keep_going = keep_going});
+
+  std::cout << title << "\n";
+  for (auto& notice : items(report.notices)) {
+    std::cout << "  note: " << describe_notice(notice.kind) << " at " << notice.at << ", creases"
+              << notice.creases << ", gap " << notice.gap << "\n";
+  }
+
+  if (auto* stacking = report.stacking()) {
+    std::cout << "  folds flat, with " << report.faces.size << " faces\n";
+    for (auto index : items(stacking->bottom_up)) {
+      auto& panel = items(report.panels)[index];
+      std::cout << "  face " << panel.face << (panel.is_face_up ? ", front up:" : ", back up:");
+      for (auto corner : items(panel.folded)) std::cout << " " << corner;
+      std::cout << "\n";
+    }
+  } else if (auto* conflicts = report.conflicts()) {
+    for (auto& conflict : items(*conflicts)) {
+      std::cout << "  impossible: " << describe_flaw(conflict.flaw) << " " << conflict.spot << "\n";
+    }
+  } else if (report.doubt()->kind == foldflat_Doubt_imprecise) {
+    std::cout << "  undecided: the angles are too rough " << report.doubt()->imprecise << "\n";
+  } else if (report.doubt()->kind == foldflat_Doubt_too_fine) {
+    std::cout << "  undecided: the detail is too fine " << report.doubt()->too_fine << "\n";
+  } else {
+    std::cout << "  undecided: canceled\n";
+  }
+}
+
+}  // namespace
+
+int main() {
+  show("In quarters, listed from the bottom up",
+       {valley({75, 0}, {75, 150}), valley({0, 75}, {75, 75}), mountain({75, 75}, {150, 75})});
+  show("Two long flaps on a narrow middle", {valley({60, 0}, {60, 150}), valley({90, 0}, {90, 150})});
+  show("A crease that stops short", {mountain({75, 0}, {75, 149.9})});
+}

@@ -1,0 +1,11 @@
+In quarters, listed from the bottom up
+  folds flat, with 4 faces
+  face 0, front up: (0, 0) (75, 0) (75, 75) (0, 75)
+  face 1, back up: (75, 0) (0, 0) (0, 75) (75, 75)
+  face 2, front up: (0, 75) (0, 0) (75, 0) (75, 75)
+  face 3, back up: (75, 0) (0, 0) (0, 75) (75, 75)
+Two long flaps on a narrow middle
+  impossible: the layers collide at (75, 75), creases 0 1, faces 0 1 2
+A crease that stops short
+  note: lines almost meet at (75, 149.9), creases 0, gap 0.1
+  impossible: an odd number of creases at (75, 149.9), creases 0, faces 0

@@ -1,0 +1,96 @@
+// Tests the library as a C++ application sees it. The geometry has its own tests, in Stet.
+#include <cmath>
+#include <future>
+
+#include "patterns.hpp"
+
+using foldflat::items, foldflat::Progress;
+
+template <class Error, class Action>
+bool throws(Action action) {
+  try {
+    action();
+  } catch (const Error&) {
+    return true;
+  }
+  return false;
+}
+
+void returns_the_folded_shape_and_its_order() {
+  Pattern pattern(3, 1);
+  pattern.add({2, 0}, {2, 1}, true);
+  auto report = pattern.check();
+  EXPECT(report.stacking() && !report.conflicts() && !report.doubt());
+  EXPECT(report.stacking()->order.size == 1);
+
+  auto& flap = items(report.panels)[items(report.stacking()->order)[0].upper];
+  EXPECT(!flap.is_face_up && flap.folded.size == 4);
+  for (std::size_t at = 0; at < 4; at++) {
+    EXPECT(std::abs(items(flap.folded)[at].x - (4 - items(flap.corners)[at].x)) < 1e-12);
+  }
+}
+
+void refuses_a_bad_drawing() {
+  Pattern pattern(1, 1);
+  pattern.add({0, 0}, {NAN, 1}, true);
+  try {
+    pattern.check();
+    EXPECT(false);
+  } catch (const foldflat::BadPattern& error) {
+    EXPECT(error.reason.kind == foldflat_BadPattern_bad_crease && error.reason.bad_crease == 0);
+    EXPECT(std::string(error.what()).starts_with("crease 0"));
+  }
+
+  EXPECT(throws<foldflat::BadPattern>([] { foldflat::check({}, {}); }));
+  pattern.creases[0] = {{0, 0}, {1, 1}, 7};
+  EXPECT(throws<std::logic_error>([&] { pattern.check(); }));
+}
+
+void takes_the_callers_tolerances() {
+  Pattern pattern(1, 1);
+  pattern.add({0.5, 0}, {0.5, 0.9995}, true);
+  EXPECT(pattern.check().conflicts());
+  EXPECT(pattern.check({.tolerances = {.join = 1e-3, .flag = 1e-2}}).stacking());
+}
+
+void is_undecided_when_canceled() {
+  int searches = 0;
+  auto report = miura(8, 0).check({.keep_going = [&](const Progress& progress) {
+    return progress.stage != foldflat_Stage_searching || ++searches < 3;
+  }});
+  EXPECT(searches == 3 && report.doubt() && report.doubt()->kind == foldflat_Doubt_canceled);
+  EXPECT(report.panels.size == 64);
+}
+
+void passes_on_an_exception_from_the_callback() {
+  struct Closed {};
+  EXPECT(throws<Closed>([] {
+    miura(8, 0).check({.keep_going = [](const Progress&) -> bool { throw Closed{}; }});
+  }));
+}
+
+void carries_on_after_running_out_of_memory() {
+  EXPECT(throws<std::bad_alloc>([] { miura(16, 0).check({.memory_limit = 1 << 20}); }));
+  EXPECT(miura(16, 0).check().stacking());
+}
+
+void checks_on_several_threads_at_once() {
+  std::vector<std::future<foldflat::Report>> checks;
+  for (int size = 10; size < 14; size++) {
+    checks.push_back(std::async(std::launch::async, [=] { return miura(size, 0).check(); }));
+  }
+  for (std::size_t size = 10; size < 14; size++) {
+    auto report = checks[size - 10].get();
+    EXPECT(report.stacking() && report.stacking()->bottom_up.size == size * size);
+  }
+}
+
+int main() {
+  returns_the_folded_shape_and_its_order();
+  refuses_a_bad_drawing();
+  takes_the_callers_tolerances();
+  is_undecided_when_canceled();
+  passes_on_an_exception_from_the_callback();
+  carries_on_after_running_out_of_memory();
+  checks_on_several_threads_at_once();
+}
