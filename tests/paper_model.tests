@@ -1,0 +1,135 @@
+// A plain model of real paper, to judge the library's answers by. It knows nothing of the library's
+// rules. It looks at cross-sections of a folded shape, and asks whether the paper's lines would
+// cross.
+
+import /paper/drawing { Crease }
+import /paper/plane { Point, Segment, area, encloses, point, segment, side_of }
+import /report { Panel }
+import ./patterns { Pattern }
+
+// How far to either side of a line the layers are sampled, for a sheet whose size is about 1 to 10.
+const reach = 1e-6
+
+// Two panels that are attached along a side, which is `line` in the folded shape.
+data Bond { one: Int, other: Int, line: Segment, crease: Crease? }
+
+// The paper at a point of a line: the panels on each side, and which of them are attached there.
+// Each end of an attachment is a panel, and whether that end is on the left.
+data Section { left: List<Int>, right: List<Int>, links: List<((Int, Bool), (Int, Bool))> }
+
+pub type Model { panels: List<Panel>, bonds: List<Bond>, sections: List<Section> }
+
+// Panics if the panels aren't the whole sheet, moved rigidly, and folded at just the creases.
+pub fn Model.new(pattern: Pattern, panels: [Panel]) -> Model {
+  covered = panels.map(panel => area(panel.corners)).sum()
+  require_that((covered - area(pattern.outline).abs()).abs() < reach, "panels cover the sheet")
+
+  var bonds = List<Bond>(), lines = List<Segment>()
+  for one, panel in panels {
+    require_that(is_rigid(panel), "a panel keeps its shape")
+    for side in 0..panel.corners.size {
+      lines.push(side_of(panel.folded, side))
+      for other in 0..one {
+        if bond_at(pattern, panels, one, side, other) is some(bond) { bonds.push(bond) }
+      }
+    }
+  }
+
+  var sections = List<Section>()
+  for line in lines {
+    for place in samples(line, lines) { sections.push_unique(section(panels, bonds, line, place)) }
+  }
+
+  Model { panels, bonds, sections }
+}
+
+fn require_that(holds: Bool, what: Str) {
+  if not holds { panic("it should be that {what}") }
+}
+
+fn is_rigid(panel: Panel) -> Bool {
+  (area(panel.folded) > 0.0) == panel.is_face_up and every a in 0..panel.corners.size, b in 0..a {
+    flat = panel.corners[a].distance(panel.corners[b])
+    (flat - panel.folded[a].distance(panel.folded[b])).abs() < reach
+  }
+}
+
+fn bond_at(pattern: Pattern, panels: [Panel], one: Int, side: Int, other: Int) -> Bond? {
+  (flat, line) = (side_of(panels[one].corners, side), side_of(panels[one].folded, side))
+  from = try panels[other].corners.find(flat.from)
+  to = try panels[other].corners.find(flat.to)
+  tear = panels[other].folded[from].distance(line.from) + panels[other].folded[to].distance(line.to)
+  require_that(tear < reach, "the paper isn't torn")
+
+  crease = pattern.creases.filter(each => each.segment().distance(flat.at(0.5)) < reach).first()
+  is_folded = panels[one].is_face_up != panels[other].is_face_up
+  require_that(is_folded == (crease is not none), "the paper folds at just the creases")
+  Bond { one, other, line, crease }
+}
+
+// A point in each stretch of a line between the places where other lines meet it.
+fn samples(line: Segment, lines: [Segment]) -> List<Point> {
+  var stops: List<F64> = [0.0, 1.0]
+  for other in lines {
+    meetings = [other.from, other.to] + [line.crossing(other)].filter_map(place => place)
+    for place in meetings {
+      if line.distance(place) < reach { stops.push(line.fraction(place)) }
+    }
+  }
+
+  stops.sort_by(stop => stop)
+  List
+    .filled_by(stops.size - 1, at => at)
+    .filter(at => (stops[at + 1] - stops[at]) * line.length() > 1000.0 * reach)
+    .map(at => line.at((stops[at] + stops[at + 1]) / 2.0))
+}
+
+fn section(panels: [Panel], bonds: [Bond], line: Segment, place: Point) -> Section {
+  aside = point(-line.direction().y, line.direction().x) * reach
+  all = List.filled_by(panels.size, panel => panel)
+  left = all.filter(panel => encloses(panels[panel].folded, place + aside))
+  right = all.filter(panel => encloses(panels[panel].folded, place - aside))
+  through = left.filter(panel => right.has(panel)).map(panel => ((panel, true), (panel, false)))
+  joined = bonds
+    .filter(bond => bond.line.distance(place) < reach)
+    .map(bond => ((bond.one, left.has(bond.one)), (bond.other, left.has(bond.other))))
+  Section { left, right, links: through + joined }
+}
+
+// Whether real paper could lie this way.
+pub fn Model.allows(self, is_above: fn(Int, Int) -> Bool) -> Bool {
+  @bonds.all(bond => @folds_as_drawn(bond, is_above))
+    and @sections.all(section => section.is_untangled(is_above))
+}
+
+// A valley has the fronts of its two panels facing each other, so the upper one is face down.
+fn Model.folds_as_drawn(self, bond: Bond, is_above: fn(Int, Int) -> Bool) -> Bool {
+  crease = bond.crease else return true
+  upper = if is_above(bond.one, bond.other) { bond.one } else { bond.other }
+  @panels[upper].is_face_up == (crease.fold == :mountain)
+}
+
+// Put the layers' ends around a circle, down the left side and up the right. Each link is then a
+// chord, and no two may cross.
+fn Section.is_untangled(self, is_above: fn(Int, Int) -> Bool) -> Bool {
+  left = top_down(@left, is_above) else return false
+  right = top_down(@right, is_above) else return false
+  circle = left.map(panel => (panel, true)) + right.reversed().map(panel => (panel, false))
+  chords = @links.map(((one, other)) => {
+    start = circle.find(one) else panic("a link starts at a layer")
+    end = circle.find(other) else panic("a link ends at a layer")
+    (min(start, end), max(start, end))
+  })
+
+  not chords.any(((a, b)) => chords.any(((c, d)) => a < c < b < d))
+}
+
+// Returns none unless the panels are in one order, with no gap and no loop.
+fn top_down(panels: [Int], is_above: fn(Int, Int) -> Bool) -> List<Int>? {
+  pile = panels.sorted_by(panel => panels.count(other => is_above(other, panel)))
+  is_sorted = every low in 0..pile.size, high in 0..low {
+    is_above(pile[high], pile[low]) and not is_above(pile[low], pile[high])
+  }
+
+  if is_sorted { pile } else { none }
+}
