@@ -27,8 +27,7 @@ export fn explain(problem: BadPattern) -> Text { "{problem}" }
 // and needn't be split where they do.
 //
 // `keep_going` is called often, on this thread, so it should be quick. Once it returns false, it
-// isn't called again, and the verdict is `undecided`, unless the pattern was already known to be
-// impossible.
+// isn't called again, and the verdict is `undecided`.
 export fn check(
   outline: [Point],
   creases: [Crease],
@@ -99,11 +98,23 @@ fn fold(
   puzzle = puzzle_of(layout, tell)
   match take solve(puzzle, tell) {
     :order(order) => :folds(Stacking { bottom_up: bottom_up(layout.leaves.size, order), order })
-    :conflict(panels) => {
-      spot = sheet.spot_of_panels(layout, narrow(puzzle, panels, tell))
-      :impossible([Conflict { flaw: :layers_collide, spot }])
+    :conflict(involved) => {
+      panels = narrow(puzzle, involved, tell)
+      spot = sheet.spot_of_panels(layout, panels)
+      if is_deep(layout.coarse_part(panels, tolerances.flag), tell) {
+        :impossible([Conflict { flaw: :layers_collide, spot }])
+      } else {
+        :undecided(:grazing(spot))
+      }
     }
   }
+}
+
+// Reflections magnify a drawing's errors, and not always where it shows. So a collision only makes
+// a pattern impossible if it's still there when its panels are compared coarsely.
+fn is_deep(coarse: Layout, tell: fn(Progress) fails Canceled) -> Bool {
+  puzzle = puzzle_of(coarse, progress => tell(Progress { ..progress, stage: :narrowing }))
+  solve(puzzle, progress => tell(Progress { ..progress, stage: :narrowing })) is :conflict(_)
 }
 
 fn bottom_up(panel_count: Size, order: [Above]) -> List<Int> {

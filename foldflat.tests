@@ -46,6 +46,20 @@ test "two flaps that are too long for the panel between them collide" {
   expect middles.all(at => conflict.spot.faces.any(face => encloses(faces[face].corners, at)))
 }
 
+test "flaps that barely collide are undecided, unless the tolerances are tight" {
+  expect strip([1.00001, 1, 1.00001]).report().verdict is :folds(_)
+  expect strip([1.01, 1, 1.01]).report().verdict is :impossible(_)
+
+  pattern = strip([1.001, 1, 1.001])
+  expect pattern.report().verdict is :undecided(:grazing(spot)) and spot.creases == [0, 1]
+  tight = Tolerances { join: 1e-5, flag: 1e-5 }
+  expect check(pattern.outline, pattern.creases, tight, _ => true).verdict is :impossible(_)
+}
+
+test "long flaps collide across even a sliver" {
+  expect strip([1, 0.0002, 1]).report().verdict is :impossible(_)
+}
+
 test "a crease that stops short is joined, or else flagged beside the conflict" {
   joined = on_square([valley(0.5, 0, 0.5, 0.999995)]).report()
   expect joined.verdict is :folds(_) and joined.notices.map(notice => notice.kind) == [:joined]
@@ -75,7 +89,7 @@ test "a sliver that's lost in the drawing's errors is undecided, and pointed out
     and spot.at.distance(point(1, 1)) < 1e-3
 }
 
-test "a check that's canceled at any call is undecided, unless it's already impossible" {
+test "a check that's canceled at any call is undecided" {
   pattern = each(strip(List.filled(24, 1.0)), strip([3, 2, 3]))
   var calls = List<Progress>()
   whole = check(pattern.outline, pattern.creases, default_tolerances(), progress => {
@@ -83,10 +97,11 @@ test "a check that's canceled at any call is undecided, unless it's already impo
     true
   })
 
+  expect whole.verdict is not :undecided(_)
   expect calls.any(progress => progress.stage == :searching)
   expect calls.all(progress => 0 <= progress.done <= progress.total)
   expect calls.map(progress => Int(progress.stage)).is_sorted()
-  for last, progress in calls {
+  for last in 0..calls.size {
     var count = 0
     report = check(pattern.outline, pattern.creases, default_tolerances(), _ => {
       count += 1
@@ -94,8 +109,7 @@ test "a check that's canceled at any call is undecided, unless it's already impo
     })
 
     expect count == last + 1
-    expect report.verdict
-      == if progress.stage == :narrowing { whole.verdict } else { :undecided(:canceled) }
+    expect report.verdict == :undecided(:canceled)
   }
 }
 

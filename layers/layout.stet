@@ -65,3 +65,20 @@ pub fn Layout.new(
   if finest > coarsest { fail TooFine { vertex: thinnest.rim[0] } }
   Layout { resolution: tolerances.join.clamp(finest, coarsest), leaves, hinges }
 }
+
+// Some of the panels and the hinges between them, numbered afresh. The resolution is as near to
+// `wanted` as their thickness allows.
+pub fn Layout.coarse_part(self, panels: [Int], wanted: F64) -> Layout {
+  numbers = Map.of_pairs(List.filled_by(panels.size, number => (panels[number], number)))
+  hinges = @hinges.filter_map(hinge => {
+    Hinge { ..hinge, left: try numbers.get(hinge.left), right: try numbers.get(hinge.right) }
+  })
+
+  leaves = panels.map(panel => @leaves[panel])
+  var resolution = wanted
+  for leaf in leaves {
+    resolution = min(resolution, thickness(leaf.corners) / thickness_margin)
+  }
+
+  Layout { leaves, hinges, resolution: max(resolution, @resolution) }
+}

@@ -5,11 +5,11 @@ import ./relation { Relation }
 import ./solve { solve }
 import /progress { Canceled, Progress }
 
-// The verdict is known by now, so this only gets so many steps of search. They take a few seconds.
+// A wide conflict is still a true one, so this only gets a few seconds' worth of steps.
 const default_budget = 5_000_000
 
 // `panels` have to be in conflict, and in order. No panel of the result can be left out, unless the
-// budget ran out or the caller canceled, and even then they're in conflict.
+// budget ran out, and even then they're in conflict.
 pub fn narrow(
   puzzle: Puzzle,
   panels: [Int],
@@ -25,11 +25,12 @@ pub fn narrow(
 
     rest = List.filled_by(kept.size, at => at).filter(at => at < start or at >= start + run)
     answer = solve(only(part, rest), _ => {
-      if spent == budget { fail Canceled {} }
       spent += 1
+      if spent > budget { fail Canceled {} }
       tell(Progress { stage: :narrowing, done: spent, total: budget })
-    }) catch Canceled { .. } {
-      return kept
+    }) catch canceled {
+      if spent > budget { return kept }
+      fail canceled
     }
 
     if answer is :conflict(found) {

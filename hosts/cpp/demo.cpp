@@ -73,6 +73,8 @@ void show(const char* title, const std::vector<foldflat::Crease>& creases) {
     std::cout << "  undecided: the angles are too rough " << report.doubt()->imprecise << "\n";
   } else if (report.doubt()->kind == foldflat_Doubt_too_fine) {
     std::cout << "  undecided: the detail is too fine " << report.doubt()->too_fine << "\n";
+  } else if (report.doubt()->kind == foldflat_Doubt_grazing) {
+    std::cout << "  undecided: the layers barely collide " << report.doubt()->grazing << "\n";
   } else {
     std::cout << "  undecided: canceled\n";
   }
