@@ -129,19 +129,28 @@ fn Pattern.moved(self, move: fn(Point) -> Point) -> Pattern {
   Pattern { outline: @outline.map(corner => move(corner)), creases }
 }
 
-// A file with six digits puts each point off by up to a tenth of the tolerance.
-fn turned_and_rounded(place: Point, angle: F64) -> Point {
+fn turned_and_rounded(place: Point, angle: F64, steps: F64) -> Point {
   turned = point(angle.cos(), angle.sin()) * place.x + point(-angle.sin(), angle.cos()) * place.y
-  point((turned.x * 1e5).round(), (turned.y * 1e5).round()) / 1e5
+  point((turned.x * steps).round(), (turned.y * steps).round()) / steps
 }
 
+// That puts each point off by up to a tenth of the tolerance.
 test "it still folds when it's turned, and saved with six digits" (
   seed: u32,
   blank: Blank,
   turn: u8,
 ) {
-  pattern = folded_at_random(blank, seed, 5, true).moved(at => turned_and_rounded(at, F64(turn)))
+  pattern =
+    folded_at_random(blank, seed, 5, true).moved(at => turned_and_rounded(at, F64(turn), 1e5))
   expect report_on(pattern).verdict is :folds(_)
+}
+
+// These were once called impossible, though no point is off by even half the tolerance.
+test "coarser rounding that makes layers graze leaves it undecided" {
+  seed = each(141, 442, 1347)
+  exact = folded_at_random(Blank.all[seed % 4], seed, 7, true)
+  pattern = exact.moved(at => turned_and_rounded(at, F64(seed), 2e4))
+  expect report_on(pattern).verdict is :undecided(:grazing(_))
 }
 
 test "it still folds at any scale, and far from the origin" {
