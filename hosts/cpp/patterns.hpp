@@ -40,7 +40,7 @@ inline Pattern miura(int size, double slant) {
   for (int y = 0; y < size; y++) {
     for (int x = 0; x < size; x++) {
       if (x > 0) pattern.add(at(x, y), at(x, y + 1), x % 2);
-      if (y > 0) pattern.add(at(x, y), at(x + 1, y), (x + y) % 2);
+      if (y > 0) pattern.add(at(x, y), at(x + 1, y), (x + y + 1) % 2);
     }
   }
   return pattern;

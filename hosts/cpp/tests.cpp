@@ -85,6 +85,26 @@ void checks_on_several_threads_at_once() {
   }
 }
 
+void handles_large_patterns() {
+  auto map = miura(32, 0).check();
+  EXPECT(map.stacking() && map.stacking()->order.size == 1024 * 1023 / 2);
+
+  auto tessellation = miura(64, 0.4).check();
+  EXPECT(tessellation.stacking() && tessellation.faces.size == 4096);
+}
+
+void finds_a_small_conflict_in_a_large_pattern() {
+  // A pleat, except that one narrow panel has both of its neighbors folded onto its front.
+  Pattern pattern(1000, 1000);
+  for (int x = 1; x < 500; x++) pattern.add({2.0 * x, 0}, {2.0 * x, 1000}, x % 2 == (x <= 251));
+  for (auto* end : {&pattern.creases[251].from, &pattern.creases[251].to}) end->x -= 1;
+
+  auto report = pattern.check({.tolerances = {.join = 1e-6, .flag = 1e-4}});
+  EXPECT(report.conflicts() && report.conflicts()->size == 1);
+  auto& spot = items(*report.conflicts())[0].spot;
+  EXPECT(spot.faces.size == 3 && spot.creases.size == 2 && items(spot.creases)[0] == 250);
+}
+
 int main() {
   returns_the_folded_shape_and_its_order();
   refuses_a_bad_drawing();
@@ -93,4 +113,6 @@ int main() {
   passes_on_an_exception_from_the_callback();
   carries_on_after_running_out_of_memory();
   checks_on_several_threads_at_once();
+  handles_large_patterns();
+  finds_a_small_conflict_in_a_large_pattern();
 }
