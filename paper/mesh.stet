@@ -17,6 +17,7 @@ pub data Scrap { crease: Int, at: Point, is_on_outline: Bool }
 
 pub data Mesh {
   points: List<Point>,
+  // The outline's come first, in order.
   edges: List<Edge>,
   // The edges at each vertex, counterclockwise. A vertex that's off the sheet has none.
   fans: List<List<Int>>,

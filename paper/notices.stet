@@ -74,18 +74,20 @@ fn near_misses(mesh: Mesh, limit: F64, tell: fn(Progress) fails Canceled) -> Lis
     Bounds.around([mesh.points[edge.from], mesh.points[edge.to]], limit)
   })
 
+  mileposts = Mileposts(mesh)
   var misses = Map<Int, Miss>()
   each_touching_pair(
     bounds,
     done => tell(Progress { stage: :joining, done, total: bounds.size }),
     (a, b) => {
-      // A curved outline has many short sides, which don't miss anything.
-      if mesh.edges[a].fold is none and mesh.edges[b].fold is none { return }
-
       (one, other) = (mesh.edges[a], mesh.edges[b])
       for (vertex, edge) in [(one.from, b), (one.to, b), (other.from, a), (other.to, a)] {
         gap = mesh.segment(edge).distance(mesh.points[vertex])
         if gap > limit or mesh.fans[vertex].has(edge) { continue }
+
+        // A curved outline has many short sides, which are near each other and don't miss anything.
+        is_outline = one.fold is none and other.fold is none
+        if is_outline and mileposts.between(mesh, vertex, edge) <= 2.0 * limit { continue }
 
         edit miss = misses.get_or_insert(vertex, Miss { gap, edges: mesh.fans[vertex] })
         miss.gap = min(miss.gap, gap)
@@ -102,6 +104,30 @@ fn near_misses(mesh: Mesh, limit: F64, tell: fn(Progress) fails Canceled) -> Lis
       creases: mesh.creases_of(miss.edges),
     }
   })
+}
+
+// How far along the outline each of its vertices is.
+data Mileposts { at: Map<Int, F64>, perimeter: F64 }
+
+fn Mileposts.new(mesh: Mesh) -> Mileposts {
+  var at = Map<Int, F64>(), perimeter = 0.0
+  for index, edge in mesh.edges {
+    if edge.fold is not none { break }
+    at[edge.from] = perimeter
+    perimeter += mesh.segment(index).length()
+  }
+
+  Mileposts { at, perimeter }
+}
+
+// The shorter way along the outline from one of its vertices to the nearest point of one of its
+// edges.
+fn Mileposts.between(self, mesh: Mesh, vertex: Int, edge: Int) -> F64 {
+  side = mesh.segment(edge)
+  start = @at.get(vertex) else panic("the vertex is on the outline")
+  corner = @at.get(mesh.edges[edge].from) else panic("the edge is on the outline")
+  end = corner + side.fraction(mesh.points[vertex]).clamp(0.0, 1.0) * side.length()
+  min((end - start).abs(), @perimeter - (end - start).abs())
 }
 
 // Gives a notice for each way that a crease lost some of its length, at the first place that it

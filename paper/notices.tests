@@ -1,7 +1,8 @@
+import math { tau }
 import ./drawing { Crease }
 import ./joining { join_lines }
 import ./plane { point }
-import /tests/patterns { Pattern, mountain, on_square, rectangle, valley }
+import /tests/patterns { Pattern, mountain, on_square, polygon, rectangle, valley }
 
 fn notices_of(pattern: Pattern) -> List<Notice> {
   drawing = pattern.drawing()
@@ -49,6 +50,20 @@ test "three lines that almost cross in one point are reported" {
   notices = notices_of(on_square(creases))
   expect not notices.is_empty()
   expect notices.all(notice => notice.kind == kind and notice.at.distance(point(0.5, 0.5)) < 1e-3)
+}
+
+test "an outline that almost touches itself is flagged, but a finely drawn curve isn't" {
+  slit = polygon([(0, 0), (1, 0), (1, 1), (0.5004, 1), (0.5, 0.5), (0.5, 1), (0, 1)])
+  notices = notices_of(Pattern { outline: slit, creases: [] })
+  expect notices.size == 2
+  expect notices.all(notice => notice.kind == :near_miss and notice.at.y == 1.0)
+
+  circle = List.filled_by(4000, at => {
+    angle = tau * F64(at) / 4000.0
+    point(angle.cos(), angle.sin())
+  })
+
+  expect notices_of(Pattern { outline: circle, creases: [] }) == []
 }
 
 test "each crease that's left out is reported" {
