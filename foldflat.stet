@@ -86,6 +86,13 @@ fn fold(
   edit report: Report,
   tell: fn(Progress) fails Canceled,
 ) -> Verdict {
+  // Neither verdict is given unless a search ran to its end, and had its answer checked.
+  claim if succeeds and result is :folds(stacking) {
+    any solve returned answer { answer is :order(order) and order == stacking.order }
+  }
+
+  claim if succeeds and result is :impossible(_) { solve returned :conflict(_) }
+
   layout = Layout(sheet.mesh, sheet.faces, tolerances, tell)
   report.resolution = layout.resolution * sheet.frame.size
   report.panels = layout.leaves.map(leaf => Panel {
