@@ -5,6 +5,10 @@
   polygon, which needn't be convex. An outline that touches or crosses itself is refused.
 - **Does "folds flat" include getting there?** It's taken to mean that a flat folded state exists,
   for paper with no thickness. Whether fingers can reach that state isn't asked.
+- **Is a pattern impossible if it only fails by a hair?** Rounded coordinates can cause that, so a
+  collision that's no deeper than about `flag` is undecided. Among very thin panels, the limit is an
+  eighth of the thinnest one's width. A failing vertex is always impossible, even if it only fails
+  because of a near miss or a join, and the notice beside it says so.
 
 ## Rules that must always hold
 1. A stacking that I'm given folds every mountain as a mountain, and every valley as a valley.
@@ -13,3 +17,17 @@
 4. If I cancel before the answer is known, I'm told "undecided", and never a guess.
 5. Lines that almost meet are joined or flagged, and I'm told where.
 6. When my pattern is impossible, I'm shown creases and faces that really are in conflict.
+
+## Other rules
+- The largest face stays where it is, front up, and "above" means toward someone who faces it.
+- Parts of creases that are off the sheet or along its outline are left out, with a notice.
+- Creases that lie on each other count as one if they fold the same way, and are refused if not.
+- A crease that ends more than 1,000 sheet sizes away is refused, since it can't be placed precisely.
+- Lines that are so crowded that joining them never settles are refused as `tangled`.
+- Every failing vertex is reported, and the layers aren't searched until all pass.
+- Only one collision of layers is reported, though there may be more. None of its panels can be left
+  out, unless narrowing it down would take more than a few seconds.
+- The pattern is undecided if its folded faces come apart by more than `flag`, or if a panel is less
+  than 32 times as thick as the largest error that shows in the folded shape.
+- A check that's canceled is undecided at any stage, even while a known conflict is being narrowed.
+- Only one stacking is returned, and the same input always gives the same one.
