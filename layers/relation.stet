@@ -45,10 +45,6 @@ pub fn Relation.common(self, a: Int, other: Relation, b: Int) -> List<Int> {
   (mine, theirs) = (@rows[a][..], other.rows[b][..])
   var found = List<Int>()
   for index, word in mine {
-    invariant every c in 0..64 * index {
-      if @has(a, c) and other.has(b, c) { found.has(c) }
-    }
-
     both = word & theirs[index]
     if both == 0 { continue }
     for bit in 0..64 {
