@@ -4,7 +4,7 @@
 import random
 import /paper/drawing { Crease, Fold }
 import /paper/plane { Point, Segment, area, point, segment }
-import ./models { folds, report_on }
+import ./judge { folds, report_on }
 import ./paper_model { Model }
 import ./patterns { Pattern, polygon, rectangle }
 import ./puzzles { permutations }

@@ -1,38 +1,11 @@
 // Well-known patterns, and every way of assigning their creases, judged by the model of real paper.
 
-import /foldflat { check, default_tolerances }
-import /layers/puzzle { above }
 import /paper/drawing { Crease }
 import /paper/plane { point }
-import /report { Report }
+import ./judge { folds, report_on }
 import ./paper_model { Model }
 import ./patterns { Pattern, half_star, map, mountain, on_square, polygon, rectangle, star, strip }
 import ./puzzles { permutations }
-
-pub fn report_on(pattern: Pattern) -> Report {
-  check(pattern.outline, pattern.creases, default_tolerances(), _ => true)
-}
-
-// Returns whether the library says that a pattern folds, and panics if real paper disagrees with
-// its stacking.
-pub fn folds(pattern: Pattern) -> Bool {
-  report = report_on(pattern)
-  match report.verdict {
-    :folds(stacking) => {
-      order = Set.of(stacking.order)
-      model = Model(pattern, report.panels)
-      if not model.allows((a, b) => order.has(above(a, b))) { panic("paper can't lie that way") }
-
-      pile = stacking.bottom_up
-      is_paintable = pile.is_empty()
-        or order.all(pair => pile.find(pair.upper) is some(at) and pile[..at].has(pair.lower))
-      if not is_paintable { panic("bottom_up disagrees with the order") }
-      true
-    }
-    :impossible(_) => false
-    :undecided(_) => panic("an exact pattern should be decided")
-  }
-}
 
 fn assignments(pattern: Pattern) -> List<Pattern> {
   List.filled_by(1 << pattern.creases.size, choice => pattern.assigned(choice))

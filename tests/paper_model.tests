@@ -3,7 +3,7 @@
 // cross.
 
 import /paper/drawing { Crease }
-import /paper/plane { Point, Segment, area, encloses, point, segment, side_of }
+import /paper/plane { Point, Segment, area, distance_to_rim, encloses, point, side_of }
 import /report { Panel }
 import ./patterns { Pattern }
 
@@ -19,7 +19,14 @@ data Section { left: List<Int>, right: List<Int>, links: List<((Int, Bool), (Int
 
 pub type Model { panels: List<Panel>, bonds: List<Bond>, sections: List<Section> }
 
-// Panics if the panels aren't the whole sheet, moved rigidly, and folded at just the creases.
+// What should have been true of a report, and wasn't.
+pub data Untrue { what: Text }
+
+pub fn require_that(holds: Bool, what: Str) {
+  if not holds { fail Untrue { what } }
+}
+
+// Fails if the panels aren't the whole sheet, moved rigidly, and folded at just the creases.
 pub fn Model.new(pattern: Pattern, panels: [Panel]) -> Model {
   covered = panels.map(panel => area(panel.corners)).sum()
   require_that((covered - area(pattern.outline).abs()).abs() < reach, "panels cover the sheet")
@@ -27,6 +34,7 @@ pub fn Model.new(pattern: Pattern, panels: [Panel]) -> Model {
   var bonds = List<Bond>(), lines = List<Segment>()
   for one, panel in panels {
     require_that(is_rigid(panel), "a panel keeps its shape")
+    require_that(not pattern.creases.any(each => cuts_through(each, panel)), "no crease is lost")
     for side in 0..panel.corners.size {
       lines.push(side_of(panel.folded, side))
       for other in 0..one {
@@ -43,8 +51,12 @@ pub fn Model.new(pattern: Pattern, panels: [Panel]) -> Model {
   Model { panels, bonds, sections }
 }
 
-fn require_that(holds: Bool, what: Str) {
-  if not holds { panic("it should be that {what}") }
+// Whether a crease passes through a panel, and so isn't folded there.
+fn cuts_through(crease: Crease, panel: Panel) -> Bool {
+  sides = List.filled_by(panel.corners.size, side => side_of(panel.corners, side))
+  samples(crease.segment(), sides).any(place => {
+    encloses(panel.corners, place) and distance_to_rim(panel.corners, place) > reach
+  })
 }
 
 fn is_rigid(panel: Panel) -> Bool {
@@ -94,6 +106,19 @@ fn section(panels: [Panel], bonds: [Bond], line: Segment, place: Point) -> Secti
     .filter(bond => bond.line.distance(place) < reach)
     .map(bond => ((bond.one, left.has(bond.one)), (bond.other, left.has(bond.other))))
   Section { left, right, links: through + joined }
+}
+
+// Two convex panels overlap unless a side of one of them has all of the other beyond it.
+pub fn Model.overlap(self, a: Int, b: Int) -> Bool {
+  a != b and not is_beyond(@panels[a], @panels[b]) and not is_beyond(@panels[b], @panels[a])
+}
+
+fn is_beyond(panel: Panel, other: Panel) -> Bool {
+  inward = if other.is_face_up { 1.0 } else { -1.0 }
+  any at in 0..other.folded.size {
+    side = side_of(other.folded, at)
+    panel.folded.all(corner => side.side(corner) * inward < reach * side.length())
+  }
 }
 
 // Whether real paper could lie this way.

@@ -1,0 +1,135 @@
+// Judges a whole report by the model of real paper. The tests at the end spoil a good report, to
+// show that the judge would notice.
+
+import /foldflat { check, default_tolerances }
+import /paper/plane { Point, area, encloses, point }
+import /report { Panel, Report, Stacking }
+import ./paper_model { Model, Untrue, require_that }
+import ./patterns { Pattern, mountain, polygon, strip }
+
+pub fn report_on(pattern: Pattern) -> Report {
+  check(pattern.outline, pattern.creases, default_tolerances(), _ => true)
+}
+
+// Returns whether the library says that a pattern folds, and fails if real paper disagrees with its
+// report.
+pub fn folds(pattern: Pattern) -> Bool {
+  report = report_on(pattern)
+  judge(pattern, report)
+  report.verdict is :folds(_)
+}
+
+fn judge(pattern: Pattern, report: Report) {
+  match report.verdict {
+    :folds(stacking) => {
+      judge_faces(report)
+      judge_order(Model(pattern, report.panels), stacking, report.panels.size)
+      judge_bottom_up(stacking, report.panels.size)
+    }
+    :impossible(_) => {}
+    :undecided(_) => fail Untrue { what: "an exact pattern is decided" }
+  }
+}
+
+fn judge_faces(report: Report) {
+  (faces, panels) = (report.faces.map(face => face.corners), report.panels)
+  require_that(
+    panels.all(panel => encloses(faces[panel.face], middle_of(panel.corners))),
+    "a panel is part of its face",
+  )
+
+  largest = faces.map(face => area(face)).max() else panic("a sheet has a face")
+  require_that(
+    panels.any(panel => is_unmoved(panel) and area(faces[panel.face]) > largest - 1e-9),
+    "the largest face stays where it is",
+  )
+}
+
+fn middle_of(corners: [Point]) -> Point {
+  var middle = point(0, 0)
+  for corner in corners { middle += corner / F64(corners.size) }
+  middle
+}
+
+fn is_unmoved(panel: Panel) -> Bool {
+  every at in 0..panel.corners.size { panel.corners[at].distance(panel.folded[at]) < 1e-9 }
+}
+
+fn judge_order(model: Model, stacking: Stacking, size: Int) {
+  order = Set.of(stacking.order.map(pair => (pair.upper, pair.lower)))
+  require_that(model.allows((a, b) => order.has((a, b))), "paper can lie that way")
+  require_that(
+    order.size == stacking.order.size and order.all(((a, b)) => {
+      max(a, b) < size and model.overlap(a, b) and not order.has((b, a))
+    }),
+    "the order only has pairs that overlap, once each",
+  )
+}
+
+fn judge_bottom_up(stacking: Stacking, size: Int) {
+  (pile, all) = (stacking.bottom_up, List.filled_by(size, panel => panel))
+  if has_ring(stacking, all) {
+    require_that(pile.is_empty(), "a ring can't be painted")
+    return
+  }
+
+  require_that(pile.sorted() == all, "each panel is painted once")
+  require_that(
+    stacking.order.all(pair => pile.find(pair.upper) is some(at) and pile[..at].has(pair.lower)),
+    "a panel is painted after those below it",
+  )
+}
+
+// Lifts off the panels that have nothing on them, until all are gone or none can be lifted.
+fn has_ring(stacking: Stacking, panels: [Int]) -> Bool {
+  covered = Set.of(stacking.order.filter(pair => panels.has(pair.upper)).map(pair => pair.lower))
+  left = panels.filter(panel => covered.has(panel))
+  not left.is_empty() and (left.size == panels.size or has_ring(stacking, left))
+}
+
+fn objection(pattern: Pattern, report: Report) -> Text? {
+  judge(pattern, report) catch Untrue { what } { return what }
+  none
+}
+
+// An L with the tip of one arm folded over, so that the other arm overlaps nothing.
+fn ell() -> Pattern {
+  outline = polygon([(0, 0), (6, 0), (6, 2), (2, 2), (2, 6), (0, 6)])
+  Pattern { outline, creases: [mountain(5, 0, 5, 2)] }
+}
+
+fn objection_after(pattern: Pattern, spoil: fn(edit Stacking)) -> Text? {
+  var report = report_on(pattern)
+  if edit report.verdict is :folds(stacking) { spoil(edit stacking) }
+  objection(pattern, report)
+}
+
+test "the judge wants every panel painted, from the bottom up" {
+  expect objection_after(ell(), _ => {}) is none
+  expect objection_after(ell(), (edit it) => it.bottom_up.clear()) == "each panel is painted once"
+  expect objection_after(ell(), (edit it) => _ = it.bottom_up.remove(each(0..3)))
+    == "each panel is painted once"
+  expect objection_after(ell(), (edit it) => it.bottom_up.reverse())
+    == "a panel is painted after those below it"
+}
+
+test "the judge wants just the overlaps ordered, as paper can lie" {
+  expect objection_after(ell(), (edit it) => it.order.clear()) == "paper can lie that way"
+  expect objection_after(ell(), (edit it) => it.order[0] = it.order[0].flipped())
+    == "paper can lie that way"
+
+  surplus = "the order only has pairs that overlap, once each"
+  expect objection_after(ell(), (edit it) => it.order.push(it.order[0])) == surplus
+  expect objection_after(ell(), (edit it) => {
+    var pair = it.order[0]
+    pair.upper = 3 - pair.upper - pair.lower
+    it.order.push(pair)
+  }) == surplus
+}
+
+test "the judge wants every crease folded, and the way it was drawn" {
+  report = report_on(strip([2, 1]))
+  expect objection(strip([1, 1, 1]), report) == "no crease is lost"
+  expect objection(strip([3]), report) == "the paper folds at just the creases"
+  expect objection(strip([2, 1]).spelled("V"), report) == "paper can lie that way"
+}
