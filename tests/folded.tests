@@ -160,6 +160,21 @@ test "it still folds at any scale, and far from the origin" {
   expect report_on(pattern).verdict is :folds(_)
 }
 
+test "a vertex that fails has faces and creases that are in conflict on their own" (
+  seed: u32,
+  blank: Blank,
+) {
+  shape = folded_at_random(blank, seed, 4, true)
+  var rng = random.new(seed)
+  creases = shape.creases.map(crease => Crease { ..crease, fold: Fold.all[rng.below(2)] })
+  pattern = Pattern { ..shape, creases }
+  :impossible(conflicts) = report_on(pattern).verdict else return
+
+  // The folded shape doesn't depend on which creases are mountains.
+  model = Model(pattern, report_on(shape).panels)
+  expect conflicts.all(conflict => not model.can_stack(conflict.spot))
+}
+
 // `folds` tries each stacking on the model, and a pattern with no stacking is tried in every pile.
 test "with any other mountains and valleys, the answer is right" (seed: u32, blank: Blank) {
   shape = folded_at_random(blank, seed, 3, true)

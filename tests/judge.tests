@@ -2,8 +2,9 @@
 // show that the judge would notice.
 
 import /foldflat { check, default_tolerances }
+import /paper/drawing { Crease }
 import /paper/plane { Point, area, encloses, point }
-import /report { Panel, Report, Stacking }
+import /report { Conflict, Panel, Report, Spot, Stacking }
 import ./paper_model { Model, Untrue, require_that }
 import ./patterns { Pattern, mountain, polygon, strip }
 
@@ -26,9 +27,30 @@ fn judge(pattern: Pattern, report: Report) {
       judge_order(Model(pattern, report.panels), stacking, report.panels.size)
       judge_bottom_up(stacking, report.panels.size)
     }
-    :impossible(_) => {}
+    :impossible(conflicts) => {
+      require_that(not conflicts.is_empty(), "an impossible pattern has a conflict")
+      for conflict in conflicts {
+        if conflict.flaw == :layers_collide { judge_collision(pattern, report, conflict.spot) }
+      }
+    }
     :undecided(_) => fail Untrue { what: "an exact pattern is decided" }
   }
+}
+
+fn judge_collision(pattern: Pattern, report: Report, spot: Spot) {
+  judge_faces(report)
+  require_that(not Model(pattern, report.panels).can_stack(spot), "the faces are in conflict")
+
+  rims = spot.faces.map(face => report.faces[face].corners)
+  require_that(rims.any(rim => encloses(rim, spot.at)), "the spot is in one of its faces")
+  require_that(
+    spot.creases.all(crease => rims.count(rim => borders(rim, pattern.creases[crease])) >= 2),
+    "each crease joins two of the faces",
+  )
+}
+
+fn borders(rim: [Point], crease: Crease) -> Bool {
+  rim.count(corner => crease.segment().distance(corner) < 1e-9) >= 2
 }
 
 fn judge_faces(report: Report) {
@@ -132,4 +154,22 @@ test "the judge wants every crease folded, and the way it was drawn" {
   expect objection(strip([1, 1, 1]), report) == "no crease is lost"
   expect objection(strip([3]), report) == "the paper folds at just the creases"
   expect objection(strip([2, 1]).spelled("V"), report) == "paper can lie that way"
+}
+
+test "the judge wants all the faces and creases that a collision needs, and no stray crease" {
+  pattern = strip([1, 5, 3, 2, 3, 7]).spelled("MMVVM")
+  var report = report_on(pattern)
+  expect objection(pattern, report) is none
+
+  :impossible([found]) = copy report.verdict else panic("there should be one conflict")
+  spot = found.spot
+  (spoiled, what) = each(
+    (Spot { ..spot, faces: spot.faces[1..] }, "the faces are in conflict"),
+    (Spot { ..spot, creases: spot.creases[1..] }, "the faces are in conflict"),
+    (Spot { ..spot, creases: spot.creases + [0] }, "each crease joins two of the faces"),
+    (Spot { ..spot, at: point(0.5, 0.5) }, "the spot is in one of its faces"),
+  )
+
+  report.verdict = :impossible([Conflict { flaw: :layers_collide, spot: spoiled }])
+  expect objection(pattern, report) == what
 }

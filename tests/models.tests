@@ -2,6 +2,7 @@
 
 import /paper/drawing { Crease }
 import /paper/plane { point }
+import /report { Spot }
 import ./judge { folds, report_on }
 import ./paper_model { Model }
 import ./patterns { Pattern, half_star, map, mountain, on_square, polygon, rectangle, star, strip }
@@ -83,6 +84,12 @@ test "a square twist folds, with its flaps in a ring" {
   expect report_on(twist).verdict is :folds(stacking) and stacking.bottom_up.is_empty()
 }
 
+test "the model finds a stacking that only a ring allows" {
+  twist = square_twist()
+  (creases, faces) = (List.filled_by(12, crease => crease), List.filled_by(9, face => face))
+  expect Model(twist, report_on(twist).panels).can_stack(Spot { at: point(0, 0), creases, faces })
+}
+
 test "a square twist folds in all 16 ways that its vertices allow" {
   patterns = assignments(square_twist())
   expect patterns.count(pattern => folds(pattern)) == 16
@@ -98,6 +105,7 @@ test "that conflict needs the whole map" {
   pattern = map(5, 2).spelled("VMMVMMMMMMVMM")
   :impossible([conflict]) = report_on(pattern).verdict else panic("it should be impossible")
   expect conflict.spot.faces.size == 10 and conflict.spot.creases.size == 13
+  expect not folds(pattern)  // The model agrees that those faces are in conflict.
 }
 
 test "two vertices that each fold can trap the panel between them" {

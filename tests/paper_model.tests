@@ -4,20 +4,30 @@
 
 import /paper/drawing { Crease }
 import /paper/plane { Point, Segment, area, distance_to_rim, encloses, point, side_of }
-import /report { Panel }
+import /report { Panel, Spot }
 import ./patterns { Pattern }
 
 // How far to either side of a line the layers are sampled, for a sheet whose size is about 1 to 10.
 const reach = 1e-6
 
 // Two panels that are attached along a side, which is `line` in the folded shape.
-data Bond { one: Int, other: Int, line: Segment, crease: Crease? }
+data Bond { one: Int, other: Int, line: Segment, crease: Int? }
+
+// A layer's end at a line: its panel, and whether it's on the left.
+type End = (Int, Bool)
+
+// Paper that joins two ends. It has a crease if it turns back.
+data Link { one: End, other: End, crease: Int? }
 
 // The paper at a point of a line: the panels on each side, and which of them are attached there.
-// Each end of an attachment is a panel, and whether that end is on the left.
-data Section { left: List<Int>, right: List<Int>, links: List<((Int, Bool), (Int, Bool))> }
+data Section { left: List<Int>, right: List<Int>, links: List<Link> }
 
-pub type Model { panels: List<Panel>, bonds: List<Bond>, sections: List<Section> }
+pub type Model {
+  creases: List<Crease>,
+  panels: List<Panel>,
+  bonds: List<Bond>,
+  sections: List<Section>,
+}
 
 // What should have been true of a report, and wasn't.
 pub data Untrue { what: Text }
@@ -48,7 +58,7 @@ pub fn Model.new(pattern: Pattern, panels: [Panel]) -> Model {
     for place in samples(line, lines) { sections.push_unique(section(panels, bonds, line, place)) }
   }
 
-  Model { panels, bonds, sections }
+  Model { creases: pattern.creases, panels, bonds, sections }
 }
 
 // Whether a crease passes through a panel, and so isn't folded there.
@@ -73,7 +83,7 @@ fn bond_at(pattern: Pattern, panels: [Panel], one: Int, side: Int, other: Int) -
   tear = panels[other].folded[from].distance(line.from) + panels[other].folded[to].distance(line.to)
   require_that(tear < reach, "the paper isn't torn")
 
-  crease = pattern.creases.filter(each => each.segment().distance(flat.at(0.5)) < reach).first()
+  crease = pattern.creases.find_where(each => each.segment().distance(flat.at(0.5)) < reach)
   is_folded = panels[one].is_face_up != panels[other].is_face_up
   require_that(is_folded == (crease is not none), "the paper folds at just the creases")
   Bond { one, other, line, crease }
@@ -101,10 +111,15 @@ fn section(panels: [Panel], bonds: [Bond], line: Segment, place: Point) -> Secti
   all = List.filled_by(panels.size, panel => panel)
   left = all.filter(panel => encloses(panels[panel].folded, place + aside))
   right = all.filter(panel => encloses(panels[panel].folded, place - aside))
-  through = left.filter(panel => right.has(panel)).map(panel => ((panel, true), (panel, false)))
-  joined = bonds
-    .filter(bond => bond.line.distance(place) < reach)
-    .map(bond => ((bond.one, left.has(bond.one)), (bond.other, left.has(bond.other))))
+  through = left
+    .filter(panel => right.has(panel))
+    .map(panel => Link { one: (panel, true), other: (panel, false), crease: none })
+  joined = bonds.filter(bond => bond.line.distance(place) < reach).map(bond => Link {
+    one: (bond.one, left.has(bond.one)),
+    other: (bond.other, left.has(bond.other)),
+    crease: bond.crease,
+  })
+
   Section { left, right, links: through + joined }
 }
 
@@ -129,7 +144,7 @@ pub fn Model.allows(self, is_above: fn(Int, Int) -> Bool) -> Bool {
 
 // A valley has the fronts of its two panels facing each other, so the upper one is face down.
 fn Model.folds_as_drawn(self, bond: Bond, is_above: fn(Int, Int) -> Bool) -> Bool {
-  crease = bond.crease else return true
+  crease = @creases[bond.crease else return true]
   upper = if is_above(bond.one, bond.other) { bond.one } else { bond.other }
   @panels[upper].is_face_up == (crease.fold == :mountain)
 }
@@ -140,9 +155,9 @@ fn Section.is_untangled(self, is_above: fn(Int, Int) -> Bool) -> Bool {
   left = top_down(@left, is_above) else return false
   right = top_down(@right, is_above) else return false
   circle = left.map(panel => (panel, true)) + right.reversed().map(panel => (panel, false))
-  chords = @links.map(((one, other)) => {
-    start = circle.find(one) else panic("a link starts at a layer")
-    end = circle.find(other) else panic("a link ends at a layer")
+  chords = @links.map(link => {
+    start = circle.find(link.one) else panic("a link starts at a layer")
+    end = circle.find(link.other) else panic("a link ends at a layer")
     (min(start, end), max(start, end))
   })
 
@@ -158,3 +173,57 @@ fn top_down(panels: [Int], is_above: fn(Int, Int) -> Bool) -> List<Int>? {
 
   if is_sorted { pile } else { none }
 }
+
+// Whether a spot's faces could be stacked on their own, with the paper cut along every crease that
+// the spot doesn't name. This tries every order, including those with rings.
+pub fn Model.can_stack(self, spot: Spot) -> Bool {
+  all = List.filled_by(@panels.size, panel => panel)
+  panels = all.filter(panel => spot.faces.has(@panels[panel].face))
+  var stages = List<Stage>()
+  for late, b in panels {
+    for early, a in panels[..late] {
+      stages.push(Stage { a, b, part: @part(panels[..early + 1] + [b], spot.creases) })
+    }
+  }
+
+  var order = Set<(Int, Int)>()
+  can_finish(stages, edit order)
+}
+
+// A pair to put in order, and a part of the model whose other pairs are all in earlier stages.
+data Stage { a: Int, b: Int, part: Model }
+
+fn can_finish(stages: [Stage], edit order: Set<(Int, Int)>) -> Bool {
+  stage = stages.first() else return true
+  (a, b) = (stage.a, stage.b)
+  choices: List<(Int, Int)> = if stage.part.overlap(a, b) { [(a, b), (b, a)] } else { [(a, b)] }
+  for choice in choices {
+    order.add(choice)
+    is_allowed = stage.part.allows((upper, lower) => order.has((upper, lower)))
+    if is_allowed and can_finish(stages[1..], edit order) { return true }
+    _ = order.swap_remove(choice)
+  }
+
+  false
+}
+
+fn Model.part(self, panels: [Int], creases: [Int]) -> Model {
+  var sections = List<Section>()
+  for whole in @sections {
+    sections.push_unique(Section {
+      left: whole.left.filter(panel => panels.has(panel)),
+      right: whole.right.filter(panel => panels.has(panel)),
+      links: whole.links.filter(link => {
+        panels.has(link.one.0) and panels.has(link.other.0) and is_uncut(link.crease, creases)
+      }),
+    })
+  }
+
+  bonds = @bonds.filter(bond => {
+    panels.has(bond.one) and panels.has(bond.other) and is_uncut(bond.crease, creases)
+  })
+
+  Model { creases: @creases, panels: @panels, bonds, sections }
+}
+
+fn is_uncut(crease: Int?, kept: [Int]) -> Bool { kept.has(crease else return true) }
