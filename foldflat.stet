@@ -118,7 +118,7 @@ fn fold(
 }
 
 // Reflections magnify a drawing's errors, and not always where it shows. So a collision only makes
-// a pattern impossible if it's still there when its panels are compared coarsely.
+// a pattern impossible if it's still there when its faces are compared coarsely.
 fn is_deep(coarse: Layout, tell: fn(Progress) fails Canceled) -> Bool {
   puzzle = puzzle_of(coarse, progress => tell(Progress { ..progress, stage: :narrowing }))
   solve(puzzle, progress => tell(Progress { ..progress, stage: :narrowing })) is :conflict(_)

@@ -1,6 +1,6 @@
 import math { tau }
 import ./paper/plane { encloses, point }
-import ./tests/patterns { Pattern, map, mountain, on_square, star, strip, valley }
+import ./tests/patterns { Pattern, map, mountain, on_square, polygon, star, strip, valley }
 
 fn Pattern.report(self) -> Report { check(@outline, @creases, default_tolerances(), _ => true) }
 
@@ -54,6 +54,16 @@ test "flaps that barely collide are undecided, unless the tolerances are tight" 
   expect pattern.report().verdict is :undecided(:grazing(spot)) and spot.creases == [0, 1]
   tight = Tolerances { join: 1e-5, flag: 1e-5 }
   expect check(pattern.outline, pattern.creases, tight, _ => true).verdict is :impossible(_)
+}
+
+// The arm is folded along the base, and meets the base's other half just where two panels of that
+// face are joined. This was once taken for a graze.
+test "a collision along a seam is as deep as one beside it" {
+  x = each(3.9, 3.9995, 4.0, 4.0005, 4.1)
+  outline = polygon([(0, 0), (8, 0), (8, 8), (6, 8), (6, 2), (2, 2), (2, 8), (0, 8)])
+  tolerances = each(default_tolerances(), Tolerances { join: 1e-10, flag: 1e-10 })
+  report = check(outline, [valley(8, 0, 6, 2), valley(x, 0, x, 2)], tolerances, _ => true)
+  expect report.verdict is :impossible([conflict]) and conflict.spot.creases == [0, 1]
 }
 
 test "long flaps collide across even a sliver" {

@@ -33,9 +33,7 @@ pub fn Sheet.spot_at(self, vertex: Int) -> Spot {
 // The spot is in the smallest of the panels, and has the creases that join them to each other.
 pub fn Sheet.spot_of_panels(self, layout: Layout, panels: [Int]) -> Spot {
   involved = Set.of(panels)
-  edges = layout.hinges
-    .filter(hinge => involved.has(hinge.left) and involved.has(hinge.right))
-    .filter_map(hinge => hinge.edge)
+  edges = layout.hinges.filter(hinge => hinge.is_between(involved)).filter_map(hinge => hinge.edge)
 
   leaves = panels.map(panel => layout.leaves[panel])
   smallest = leaves.min_by(leaf => area(leaf.corners).abs()) else panic("a conflict has panels")

@@ -15,6 +15,8 @@ pub data Leaf { face: Int, rim: List<Int>, corners: List<Point>, is_face_up: Boo
 // A joint between two panels, and where it is once it's folded. A seam has no fold and no edge.
 pub data Hinge { left: Int, right: Int, line: Segment, fold: Fold?, edge: Int?, vertex: Int }
 
+pub fn Hinge.is_between(self, panels: Set<Int>) -> Bool { panels.has(@left) and panels.has(@right) }
+
 // Folded edges that are within `resolution` of each other count as lying on each other.
 pub data Layout { leaves: List<Leaf>, hinges: List<Hinge>, resolution: F64 }
 
@@ -66,18 +68,26 @@ pub fn Layout.new(
   Layout { resolution: tolerances.join.clamp(finest, coarsest), leaves, hinges }
 }
 
-// Some of the panels and the hinges between them, numbered afresh. The resolution is as near to
-// `wanted` as their thickness allows.
+// The faces that some panels belong to, and the creases between those panels, numbered afresh. The
+// faces are kept whole, since a fold that runs along a seam is stopped by the paper on both sides.
+// The resolution is as near to `wanted` as the given panels' thickness allows.
 pub fn Layout.coarse_part(self, panels: [Int], wanted: F64) -> Layout {
-  numbers = Map.of_pairs(List.filled_by(panels.size, number => (panels[number], number)))
+  (involved, faces) = (Set.of(panels), Set.of(panels.map(panel => @leaves[panel].face)))
+  var leaves = List<Leaf>(), numbers = Map<Int, Int>()
+  for panel, leaf in @leaves {
+    if not faces.has(leaf.face) { continue }
+    numbers[panel] = leaves.size
+    leaves.push(leaf)
+  }
+
   hinges = @hinges.filter_map(hinge => {
+    if hinge.fold is not none and not hinge.is_between(involved) { return none }
     Hinge { ..hinge, left: try numbers.get(hinge.left), right: try numbers.get(hinge.right) }
   })
 
-  leaves = panels.map(panel => @leaves[panel])
   var resolution = wanted
-  for leaf in leaves {
-    resolution = min(resolution, thickness(leaf.corners) / thickness_margin)
+  for panel in panels {
+    resolution = min(resolution, thickness(@leaves[panel].corners) / thickness_margin)
   }
 
   Layout { leaves, hinges, resolution: max(resolution, @resolution) }

@@ -14,13 +14,15 @@ data Corner { flat: Point, now: Point }
 
 data Paper { pieces: List<List<Corner>>, pattern: Pattern }
 
-type Blank = square | ell | fork | cross
+pub type Blank = square | ell | fork | cross
 
 fn Paper.new(blank: Blank) -> Paper {
   (outline, parts) = blank.cut_out()
   pieces = parts.map(part => part.map(corner => Corner { flat: corner, now: corner }))
   Paper { pieces, pattern: Pattern { outline, creases: [] } }
 }
+
+pub fn Blank.outline(self) -> List<Point> { @cut_out().0 }
 
 // The outline, and rectangles that cover it.
 fn Blank.cut_out(self) -> (List<Point>, List<List<Point>>) {
