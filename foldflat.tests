@@ -1,6 +1,8 @@
 import math { tau }
 import ./paper/plane { encloses, point }
-import ./tests/patterns { Pattern, map, mountain, on_square, polygon, star, strip, valley }
+import ./tests/patterns {
+  Pattern, map, mountain, on_square, polygon, rectangle, star, strip, valley,
+}
 
 fn Pattern.report(self) -> Report { check(@outline, @creases, default_tolerances(), _ => true) }
 
@@ -121,6 +123,31 @@ test "a check that's canceled at any call is undecided" {
     expect count == last + 1
     expect report.verdict == :undecided(:canceled)
   }
+}
+
+// The last two end just past the first, and are still within `join` of each other where they cross
+// it. The mountain was once said to lie on the valley.
+test "creases that only share an end don't lie on each other" {
+  second = each(mountain(92.42, 10.98, 84.65, 10.98), valley(92.42, 10.98, 84.65, 10.98))
+  creases = [valley(87.87, 0, 150, 150), second, valley(92.42, 10.98, 86.93, 16.48)]
+  [notice] = Pattern { outline: rectangle(150, 150), creases }.report().notices
+    else panic("there should be one notice")
+  expect notice.kind == :joined and notice.creases == [0, 1, 2]
+  expect notice.at.distance(point(92.418, 10.98)) < 1e-4 and (notice.gap - 0.0021).abs() < 1e-4
+}
+
+test "they aren't moved farther than `flag` to part them" {
+  creases = [valley(0.5, 0, 0.5, 1), mountain(0.50002, 0.5, 0, 0.5), valley(0.50002, 0.5, 0, 0.6)]
+  expect check(rectangle(1, 1), creases, Tolerances { flag: 3e-5 }, _ => true) succeeds
+  expect check(rectangle(1, 1), creases, Tolerances { flag: 1e-5 }, _ => true) fails :tangled(_)
+}
+
+test "a sharp corner doesn't touch itself where a crease cuts off its very tip" {
+  outline = polygon([(0, 0), (150, 0), (0, 60)])
+  report = Pattern { outline, creases: [valley(149.997, -1, 149.997, 1)] }.report()
+  expect report.notices.any(notice => {
+    notice.kind == :joined and notice.at.distance(point(150, 0)) < 0.004
+  })
 }
 
 test "a drawing that isn't a pattern is refused, with a reason" {

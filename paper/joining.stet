@@ -1,11 +1,18 @@
 // Finds where the drawn lines meet, and makes the lines that almost meet pass through one vertex.
 
-import ./drawing { BadPattern, Drawing }
+import ./drawing { BadPattern, Drawing, Tolerances }
 import ./plane { Bounds, Point, Segment, each_touching_pair, segment, side_of }
 import /progress { Canceled, Progress }
 
 // A side of the outline or a crease, and the vertices that it passes through, from start to end.
 pub data Line { drawn: Segment, crease: Int?, path: List<Int> }
+
+// Whether two lines keep the same distance apart, to within a few tolerances, for the whole length
+// of the shorter one. If they don't, then joining can't make it true that one lies on the other.
+pub fn are_parallel(one: Segment, other: Segment, tolerance: F64) -> Bool {
+  (one.to - one.from).cross(other.to - other.from).abs()
+    <= 4.0 * tolerance * max(one.length(), other.length())
+}
 
 // Lines that only meet at vertices. The outline's sides come first, in order.
 pub data Network { points: List<Point>, lines: List<Line> }
@@ -36,9 +43,11 @@ pub fn join_lines(drawing: Drawing, tell: fn(Progress) fails Canceled) -> Networ
       (a, b) => round.join(a, b, lines, edit vertices),
     )
 
-    unsettled = round.last_meeting else return Network { points: vertices.points, lines }
+    unsettled = round.last_meeting
+      else close_stubs(round.pieces, edit lines, vertices.points, drawing.tolerances)
+      else return Network { points: vertices.points, lines }
     rounds += 1
-    if round.stops.all(stops => stops.is_empty()) or rounds == max_rounds {
+    if round.is_stuck() or rounds == max_rounds {
       fail BadPattern.tangled(drawing.frame.outward(vertices.points[unsettled]))
     }
 
@@ -146,6 +155,11 @@ fn Round.add_stop(edit self, piece: Int, vertex: Int, lines: [Line]) {
   if not lines[@pieces[piece].line].path.has(vertex) { @stops[piece].push_unique(vertex) }
 }
 
+// Whether pieces met, but only at vertices that their lines already pass through somewhere else.
+fn Round.is_stuck(self) -> Bool {
+  @last_meeting is not none and @stops.all(stops => stops.is_empty())
+}
+
 fn Round.reroute(self, edit lines: [Line], vertices: Vertices) {
   for index, piece in @pieces {
     if @stops[index].is_empty() { continue }
@@ -160,3 +174,67 @@ fn Round.reroute(self, edit lines: [Line], vertices: Vertices) {
     }
   }
 }
+
+// Lines that meet at an angle stay within the tolerance of each other for a little way. A vertex
+// there is joined to both, which leaves them sharing a stub, as if one lay on the other. This makes
+// the two ends of each stub into one vertex, and returns one such vertex if there are any.
+fn close_stubs(
+  pieces: [Piece],
+  edit lines: [Line],
+  points: [Point],
+  tolerances: Tolerances,
+) -> Int? {
+  stubs = find_stubs(pieces, lines, points, tolerances)
+  if stubs.is_empty() { return none }
+
+  var drawn_through = List.filled(points.size, List<Segment>())
+  for line in lines {
+    for vertex in line.path { drawn_through[vertex].push(line.drawn) }
+  }
+
+  var fates = Map<Int, Int>()
+  for (a, b) in stubs {
+    if fates.has(a) or fates.has(b) { continue }  // It's left for the next round.
+
+    // The end that's kept is the one that bends the lines less.
+    drawn = drawn_through[a] + drawn_through[b]
+    kept = if farthest(drawn, points[a]) <= farthest(drawn, points[b]) { a } else { b }
+    (fates[a], fates[b]) = (kept, kept)
+  }
+
+  for edit line in lines {
+    line.path = without_loops(line.path.map(vertex => fates.get(vertex) else vertex))
+  }
+
+  fates.values().last()
+}
+
+fn find_stubs(
+  pieces: [Piece],
+  lines: [Line],
+  points: [Point],
+  tolerances: Tolerances,
+) -> List<(Int, Int)> {
+  longest = min(shallow_reach * tolerances.join, tolerances.flag)
+  short = pieces.filter(piece => points[piece.from].distance(points[piece.to]) <= longest)
+  short.group_by(piece => unordered(piece.from, piece.to)).filter_map((ends, sharing) => {
+    drawn = sharing.map(piece => lines[piece.line].drawn)
+    is_doubled = drawn.all(one => drawn.all(other => are_parallel(one, other, tolerances.join)))
+    if is_doubled { none } else { ends }
+  })
+}
+
+fn farthest(lines: [Segment], place: Point) -> F64 {
+  lines.map(line => line.distance(place)).max() else panic("a vertex is on a line")
+}
+
+fn without_loops(path: [Int]) -> List<Int> {
+  var kept = List<Int>()
+  for vertex in path {
+    if kept.find(vertex) is some(at) { kept.truncate(at + 1) } else { kept.push(vertex) }
+  }
+
+  kept
+}
+
+pub fn unordered(a: Int, b: Int) -> (Int, Int) { (min(a, b), max(a, b)) }

@@ -1,7 +1,7 @@
 // The crease pattern as a graph: the edges that lie on the sheet, once each, between its vertices.
 
 import ./drawing { BadPattern, Clash, Drawing, Fold }
-import ./joining { Network }
+import ./joining { Network, are_parallel, unordered }
 import ./plane { Point, Segment, area, encloses, segment }
 
 // An edge of the outline has no fold and no creases, and has the sheet on its left. Any other lists
@@ -47,7 +47,7 @@ pub fn Mesh.new(drawing: Drawing, network: Network) -> Mesh {
         } else if edge.fold == fold {
           edge.creases.push(crease)
         } else {
-          fail clash(edge.creases[0], crease, fold, drawing.frame.outward(at))
+          fail clash(drawing, edge.creases, crease, drawing.frame.outward(at))
         }
       } else if encloses(corners, at) {
         edge_between[unordered(from, to)] = edges.size
@@ -61,10 +61,15 @@ pub fn Mesh.new(drawing: Drawing, network: Network) -> Mesh {
   Mesh { points: network.points, fans: fans_of(network.points, edges), edges, scraps }
 }
 
-pub fn unordered(a: Int, b: Int) -> (Int, Int) { (min(a, b), max(a, b)) }
+// Says why a crease can't share an edge with others that fold the opposite way. If it isn't
+// parallel to any of them, then it was only joining that put it there.
+fn clash(drawing: Drawing, others: [Int], later: Int, at: Point) -> BadPattern {
+  crease = drawing.creases[later]
+  earlier = others.first_where(other => {
+    are_parallel(drawing.creases[other].segment(), crease.segment(), drawing.tolerances.join)
+  }) else return :tangled(at)
 
-fn clash(earlier: Int, later: Int, later_fold: Fold, at: Point) -> BadPattern {
-  :mountain_on_valley(match later_fold {
+  :mountain_on_valley(match crease.fold {
     :mountain => Clash { mountain: later, valley: earlier, at }
     :valley => Clash { mountain: earlier, valley: later, at }
   })

@@ -7,7 +7,8 @@ import ./plane { Bounds, Point, each_touching_pair, rounding }
 import /progress { Canceled, Progress }
 
 pub type NoticeKind =
-  // Lines that missed each other by up to `join` were made to meet.
+  // Lines that missed each other by up to `join` were made to meet. Where several crowd together,
+  // that can move one farther, and `gap` says how far.
   | joined
   // Lines miss each other by more than `join` and at most `flag`, and were left as they are.
   | near_miss

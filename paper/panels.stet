@@ -6,7 +6,8 @@
 
 import ./drawing { Fold }
 import ./faces { Faces }
-import ./mesh { Mesh, unordered }
+import ./joining { unordered }
+import ./mesh { Mesh }
 import ./plane { Point, distance_to_rim, hull, rounding, segment, side_of }
 import /progress { Canceled, Progress }
 
