@@ -25,8 +25,8 @@
 - A crease that ends more than 1,000 sheet sizes away is refused, since it can't be placed precisely.
 - Lines that meet at an angle don't lie on each other. If joining leaves them sharing a stub, its ends
   are joined too, with a notice, as long as it's no longer than `flag` or 32 times `join`.
-- Lines are refused as `tangled` if they're so crowded that joining them never settles, or leaves a
-  mountain on a valley that was drawn at an angle to it.
+- Lines are refused as `tangled` if they're so crowded that joining them never settles, leaves a
+  mountain on a valley that was drawn at an angle to it, or pinches an outline that's sound by itself.
 - Every failing vertex is reported, and the layers aren't searched until all pass.
 - Only one collision of layers is reported, though there may be more. None of its panels can be left
   out, unless narrowing it down would take more than a few seconds.

@@ -9,7 +9,7 @@ import ./layers/solve { solve }
 import ./paper/drawing { BadPattern, Crease, Drawing, Tolerances }
 import ./paper/faces { Faces }
 import ./paper/joining { join_lines }
-import ./paper/mesh { Mesh }
+import ./paper/mesh { Mesh, check_outline }
 import ./paper/notices { find_notices }
 import ./paper/panels { TooFine }
 import ./paper/plane { Point }
@@ -61,6 +61,7 @@ fn Pace.is_due(edit self, stage: Stage) -> Bool {
 
 // Adds each finding to the report as it's made, so that a check that stops early keeps them.
 fn examine(drawing: Drawing, edit report: Report, tell: fn(Progress) fails Canceled) -> Verdict {
+  check_outline(drawing, tell)
   network = join_lines(drawing, tell)
   mesh = Mesh(drawing, network)
   report.notices = find_notices(drawing, network, mesh, tell)

@@ -86,6 +86,8 @@ pub fn Drawing.new(outline: [Point], creases: [Crease], tolerances: Tolerances) 
   }
 }
 
+pub fn Drawing.without_creases(self) -> Drawing { Drawing { ..self, creases: [] } }
+
 fn frame_around(outline: [Point]) -> Frame fails BadPattern {
   if outline.find_where(corner => not corner.is_finite()) is some(index) { fail :bad_corner(index) }
   if outline.size < 3 { fail :no_sheet }

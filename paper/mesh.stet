@@ -1,8 +1,9 @@
 // The crease pattern as a graph: the edges that lie on the sheet, once each, between its vertices.
 
 import ./drawing { BadPattern, Clash, Drawing, Fold }
-import ./joining { Network, are_parallel, unordered }
+import ./joining { Network, are_parallel, join_lines, unordered }
 import ./plane { Point, Segment, area, encloses, segment }
+import /progress { Canceled, Progress }
 
 // An edge of the outline has no fold and no creases, and has the sheet on its left. Any other lists
 // the drawn creases that it's part of.
@@ -24,8 +25,20 @@ pub data Mesh {
   scraps: List<Scrap>,
 }
 
+// Refuses an outline that isn't a simple polygon. It's joined by itself for this, since a crease
+// can draw two of its sides together that weren't touching.
+pub fn check_outline(drawing: Drawing, tell: fn(Progress) fails Canceled) {
+  _ = border_of(drawing, join_lines(drawing.without_creases(), tell))
+}
+
+// The outline has to have passed `check_outline`, so any fault in it now is put down to the
+// creases.
 pub fn Mesh.new(drawing: Drawing, network: Network) -> Mesh {
-  border = border_of(drawing, network)
+  border = border_of(drawing, network) catch fault {
+    corner = drawing.frame.outward(drawing.outline[0])
+    fail BadPattern.tangled(if fault is :outline_touches_itself(at) { at } else { corner })
+  }
+
   corners = border.map(vertex => network.points[vertex])
   var edges = List<Edge>(), edge_between = Map<(Int, Int), Int>(), scraps = List<Scrap>()
   for at, from in border {

@@ -22,6 +22,13 @@ test "an outline that crosses itself or has no width is refused" {
   expect bare(rectangle(1, 1e-6)) fails BadPattern.no_sheet
 }
 
+test "a crease that's joined to both sides of a narrow slit is to blame, and not the outline" {
+  outline = polygon([(0, 0), (1, 0), (1, 1), (0.50006, 1), (0.5, 0.5), (0.5, 1), (0, 1)])
+  expect refusal(Pattern { outline, creases: [] }) is none
+  expect refusal(Pattern { outline, creases: [valley(0, 0.625, 0.500007, 0.625)] })
+    == :tangled(point(0.500007, 0.625))
+}
+
 test "the edges at a vertex are in counterclockwise order" {
   mesh = on_square([mountain(0, 0, 1, 1), valley(1, 0, 0, 1), valley(0.5, 0.5, 1, 0.5)]).mesh()
   center = mesh.points.find(point(0.5, 0.5)) else panic("the creases meet")

@@ -4,14 +4,15 @@ import /layers/layout { Layout }
 import /paper/drawing { Crease, Drawing, Fold, Tolerances }
 import /paper/faces { Faces }
 import /paper/joining { join_lines }
-import /paper/mesh { Mesh }
-import /paper/plane { Point, point }
+import /paper/mesh { Mesh, check_outline }
+import /paper/plane { Bounds, Point, Segment, point, side_of }
 
 pub data Pattern { outline: List<Point>, creases: List<Crease> }
 
 pub fn Pattern.drawing(self) -> Drawing { Drawing(@outline, @creases, Tolerances {}) }
 
 pub fn Pattern.mesh(self) -> Mesh {
+  check_outline(@drawing(), _ => {})
   Mesh(@drawing(), join_lines(@drawing(), _ => {}))
 }
 
@@ -19,6 +20,18 @@ pub fn Pattern.layout(self) -> Layout {
   mesh = @mesh()
   Layout(mesh, Faces(mesh), Tolerances {}, _ => {})
 }
+
+// The length that the tolerances are fractions of.
+pub fn Pattern.size(self) -> F64 {
+  bounds = Bounds.around(@outline, 0.0)
+  max(bounds.high.x - bounds.low.x, bounds.high.y - bounds.low.y)
+}
+
+pub fn Pattern.sides(self) -> List<Segment> {
+  List.filled_by(@outline.size, side => side_of(@outline, side))
+}
+
+pub fn Pattern.lines(self) -> List<Segment> { @sides() + @creases.map(crease => crease.segment()) }
 
 pub fn polygon(corners: [(F64, F64)]) -> List<Point> { corners.map(((x, y)) => point(x, y)) }
 
