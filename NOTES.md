@@ -24,7 +24,7 @@
 - Creases that lie on each other count as one if they fold the same way, and are refused if not.
 - A crease that ends more than 1,000 sheet sizes away is refused, since it can't be placed precisely.
 - Lines that meet at an angle don't lie on each other. If joining leaves them sharing a stub, its ends
-  are joined too, with a notice, as long as it's no longer than `flag` or 32 times `join`.
+  are joined too, with a notice, if it's at most 32 times `join` and no line moves more than `flag`.
 - Lines are refused as `tangled` if they're so crowded that joining them never settles, leaves a
   mountain on a valley that was drawn at an angle to it, or pinches an outline that's sound by itself.
 - Every failing vertex is reported, and the layers aren't searched until all pass.

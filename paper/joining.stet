@@ -7,6 +7,14 @@ import /progress { Canceled, Progress }
 // A side of the outline or a crease, and the vertices that it passes through, from start to end.
 pub data Line { drawn: Segment, crease: Int?, path: List<Int> }
 
+// How far a line is moved by passing through one of its vertices, if that's at `place`.
+pub fn Line.displacement(self, vertex: Int, place: Point) -> F64 {
+  var gap = @drawn.distance(place)
+  if @path.first() == vertex { gap = max(gap, @drawn.from.distance(place)) }
+  if @path.last() == vertex { gap = max(gap, @drawn.to.distance(place)) }
+  gap
+}
+
 // Whether two lines keep the same distance apart, to within a few tolerances, for the whole length
 // of the shorter one. If they don't, then joining can't make it true that one lies on the other.
 pub fn are_parallel(one: Segment, other: Segment, tolerance: F64) -> Bool {
@@ -177,19 +185,20 @@ fn Round.reroute(self, edit lines: [Line], vertices: Vertices) {
 
 // Lines that meet at an angle stay within the tolerance of each other for a little way. A vertex
 // there is joined to both, which leaves them sharing a stub, as if one lay on the other. This makes
-// the two ends of each stub into one vertex, and returns one such vertex if there are any.
+// the two ends of each stub into one vertex, unless that takes a line farther than `flag` from
+// where it was drawn. It returns one such vertex if there are any.
 fn close_stubs(
   pieces: [Piece],
   edit lines: [Line],
   points: [Point],
   tolerances: Tolerances,
 ) -> Int? {
-  stubs = find_stubs(pieces, lines, points, tolerances)
+  stubs = find_stubs(pieces, lines, points, tolerances.join)
   if stubs.is_empty() { return none }
 
-  var drawn_through = List.filled(points.size, List<Segment>())
-  for line in lines {
-    for vertex in line.path { drawn_through[vertex].push(line.drawn) }
+  var through = List.filled(points.size, List<Int>())
+  for index, line in lines {
+    for vertex in line.path { through[vertex].push(index) }
   }
 
   var fates = Map<Int, Int>()
@@ -197,9 +206,13 @@ fn close_stubs(
     if fates.has(a) or fates.has(b) { continue }  // It's left for the next round.
 
     // The end that's kept is the one that bends the lines less.
-    drawn = drawn_through[a] + drawn_through[b]
+    drawn = (through[a] + through[b]).map(line => lines[line].drawn)
     kept = if farthest(drawn, points[a]) <= farthest(drawn, points[b]) { a } else { b }
-    (fates[a], fates[b]) = (kept, kept)
+    is_near = [a, b].all(end => {
+      through[end].all(line => lines[line].displacement(end, points[kept]) <= tolerances.flag)
+    })
+
+    if is_near { (fates[a], fates[b]) = (kept, kept) }
   }
 
   for edit line in lines {
@@ -209,17 +222,12 @@ fn close_stubs(
   fates.values().last()
 }
 
-fn find_stubs(
-  pieces: [Piece],
-  lines: [Line],
-  points: [Point],
-  tolerances: Tolerances,
-) -> List<(Int, Int)> {
-  longest = min(shallow_reach * tolerances.join, tolerances.flag)
+fn find_stubs(pieces: [Piece], lines: [Line], points: [Point], tolerance: F64) -> List<(Int, Int)> {
+  longest = shallow_reach * tolerance
   short = pieces.filter(piece => points[piece.from].distance(points[piece.to]) <= longest)
   short.group_by(piece => unordered(piece.from, piece.to)).filter_map((ends, sharing) => {
     drawn = sharing.map(piece => lines[piece.line].drawn)
-    is_doubled = drawn.all(one => drawn.all(other => are_parallel(one, other, tolerances.join)))
+    is_doubled = drawn.all(one => drawn.all(other => are_parallel(one, other, tolerance)))
     if is_doubled { none } else { ends }
   })
 }

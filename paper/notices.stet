@@ -1,7 +1,7 @@
 // Tells the designer where her drawing was changed, or may not be what she meant.
 
 import ./drawing { Drawing }
-import ./joining { Line, Network }
+import ./joining { Network }
 import ./mesh { Mesh }
 import ./plane { Bounds, Point, each_touching_pair, rounding }
 import /progress { Canceled, Progress }
@@ -51,20 +51,12 @@ fn joins(network: Network, mesh: Mesh) -> List<Notice> {
       if mesh.fans[vertex].is_empty() { continue }
 
       edit notice = notices[vertex]
-      notice.gap = max(notice.gap, displacement(line, vertex, notice.at))
+      notice.gap = max(notice.gap, line.displacement(vertex, notice.at))
       if line.crease is some(crease) { notice.creases.push(crease) }
     }
   }
 
   notices.filter(notice => notice.gap > rounding)
-}
-
-// How far a line was moved to pass through one of its vertices, which is at `place`.
-fn displacement(line: Line, vertex: Int, place: Point) -> F64 {
-  var gap = line.drawn.distance(place)
-  if line.path.first() == vertex { gap = max(gap, line.drawn.from.distance(place)) }
-  if line.path.last() == vertex { gap = max(gap, line.drawn.to.distance(place)) }
-  gap
 }
 
 data Miss { gap: F64, edges: List<Int> }
