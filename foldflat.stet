@@ -4,7 +4,7 @@ import graph { Graph }
 import ./layers/contacts { puzzle_of }
 import ./layers/layout { Layout, Torn }
 import ./layers/narrow { narrow }
-import ./layers/puzzle { Above }
+import ./layers/puzzle { Above, Puzzle }
 import ./layers/solve { solve }
 import ./paper/drawing { BadPattern, Crease, Drawing, Tolerances }
 import ./paper/faces { Faces }
@@ -34,12 +34,15 @@ export fn check(
   tolerances: Tolerances,
   keep_going: fn(Progress) -> Bool,
 ) -> Report fails BadPattern {
+  // Once she cancels she gets no other verdict, and she never gets that one otherwise.
+  claim (ask failed _) == (succeeds and result.verdict is :undecided(:canceled))
+
   drawing = Drawing(outline, creases, tolerances)
   canceled: Verdict = :undecided(:canceled)
   var report = Report { verdict: canceled, notices: [], faces: [], panels: [], resolution: 0.0 }
   var pace = Pace {}
   verdict = examine(drawing, edit report, progress => {
-    if pace.is_due(progress.stage) and not keep_going(progress) { fail Canceled {} }
+    not pace.is_due(progress.stage) or keep_going(progress)
   }) catch Canceled { .. } {
     canceled
   }
@@ -59,34 +62,51 @@ fn Pace.is_due(edit self, stage: Stage) -> Bool {
   @steps == 0
 }
 
+// The functions below only call `keep_going` through this, since a claim can't see it otherwise.
+fn ask(keep_going: fn(Progress) -> Bool, progress: Progress) fails Canceled {
+  if not keep_going(progress) { fail Canceled {} }
+}
+
 // Adds each finding to the report as it's made, so that a check that stops early keeps them.
-fn examine(drawing: Drawing, edit report: Report, tell: fn(Progress) fails Canceled) -> Verdict {
-  check_outline(drawing, tell)
-  network = join_lines(drawing, tell)
-  mesh = Mesh(drawing, network)
-  report.notices = find_notices(drawing, network, mesh, tell)
+fn examine(drawing: Drawing, edit report: Report, keep_going: fn(Progress) -> Bool) -> Verdict {
+  claim (ask failed _) == fails Canceled
+  claim if succeeds { result is not :undecided(:canceled) }
 
-  sheet = Sheet { frame: drawing.frame, faces: Faces(mesh), mesh }
-  report.faces = sheet.faces.rims.map(rim => Face { corners: sheet.places(rim) })
-
+  sheet = unfolded(drawing, edit report, keep_going)
   conflicts = sheet.vertex_conflicts(drawing.tolerances.join)
   if not conflicts.is_empty() { return :impossible(conflicts) }
 
-  fold(sheet, drawing.tolerances, edit report, tell) catch failure {
+  fold(sheet, drawing.tolerances, edit report, keep_going) catch failure {
     match failure {
       Torn(_) => :undecided(:imprecise(sheet.spot_at(least_balanced(sheet.mesh))))
       TooFine(fine) => :undecided(:too_fine(sheet.spot_at(fine.vertex)))
-      Canceled(_) => :undecided(:canceled)
+      Canceled(canceled) => fail canceled
     }
   }
+}
+
+fn unfolded(drawing: Drawing, edit report: Report, keep_going: fn(Progress) -> Bool) -> Sheet {
+  claim (ask failed _) == fails Canceled
+
+  check_outline(drawing, step => ask(keep_going, step))
+  network = join_lines(drawing, step => ask(keep_going, step))
+  mesh = Mesh(drawing, network)
+  report.notices = find_notices(drawing, network, mesh, step => ask(keep_going, step))
+
+  sheet = Sheet { frame: drawing.frame, faces: Faces(mesh), mesh }
+  report.faces = sheet.faces.rims.map(rim => Face { corners: sheet.places(rim) })
+  sheet
 }
 
 fn fold(
   sheet: Sheet,
   tolerances: Tolerances,
   edit report: Report,
-  tell: fn(Progress) fails Canceled,
+  keep_going: fn(Progress) -> Bool,
 ) -> Verdict {
+  claim (ask failed _) == fails Canceled
+  claim if succeeds { result is not :undecided(:canceled) }
+
   // Neither verdict is given unless a search ran to its end, and had its answer checked.
   claim if succeeds and result is :folds(stacking) {
     any solve returned answer { answer is :order(order) and order == stacking.order }
@@ -94,7 +114,7 @@ fn fold(
 
   claim if succeeds and result is :impossible(_) { solve returned :conflict(_) }
 
-  layout = Layout(sheet.mesh, sheet.faces, tolerances, tell)
+  layout = Layout(sheet.mesh, sheet.faces, tolerances, step => ask(keep_going, step))
   report.resolution = layout.resolution * sheet.frame.size
   report.panels = layout.leaves.map(leaf => Panel {
     face: leaf.face,
@@ -103,13 +123,13 @@ fn fold(
     is_face_up: leaf.is_face_up,
   })
 
-  puzzle = puzzle_of(layout, tell)
-  match take solve(puzzle, tell) {
+  puzzle = puzzle_of(layout, step => ask(keep_going, step))
+  match take solve(puzzle, step => ask(keep_going, step)) {
     :order(order) => :folds(Stacking { bottom_up: bottom_up(layout.leaves.size, order), order })
     :conflict(involved) => {
-      panels = narrow(puzzle, involved, tell)
+      panels = narrowed(puzzle, involved, keep_going)
       spot = sheet.spot_of_panels(layout, panels)
-      if is_deep(layout.coarse_part(panels, tolerances.flag), tell) {
+      if is_deep(layout.coarse_part(panels, tolerances.flag), keep_going) {
         :impossible([Conflict { flaw: :layers_collide, spot }])
       } else {
         :undecided(:grazing(spot))
@@ -118,11 +138,20 @@ fn fold(
   }
 }
 
+// This and `unfolded` are functions of their own to keep each proof about canceling short.
+fn narrowed(puzzle: Puzzle, involved: [Int], keep_going: fn(Progress) -> Bool) -> List<Int> {
+  claim (ask failed _) == fails Canceled
+
+  narrow(puzzle, involved, step => ask(keep_going, step))
+}
+
 // Reflections magnify a drawing's errors, and not always where it shows. So a collision only makes
 // a pattern impossible if it's still there when its faces are compared coarsely.
-fn is_deep(coarse: Layout, tell: fn(Progress) fails Canceled) -> Bool {
-  puzzle = puzzle_of(coarse, progress => tell(Progress { ..progress, stage: :narrowing }))
-  solve(puzzle, progress => tell(Progress { ..progress, stage: :narrowing })) is :conflict(_)
+fn is_deep(coarse: Layout, keep_going: fn(Progress) -> Bool) -> Bool {
+  claim (ask failed _) == fails Canceled
+
+  puzzle = puzzle_of(coarse, step => ask(keep_going, Progress { ..step, stage: :narrowing }))
+  solve(puzzle, step => ask(keep_going, Progress { ..step, stage: :narrowing })) is :conflict(_)
 }
 
 fn bottom_up(panel_count: Size, order: [Above]) -> List<Int> {
