@@ -1,6 +1,6 @@
 // Finds where folded panels and hinges touch, and writes down the rule for each such place.
 
-import ./layout { Hinge, Layout }
+import ./layout { Hinge, Layout, Leaf }
 import ./puzzle { Puzzle, Rule }
 import ./relation { Relation }
 import ./shapes { Shape }
@@ -8,7 +8,29 @@ import /paper/panels { TooFine }
 import /paper/plane { Segment, each_touching_pair }
 import /progress { Canceled, Progress }
 
+// Whether each hinge that folds has a rule that makes it fold the way it was drawn.
+pub spec fn rules_each_fold(rules: [Rule], hinges: [Hinge], leaves: [Leaf]) -> Bool {
+  every hinge in hinges {
+    hinge.fold is none or any rule in rules { makes_fold(rule, hinge, leaves) }
+  }
+}
+
+// A mountain ends up with its two panels back to back, and a valley with them front to front.
+pub spec fn makes_fold(rule: Rule, hinge: Hinge, leaves: [Leaf]) -> Bool {
+  rule is :crease(upper, lower)
+    and ((upper, lower) == (hinge.left, hinge.right) or (lower, upper) == (hinge.left, hinge.right))
+    and 0 <= upper < leaves.size
+    and 0 <= lower < leaves.size
+    and leaves[upper].is_face_up == (hinge.fold == :mountain)
+    and leaves[lower].is_face_up == (hinge.fold == :valley)
+}
+
 pub fn puzzle_of(layout: Layout, tell: fn(Progress) fails Canceled) -> Puzzle {
+  claim if succeeds { rules_each_fold(result.rules, layout.hinges, layout.leaves) }
+  claim if succeeds {
+    identical(result.shapes, layout.leaves.map(leaf => Shape(leaf.corners, layout.resolution)))
+  }
+
   shapes = layout.leaves.map(leaf => Shape(leaf.corners, layout.resolution))
   total = shapes.size + layout.hinges.size
   var overlaps = Relation(shapes.size)
@@ -26,6 +48,8 @@ pub fn puzzle_of(layout: Layout, tell: fn(Progress) fails Canceled) -> Puzzle {
   contacts = Contacts { layout, shapes, overlaps, hinges_of: hinges_by_panel(layout) }
   var rules = List<Rule>()
   for index, hinge in layout.hinges {
+    invariant rules_each_fold(rules, layout.hinges[..index], layout.leaves)
+
     tell(Progress { stage: :overlapping, done: shapes.size + index, total })
     if hinge.fold is not none {
       // If the two sides of a crease don't overlap, no order could say which way it folds.
@@ -33,7 +57,11 @@ pub fn puzzle_of(layout: Layout, tell: fn(Progress) fails Canceled) -> Puzzle {
       rules.push(crease_rule(layout, hinge))
     }
 
-    for panel in overlaps.partners(hinge.left) { contacts.add_rules(index, panel, edit rules) }
+    for panel in overlaps.partners(hinge.left) {
+      invariant rules_each_fold(rules, layout.hinges[..=index], layout.leaves)
+
+      contacts.add_rules(index, panel, edit rules)
+    }
   }
 
   Puzzle { shapes, overlaps, rules }
@@ -41,7 +69,12 @@ pub fn puzzle_of(layout: Layout, tell: fn(Progress) fails Canceled) -> Puzzle {
 
 // A valley lays the other panel on the front of this one, and a mountain lays it on the back.
 fn crease_rule(layout: Layout, hinge: Hinge) -> Rule {
-  is_right_above = (hinge.fold == :valley) == layout.leaves[hinge.left].is_face_up
+  claim hinge.fold is none or makes_fold(result, hinge, layout.leaves)
+
+  is_face_up = layout.leaves[hinge.left].is_face_up
+  if layout.leaves[hinge.right].is_face_up == is_face_up { panic("a crease turns the paper over") }
+
+  is_right_above = (hinge.fold == :valley) == is_face_up
   if is_right_above { :crease(hinge.right, hinge.left) } else { :crease(hinge.left, hinge.right) }
 }
 
@@ -65,6 +98,8 @@ type Contacts {
 // Adds the rules between a hinge, whose panels are a and b, and a panel c that overlaps a. Whether
 // two hinges on one line have their panels on the same side of it is told by which panels overlap.
 fn Contacts.add_rules(self, index: Int, c: Int, edit rules: List<Rule>) {
+  claim rules.size >= (old rules).size and rules[..(old rules).size] == old rules
+
   hinge = @layout.hinges[index]
   (a, b, resolution) = (hinge.left, hinge.right, @layout.resolution)
   if c == b { return }

@@ -3,8 +3,8 @@
 import ./shapes { thickness }
 import /paper/drawing { Fold, Tolerances }
 import /paper/faces { Faces }
-import /paper/mesh { Mesh }
-import /paper/panels { Panels, TooFine }
+import /paper/mesh { Edge, Mesh }
+import /paper/panels { Panels, TooFine, has_ends }
 import /paper/placing { place_faces, widest_tear }
 import /paper/plane { Point, Segment, rounding, segment }
 import /progress { Canceled, Progress }
@@ -19,6 +19,19 @@ pub fn Hinge.is_between(self, panels: Set<Int>) -> Bool { panels.has(@left) and 
 
 // Folded edges that are within `resolution` of each other count as lying on each other.
 pub data Layout { leaves: List<Leaf>, hinges: List<Hinge>, resolution: F64 }
+
+// Whether each edge that folds has a hinge that folds the same way, between panels that it borders.
+pub spec fn Layout.hinges_each_fold(self, mesh: Mesh) -> Bool {
+  every edge in mesh.edges {
+    edge.fold is none or any hinge in @hinges {
+      hinge.fold == edge.fold and @borders(hinge.left, edge) and @borders(hinge.right, edge)
+    }
+  }
+}
+
+pub spec fn Layout.borders(self, panel: Int, edge: Edge) -> Bool {
+  0 <= panel < @leaves.size and has_ends(@leaves[panel].rim, edge)
+}
 
 // The folded faces come apart by more than the tolerances allow.
 pub data Torn {}
@@ -36,6 +49,8 @@ pub fn Layout.new(
   tolerances: Tolerances,
   tell: fn(Progress) fails Canceled,
 ) -> Layout {
+  claim if succeeds { result.hinges_each_fold(mesh) }
+
   placements = place_faces(mesh, faces)
   var error = max(widest_tear(mesh, faces, placements), rounding)
   if error > tolerances.flag { fail Torn {} }

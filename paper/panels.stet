@@ -7,7 +7,7 @@
 import ./drawing { Fold }
 import ./faces { Faces }
 import ./joining { unordered }
-import ./mesh { Mesh }
+import ./mesh { Edge, Mesh }
 import ./plane { Point, distance_to_rim, hull, rounding, segment, side_of }
 import /progress { Canceled, Progress }
 
@@ -23,6 +23,23 @@ pub data Panels { patches: List<Patch>, joints: List<Joint> }
 // The paper around this vertex has a shape that only the tolerance let through.
 pub data TooFine { vertex: Int }
 
+// Whether a joint is one of the mesh's edges, and is between two panels that have both its ends.
+pub spec fn is_joint_at(joint: Joint, edge: Edge, patches: [Patch]) -> Bool {
+  joint.fold == edge.fold
+    and 0 <= joint.left < patches.size
+    and 0 <= joint.right < patches.size
+    and has_ends(patches[joint.left].rim, edge)
+    and has_ends(patches[joint.right].rim, edge)
+}
+
+pub spec fn has_ends(rim: [Int], edge: Edge) -> Bool { rim.has(edge.from) and rim.has(edge.to) }
+
+pub spec fn joins_each_fold(joints: [Joint], edges: [Edge], patches: [Patch]) -> Bool {
+  every edge in edges {
+    edge.fold is none or any joint in joints { is_joint_at(joint, edge, patches) }
+  }
+}
+
 // A dent that's no deeper than `tolerance` is left in.
 pub fn Panels.new(
   mesh: Mesh,
@@ -30,6 +47,8 @@ pub fn Panels.new(
   tolerance: F64,
   tell: fn(Progress) fails Canceled,
 ) -> Panels {
+  claim if succeeds { joins_each_fold(result.joints, mesh.edges, result.patches) }
+
   var patches = List<Patch>()
   for face, whole in faces.rims {
     var rims: List<List<Int>> = [whole]
@@ -99,14 +118,23 @@ fn clearance(corners: [Point], start: Int, end: Int) -> F64 {
 }
 
 fn joints_between(mesh: Mesh, patches: [Patch]) -> List<Joint> {
+  claim if succeeds { joins_each_fold(result, mesh.edges, patches) }
+
   var panel_left_of = Map<(Int, Int), Int>(), joints = List<Joint>()
   for panel, patch in patches {
+    invariant has_true_sides(panel_left_of, patches)
+
     for at, from in patch.rim {
+      invariant has_true_sides(panel_left_of, patches)
+
       panel_left_of[(from, patch.rim[(at + 1) % patch.rim.size])] = panel
     }
   }
 
   for index, edge in mesh.edges {
+    invariant has_true_sides(panel_left_of, patches)
+    invariant joins_each_fold(joints, mesh.edges[..index], patches)
+
     if edge.fold is none { continue }
 
     // Only an island's shore has no panel. An island can't pass the vertex checks, unless its sides
@@ -118,10 +146,18 @@ fn joints_between(mesh: Mesh, patches: [Patch]) -> List<Joint> {
   }
 
   for (from, to), left in panel_left_of {
+    invariant joins_each_fold(joints, mesh.edges, patches)
+
     if from < to and panel_left_of.get((to, from)) is some(right) {
       joints.push(Joint { left, right, from, to, edge: none, fold: none })
     }
   }
 
   joints
+}
+
+spec fn has_true_sides(panel_left_of: Map<(Int, Int), Int>, patches: [Patch]) -> Bool {
+  every side, panel in panel_left_of {
+    0 <= panel < patches.size and patches[panel].rim.has(side.0) and patches[panel].rim.has(side.1)
+  }
 }
