@@ -67,6 +67,11 @@ pub type Drawing {
 
 pub fn Drawing.new(outline: [Point], creases: [Crease], tolerances: Tolerances) -> Drawing
     fails BadPattern {
+  claim if succeeds {
+    result.creases.size == creases.size
+      and every index, crease in creases { result.creases[index].fold == crease.fold }
+  }
+
   if not (finest_tolerance <= tolerances.join <= tolerances.flag <= 1.0) { fail :bad_tolerances }
 
   frame = frame_around(outline)

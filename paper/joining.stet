@@ -33,16 +33,33 @@ const max_rounds = 32
 // that's on both of them stands for their crossing up to this many tolerances away.
 const shallow_reach = 32.0
 
+// Whether the lines from `first` on are the creases, in order, and each has a vertex.
+pub spec fn lists_each_crease(lines: [Line], first: Int, count: Int) -> Bool {
+  lines.size == first + count and every index, line in lines {
+    index < first or (line.crease == index - first and line.path.size > 0)
+  }
+}
+
 pub fn join_lines(drawing: Drawing, tell: fn(Progress) fails Canceled) -> Network {
+  claim if succeeds {
+    lists_each_crease(result.lines, drawing.outline.size, drawing.creases.size)
+  }
+
   var vertices = Vertices { tolerance: drawing.tolerances.join }, lines = List<Line>()
   for index in 0..drawing.outline.size {
     lines.push(vertices.line(side_of(drawing.outline, index), none))
   }
 
-  for index, crease in drawing.creases { lines.push(vertices.line(crease.segment(), index)) }
+  for index, crease in drawing.creases {
+    invariant lists_each_crease(lines, drawing.outline.size, index)
+
+    lines.push(vertices.line(crease.segment(), index))
+  }
 
   var rounds = 0
   loop {
+    invariant lists_each_crease(lines, drawing.outline.size, drawing.creases.size)
+
     var round = Round.new(lines)
     bounds = round.pieces.map(piece => vertices.bounds(piece))
     each_touching_pair(
@@ -168,8 +185,19 @@ fn Round.is_stuck(self) -> Bool {
   @last_meeting is not none and @stops.all(stops => stops.is_empty())
 }
 
+// Whether each line still stands for the same crease, and hasn't lost all its vertices.
+spec fn keeps_each_line(lines: [Line], before: [Line]) -> Bool {
+  lines.size == before.size and every index, line in lines {
+    line.crease == before[index].crease and (line.path.size > 0 or before[index].path.size == 0)
+  }
+}
+
 fn Round.reroute(self, edit lines: [Line], vertices: Vertices) {
+  claim keeps_each_line(lines, old lines)
+
   for index, piece in @pieces {
+    invariant keeps_each_line(lines, old lines)
+
     if @stops[index].is_empty() { continue }
 
     edit path = lines[piece.line].path
@@ -193,6 +221,8 @@ fn close_stubs(
   points: [Point],
   tolerances: Tolerances,
 ) -> Int? {
+  claim keeps_each_line(lines, old lines)
+
   stubs = find_stubs(pieces, lines, points, tolerances.join)
   if stubs.is_empty() { return none }
 
@@ -237,6 +267,8 @@ fn farthest(lines: [Segment], place: Point) -> F64 {
 }
 
 fn without_loops(path: [Int]) -> List<Int> {
+  claim result.is_empty() == path.is_empty()
+
   var kept = List<Int>()
   for vertex in path {
     if kept.find(vertex) is some(at) { kept.truncate(at + 1) } else { kept.push(vertex) }

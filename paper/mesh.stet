@@ -1,7 +1,7 @@
 // The crease pattern as a graph: the edges that lie on the sheet, once each, between its vertices.
 
-import ./drawing { BadPattern, Clash, Drawing, Fold }
-import ./joining { Network, are_parallel, join_lines, unordered }
+import ./drawing { BadPattern, Clash, Crease, Drawing, Fold }
+import ./joining { Line, Network, are_parallel, join_lines, unordered }
 import ./plane { Point, Segment, area, encloses, segment }
 import /progress { Canceled, Progress }
 
@@ -13,8 +13,8 @@ pub fn Edge.other_end(self, vertex: Int) -> Int {
   if vertex == @from { @to } else { @from }
 }
 
-// A part of a drawn crease that was left out.
-pub data Scrap { crease: Int, at: Point, is_on_outline: Bool }
+// A part of a drawn crease that was left out. It ends at the vertex `step` along the crease's line.
+pub data Scrap { crease: Int, step: Int, at: Point, is_on_outline: Bool }
 
 pub data Mesh {
   points: List<Point>,
@@ -23,6 +23,29 @@ pub data Mesh {
   // The edges at each vertex, counterclockwise. A vertex that's off the sheet has none.
   fans: List<List<Int>>,
   scraps: List<Scrap>,
+}
+
+pub spec fn fold_as_drawn(edges: [Edge], creases: [Crease]) -> Bool {
+  every edge in edges, crease in edge.creases {
+    0 <= crease < creases.size and edge.fold == creases[crease].fold
+  }
+}
+
+// Whether the pieces of a crease's line, up to its vertex at `end`, are each an edge or a scrap.
+pub spec fn has_pieces(edges: [Edge], scraps: [Scrap], line: Line, end: Int) -> Bool {
+  crease = line.crease else return true
+  every step in 1..min(end, line.path.size) {
+    ends = unordered(line.path[step - 1], line.path[step])
+    (any edge in edges {
+      edge.creases.has(crease) and unordered(edge.from, edge.to) == ends
+    }) or any scrap in scraps { scrap.crease == crease and scrap.step == step }
+  }
+}
+
+spec fn finds_each_edge(edge_between: Map<(Int, Int), Int>, edges: [Edge]) -> Bool {
+  every ends, index in edge_between {
+    0 <= index < edges.size and unordered(edges[index].from, edges[index].to) == ends
+  }
 }
 
 // Refuses an outline that isn't a simple polygon. It's joined by itself for this, since a crease
@@ -34,6 +57,13 @@ pub fn check_outline(drawing: Drawing, tell: fn(Progress) fails Canceled) {
 // The outline has to have passed `check_outline`, so any fault in it now is put down to the
 // creases.
 pub fn Mesh.new(drawing: Drawing, network: Network) -> Mesh {
+  claim if succeeds { fold_as_drawn(result.edges, drawing.creases) }
+  claim if succeeds {
+    every line in network.lines {
+      has_pieces(result.edges, result.scraps, line, line.path.size)
+    }
+  }
+
   border = border_of(drawing, network) catch fault {
     corner = drawing.frame.outward(drawing.outline[0])
     fail BadPattern.tangled(if fault is :outline_touches_itself(at) { at } else { corner })
@@ -42,21 +72,35 @@ pub fn Mesh.new(drawing: Drawing, network: Network) -> Mesh {
   corners = border.map(vertex => network.points[vertex])
   var edges = List<Edge>(), edge_between = Map<(Int, Int), Int>(), scraps = List<Scrap>()
   for at, from in border {
+    invariant fold_as_drawn(edges, drawing.creases) and finds_each_edge(edge_between, edges)
+
     to = border[(at + 1) % border.size]
     edge_between[unordered(from, to)] = edges.size
     edges.push(Edge { from, to, fold: none, creases: [] })
   }
 
-  for line in network.lines {
+  for done, line in network.lines {
+    invariant fold_as_drawn(edges, drawing.creases) and finds_each_edge(edge_between, edges)
+    invariant every each in network.lines[..done] {
+      has_pieces(edges, scraps, each, each.path.size)
+    }
+
     crease = line.crease else continue
     fold = drawing.creases[crease].fold
     for step in 1..line.path.size {
+      invariant fold_as_drawn(edges, drawing.creases) and finds_each_edge(edge_between, edges)
+      invariant every each in network.lines[..done] {
+        has_pieces(edges, scraps, each, each.path.size)
+      }
+
+      invariant has_pieces(edges, scraps, line, step)
+
       (from, to) = (line.path[step - 1], line.path[step])
       at = segment(network.points[from], network.points[to]).at(0.5)
       if edge_between.get(unordered(from, to)) is some(known) {
         edit edge = edges[known]
         if edge.fold is none {
-          scraps.push(Scrap { crease, at, is_on_outline: true })
+          scraps.push(Scrap { crease, step, at, is_on_outline: true })
         } else if edge.fold == fold {
           edge.creases.push(crease)
         } else {
@@ -66,7 +110,7 @@ pub fn Mesh.new(drawing: Drawing, network: Network) -> Mesh {
         edge_between[unordered(from, to)] = edges.size
         edges.push(Edge { from, to, fold, creases: [crease] })
       } else {
-        scraps.push(Scrap { crease, at, is_on_outline: false })
+        scraps.push(Scrap { crease, step, at, is_on_outline: false })
       }
     }
   }

@@ -40,8 +40,8 @@ test "a crease is only kept where it's on the sheet" {
   mesh = Pattern { outline: notched, creases: [valley(0, 3, 4, 3), valley(0, 0, 4, 0)] }.mesh()
   expect mesh.edges.count(edge => edge.fold is not none) == 2
   expect mesh.scraps == [
-    Scrap { crease: 0, at: point(0.5, 0.75), is_on_outline: false },
-    Scrap { crease: 1, at: point(0.5, 0), is_on_outline: true },
+    Scrap { crease: 0, step: 2, at: point(0.5, 0.75), is_on_outline: false },
+    Scrap { crease: 1, step: 1, at: point(0.5, 0), is_on_outline: true },
   ]
 }
 

@@ -1,8 +1,8 @@
 // Tells the designer where her drawing was changed, or may not be what she meant.
 
 import ./drawing { Drawing }
-import ./joining { Network }
-import ./mesh { Mesh }
+import ./joining { Line, Network }
+import ./mesh { Mesh, Scrap }
 import ./plane { Bounds, Point, each_touching_pair, rounding }
 import /progress { Canceled, Progress }
 
@@ -29,6 +29,19 @@ pub data Notice {
   creases: List<Int>,
 }
 
+pub spec fn says_left_out(notices: [Notice], crease: Int) -> Bool {
+  any notice in notices { is_loss(notice.kind) and notice.creases == [crease] }
+}
+
+pub spec fn is_loss(kind: NoticeKind) -> Bool { kind is :off_sheet | :on_outline | :too_short }
+
+pub spec fn tells_each_loss(notices: [Notice], network: Network, mesh: Mesh) -> Bool {
+  (every scrap in mesh.scraps { says_left_out(notices, scrap.crease) })
+    and every line in network.lines {
+      if line.crease is some(crease) and line.path.size == 1 { says_left_out(notices, crease) }
+    }
+}
+
 // Returns the notices, in the designer's coordinates.
 pub fn find_notices(
   drawing: Drawing,
@@ -36,6 +49,8 @@ pub fn find_notices(
   mesh: Mesh,
   tell: fn(Progress) fails Canceled,
 ) -> List<Notice> {
+  claim if succeeds { tells_each_loss(result, network, mesh) }
+
   all = joins(network, mesh)
     + near_misses(mesh, drawing.tolerances.flag, tell)
     + left_out(network, mesh)
@@ -123,26 +138,49 @@ fn Mileposts.between(self, mesh: Mesh, vertex: Int, edge: Int) -> F64 {
   min((end - start).abs(), @perimeter - (end - start).abs())
 }
 
+type Places = Map<(NoticeKind, List<Int>), Point>
+
 // Gives a notice for each way that a crease lost some of its length, at the first place that it
 // did.
 fn left_out(network: Network, mesh: Mesh) -> List<Notice> {
-  var places = Map<(NoticeKind, List<Int>), Point>()
-  for line in network.lines {
+  claim tells_each_loss(result, network, mesh)
+
+  var places = Places()
+  for done, line in network.lines {
+    invariant has_each_short_line(places, network.lines[..done])
+
     if line.crease is some(crease) and line.path.size == 1 {
       places[(:too_short, [crease])] = line.drawn.from
     }
   }
 
-  for scrap in mesh.scraps {
+  for done, scrap in mesh.scraps {
+    invariant has_each_short_line(places, network.lines)
+      and has_each_scrap(places, mesh.scraps[..done])
+
     kind: NoticeKind = if scrap.is_on_outline { :on_outline } else { :off_sheet }
     _ = places.get_or_insert((kind, [scrap.crease]), scrap.at)
   }
 
   for index, edge in mesh.edges {
+    invariant has_each_short_line(places, network.lines) and has_each_scrap(places, mesh.scraps)
+
     if edge.creases.size > 1 {
       _ = places.get_or_insert((:doubled, edge.creases), mesh.segment(index).at(0.5))
     }
   }
 
   places.map(((kind, creases), at) => Notice { kind, at, gap: 0.0, creases })
+}
+
+spec fn has_each_short_line(places: Places, lines: [Line]) -> Bool {
+  every line in lines {
+    if line.crease is some(crease) and line.path.size == 1 { places.has((:too_short, [crease])) }
+  }
+}
+
+spec fn has_each_scrap(places: Places, scraps: [Scrap]) -> Bool {
+  every scrap in scraps {
+    places.has((:on_outline, [scrap.crease])) or places.has((:off_sheet, [scrap.crease]))
+  }
 }
