@@ -15,6 +15,7 @@ import ./paper/panels { TooFine }
 import ./paper/plane { Point }
 import ./paper/vertices { least_balanced }
 import ./progress { Canceled, Progress, Stage }
+import ./promises { is_earned }
 import ./report { Conflict, Face, Panel, Report, Stacking, Verdict }
 import ./sheet { Sheet }
 
@@ -36,6 +37,10 @@ export fn check(
 ) -> Report fails BadPattern {
   // Once she cancels she gets no other verdict, and she never gets that one otherwise.
   claim (ask failed _) == (succeeds and result.verdict is :undecided(:canceled))
+
+  claim if succeeds and result.verdict is not :undecided(_) {
+    any unfolded returned sheet { is_earned(result.verdict, result.panels, sheet) }
+  }
 
   drawing = Drawing(outline, creases, tolerances)
   canceled: Verdict = :undecided(:canceled)
@@ -71,6 +76,9 @@ fn ask(keep_going: fn(Progress) -> Bool, progress: Progress) fails Canceled {
 fn examine(drawing: Drawing, edit report: Report, keep_going: fn(Progress) -> Bool) -> Verdict {
   claim (ask failed _) == fails Canceled
   claim if succeeds { result is not :undecided(:canceled) }
+  claim if succeeds {
+    any unfolded returned sheet { is_earned(result, report.panels, sheet) }
+  }
 
   sheet = unfolded(drawing, edit report, keep_going)
   conflicts = sheet.vertex_conflicts(drawing.tolerances.join)
@@ -106,22 +114,11 @@ fn fold(
 ) -> Verdict {
   claim (ask failed _) == fails Canceled
   claim if succeeds { result is not :undecided(:canceled) }
-
-  // Neither verdict is given unless a search ran to its end, and had its answer checked.
-  claim if succeeds and result is :folds(stacking) {
-    any solve returned answer { answer is :order(order) and order == stacking.order }
-  }
-
-  claim if succeeds and result is :impossible(_) { solve returned :conflict(_) }
+  claim if succeeds { is_earned(result, report.panels, sheet) }
 
   layout = Layout(sheet.mesh, sheet.faces, tolerances, step => ask(keep_going, step))
   report.resolution = layout.resolution * sheet.frame.size
-  report.panels = layout.leaves.map(leaf => Panel {
-    face: leaf.face,
-    corners: sheet.places(leaf.rim),
-    folded: leaf.corners.map(corner => sheet.frame.outward(corner)),
-    is_face_up: leaf.is_face_up,
-  })
+  report.panels = sheet.panels_of(layout)
 
   puzzle = puzzle_of(layout, step => ask(keep_going, step))
   match take solve(puzzle, step => ask(keep_going, step)) {

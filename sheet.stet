@@ -6,7 +6,7 @@ import ./paper/faces { Faces }
 import ./paper/mesh { Mesh }
 import ./paper/plane { Point, area, point }
 import ./paper/vertices { vertex_flaw }
-import ./report { Conflict, Spot }
+import ./report { Conflict, Panel, Spot }
 
 pub data Sheet { frame: Frame, mesh: Mesh, faces: Faces }
 
@@ -14,7 +14,36 @@ pub fn Sheet.places(self, vertices: [Int]) -> List<Point> {
   vertices.map(vertex => @frame.outward(@mesh.points[vertex]))
 }
 
+pub fn Sheet.panels_of(self, layout: Layout) -> List<Panel> {
+  claim @shows(result, layout)
+
+  layout.leaves.map(leaf => Panel {
+    face: leaf.face,
+    corners: @places(leaf.rim),
+    folded: leaf.corners.map(corner => @frame.outward(corner)),
+    is_face_up: leaf.is_face_up,
+  })
+}
+
+// Whether these are the layout's panels, in the same order, and in the designer's coordinates.
+pub spec fn Sheet.shows(self, panels: [Panel], layout: Layout) -> Bool {
+  panels.size == layout.leaves.size and every index, leaf in layout.leaves {
+    panel = panels[index]
+    panel.face == leaf.face
+      and panel.is_face_up == leaf.is_face_up
+      and identical(panel.folded, leaf.corners.map(corner => @frame.outward(corner)))
+      and panel.corners.size == leaf.rim.size
+      and every at, vertex in leaf.rim { @is_vertex(panel.corners[at], vertex) }
+  }
+}
+
+pub spec fn Sheet.is_vertex(self, place: Point, vertex: Int) -> Bool {
+  0 <= vertex < @mesh.points.size and identical(place, @frame.outward(@mesh.points[vertex]))
+}
+
 pub fn Sheet.vertex_conflicts(self, tolerance: F64) -> List<Conflict> {
+  claim every conflict in result { conflict.flaw != :layers_collide }
+
   var conflicts = List<Conflict>()
   for vertex in 0..@mesh.points.size {
     flaw = vertex_flaw(@mesh, vertex, tolerance) else continue
