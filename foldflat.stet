@@ -15,7 +15,7 @@ import ./paper/panels { TooFine }
 import ./paper/plane { Point }
 import ./paper/vertices { least_balanced }
 import ./progress { Canceled, Progress, Stage }
-import ./promises { is_earned }
+import ./promises { is_earned, keeps_each_crease, no_crease_is_lost, valid_order_folds_each_edge }
 import ./report { Conflict, Face, Panel, Report, Stacking, Verdict }
 import ./sheet { Sheet }
 
@@ -39,7 +39,10 @@ export fn check(
   claim (ask failed _) == (succeeds and result.verdict is :undecided(:canceled))
 
   claim if succeeds and result.verdict is not :undecided(_) {
-    any unfolded returned sheet { is_earned(result.verdict, result.panels, sheet) }
+    any unfolded returned sheet {
+      keeps_each_crease(sheet.mesh, result.notices, creases)
+        and is_earned(result.verdict, result.panels, sheet)
+    }
   }
 
   drawing = Drawing(outline, creases, tolerances)
@@ -77,7 +80,10 @@ fn examine(drawing: Drawing, edit report: Report, keep_going: fn(Progress) -> Bo
   claim (ask failed _) == fails Canceled
   claim if succeeds { result is not :undecided(:canceled) }
   claim if succeeds {
-    any unfolded returned sheet { is_earned(result, report.panels, sheet) }
+    any unfolded returned sheet {
+      keeps_each_crease(sheet.mesh, report.notices, drawing.creases)
+        and is_earned(result, report.panels, sheet)
+    }
   }
 
   sheet = unfolded(drawing, edit report, keep_going)
@@ -95,11 +101,15 @@ fn examine(drawing: Drawing, edit report: Report, keep_going: fn(Progress) -> Bo
 
 fn unfolded(drawing: Drawing, edit report: Report, keep_going: fn(Progress) -> Bool) -> Sheet {
   claim (ask failed _) == fails Canceled
+  claim if succeeds {
+    keeps_each_crease(result.mesh, report.notices, drawing.creases)
+  }
 
   check_outline(drawing, step => ask(keep_going, step))
   network = join_lines(drawing, step => ask(keep_going, step))
   mesh = Mesh(drawing, network)
   report.notices = find_notices(drawing, network, mesh, step => ask(keep_going, step))
+  proof no_crease_is_lost(drawing, network, mesh, report.notices)
 
   sheet = Sheet { frame: drawing.frame, faces: Faces(mesh), mesh }
   report.faces = sheet.faces.rims.map(rim => Face { corners: sheet.places(rim) })
@@ -115,6 +125,7 @@ fn fold(
   claim (ask failed _) == fails Canceled
   claim if succeeds { result is not :undecided(:canceled) }
   claim if succeeds { is_earned(result, report.panels, sheet) }
+  claim identical(report.notices, old report.notices)
 
   layout = Layout(sheet.mesh, sheet.faces, tolerances, step => ask(keep_going, step))
   report.resolution = layout.resolution * sheet.frame.size
@@ -122,7 +133,10 @@ fn fold(
 
   puzzle = puzzle_of(layout, step => ask(keep_going, step))
   match take solve(puzzle, step => ask(keep_going, step)) {
-    :order(order) => :folds(Stacking { bottom_up: bottom_up(layout.leaves.size, order), order })
+    :order(order) => {
+      proof valid_order_folds_each_edge(report.panels, order, sheet, layout, puzzle)
+      :folds(Stacking { bottom_up: bottom_up(layout.leaves.size, order), order })
+    }
     :conflict(involved) => {
       panels = narrowed(puzzle, involved, keep_going)
       spot = sheet.spot_of_panels(layout, panels)

@@ -1,13 +1,19 @@
 // The terms that `check` states its claims in. None of this is built into the library.
 
-import ./layers/contacts { puzzle_of }
-import ./layers/puzzle { Above, is_valid }
+import ./layers/contacts { makes_fold, puzzle_of, rules_each_fold }
+import ./layers/layout { Layout }
+import ./layers/puzzle { Above, Puzzle, above, is_valid, obeys_each_rule }
+import ./paper/drawing { Crease, Drawing }
+import ./paper/joining { Network, lists_each_crease }
+import ./paper/mesh { Edge, Mesh, fold_as_drawn, has_piece, has_pieces }
+import ./paper/notices { Notice, says_left_out, tells_each_loss }
 import ./report { Panel, Verdict }
 import ./sheet { Sheet }
 
 pub spec fn is_earned(verdict: Verdict, panels: [Panel], sheet: Sheet) -> Bool {
   match verdict {
     :folds(stacking) => is_stacking_of(panels, stacking.order, sheet)
+      and folds_each_edge(panels, stacking.order, sheet)
     :impossible(conflicts) => conflicts.size > 0 and every conflict in conflicts {
       conflict.flaw != :layers_collide or has_no_stacking(panels, sheet)
     }
@@ -26,5 +32,77 @@ pub spec fn is_stacking_of(panels: [Panel], order: [Above], sheet: Sheet) -> Boo
 pub spec fn has_no_stacking(panels: [Panel], sheet: Sheet) -> Bool {
   any puzzle_of(layout, _) returned puzzle {
     sheet.shows(panels, layout) and every order: List<Above> { not is_valid(puzzle, order) }
+  }
+}
+
+// Each edge that folds has two panels along it, which lie on each other with their backs together
+// if it's a mountain, and their fronts together if it's a valley.
+pub spec fn folds_each_edge(panels: [Panel], order: [Above], sheet: Sheet) -> Bool {
+  opaque
+  every edge in sheet.mesh.edges {
+    edge.fold is none or any pair in order { is_folded_by(edge, pair, panels, sheet) }
+  }
+}
+
+pub spec fn is_folded_by(edge: Edge, pair: Above, panels: [Panel], sheet: Sheet) -> Bool {
+  upper = panels.get(pair.upper) else return false
+  lower = panels.get(pair.lower) else return false
+  is_along(upper, edge, sheet)
+    and is_along(lower, edge, sheet)
+    and upper.is_face_up == (edge.fold == :mountain)
+    and lower.is_face_up == (edge.fold == :valley)
+}
+
+pub spec fn is_along(panel: Panel, edge: Edge, sheet: Sheet) -> Bool {
+  (any corner in panel.corners { sheet.is_vertex(corner, edge.from) })
+    and any corner in panel.corners { sheet.is_vertex(corner, edge.to) }
+}
+
+// The edges fold as their creases were drawn, and no crease is without an edge unless she's told.
+pub spec fn keeps_each_crease(mesh: Mesh, notices: [Notice], creases: [Crease]) -> Bool {
+  fold_as_drawn(mesh.edges, creases) and every crease in 0..creases.size {
+    says_left_out(notices, crease) or any edge in mesh.edges { edge.creases.has(crease) }
+  }
+}
+
+pub proof fn valid_order_folds_each_edge(
+  panels: [Panel],
+  order: [Above],
+  sheet: Sheet,
+  layout: Layout,
+  puzzle: Puzzle,
+) {
+  require sheet.shows(panels, layout), layout.hinges_each_fold(sheet.mesh)
+  require rules_each_fold(puzzle.rules, layout.hinges, layout.leaves),
+    obeys_each_rule(puzzle, order)
+  claim folds_each_edge(panels, order, sheet)
+
+  prove every edge in sheet.mesh.edges, panel in 0..panels.size {
+    if layout.borders(panel, edge) { is_along(panels[panel], edge, sheet) }
+  }
+
+  prove every edge in sheet.mesh.edges, hinge in layout.hinges, rule in puzzle.rules {
+    if hinge.fold == edge.fold
+        and layout.borders(hinge.left, edge)
+        and layout.borders(hinge.right, edge)
+        and makes_fold(rule, hinge, layout.leaves)
+        and rule is :crease(upper, lower) {
+      order.has(above(upper, lower)) and is_folded_by(edge, above(upper, lower), panels, sheet)
+    }
+  }
+}
+
+pub proof fn no_crease_is_lost(drawing: Drawing, network: Network, mesh: Mesh, notices: [Notice]) {
+  require lists_each_crease(network.lines, drawing.outline.size, drawing.creases.size)
+  require every line in network.lines { has_pieces(mesh.edges, mesh.scraps, line, line.path.size) }
+  require fold_as_drawn(mesh.edges, drawing.creases), tells_each_loss(notices, network, mesh)
+  claim keeps_each_crease(mesh, notices, drawing.creases)
+
+  prove every crease in 0..drawing.creases.size {
+    says_left_out(notices, crease) or any edge in mesh.edges { edge.creases.has(crease) }
+  } by {
+    line = network.lines[drawing.outline.size + crease]
+    prove line.crease == crease
+    prove if line.path.size > 1 { has_piece(mesh.edges, mesh.scraps, crease, line.path, 1) }
   }
 }

@@ -34,12 +34,18 @@ pub spec fn fold_as_drawn(edges: [Edge], creases: [Crease]) -> Bool {
 // Whether the pieces of a crease's line, up to its vertex at `end`, are each an edge or a scrap.
 pub spec fn has_pieces(edges: [Edge], scraps: [Scrap], line: Line, end: Int) -> Bool {
   crease = line.crease else return true
-  every step in 1..min(end, line.path.size) {
-    ends = unordered(line.path[step - 1], line.path[step])
-    (any edge in edges {
-      edge.creases.has(crease) and unordered(edge.from, edge.to) == ends
-    }) or any scrap in scraps { scrap.crease == crease and scrap.step == step }
+  every step in 1..min(end, line.path.size) { has_piece(edges, scraps, crease, line.path, step) }
+}
+
+pub spec fn has_piece(edges: [Edge], scraps: [Scrap], crease: Int, path: [Int], step: Int) -> Bool {
+  if not (0 < step < path.size) { return false }
+
+  ends = unordered(path[step - 1], path[step])
+  is_edge = any edge in edges {
+    edge.creases.has(crease) and unordered(edge.from, edge.to) == ends
   }
+
+  is_edge or any scrap in scraps { scrap.crease == crease and scrap.step == step }
 }
 
 spec fn finds_each_edge(edge_between: Map<(Int, Int), Int>, edges: [Edge]) -> Bool {
