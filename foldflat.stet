@@ -15,7 +15,10 @@ import ./paper/panels { TooFine }
 import ./paper/plane { Point }
 import ./paper/vertices { least_balanced }
 import ./progress { Canceled, Progress, Stage }
-import ./promises { is_earned, keeps_each_crease, no_crease_is_lost, valid_order_folds_each_edge }
+import ./promises {
+  has_no_order, is_earned, is_only_at, keeps_each_crease, no_crease_is_lost,
+  valid_order_folds_each_edge,
+}
 import ./report { Conflict, Face, Panel, Report, Stacking, Verdict }
 import ./sheet { Sheet }
 
@@ -38,6 +41,7 @@ export fn check(
   // Once she cancels she gets no other verdict, and she never gets that one otherwise.
   claim (ask failed _) == (succeeds and result.verdict is :undecided(:canceled))
 
+  // promises.stet says what each verdict has to rest on.
   claim if succeeds and result.verdict is not :undecided(_) {
     any unfolded returned sheet {
       keeps_each_crease(sheet.mesh, result.notices, creases)
@@ -140,7 +144,9 @@ fn fold(
     :conflict(involved) => {
       panels = narrowed(puzzle, involved, keep_going)
       spot = sheet.spot_of_panels(layout, panels)
-      if is_deep(layout.coarse_part(panels, tolerances.flag), keep_going) {
+      part = layout.coarse_part(panels, tolerances.flag)
+      prove is_only_at(spot, part, layout, sheet)
+      if is_deep(part, keep_going) {
         :impossible([Conflict { flaw: :layers_collide, spot }])
       } else {
         :undecided(:grazing(spot))
@@ -160,6 +166,11 @@ fn narrowed(puzzle: Puzzle, involved: [Int], keep_going: fn(Progress) -> Bool) -
 // a pattern impossible if it's still there when its faces are compared coarsely.
 fn is_deep(coarse: Layout, keep_going: fn(Progress) -> Bool) -> Bool {
   claim (ask failed _) == fails Canceled
+  claim if succeeds {
+    any puzzle_of(layout, _) returned puzzle {
+      identical(layout, coarse) and result == has_no_order(puzzle)
+    }
+  }
 
   puzzle = puzzle_of(coarse, step => ask(keep_going, Progress { ..step, stage: :narrowing }))
   solve(puzzle, step => ask(keep_going, Progress { ..step, stage: :narrowing })) is :conflict(_)

@@ -7,7 +7,7 @@ import ./paper/drawing { Crease, Drawing }
 import ./paper/joining { Network, lists_each_crease }
 import ./paper/mesh { Edge, Mesh, fold_as_drawn, has_piece, has_pieces }
 import ./paper/notices { Notice, says_left_out, tells_each_loss }
-import ./report { Panel, Verdict }
+import ./report { Panel, Spot, Verdict }
 import ./sheet { Sheet }
 
 pub spec fn is_earned(verdict: Verdict, panels: [Panel], sheet: Sheet) -> Bool {
@@ -15,7 +15,7 @@ pub spec fn is_earned(verdict: Verdict, panels: [Panel], sheet: Sheet) -> Bool {
     :folds(stacking) => is_stacking_of(panels, stacking.order, sheet)
       and folds_each_edge(panels, stacking.order, sheet)
     :impossible(conflicts) => conflicts.size > 0 and every conflict in conflicts {
-      conflict.flaw != :layers_collide or has_no_stacking(panels, sheet)
+      conflict.flaw != :layers_collide or collides_at(conflict.spot, panels, sheet)
     }
     :undecided(_) => true
   }
@@ -28,10 +28,30 @@ pub spec fn is_stacking_of(panels: [Panel], order: [Above], sheet: Sheet) -> Boo
   }
 }
 
-// No order is valid for a puzzle that was made from just these panels.
-pub spec fn has_no_stacking(panels: [Panel], sheet: Sheet) -> Bool {
+// No order is valid for a puzzle that was made from just these panels. Nor is any for a puzzle that
+// was made from only the spot's faces and creases.
+pub spec fn collides_at(spot: Spot, panels: [Panel], sheet: Sheet) -> Bool {
   any puzzle_of(layout, _) returned puzzle {
-    sheet.shows(panels, layout) and every order: List<Above> { not is_valid(puzzle, order) }
+    sheet.shows(panels, layout) and has_no_order(puzzle) and any puzzle_of(part, _) returned small {
+      is_only_at(spot, part, layout, sheet) and has_no_order(small)
+    }
+  }
+}
+
+pub spec fn has_no_order(puzzle: Puzzle) -> Bool {
+  every order: List<Above> { not is_valid(puzzle, order) }
+}
+
+pub spec fn is_only_at(spot: Spot, part: Layout, whole: Layout, sheet: Sheet) -> Bool {
+  opaque
+  has_only_its_faces = every leaf in part.leaves {
+    spot.faces.has(leaf.face) and any each in whole.leaves { identical(each, leaf) }
+  }
+
+  has_only_its_faces and every hinge in part.hinges {
+    any each in whole.hinges {
+      whole.has_as(each, part, hinge) and (each.fold is none or sheet.names(spot, each))
+    }
   }
 }
 

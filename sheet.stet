@@ -1,6 +1,6 @@
 // The unfolded pattern, with what's needed to point at its parts in the designer's terms.
 
-import ./layers/layout { Layout }
+import ./layers/layout { Hinge, Layout }
 import ./paper/drawing { Frame }
 import ./paper/faces { Faces }
 import ./paper/mesh { Mesh }
@@ -59,8 +59,20 @@ pub fn Sheet.spot_at(self, vertex: Int) -> Spot {
   Spot { at, creases: @mesh.creases_of(fan), faces: @faces.beside(fan) }
 }
 
+// Whether a spot names all the creases that a hinge is part of.
+pub spec fn Sheet.names(self, spot: Spot, hinge: Hinge) -> Bool {
+  index = hinge.edge else return true
+  edge = @mesh.edges.get(index) else return false
+  every crease in edge.creases { spot.creases.has(crease) }
+}
+
 // The spot is in the smallest of the panels, and has the creases that join them to each other.
 pub fn Sheet.spot_of_panels(self, layout: Layout, panels: [Int]) -> Spot {
+  claim every panel in panels { result.faces.has(layout.leaves[panel].face) }
+  claim every hinge in layout.hinges {
+    if panels.has(hinge.left) and panels.has(hinge.right) { @names(result, hinge) }
+  }
+
   involved = Set.of(panels)
   edges = layout.hinges.filter(hinge => hinge.is_between(involved)).filter_map(hinge => hinge.edge)
 

@@ -83,13 +83,44 @@ pub fn Layout.new(
   Layout { resolution: tolerances.join.clamp(finest, coarsest), leaves, hinges }
 }
 
+pub spec fn Layout.has_in_face(self, panel: Int, face: Int) -> Bool {
+  0 <= panel < @leaves.size and @leaves[panel].face == face
+}
+
+// Whether a hinge of `part` is one of this layout's, between the same two leaves.
+pub spec fn Layout.has_as(self, mine: Hinge, part: Layout, hinge: Hinge) -> Bool {
+  identical(Hinge { ..hinge, left: mine.left, right: mine.right }, mine)
+    and identical(part.leaves.get(hinge.left), @leaves.get(mine.left))
+    and identical(part.leaves.get(hinge.right), @leaves.get(mine.right))
+}
+
 // The faces that some panels belong to, and the creases between those panels, numbered afresh. The
 // faces are kept whole, since a fold that runs along a seam is stopped by the paper on both sides.
 // The resolution is as near to `wanted` as the given panels' thickness allows.
 pub fn Layout.coarse_part(self, panels: [Int], wanted: F64) -> Layout {
+  claim every leaf in result.leaves {
+    (any mine in @leaves { identical(mine, leaf) })
+      and any panel in panels { @has_in_face(panel, leaf.face) }
+  }
+
+  claim every hinge in result.hinges {
+    any mine in @hinges {
+      @has_as(mine, result, hinge)
+        and (mine.fold is none or (panels.has(mine.left) and panels.has(mine.right)))
+    }
+  }
+
   (involved, faces) = (Set.of(panels), Set.of(panels.map(panel => @leaves[panel].face)))
   var leaves = List<Leaf>(), numbers = Map<Int, Int>()
   for panel, leaf in @leaves {
+    invariant every each in leaves {
+      faces.has(each.face) and any mine in @leaves { identical(mine, each) }
+    }
+
+    invariant every old_number, number in numbers {
+      0 <= number < leaves.size and identical(leaves.get(number), @leaves.get(old_number))
+    }
+
     if not faces.has(leaf.face) { continue }
     numbers[panel] = leaves.size
     leaves.push(leaf)

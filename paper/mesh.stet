@@ -177,5 +177,7 @@ pub fn Mesh.segment(self, edge: Int) -> Segment {
 
 // The drawn creases that some edges are part of, in order.
 pub fn Mesh.creases_of(self, edges: [Int]) -> List<Int> {
+  claim every edge in edges, crease in @edges[edge].creases { result.has(crease) }
+
   Set.of(edges.flat_map(edge => @edges[edge].creases)).keys().sorted()
 }
