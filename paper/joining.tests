@@ -38,6 +38,10 @@ test "lines that almost cross in one point at shallow angles share one vertex" {
   expect network.route(0).size == 3 and network.route(1).size == 3 and network.route(2).size == 3
 }
 
+test "a line that's led back to a vertex loses the loop between" {
+  expect without_loops([0, 1, 1, 2, 3, 2, 4]) == [0, 1, 2, 4]
+}
+
 // Ends on a coarse grid, each off by up to three tolerances, so that many lines almost meet.
 type Step = Int where 0 <= it <= 4
 type Slip = Int where -10 <= it <= 10

@@ -28,6 +28,17 @@ test "a gap is joined or flagged by its size, and its place is given in her unit
   expect notice.at.distance(tip) < 1e-9 and (notice.gap - gap).abs() < 1e-9
 }
 
+test "an end that's near two lines is flagged once, with the smaller gap" {
+  (up, right) = each((2e-4, 6e-4), (6e-4, 2e-4))
+  creases = [
+    mountain(0, 0.5, 1, 0.5),
+    mountain(0.5, 0, 0.5, 1),
+    valley(0, 0, 0.5 - right, 0.5 - up),
+  ]
+  notice = notices_of(on_square(creases)).first_where(each => each.at.x < 0.5) else panic("none")
+  expect notice.creases == [0, 1, 2] and (notice.gap - 2e-4).abs() < 1e-12
+}
+
 test "a gap that's plain to see isn't flagged" {
   expect notices_of(on_square([mountain(0, 0.5, 1, 0.5), valley(0.5, 0, 0.5, 0.498)])) == []
 }

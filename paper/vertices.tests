@@ -1,4 +1,5 @@
-import /tests/patterns { Pattern, half_star, star }
+import ./plane { point }
+import /tests/patterns { Pattern, half_star, map, star }
 
 fn flaws(pattern: Pattern) -> List<Flaw> {
   mesh = pattern.mesh()
@@ -38,6 +39,14 @@ test "a vertex folds in as many ways as it's known to" {
   expect ways_to_fold(star([0, 90, 180, 270])) == 8
   expect ways_to_fold(star([0, 60, 120, 180, 240, 300])) == 30
   expect ways_to_fold(star([0, 20, 30, 70, 120, 180, 240, 300])) == 48
+}
+
+test "the vertex whose angles are the furthest off is found" {
+  var pattern = map(4, 2)
+  pattern.creases[0].from.x += 0.01
+  pattern.creases[1].from.x += 0.03
+  mesh = pattern.mesh()
+  expect mesh.points[least_balanced(mesh)] == point(0.5, 0.25)
 }
 
 test "angles that are off by less than the tolerance still pass" {

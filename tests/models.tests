@@ -43,6 +43,46 @@ test "a vertex passes just when some pile of its panels is possible" {
   )
 }
 
+type Notch = Int where 1 <= it <= 17
+
+// The vertex is the inner corner of an L, so it has three quarters of a turn of paper around it.
+test "so does a vertex on the outline, with creases in any directions" (notches: [Notch; 4]) {
+  directions = Set.of(notches).keys().sorted().map(notch => 15 * notch)
+  outline = polygon([(0, 0), (1, 0), (1, 1), (-1, 1), (-1, -1), (0, -1)])
+  pleat = Pattern { ..star(directions).spelled("MVMV"), outline }
+  expect agrees_with_every_pile(pleat)
+}
+
+// Three wedges that make half a turn, in twelfths of it, and then three more to go between them.
+type Half = (Int, Int) where 0 < it.0 < it.1 < 12
+
+test "so does a vertex of six creases" (odd: Half, even: Half) {
+  steps = [0, odd.0, odd.0 + even.0, odd.1 + even.0, odd.1 + even.1, 12 + even.1]
+  patterns = assignments(star(steps.map(step => 15 * step)))
+  shape = patterns.first_where(pattern => folds(pattern)) else panic("balanced angles can fold")
+  model = Model(shape, report_on(shape).panels)
+  for pattern in patterns {
+    if report_on(pattern).verdict is :impossible(conflicts) {
+      expect conflicts.all(conflict => not model.redrawn(pattern).can_stack(conflict.spot))
+    } else {
+      expect folds(pattern)
+    }
+  }
+}
+
+test "a vertex is faulted for its count or its angles just when they're wrong" (notches: [u8; 6]) {
+  directions = Set.of(notches.map(notch => 30 * Int(notch % 12))).keys().sorted()
+  var balance = 0
+  for at, direction in directions {
+    balance += if at % 2 == 0 { -direction } else { direction }
+  }
+
+  verdict = report_on(star(directions)).verdict
+  flaw = if verdict is :impossible([conflict]) { conflict.flaw } else { none }
+  expect (flaw == :odd_creases) == (directions.size % 2 == 1)
+  expect (flaw == :unbalanced_angles) == (directions.size % 2 == 0 and balance != 180)
+}
+
 test "the bird base and the waterbomb base fold" {
   expect folds(star([0, 45, 135, 180, 225, 315]).spelled("MVVMVV"))
 

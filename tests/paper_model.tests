@@ -123,6 +123,9 @@ fn section(panels: [Panel], bonds: [Bond], line: Segment, place: Point) -> Secti
   Section { left, right, links: through + joined }
 }
 
+// The same folded shape, with other mountains and valleys.
+pub fn Model.redrawn(self, pattern: Pattern) -> Model { Model { ..self, creases: pattern.creases } }
+
 // Two convex panels overlap unless a side of one of them has all of the other beyond it.
 pub fn Model.overlap(self, a: Int, b: Int) -> Bool {
   a != b and not is_beyond(@panels[a], @panels[b]) and not is_beyond(@panels[b], @panels[a])
