@@ -10,6 +10,7 @@ import ./paper/notices { Notice, says_left_out, tells_each_loss }
 import ./report { Panel, Spot, Verdict }
 import ./sheet { Sheet }
 
+// What each verdict has to rest on. A failing vertex is only known to be named.
 pub spec fn is_earned(verdict: Verdict, panels: [Panel], sheet: Sheet) -> Bool {
   match verdict {
     :folds(stacking) => is_stacking_of(panels, stacking.order, sheet)

@@ -10,7 +10,7 @@ pub type NoticeKind =
   // Lines that missed each other by up to `join` were made to meet. Where several crowd together,
   // that can move one farther, and `gap` says how far.
   | joined
-  // Lines miss each other by more than `join` and at most `flag`, and were left as they are.
+  // Lines miss each other by at most `flag`, and weren't joined.
   | near_miss
   // Part of a crease is off the sheet, and was left out.
   | off_sheet
