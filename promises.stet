@@ -86,6 +86,7 @@ pub spec fn keeps_each_crease(mesh: Mesh, notices: [Notice], creases: [Crease]) 
   }
 }
 
+// An edge that folds has a hinge, the hinge has a rule, and the order obeys that rule.
 pub proof fn valid_order_folds_each_edge(
   panels: [Panel],
   order: [Above],
@@ -97,22 +98,9 @@ pub proof fn valid_order_folds_each_edge(
   require rules_each_fold(puzzle.rules, layout.hinges, layout.leaves),
     obeys_each_rule(puzzle, order)
   claim folds_each_edge(panels, order, sheet)
-
-  prove every edge in sheet.mesh.edges, panel in 0..panels.size {
-    if layout.borders(panel, edge) { is_along(panels[panel], edge, sheet) }
-  }
-
-  prove every edge in sheet.mesh.edges, hinge in layout.hinges, rule in puzzle.rules {
-    if hinge.fold == edge.fold
-        and layout.borders(hinge.left, edge)
-        and layout.borders(hinge.right, edge)
-        and makes_fold(rule, hinge, layout.leaves)
-        and rule is :crease(upper, lower) {
-      order.has(above(upper, lower)) and is_folded_by(edge, above(upper, lower), panels, sheet)
-    }
-  }
 }
 
+// A crease has a line, which is either one vertex or has a first piece.
 pub proof fn no_crease_is_lost(drawing: Drawing, network: Network, mesh: Mesh, notices: [Notice]) {
   require lists_each_crease(network.lines, drawing.outline.size, drawing.creases.size)
   require every line in network.lines { has_pieces(mesh.edges, mesh.scraps, line, line.path.size) }
@@ -124,6 +112,5 @@ pub proof fn no_crease_is_lost(drawing: Drawing, network: Network, mesh: Mesh, n
   } by {
     line = network.lines[drawing.outline.size + crease]
     prove line.crease == crease
-    prove if line.path.size > 1 { has_piece(mesh.edges, mesh.scraps, crease, line.path, 1) }
   }
 }

@@ -50,14 +50,11 @@ pub fn join_lines(drawing: Drawing, tell: fn(Progress) fails Canceled) -> Networ
     lines.push(vertices.line(side_of(drawing.outline, index), none))
   }
 
-  for index, crease in drawing.creases {
-    invariant lists_each_crease(lines, drawing.outline.size, index)
-
-    lines.push(vertices.line(crease.segment(), index))
-  }
+  for index, crease in drawing.creases { lines.push(vertices.line(crease.segment(), index)) }
 
   var rounds = 0
   loop {
+    // A round changes where the lines go, and never which crease each one is.
     invariant lists_each_crease(lines, drawing.outline.size, drawing.creases.size)
 
     var round = Round.new(lines)
@@ -196,8 +193,6 @@ fn Round.reroute(self, edit lines: [Line], vertices: Vertices) {
   claim keeps_each_line(lines, old lines)
 
   for index, piece in @pieces {
-    invariant keeps_each_line(lines, old lines)
-
     if @stops[index].is_empty() { continue }
 
     edit path = lines[piece.line].path

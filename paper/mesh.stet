@@ -78,15 +78,12 @@ pub fn Mesh.new(drawing: Drawing, network: Network) -> Mesh {
   corners = border.map(vertex => network.points[vertex])
   var edges = List<Edge>(), edge_between = Map<(Int, Int), Int>(), scraps = List<Scrap>()
   for at, from in border {
-    invariant fold_as_drawn(edges, drawing.creases) and finds_each_edge(edge_between, edges)
-
     to = border[(at + 1) % border.size]
     edge_between[unordered(from, to)] = edges.size
     edges.push(Edge { from, to, fold: none, creases: [] })
   }
 
   for done, line in network.lines {
-    invariant fold_as_drawn(edges, drawing.creases) and finds_each_edge(edge_between, edges)
     invariant every each in network.lines[..done] {
       has_pieces(edges, scraps, each, each.path.size)
     }

@@ -125,8 +125,6 @@ fn joints_between(mesh: Mesh, patches: [Patch]) -> List<Joint> {
     invariant has_true_sides(panel_left_of, patches)
 
     for at, from in patch.rim {
-      invariant has_true_sides(panel_left_of, patches)
-
       panel_left_of[(from, patch.rim[(at + 1) % patch.rim.size])] = panel
     }
   }
@@ -146,8 +144,6 @@ fn joints_between(mesh: Mesh, patches: [Patch]) -> List<Joint> {
   }
 
   for (from, to), left in panel_left_of {
-    invariant joins_each_fold(joints, mesh.edges, patches)
-
     if from < to and panel_left_of.get((to, from)) is some(right) {
       joints.push(Joint { left, right, from, to, edge: none, fold: none })
     }
