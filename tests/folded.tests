@@ -6,7 +6,7 @@ import /paper/drawing { Crease, Fold }
 import /paper/plane { Point, Segment, area, point, segment }
 import ./judge { folds, report_on }
 import ./paper_model { Model }
-import ./patterns { Pattern, polygon, rectangle }
+import ./patterns { Pattern, polygon, rectangle, turned_and_rounded }
 import ./puzzles { permutations }
 
 // A corner of a convex piece of paper: where it is on the sheet, and where it is now.
@@ -124,16 +124,6 @@ test "what was folded on a lattice folds" (seed: u32, blank: Blank) {
 
 test "what was folded at any angle folds" {
   expect folds(folded_at_random(each(Blank.all), each(0..10), 4, false))
-}
-
-fn Pattern.moved(self, move: fn(Point) -> Point) -> Pattern {
-  creases = @creases.map(each => Crease { ..each, from: move(each.from), to: move(each.to) })
-  Pattern { outline: @outline.map(corner => move(corner)), creases }
-}
-
-fn turned_and_rounded(place: Point, angle: F64, steps: F64) -> Point {
-  turned = point(angle.cos(), angle.sin()) * place.x + point(-angle.sin(), angle.cos()) * place.y
-  point((turned.x * steps).round(), (turned.y * steps).round()) / steps
 }
 
 // That puts each point off by up to a tenth of the tolerance.

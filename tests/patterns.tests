@@ -65,6 +65,26 @@ pub fn Pattern.spelled(self, folds: Str) -> Pattern {
   @assigned(choice)
 }
 
+pub fn Pattern.moved(self, move: fn(Point) -> Point) -> Pattern {
+  creases = @creases.map(each => Crease { ..each, from: move(each.from), to: move(each.to) })
+  Pattern { outline: @outline.map(corner => move(corner)), creases }
+}
+
+pub fn turned_and_rounded(place: Point, angle: F64, steps: F64) -> Point {
+  turned = point(angle.cos(), angle.sin()) * place.x + point(-angle.sin(), angle.cos()) * place.y
+  point((turned.x * steps).round(), (turned.y * steps).round()) / steps
+}
+
+// The same pattern, with each crease drawn as several that lie end to end.
+pub fn Pattern.in_pieces(self, count: Int) -> Pattern {
+  creases = @creases.flat_map(crease => {
+    stops = List.filled_by(count + 1, at => crease.segment().at(F64(at) / F64(count)))
+    List.filled_by(count, at => Crease { ..crease, from: stops[at], to: stops[at + 1] })
+  })
+
+  Pattern { outline: @outline, creases }
+}
+
 // Creases that run from (0, 0) to the edge of a square around it, in directions given in degrees.
 pub fn star(directions: [Int]) -> Pattern {
   creases = directions.map(degrees => {
