@@ -67,7 +67,7 @@ fn judge_faces(report: Report) {
   )
 }
 
-fn middle_of(corners: [Point]) -> Point {
+pub fn middle_of(corners: [Point]) -> Point {
   var middle = point(0, 0)
   for corner in corners { middle += corner / F64(corners.size) }
   middle

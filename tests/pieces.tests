@@ -1,11 +1,73 @@
 // An application may hand over a straight crease as many short ones, as when it exports a path.
 // That's the same pattern, so it has to get the same answer.
 
-import ./judge { report_on }
-import ./patterns { map, turned_and_rounded }
+import random
+import /foldflat { check }
+import /paper/drawing { Crease, Fold, Tolerances }
+import /paper/plane { encloses }
+import ./judge { folds, middle_of, report_on }
+import ./paper_model { Model }
+import ./patterns { Pattern, map, turned_and_rounded }
 
 test "Justin's map still collides when it's drawn in short pieces, and saved to a micron" {
   exact = map(5, 2).spelled("VMMVMMMMMMVMM").in_pieces(60)
   pattern = each(exact.moved(at => turned_and_rounded(at * 30.0, 0.5, 1e3)), exact)
   expect report_on(pattern).verdict is :impossible([conflict]) and conflict.spot.faces.size == 10
+}
+
+// A map with random folds, except that each vertex has an odd number of valleys, and so passes.
+fn random_map(edit rng: random.Rng, columns: Int, rows: Int) -> Pattern {
+  var pattern = map(columns, rows)
+  for edit crease in pattern.creases { crease.fold = Fold.all[rng.below(2)] }
+  for at in columns - 1..(columns - 1) * rows {
+    vertex = pattern.creases[at].from
+    fan = pattern.creases.filter(crease => crease.from == vertex or crease.to == vertex)
+    if fan.count(crease => crease.fold == :valley) % 2 == 0 {
+      pattern.creases[at].fold = Fold.all[1 - Int(pattern.creases[at].fold)]
+    }
+  }
+
+  pattern
+}
+
+// The pieces come in any order, and run either way.
+fn Pattern.jumbled(self, edit rng: random.Rng) -> Pattern {
+  var creases = copy @creases
+  for edit crease in creases {
+    if rng.chance(0.5) {
+      crease = Crease { ..crease, from: crease.to, to: crease.from }
+    }
+  }
+
+  rng.shuffle(edit creases)
+  Pattern { outline: @outline, creases }
+}
+
+type Count = Int where 2 <= it <= 16
+
+// The tolerances are coarse, so that the shortest pieces are less than twice `join`.
+test "in any number of pieces, a map folds as it does when it's drawn whole" (
+  seed: u32,
+  count: Count,
+) {
+  var rng = random.new(seed)
+  whole = random_map(edit rng, 4, 3)
+  pieces = whole.in_pieces(count).jumbled(edit rng)
+  report = check(pieces.outline, pieces.creases, Tolerances { join: 0.01, flag: 0.02 }, _ => true)
+  if not folds(whole) {
+    expect report.verdict is :impossible([conflict]) and conflict.flaw == :layers_collide
+    return
+  }
+
+  expect report.verdict is :folds(_)
+  :folds(stacking) = report.verdict else return
+  panels = report_on(whole).panels
+  same = report.panels.map(panel => {
+    panels.find_where(each => encloses(each.corners, middle_of(panel.corners))) else panic("lost")
+  })
+
+  // Another face may have been kept in place, which turns the model over if it was face down.
+  is_turned = report.panels[0].is_face_up != panels[same[0]].is_face_up
+  order = Set.of(stacking.order.map(pair => (same[pair.upper], same[pair.lower])))
+  expect Model(whole, panels).allows((a, b) => order.has((a, b)) != is_turned)
 }
