@@ -59,11 +59,12 @@ pub fn Sheet.spot_at(self, vertex: Int) -> Spot {
   Spot { at, creases: @mesh.creases_of(fan), faces: @faces.beside(fan) }
 }
 
-// Whether a spot names all the creases that a hinge is part of.
+// Whether a spot names all the creases that a hinge is made of.
 pub spec fn Sheet.names(self, spot: Spot, hinge: Hinge) -> Bool {
-  index = hinge.edge else return true
-  edge = @mesh.edges.get(index) else return false
-  every crease in edge.creases { spot.creases.has(crease) }
+  every index in hinge.edges {
+    @mesh.edges.get(index) is some(edge)
+      and every crease in edge.creases { spot.creases.has(crease) }
+  }
 }
 
 // The spot is in the smallest of the panels, and has the creases that join them to each other.
@@ -74,7 +75,7 @@ pub fn Sheet.spot_of_panels(self, layout: Layout, panels: [Int]) -> Spot {
   }
 
   involved = Set.of(panels)
-  edges = layout.hinges.filter(hinge => hinge.is_between(involved)).filter_map(hinge => hinge.edge)
+  edges = layout.hinges.filter(hinge => hinge.is_between(involved)).flat_map(hinge => hinge.edges)
 
   leaves = panels.map(panel => layout.leaves[panel])
   smallest = leaves.min_by(leaf => area(leaf.corners).abs()) else panic("a conflict has panels")

@@ -12,8 +12,8 @@ import /progress { Canceled, Progress }
 // A panel's vertices, and where they are once it's folded.
 pub data Leaf { face: Int, rim: List<Int>, corners: List<Point>, is_face_up: Bool }
 
-// A joint between two panels, and where it is once it's folded. A seam has no fold and no edge.
-pub data Hinge { left: Int, right: Int, line: Segment, fold: Fold?, edge: Int?, vertex: Int }
+// A joint between two panels, and where it is once it's folded. A seam has no fold and no edges.
+pub data Hinge { left: Int, right: Int, line: Segment, fold: Fold?, edges: List<Int>, vertex: Int }
 
 pub fn Hinge.is_between(self, panels: Set<Int>) -> Bool { panels.has(@left) and panels.has(@right) }
 
@@ -71,7 +71,7 @@ pub fn Layout.new(
       right: joint.right,
       line,
       fold: joint.fold,
-      edge: joint.edge,
+      edges: joint.edges,
       vertex: joint.from,
     }
   })

@@ -14,16 +14,29 @@ import /progress { Canceled, Progress }
 // Its vertices run counterclockwise. `dent` is how far they fall short of being convex.
 pub data Patch { face: Int, rim: List<Int>, dent: F64 }
 
-// Where two panels are attached, between two vertices. That's an edge of the mesh if it folds, and
-// otherwise a seam inside a face.
-pub data Joint { left: Int, right: Int, from: Int, to: Int, edge: Int?, fold: Fold? }
+// The whole side where two panels are attached, between two vertices. If it folds, it's one or more
+// edges of the mesh, and otherwise it's a seam inside a face. It has to be whole, since folds that
+// only run together for a short way are taken to touch.
+pub data Joint { left: Int, right: Int, from: Int, to: Int, edges: List<Int>, fold: Fold? }
+
+// Lengthens a joint by another edge that's between the same panels, and so is in line with it.
+fn Joint.add_edge(edit self, mesh: Mesh, edge: Int) {
+  claim @left == old @left and @right == old @right and @fold == old @fold
+
+  @edges.push(edge)
+  for end in [mesh.edges[edge].from, mesh.edges[edge].to] {
+    along = segment(mesh.points[@from], mesh.points[@to]).fraction(mesh.points[end])
+    if along < 0.0 { @from = end }
+    if along > 1.0 { @to = end }
+  }
+}
 
 pub data Panels { patches: List<Patch>, joints: List<Joint> }
 
 // The paper around this vertex has a shape that only the tolerance let through.
 pub data TooFine { vertex: Int }
 
-// Whether a joint is one of the mesh's edges, and is between two panels that have both its ends.
+// Whether a joint folds as an edge does, and is between two panels that have both the edge's ends.
 pub spec fn is_joint_at(joint: Joint, edge: Edge, patches: [Patch]) -> Bool {
   joint.fold == edge.fold
     and 0 <= joint.left < patches.size
@@ -129,6 +142,7 @@ fn joints_between(mesh: Mesh, patches: [Patch]) -> List<Joint> {
     }
   }
 
+  var joint_between = Map<((Int, Int), Fold?), Int>()
   for index, edge in mesh.edges {
     invariant has_true_sides(panel_left_of, patches)
     invariant joins_each_fold(joints, mesh.edges[..index], patches)
@@ -140,12 +154,17 @@ fn joints_between(mesh: Mesh, patches: [Patch]) -> List<Joint> {
     (from, to) = (edge.from, edge.to)
     left = panel_left_of.swap_remove((from, to)) else fail TooFine { vertex: from }
     right = panel_left_of.swap_remove((to, from)) else fail TooFine { vertex: from }
-    joints.push(Joint { left, right, from, to, edge: index, fold: edge.fold })
+    known = joint_between.get_or_insert((unordered(left, right), edge.fold), joints.size)
+    if known < joints.size {
+      joints[known].add_edge(mesh, index)
+    } else {
+      joints.push(Joint { left, right, from, to, edges: [index], fold: edge.fold })
+    }
   }
 
   for (from, to), left in panel_left_of {
     if from < to and panel_left_of.get((to, from)) is some(right) {
-      joints.push(Joint { left, right, from, to, edge: none, fold: none })
+      joints.push(Joint { left, right, from, to, edges: [], fold: none })
     }
   }
 

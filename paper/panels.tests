@@ -7,18 +7,21 @@ fn panels_of(mesh: Mesh) -> Panels {
 }
 
 test "a convex face is one panel, even if a join has dented it" {
-  panels =
-    panels_of(on_square([valley(0, 0.5, 0.5, 0.500001), valley(0.5, 0.500001, 1, 0.5)]).mesh())
+  mesh = on_square([valley(0, 0.5, 0.5, 0.500001), valley(0.5, 0.500001, 1, 0.5)]).mesh()
+  panels = panels_of(mesh)
   expect panels.patches.map(patch => patch.face) == [0, 1]
-  expect panels.joints.map(joint => (joint.left, joint.right, joint.fold))
-    == [(1, 0, :valley), (1, 0, :valley)]
+
+  [joint] = panels.joints else panic("two panels have one joint")
+  expect (joint.left, joint.right, joint.fold) == (1, 0, :valley)
+  expect (mesh.points[joint.from], mesh.points[joint.to]) == (point(0, 0.5), point(1, 0.5))
+  expect mesh.creases_of(joint.edges) == [0, 1]
 }
 
 test "an L is two panels with a seam" {
   outline = polygon([(0, 0), (2, 0), (2, 1), (1, 1), (1, 2), (0, 2)])
   panels = panels_of(Pattern { outline, creases: [] }.mesh())
   expect panels.patches.map(patch => patch.rim.size) == [4, 4]
-  expect panels.joints == [Joint { left: 0, right: 1, from: 0, to: 3, edge: none, fold: none }]
+  expect panels.joints == [Joint { left: 0, right: 1, from: 0, to: 3, edges: [], fold: none }]
 }
 
 test "an island can't be made into panels" {
