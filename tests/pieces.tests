@@ -7,7 +7,7 @@ import /paper/drawing { Crease, Fold, Tolerances }
 import /paper/plane { encloses }
 import ./judge { folds, middle_of, report_on }
 import ./paper_model { Model }
-import ./patterns { Pattern, map, turned_and_rounded }
+import ./patterns { Pattern, map, mountain, on_square, turned_and_rounded, valley }
 
 test "Justin's map still collides when it's drawn in short pieces, and saved to a micron" {
   exact = map(5, 2).spelled("VMMVMMMMMMVMM").in_pieces(60)
@@ -70,4 +70,14 @@ test "in any number of pieces, a map folds as it does when it's drawn whole" (
   is_turned = report.panels[0].is_face_up != panels[same[0]].is_face_up
   order = Set.of(stacking.order.map(pair => (same[pair.upper], same[pair.lower])))
   expect Model(whole, panels).allows((a, b) => order.has((a, b)) != is_turned)
+}
+
+// The top arm is off by 40 times `join`.
+test "a vertex whose angles are off still fails when a crease has a break near it" {
+  arms = [valley(0.5, 0, 0.5, 0.5), valley(0.5, 0.5, 0.5004, 1), valley(0, 0.5, 0.5, 0.5)]
+  last: List<Crease> =
+    each([mountain(0.5, 0.5, 1, 0.5)], [mountain(0.5, 0.5, 0.51, 0.5), mountain(0.51, 0.5, 1, 0.5)])
+
+  expect report_on(on_square(arms + last)).verdict is :impossible([conflict])
+    and conflict.flaw == :unbalanced_angles
 }
