@@ -100,7 +100,7 @@ fn with_crossings(piece: [Corner], line: Segment) -> List<Corner> {
 fn mirrored(place: Point, line: Segment) -> Point { line.at(line.fraction(place)) * 2.0 - place }
 
 // On a lattice, many folded edges fall exactly on each other. Off it, few do.
-fn folded_at_random(blank: Blank, seed: Int, times: Int, is_on_lattice: Bool) -> Pattern {
+pub fn folded_at_random(blank: Blank, seed: Int, times: Int, is_on_lattice: Bool) -> Pattern {
   var rng = random.new(seed), paper = Paper(blank)
   for _ in 0..times {
     piece = paper.pieces[rng.below(paper.pieces.size)]

@@ -4,10 +4,12 @@
 import random
 import /foldflat { check }
 import /paper/drawing { Crease, Fold, Tolerances }
-import /paper/plane { encloses }
+import /paper/plane { Point, encloses }
+import /paper/vertices { Flaw }
+import ./folded { folded_at_random }
 import ./judge { folds, middle_of, report_on }
 import ./paper_model { Model }
-import ./patterns { Pattern, map, mountain, on_square, turned_and_rounded, valley }
+import ./patterns { Pattern, map, mountain, on_square, star, turned_and_rounded, valley }
 
 test "Justin's map still collides when it's drawn in short pieces, and saved to a micron" {
   exact = map(5, 2).spelled("VMMVMMMMMMVMM").in_pieces(60)
@@ -80,4 +82,33 @@ test "a vertex whose angles are off still fails when a crease has a break near i
 
   expect report_on(on_square(arms + last)).verdict is :impossible([conflict])
     and conflict.flaw == :unbalanced_angles
+}
+
+fn failures(pattern: Pattern) -> List<(Flaw, Point)> {
+  :impossible(conflicts) = report_on(pattern).verdict else return []
+  conflicts.map(conflict => (conflict.flaw, conflict.spot.at))
+}
+
+test "in any number of pieces, a vertex fails just if it does when it's drawn whole" (
+  step: u8,
+  count: Count,
+) {
+  var whole = each(
+    star([0, 180]),
+    star([0, 90, 180, 270]).spelled("MMMV"),
+    star([0, 60, 120, 180, 240, 300]).spelled("MMMMVV"),
+  )
+
+  whole.creases[0].to.y += 1e-6 * 1.04.powi(Int(step))  // This goes up to 0.02.
+  var rng = random.new(Int(step))
+  expect failures(whole.in_pieces(count).jumbled(edit rng)) == failures(whole)
+}
+
+// Each point is off by up to a tenth of `join`, which turns a short piece much more than a long
+// one.
+test "rounding the pieces doesn't blur the folded shape" (seed: u32, count: Count, turn: u8) {
+  pieces = folded_at_random(:square, seed, 3, true).in_pieces(count)
+  report = report_on(pieces.moved(at => turned_and_rounded(at, F64(turn), 1e5)))
+  expect report.verdict is :folds(_)
+  expect report.resolution < 10.0 * Tolerances {}.join * pieces.size()
 }
