@@ -3,6 +3,7 @@
 import ./drawing { BadPattern, Clash, Crease, Drawing, Fold }
 import ./joining { Line, Network, are_parallel, join_lines, unordered }
 import ./plane { Point, Segment, area, encloses, segment }
+import ./runs { Run, runs_of }
 import /progress { Canceled, Progress }
 
 // An edge of the outline has no fold and no creases, and has the sheet on its left. Any other lists
@@ -22,6 +23,8 @@ pub data Mesh {
   edges: List<Edge>,
   // The edges at each vertex, counterclockwise. A vertex that's off the sheet has none.
   fans: List<List<Int>>,
+  // The straight run that each edge is part of.
+  runs: List<Run>,
   scraps: List<Scrap>,
 }
 
@@ -118,7 +121,9 @@ pub fn Mesh.new(drawing: Drawing, network: Network) -> Mesh {
     }
   }
 
-  Mesh { points: network.points, fans: fans_of(network.points, edges), edges, scraps }
+  fans = fans_of(network.points, edges)
+  runs = runs_of(network.points, edges, fans, drawing.tolerances.join)
+  Mesh { points: network.points, edges, fans, runs, scraps }
 }
 
 // Says why a crease can't share an edge with others that fold the opposite way. If it isn't
@@ -170,6 +175,16 @@ fn fans_of(points: [Point], edges: [Edge]) -> List<List<Int>> {
 
 pub fn Mesh.segment(self, edge: Int) -> Segment {
   segment(@points[@edges[edge].from], @points[@edges[edge].to])
+}
+
+pub fn Mesh.run(self, edge: Int) -> Segment {
+  segment(@points[@runs[edge].from], @points[@runs[edge].to])
+}
+
+// The way from one end of an edge, along it, to the end of its run.
+pub fn Mesh.arm(self, edge: Int, vertex: Int) -> Point {
+  run = @run(edge)
+  (if vertex == @edges[edge].from { run.to } else { run.from }) - @points[vertex]
 }
 
 // The drawn creases that some edges are part of, in order.

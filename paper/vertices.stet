@@ -27,7 +27,7 @@ pub fn vertex_flaw(mesh: Mesh, vertex: Int, tolerance: F64) -> Flaw? {
 
   wedges = wedges_at(mesh, vertex)
   var play = 0.0  // How far the edges could turn, in all.
-  for edge in fan { play += 2.0 * tolerance / mesh.segment(edge).length() }
+  for edge in fan { play += 2.0 * tolerance / mesh.arm(edge, vertex).length() }
 
   // Turning an edge widens one wedge and narrows the next, so it counts twice in a difference.
   slack = 2.0 * play
@@ -60,7 +60,7 @@ fn leaves_along_outline(mesh: Mesh, edge: Int, vertex: Int) -> Bool {
 
 fn wedges_at(mesh: Mesh, vertex: Int) -> List<Wedge> {
   fan = mesh.fans[vertex]
-  headings = fan.map(edge => mesh.points[mesh.edges[edge].other_end(vertex)] - mesh.points[vertex])
+  headings = fan.map(edge => mesh.arm(edge, vertex))
   List.filled_by(fan.size, at => {
     angle = headings[at].angle_to(headings[(at + 1) % fan.size])
     Wedge { fold: mesh.edges[fan[at]].fold, angle }

@@ -137,12 +137,18 @@ test "it still folds when it's turned, and saved with six digits" (
   expect report_on(pattern).verdict is :folds(_)
 }
 
-// These were once called impossible, though no point is off by even half the tolerance.
-test "coarser rounding that makes layers graze leaves it undecided" {
-  seed = each(141, 442, 1347)
+// No point is off by even half the tolerance.
+fn coarsely_rounded(seed: Int) -> Pattern {
   exact = folded_at_random(Blank.all[seed % 4], seed, 7, true)
-  pattern = exact.moved(at => turned_and_rounded(at, F64(seed), 2e4))
-  expect report_on(pattern).verdict is :undecided(:grazing(_))
+  exact.moved(at => turned_and_rounded(at, F64(seed), 2e4))
+}
+
+test "coarser rounding that makes layers graze leaves it undecided" {
+  expect report_on(coarsely_rounded(each(95, 442, 1347))).verdict is :undecided(:grazing(_))
+}
+
+test "a rounded crease that's in two pieces is reflected as one, so its layers don't graze" {
+  expect report_on(coarsely_rounded(141)).verdict is :folds(_)
 }
 
 test "it still folds at any scale, and far from the origin" {

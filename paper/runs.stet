@@ -1,0 +1,68 @@
+// Finds the straight creases that were drawn in pieces. A short piece says little about which way
+// its crease runs, so angles and reflections go by the whole run.
+
+import ./mesh { Edge }
+import ./plane { Point, segment }
+
+// The vertices at the ends of a row of edges that's straight, and that nothing else meets.
+pub data Run { from: Int, to: Int }
+
+// Returns the run that each edge is part of, in the edge's own direction. An edge of the outline is
+// a run by itself, and so is one in a ring that nothing else meets.
+pub fn runs_of(points: [Point], edges: [Edge], fans: [List<Int>], tolerance: F64) -> List<Run> {
+  var runs = edges.map(edge => Run { from: edge.from, to: edge.to })
+  for start, fan in fans {
+    if is_break(fan, edges) { continue }
+
+    for first in fan {
+      chain = chain_from(start, first, edges, fans)
+      for (low, high) in straight_parts(chain.vertices.map(vertex => points[vertex]), tolerance) {
+        for at in low..high {
+          // A chain is followed from both ends, and each edge is set on the way that it points.
+          if edges[chain.edges[at]].from == chain.vertices[at] {
+            runs[chain.edges[at]] = Run { from: chain.vertices[low], to: chain.vertices[high] }
+          }
+        }
+      }
+    }
+  }
+
+  runs
+}
+
+// Whether all that happens at a vertex is that one crease takes over from another.
+fn is_break(fan: [Int], edges: [Edge]) -> Bool {
+  fan.size == 2 and fan.all(edge => edges[edge].fold is not none)
+}
+
+// Edges that lie end to end, and the vertices before, between and after them.
+data Chain { vertices: List<Int>, edges: List<Int> }
+
+fn chain_from(start: Int, first: Int, edges: [Edge], fans: [List<Int>]) -> Chain {
+  var chain = Chain { vertices: [start], edges: [] }, vertex = start, edge = first
+  loop {
+    vertex = edges[edge].other_end(vertex)
+    chain.vertices.push(vertex)
+    chain.edges.push(edge)
+    if not is_break(fans[vertex], edges) { return chain }
+
+    edge = if fans[vertex][0] == edge { fans[vertex][1] } else { fans[vertex][0] }
+  }
+}
+
+// Cuts a path at its bends until each part is straight to within the tolerance, as Douglas and
+// Peucker do. Each part is the positions of its first place and its last.
+fn straight_parts(path: [Point], tolerance: F64) -> List<(Int, Int)> {
+  var parts = List<(Int, Int)>(), waiting: List<(Int, Int)> = [(0, path.size - 1)]
+  while waiting.pop() is some((low, high)) {
+    (chord, inner) = (segment(path[low], path[high]), path[low + 1..high])
+    if inner.find_max_by(place => chord.distance(place)) is some(at)
+        and chord.distance(inner[at]) > tolerance {
+      waiting.extend([(low, low + 1 + at), (low + 1 + at, high)])
+    } else {
+      parts.push((low, high))
+    }
+  }
+
+  parts
+}
