@@ -58,6 +58,11 @@ test "flaps that barely collide are undecided, unless the tolerances are tight" 
   expect check(pattern.outline, pattern.creases, tight, _ => true).verdict is :impossible(_)
 }
 
+test "flaps that barely collide don't hide others that collide deeply" {
+  pattern = strip([1.002, 1, 1.002, 3, 2, 1, 2]).spelled("MMVMVV")
+  expect pattern.report().verdict is :impossible([conflict]) and conflict.spot.creases == [4, 5]
+}
+
 // The arm is folded along the base, and meets the base's other half just where two panels of that
 // face are joined. This was once taken for a graze.
 test "a collision along a seam is as deep as one beside it" {
