@@ -74,8 +74,23 @@ test "a collision is grazing just if it's gone when the creases are put back" (
       :impossible(conflicts) => {
         expect conflicts.all(conflict => not Model(exact, panels).can_stack(conflict.spot))
       }
-      :undecided(doubt) => expect doubt is :grazing(spot) and Model(exact, panels).can_stack(spot)
+      :undecided(doubt) => {
+        expect doubt is :grazing(spot) and Model(exact, panels).can_stack(spot)
+        expect report_on(exact).verdict is :folds(_)
+      }
     }
+  }
+}
+
+// Few widths make many flaps that just reach a fold, and a nudge turns half of those into grazes.
+// The narrowest is about three times `flag`, so it's compared more finely than the others.
+test "a nudged strip is impossible just if it is with its creases put back" (seed: u32) {
+  var rng = random.new(seed)
+  for _ in 0..10 {
+    widths = List.filled_by(10, _ => [1.0, 1.0, 1.0, 1.0, 2.0, 0.04][rng.below(6)])
+    exact = strip(widths).assigned(rng.below(512))
+    verdict = report_on(exact.nudged(rng.below(1000), 3e-4)).verdict
+    expect (verdict is :impossible(_)) == (report_on(exact).verdict is :impossible(_))
   }
 }
 
