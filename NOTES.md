@@ -30,7 +30,7 @@
 - Every failing vertex is reported, and the layers aren't searched until all pass.
 - Only one collision of layers is reported, though there may be more. None of its panels can be left
   out, unless narrowing it down would take more than a few seconds.
-- If the collision that's found is `grazing`, no other is looked for, so a deeper one may remain.
+- A collision is only called `grazing` once a coarser search of the whole sheet finds no deeper one.
 - The pattern is undecided if its folded faces come apart by more than `flag`, or if a panel is less
   than 32 times as thick as the largest error that shows in the folded shape.
 - A check that's canceled is undecided at any stage, even while a known conflict is being narrowed.

@@ -142,17 +142,51 @@ fn fold(
       :folds(Stacking { bottom_up: bottom_up(layout.leaves.size, order), order })
     }
     :conflict(involved) => {
-      panels = narrowed(puzzle, involved, keep_going)
-      spot = sheet.spot_of_panels(layout, panels)
-      part = layout.coarse_part(panels, tolerances.flag)
-      prove is_only_at(spot, part, layout, sheet)
-      if is_deep(part, keep_going) {
-        :impossible([Conflict { flaw: :layers_collide, spot }])
-      } else {
-        :undecided(:grazing(spot))
-      }
+      collision(sheet, layout, narrowed(puzzle, involved, keep_going), tolerances.flag, keep_going)
     }
   }
+}
+
+// The verdict on a layout in which some panels were found to collide. A graze mustn't hide a deep
+// collision, so after each one the whole sheet is searched again, too coarsely to see it.
+fn collision(
+  sheet: Sheet,
+  layout: Layout,
+  found: [Int],
+  flag: F64,
+  keep_going: fn(Progress) -> Bool,
+) -> Verdict {
+  claim (ask failed _) == fails Canceled
+  claim if succeeds and result is not :undecided(:grazing(_)) {
+    result is :impossible([conflict]) and any puzzle_of(part, _) returned small {
+      is_only_at(conflict.spot, part, layout, sheet) and has_no_order(small)
+    }
+  }
+
+  var panels = copy found, searched = layout.resolution
+  loop {
+    spot = sheet.spot_of_panels(layout, panels)
+    part = layout.coarse_part(panels, flag)
+    prove is_only_at(spot, part, layout, sheet)
+    if is_deep(part, keep_going) {
+      return :impossible([Conflict { flaw: :layers_collide, spot }])
+    }
+
+    if part.resolution <= searched { return :undecided(:grazing(spot)) }
+
+    searched = part.resolution
+    panels = colliding_panels(layout.coarsened(searched), keep_going)
+      else return :undecided(:grazing(spot))
+  }
+}
+
+fn colliding_panels(coarse: Layout, keep_going: fn(Progress) -> Bool) -> List<Int>? {
+  claim (ask failed _) == fails Canceled
+
+  puzzle = puzzle_of(coarse, step => ask(keep_going, Progress { ..step, stage: :narrowing }))
+  answer = solve(puzzle, step => ask(keep_going, Progress { ..step, stage: :narrowing }))
+  :conflict(involved) = answer else return none
+  narrowed(puzzle, involved, keep_going)
 }
 
 // This and `unfolded` are functions of their own to keep each proof about canceling short.

@@ -63,6 +63,14 @@ test "flaps that barely collide don't hide others that collide deeply" {
   expect pattern.report().verdict is :impossible([conflict]) and conflict.spot.creases == [4, 5]
 }
 
+test "a sliver elsewhere doesn't stop the search for a deeper collision" {
+  pattern = strip([1.002, 1, 1.002, 3, 0.001, 0.5, 2, 1, 2])
+  expect pattern.spelled("MMVMVMVV").report().verdict is :impossible([conflict])
+    and conflict.spot.creases == [6, 7]
+  expect pattern.spelled("MMVMVMVM").report().verdict is :undecided(:grazing(spot))
+    and spot.creases == [0, 1]
+}
+
 // The arm is folded along the base, and meets the base's other half just where two panels of that
 // face are joined. This was once taken for a graze.
 test "a collision along a seam is as deep as one beside it" {
@@ -107,7 +115,8 @@ test "a sliver that's lost in the drawing's errors is undecided, and pointed out
 }
 
 test "a check that's canceled at any call is undecided" {
-  pattern = each(strip(List.filled(24, 1.0)), strip([3, 2, 3]))
+  behind_a_graze = strip([1.002, 1, 1.002, 3, 2, 1, 2]).spelled("MMVMVV")
+  pattern = each(strip(List.filled(24, 1.0)), strip([3, 2, 3]), behind_a_graze)
   var calls = List<Progress>()
   whole = check(pattern.outline, pattern.creases, default_tolerances(), progress => {
     calls.push(progress)

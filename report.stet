@@ -52,5 +52,5 @@ pub type Doubt =
   // The paper here is too narrow to be told from the errors in the drawing.
   | too_fine(Spot)
   // These faces collide, but only by about the `flag` tolerance or less, which may be an error in
-  // the drawing and not in the design. Other faces may collide more deeply.
+  // the drawing and not in the design. No deeper collision was found.
   | grazing(Spot)

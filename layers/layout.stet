@@ -1,6 +1,6 @@
 // The folded shape before its layers have an order, and how finely it can be trusted.
 
-import ./shapes { thickness }
+import ./shapes { Shape, thickness }
 import /paper/drawing { Fold, Tolerances }
 import /paper/faces { Faces }
 import /paper/mesh { Edge, Mesh }
@@ -81,6 +81,17 @@ pub fn Layout.new(
   coarsest = thickness(thinnest.corners) / thickness_margin
   if finest > coarsest { fail TooFine { vertex: thinnest.rim[0] } }
   Layout { resolution: tolerances.join.clamp(finest, coarsest), leaves, hinges }
+}
+
+// The same panels at a coarser resolution. The paper is cut along any crease whose two sides are
+// then too narrow to overlap.
+pub fn Layout.coarsened(self, resolution: F64) -> Layout {
+  shapes = @leaves.map(leaf => Shape(leaf.corners, resolution))
+  hinges = @hinges.filter(hinge => {
+    hinge.fold is none or shapes[hinge.left].overlaps(shapes[hinge.right])
+  })
+
+  Layout { leaves: @leaves, hinges, resolution }
 }
 
 pub spec fn Layout.has_in_face(self, panel: Int, face: Int) -> Bool {
