@@ -18,3 +18,13 @@ test "a sheet with a waist folds along a crease beside it" {
   pattern = Pattern { outline: flower(2, 4), creases: [valley(-20, 5, 20, 5)] }
   expect report_on(pattern).verdict is :folds(_)
 }
+
+type Petals = Int where 2 <= it <= 6
+type Depth = Int where 1 <= it <= 4
+
+// Any sheet can be folded once along a straight line.
+test "any flower folds along any one line" (petals: Petals, depth: Depth, left: u8, right: u8) {
+  crease = valley(-20, F64(left) / 20.0 - 6.4, 20, F64(right) / 20.0 - 6.4)
+  pattern = Pattern { outline: flower(petals, F64(depth)), creases: [crease] }
+  expect report_on(pattern).verdict is :folds(_)
+}
