@@ -4,8 +4,8 @@ import ./shapes { Shape, thickness }
 import /paper/drawing { Fold, Tolerances }
 import /paper/faces { Faces }
 import /paper/mesh { Edge, Mesh }
-import /paper/panels { Panels, TooFine, has_ends }
-import /paper/placing { place_faces, widest_tear }
+import /paper/panels { Panels, TooFine, has_ends, joins_each_fold }
+import /paper/placing { Placement, place_faces, widest_tear }
 import /paper/plane { Point, Segment, rounding, segment }
 import /progress { Canceled, Progress }
 
@@ -52,10 +52,23 @@ pub fn Layout.new(
   claim if succeeds { result.hinges_each_fold(mesh) }
 
   placements = place_faces(mesh, faces)
-  var error = max(widest_tear(mesh, faces, placements), rounding)
-  if error > tolerances.flag { fail Torn {} }
+  tear = max(widest_tear(mesh, faces, placements), rounding)
+  if tear > tolerances.flag { fail Torn {} }
 
-  panels = Panels(mesh, faces, tolerances.join, tell)
+  // Leaving shallow dents in makes fewer slivers, but a dent counts as an error. So if that leaves
+  // a panel too thin to resolve, the dents are cut too.
+  join = tolerances.join
+  laid_out(mesh, Panels(mesh, faces, join, tell), placements, tear, join) catch TooFine { .. } {
+    laid_out(mesh, Panels(mesh, faces, min(tear, join), tell), placements, tear, join)
+  }
+}
+
+fn laid_out(mesh: Mesh, panels: Panels, placements: [Placement], tear: F64, join: F64) -> Layout {
+  claim if succeeds and joins_each_fold(panels.joints, mesh.edges, panels.patches) {
+    result.hinges_each_fold(mesh)
+  }
+
+  var error = tear
   for patch in panels.patches { error = max(error, patch.dent) }
   leaves = panels.patches.map(patch => {
     placement = placements[patch.face]
@@ -80,7 +93,7 @@ pub fn Layout.new(
   finest = error * error_margin
   coarsest = thickness(thinnest.corners) / thickness_margin
   if finest > coarsest { fail TooFine { vertex: thinnest.rim[0] } }
-  Layout { resolution: tolerances.join.clamp(finest, coarsest), leaves, hinges }
+  Layout { resolution: join.clamp(finest, coarsest), leaves, hinges }
 }
 
 // The same panels at a coarser resolution. The paper is cut along any crease whose two sides are
