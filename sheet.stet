@@ -77,6 +77,10 @@ pub fn Sheet.spot_of_panels(self, layout: Layout, panels: [Int]) -> Spot {
   involved = Set.of(panels)
   edges = layout.hinges.filter(hinge => hinge.is_between(involved)).flat_map(hinge => hinge.edges)
 
+  prove every hinge in layout.hinges, edge in hinge.edges {
+    if hinge.is_between(involved) { edges.has(edge) }
+  }
+
   leaves = panels.map(panel => layout.leaves[panel])
   smallest = leaves.min_by(leaf => area(leaf.corners).abs()) else panic("a conflict has panels")
   var middle = point(0, 0)

@@ -130,6 +130,9 @@ fn clearance(corners: [Point], start: Int, end: Int) -> F64 {
   least
 }
 
+// The joint that two panels have with a fold, by its index.
+type JointBetween = Map<((Int, Int), Fold?), Int>
+
 fn joints_between(mesh: Mesh, patches: [Patch]) -> List<Joint> {
   claim if succeeds { joins_each_fold(result, mesh.edges, patches) }
 
@@ -142,10 +145,11 @@ fn joints_between(mesh: Mesh, patches: [Patch]) -> List<Joint> {
     }
   }
 
-  var joint_between = Map<((Int, Int), Fold?), Int>()
+  var joint_between = JointBetween()
   for index, edge in mesh.edges {
     invariant has_true_sides(panel_left_of, patches)
     invariant joins_each_fold(joints, mesh.edges[..index], patches)
+    invariant finds_each_joint(joint_between, joints)
 
     if edge.fold is none { continue }
 
@@ -154,10 +158,11 @@ fn joints_between(mesh: Mesh, patches: [Patch]) -> List<Joint> {
     (from, to) = (edge.from, edge.to)
     left = panel_left_of.swap_remove((from, to)) else fail TooFine { vertex: from }
     right = panel_left_of.swap_remove((to, from)) else fail TooFine { vertex: from }
-    known = joint_between.get_or_insert((unordered(left, right), edge.fold), joints.size)
-    if known < joints.size {
+    key = (unordered(left, right), edge.fold)
+    if joint_between.get(key) is some(known) {
       joints[known].add_edge(mesh, index)
     } else {
+      joint_between[key] = joints.size
       joints.push(Joint { left, right, from, to, edges: [index], fold: edge.fold })
     }
   }
@@ -169,6 +174,13 @@ fn joints_between(mesh: Mesh, patches: [Patch]) -> List<Joint> {
   }
 
   joints
+}
+
+spec fn finds_each_joint(joint_between: JointBetween, joints: [Joint]) -> Bool {
+  every key, index in joint_between {
+    0 <= index < joints.size
+      and key == (unordered(joints[index].left, joints[index].right), joints[index].fold)
+  }
 }
 
 spec fn has_true_sides(panel_left_of: Map<(Int, Int), Int>, patches: [Patch]) -> Bool {
