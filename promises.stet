@@ -11,31 +11,38 @@ import ./report { Panel, Spot, Verdict }
 import ./sheet { Sheet }
 
 // What each verdict has to rest on. A failing vertex is only known to be named.
-pub spec fn is_earned(verdict: Verdict, panels: [Panel], sheet: Sheet) -> Bool {
+pub spec fn is_earned(verdict: Verdict, panels: [Panel], resolution: F64, sheet: Sheet) -> Bool {
   match verdict {
-    :folds(stacking) => is_stacking_of(panels, stacking.order, sheet)
+    :folds(stacking) => is_stacking_of(panels, resolution, stacking.order, sheet)
       and folds_each_edge(panels, stacking.order, sheet)
     :impossible(conflicts) => conflicts.size > 0 and every conflict in conflicts {
-      conflict.flaw != :layers_collide or collides_at(conflict.spot, panels, sheet)
+      conflict.flaw != :layers_collide or collides_at(conflict.spot, panels, resolution, sheet)
     }
     :undecided(_) => true
   }
 }
 
-// The order is valid for a puzzle that was made from just these panels.
-pub spec fn is_stacking_of(panels: [Panel], order: [Above], sheet: Sheet) -> Bool {
+// Whether a layout has just these panels, and compares them at this resolution.
+pub spec fn is_reported(layout: Layout, panels: [Panel], resolution: F64, sheet: Sheet) -> Bool {
+  sheet.shows(panels, layout) and identical(resolution, layout.resolution * sheet.frame.size)
+}
+
+// The order is valid for a puzzle that was made from the reported layout.
+pub spec fn is_stacking_of(panels: [Panel], resolution: F64, order: [Above], sheet: Sheet) -> Bool {
   any puzzle_of(layout, _) returned puzzle {
-    sheet.shows(panels, layout) and is_valid(puzzle, order)
+    is_reported(layout, panels, resolution, sheet) and is_valid(puzzle, order)
   }
 }
 
-// No order is valid for a puzzle that was made from just these panels. Nor is any for a puzzle that
-// was made from only the spot's faces and creases.
-pub spec fn collides_at(spot: Spot, panels: [Panel], sheet: Sheet) -> Bool {
+// No order is valid for a puzzle that was made from the reported layout. Nor is any for a puzzle
+// that was made from only the spot's faces and creases.
+pub spec fn collides_at(spot: Spot, panels: [Panel], resolution: F64, sheet: Sheet) -> Bool {
   any puzzle_of(layout, _) returned puzzle {
-    sheet.shows(panels, layout) and has_no_order(puzzle) and any puzzle_of(part, _) returned small {
-      is_only_at(spot, part, layout, sheet) and has_no_order(small)
-    }
+    is_reported(layout, panels, resolution, sheet)
+      and has_no_order(puzzle)
+      and any puzzle_of(part, _) returned small {
+        is_only_at(spot, part, layout, sheet) and has_no_order(small)
+      }
   }
 }
 
