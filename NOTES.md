@@ -7,8 +7,18 @@
   for paper with no thickness. Whether fingers can reach that state isn't asked.
 - **Is a pattern impossible if it only fails by a hair?** Rounded coordinates can cause that, so a
   collision that's no deeper than about `flag` is undecided. Among very thin panels, the limit is an
-  eighth of the thinnest one's width. A failing vertex is always impossible, even if it only fails
-  because of a near miss or a join, and the notice beside it says so.
+  eighth of the thinnest one's width, so a graze that involves a sliver can be impossible.
+- **Is a vertex impossible if it only fails by a hair?** It always is. If a near miss or a join is
+  why, there's a notice beside it, but angles that rounding has put off have none. So a good pattern
+  on a 150 mm sheet is often impossible once it's saved to 0.01 mm, unless `join` is raised. A
+  vertex that `flag` could explain might be undecided instead.
+- **May layers be compared more coarsely than `flag`?** They are if the folded faces come apart by
+  more than a quarter of it, as a large tessellation's can when it's rounded. A collision of up to
+  about four times `flag` may then count as touching. Such patterns might be undecided instead,
+  though most of them fold.
+- **Is a graze worth a search at every scale?** After one, the sheet is searched again for a deeper
+  collision, but without paper that's narrower than about `flag`. A collision that needs such a
+  sliver can stay hidden, which leaves an impossible pattern undecided.
 
 ## Rules that must always hold
 1. A stacking that I'm given folds every mountain as a mountain, and every valley as a valley.
@@ -22,7 +32,10 @@
 - The largest face stays where it is, front up, and "above" means toward someone who faces it.
 - Parts of creases that are off the sheet or along its outline are left out, with a notice.
 - Creases that lie on each other count as one if they fold the same way, and are refused if not.
+- Creases that lie end to end, straight to within `join`, are folded as one. A row that bends or
+  curves by more than that is checked at its bends, and fails there as any vertex would.
 - A crease that ends more than 1,000 sheet sizes away is refused, since it can't be placed precisely.
+- Sides of the outline aren't flagged as almost meeting if they're within twice `flag` along it.
 - Lines that meet at an angle don't lie on each other. If joining leaves them sharing a stub, its ends
   are joined too, with a notice, if it's at most 32 times `join` and no line moves more than `flag`.
 - Lines are refused as `tangled` if they're so crowded that joining them never settles, leaves a
@@ -30,7 +43,6 @@
 - Every failing vertex is reported, and the layers aren't searched until all pass.
 - Only one collision of layers is reported, though there may be more. None of its panels can be left
   out, unless narrowing it down would take more than a few seconds.
-- A collision is only called `grazing` once a coarser search of the whole sheet finds no deeper one.
 - The pattern is undecided if its folded faces come apart by more than `flag`, or if a panel is less
   than 32 times as thick as the largest error that shows in the folded shape.
 - A check that's canceled is undecided at any stage, even while a known conflict is being narrowed.
