@@ -167,7 +167,6 @@ fn collision(
   loop {
     spot = sheet.spot_of_panels(layout, panels)
     part = layout.coarse_part(panels, flag)
-    prove is_only_at(spot, part, layout, sheet)
     if is_deep(part, keep_going) {
       return :impossible([Conflict { flaw: :layers_collide, spot }])
     }

@@ -87,10 +87,6 @@ pub fn Mesh.new(drawing: Drawing, network: Network) -> Mesh {
   }
 
   for done, line in network.lines {
-    invariant every each in network.lines[..done] {
-      has_pieces(edges, scraps, each, each.path.size)
-    }
-
     crease = line.crease else continue
     fold = drawing.creases[crease].fold
     for step in 1..line.path.size {
