@@ -41,6 +41,8 @@ pub fn rectangle(width: F64, height: F64) -> List<Point> {
 
 pub fn on_square(creases: [Crease]) -> Pattern { Pattern { outline: rectangle(1, 1), creases } }
 
+pub fn on_150_mm(creases: [Crease]) -> Pattern { Pattern { outline: rectangle(150, 150), creases } }
+
 pub fn mountain(x0: F64, y0: F64, x1: F64, y1: F64) -> Crease {
   Crease { from: point(x0, y0), to: point(x1, y1), fold: :mountain }
 }
