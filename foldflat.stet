@@ -45,7 +45,7 @@ export fn check(
   claim if succeeds and result.verdict is not :undecided(_) {
     any unfolded returned sheet {
       keeps_each_crease(sheet.mesh, result.notices, creases)
-        and is_earned(result.verdict, result.panels, result.resolution, sheet)
+        and is_earned(result.verdict, result.panels, result.resolution, sheet, tolerances)
     }
   }
 
@@ -86,7 +86,7 @@ fn examine(drawing: Drawing, edit report: Report, keep_going: fn(Progress) -> Bo
   claim if succeeds {
     any unfolded returned sheet {
       keeps_each_crease(sheet.mesh, report.notices, drawing.creases)
-        and is_earned(result, report.panels, report.resolution, sheet)
+        and is_earned(result, report.panels, report.resolution, sheet, drawing.tolerances)
     }
   }
 
@@ -128,7 +128,10 @@ fn fold(
 ) -> Verdict {
   claim (ask failed _) == fails Canceled
   claim if succeeds { result is not :undecided(:canceled) }
-  claim if succeeds { is_earned(result, report.panels, report.resolution, sheet) }
+  claim if succeeds {
+    is_earned(result, report.panels, report.resolution, sheet, tolerances)
+  }
+
   claim identical(report.notices, old report.notices)
 
   layout = Layout(sheet.mesh, sheet.faces, tolerances, step => ask(keep_going, step))

@@ -3,7 +3,7 @@
 import ./layers/contacts { makes_fold, puzzle_of, rules_each_fold }
 import ./layers/layout { Layout }
 import ./layers/puzzle { Above, Puzzle, above, is_valid, obeys_each_rule }
-import ./paper/drawing { Crease, Drawing }
+import ./paper/drawing { Crease, Drawing, Tolerances }
 import ./paper/joining { Network, lists_each_crease }
 import ./paper/mesh { Edge, Mesh, fold_as_drawn, has_piece, has_pieces }
 import ./paper/notices { Notice, says_left_out, tells_each_loss }
@@ -11,9 +11,15 @@ import ./report { Panel, Spot, Verdict }
 import ./sheet { Sheet }
 
 // What each verdict has to rest on. A failing vertex is only known to be named.
-pub spec fn is_earned(verdict: Verdict, panels: [Panel], resolution: F64, sheet: Sheet) -> Bool {
+pub spec fn is_earned(
+  verdict: Verdict,
+  panels: [Panel],
+  resolution: F64,
+  sheet: Sheet,
+  tolerances: Tolerances,
+) -> Bool {
   match verdict {
-    :folds(stacking) => is_stacking_of(panels, resolution, stacking.order, sheet)
+    :folds(stacking) => is_stacking_of(panels, resolution, stacking.order, sheet, tolerances.flag)
       and folds_each_edge(panels, stacking.order, sheet)
     :impossible(conflicts) => conflicts.size > 0 and every conflict in conflicts {
       conflict.flaw != :layers_collide or collides_at(conflict.spot, panels, resolution, sheet)
@@ -27,10 +33,19 @@ pub spec fn is_reported(layout: Layout, panels: [Panel], resolution: F64, sheet:
   sheet.shows(panels, layout) and identical(resolution, layout.resolution * sheet.frame.size)
 }
 
-// The order is valid for a puzzle that was made from the reported layout.
-pub spec fn is_stacking_of(panels: [Panel], resolution: F64, order: [Above], sheet: Sheet) -> Bool {
+// The order is valid for a puzzle that was made from the reported layout, whose resolution is no
+// coarser than `flag`.
+pub spec fn is_stacking_of(
+  panels: [Panel],
+  resolution: F64,
+  order: [Above],
+  sheet: Sheet,
+  flag: F64,
+) -> Bool {
   any puzzle_of(layout, _) returned puzzle {
-    is_reported(layout, panels, resolution, sheet) and is_valid(puzzle, order)
+    is_reported(layout, panels, resolution, sheet)
+      and layout.resolution <= flag
+      and is_valid(puzzle, order)
   }
 }
 

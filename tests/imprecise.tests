@@ -1,9 +1,9 @@
 // Drawings whose vertices all pass, but whose errors blur the folded shape.
 
 import /foldflat { check }
-import /paper/drawing { Tolerances }
+import /paper/drawing { Crease, Tolerances }
 import ./judge { report_on }
-import ./patterns { Pattern, mountain, on_150_mm, valley }
+import ./patterns { Pattern, mountain, on_150_mm, polygon, valley }
 
 // A sheet that's halved and pleated. The pleat's creases end at `left` and `right` on the top side,
 // which are 70 and 80 if it's exact.
@@ -33,4 +33,30 @@ test "the rough pleat alone is imprecise, until `flag` is raised" {
   expect report_on(rough).verdict is :undecided(:imprecise(_))
   expect check(rough.outline, rough.creases, Tolerances { flag: 1e-2 }, _ => true).verdict
     is :folds(_)
+}
+
+// The pleat is off by up to 0.03 mm, and the corner goes up to 1.8 mm through the fold. `flag` is
+// 0.15 mm.
+test "however rough the pleat, a stacking is checked as finely as `flag`" (slip: u8, reach: u8) {
+  (off, excess) = (0.03 * F64(slip) / 255.0, F64(reach) / 100.0)
+  report = report_on(pleat(70.0 - off, 80.0 + off).rolled(10.0 + excess))
+  if report.verdict is :folds(_) {
+    expect report.resolution <= 0.15 and excess / 2.0.sqrt() <= 0.15
+  }
+
+  if report.verdict is :undecided(:imprecise(_)) { expect report.resolution > 0.15 }
+}
+
+// A dent of up to `join` counts as an error, which calls for four times as coarse a resolution. The
+// angles aren't at fault, and there may be no vertex inside the sheet at all.
+test "a dent in the outline is pointed out if it blurs the shape by more than `flag`" (step: u8) {
+  dent = 0.14 * F64(step) / 255.0
+  outline = polygon([(0, 0), (150, 0), (150, 150), (30, 150.0), (20, 150.0 - dent), (0, 150)])
+  creases: List<Crease> = each([], [valley(100, 0, 100, 150)], pleat(70, 80).creases)
+  verdict = check(outline, creases, Tolerances { join: 1e-3, flag: 1e-3 }, _ => true).verdict
+  if 4.0 * dent <= 0.15 {
+    expect verdict is :folds(_)
+  } else {
+    expect verdict is :undecided(:imprecise(spot)) and spot.at.distance(outline[4]) < 1e-9
+  }
 }
