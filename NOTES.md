@@ -12,10 +12,6 @@
   why, there's a notice beside it, but angles that rounding has put off have none. So a good pattern
   on a 150 mm sheet is often impossible once it's saved to 0.01 mm, unless `join` is raised. A
   vertex that `flag` could explain might be undecided instead.
-- **May layers be compared more coarsely than `flag`?** They are if the folded faces come apart by
-  more than a quarter of it, as a large tessellation's can when it's rounded. A collision of up to
-  about four times `flag` may then count as touching. Such patterns might be undecided instead,
-  though most of them fold.
 - **Is a graze worth a search at every scale?** After one, the sheet is searched again for a deeper
   collision, but without paper that's narrower than about `flag`. A collision that needs such a
   sliver can stay hidden, which leaves an impossible pattern undecided.
@@ -27,6 +23,7 @@
 4. If I cancel before the answer is known, I'm told "undecided", and never a guess.
 5. Lines that almost meet are joined or flagged, and I'm told where.
 6. When my pattern is impossible, I'm shown creases and faces that really are in conflict.
+7. A stacking that I'm given was always checked at least as finely as my `flag` tolerance.
 
 ## Other rules
 - The largest face stays where it is, front up, and "above" means toward someone who faces it.
@@ -43,7 +40,9 @@
 - Every failing vertex is reported, and the layers aren't searched until all pass.
 - Only one collision of layers is reported, though there may be more. None of its panels can be left
   out, unless narrowing it down would take more than a few seconds.
-- The pattern is undecided if its folded faces come apart by more than `flag`, or if a panel is less
-  than 32 times as thick as the largest error that shows in the folded shape.
+- An error in the folded shape is a gap between faces, or a dent of up to `join` that's left in one.
+  It calls for a resolution of four times its size.
+- The layers aren't searched if a gap is wider than `flag`, which is `imprecise`, or else if a panel
+  is less than 32 times as thick as the largest error, which is `too_fine` whatever the resolution.
 - A check that's canceled is undecided at any stage, even while a known conflict is being narrowed.
 - Only one stacking is returned, and the same input always gives the same one.

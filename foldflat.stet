@@ -141,6 +141,11 @@ fn fold(
   puzzle = puzzle_of(layout, step => ask(keep_going, step))
   match take solve(puzzle, step => ask(keep_going, step)) {
     :order(order) => {
+      // A coarser search can still find a collision, but an order that it finds may hide one.
+      if not (layout.resolution <= tolerances.flag) {
+        return :undecided(:imprecise(sheet.spot_at(layout.dent else least_balanced(sheet.mesh))))
+      }
+
       proof valid_order_folds_each_edge(report.panels, order, sheet, layout, puzzle)
       :folds(Stacking { bottom_up: bottom_up(layout.leaves.size, order), order })
     }

@@ -46,8 +46,9 @@ pub data Conflict { flaw: Flaw, spot: Spot }
 pub type Doubt =
   // The callback asked to stop.
   | canceled
-  // Each vertex is within the tolerance, but their errors add up to pull the folded faces apart.
-  // The spot is the vertex whose angles are the furthest off.
+  // Each vertex passes, but the drawing's errors blur the folded shape too much to check a stacking
+  // as finely as `flag`. The spot is the vertex whose angles are the furthest off, or a shallow
+  // dent in a face if that's the larger error. Raising `flag` may settle it.
   | imprecise(Spot)
   // The paper here is too narrow to be told from the errors in the drawing.
   | too_fine(Spot)

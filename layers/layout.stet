@@ -18,7 +18,13 @@ pub data Hinge { left: Int, right: Int, line: Segment, fold: Fold?, edges: List<
 pub fn Hinge.is_between(self, panels: Set<Int>) -> Bool { panels.has(@left) and panels.has(@right) }
 
 // Folded edges that are within `resolution` of each other count as lying on each other.
-pub data Layout { leaves: List<Leaf>, hinges: List<Hinge>, resolution: F64 }
+pub data Layout {
+  leaves: List<Leaf>,
+  hinges: List<Hinge>,
+  resolution: F64,
+  // The vertex of the sheet's deepest dent, if that's a larger error than any tear.
+  dent: Int?,
+}
 
 // Whether each edge that folds has a hinge that folds the same way, between panels that it borders.
 pub spec fn Layout.hinges_each_fold(self, mesh: Mesh) -> Bool {
@@ -68,8 +74,6 @@ fn laid_out(mesh: Mesh, panels: Panels, placements: [Placement], tear: F64, join
     result.hinges_each_fold(mesh)
   }
 
-  var error = tear
-  for patch in panels.patches { error = max(error, patch.dent) }
   leaves = panels.patches.map(patch => {
     placement = placements[patch.face]
     corners = patch.rim.map(vertex => placement.move(mesh.points[vertex]))
@@ -90,10 +94,13 @@ fn laid_out(mesh: Mesh, panels: Panels, placements: [Placement], tear: F64, join
   })
 
   thinnest = leaves.min_by(leaf => thickness(leaf.corners)) else panic("a sheet has a panel")
-  finest = error * error_margin
+  dented = panels.patches.max_by(patch => patch.dent) else panic("a sheet has a panel")
+  finest = max(tear, dented.dent) * error_margin
   coarsest = thickness(thinnest.corners) / thickness_margin
   if finest > coarsest { fail TooFine { vertex: thinnest.rim[0] } }
-  Layout { resolution: join.clamp(finest, coarsest), leaves, hinges }
+
+  dent = if dented.dent > tear { dented.deepest } else { none }
+  Layout { resolution: join.clamp(finest, coarsest), leaves, hinges, dent }
 }
 
 // The same panels at a coarser resolution. The paper is cut along any crease whose two sides are
@@ -104,7 +111,7 @@ pub fn Layout.coarsened(self, resolution: F64) -> Layout {
     hinge.fold is none or shapes[hinge.left].overlaps(shapes[hinge.right])
   })
 
-  Layout { leaves: @leaves, hinges, resolution }
+  Layout { leaves: @leaves, hinges, resolution, dent: @dent }
 }
 
 pub spec fn Layout.has_in_face(self, panel: Int, face: Int) -> Bool {
@@ -160,5 +167,5 @@ pub fn Layout.coarse_part(self, panels: [Int], wanted: F64) -> Layout {
     resolution = min(resolution, thickness(@leaves[panel].corners) / thickness_margin)
   }
 
-  Layout { leaves, hinges, resolution: max(resolution, @resolution) }
+  Layout { leaves, hinges, resolution: max(resolution, @resolution), dent: @dent }
 }

@@ -11,8 +11,9 @@ import ./mesh { Edge, Mesh }
 import ./plane { Point, distance_to_rim, hull, rounding, segment, side_of }
 import /progress { Canceled, Progress }
 
-// Its vertices run counterclockwise. `dent` is how far they fall short of being convex.
-pub data Patch { face: Int, rim: List<Int>, dent: F64 }
+// Its vertices run counterclockwise. `dent` is how far they fall short of being convex, and
+// `deepest` is the one that falls that far.
+pub data Patch { face: Int, rim: List<Int>, dent: F64, deepest: Int }
 
 // The whole side where two panels are attached, between two vertices. If it folds, it's one or more
 // edges of the mesh, and otherwise it's a seam inside a face. It has to be whole, since folds that
@@ -70,7 +71,7 @@ pub fn Panels.new(
       corners = rim.map(vertex => mesh.points[vertex])
       (deepest, dent) = deepest_dent(corners)
       if dent <= tolerance {
-        patches.push(Patch { face, rim, dent })
+        patches.push(Patch { face, rim, dent, deepest: rim[deepest] })
         continue
       }
 

@@ -35,13 +35,13 @@ test "the rough pleat alone is imprecise, until `flag` is raised" {
     is :folds(_)
 }
 
-// The pleat is off by up to 0.03 mm, and the corner goes up to 1.8 mm through the fold. `flag` is
-// 0.15 mm.
+// The pleat is off by up to 0.03 mm, and `flag` is 0.15 mm. The fold that the corner goes through
+// gets as far as half of `excess` from the corner's sides.
 test "however rough the pleat, a stacking is checked as finely as `flag`" (slip: u8, reach: u8) {
   (off, excess) = (0.03 * F64(slip) / 255.0, F64(reach) / 100.0)
   report = report_on(pleat(70.0 - off, 80.0 + off).rolled(10.0 + excess))
   if report.verdict is :folds(_) {
-    expect report.resolution <= 0.15 and excess / 2.0.sqrt() <= 0.15
+    expect report.resolution <= 0.15 and excess / 2.0 <= report.resolution
   }
 
   if report.verdict is :undecided(:imprecise(_)) { expect report.resolution > 0.15 }

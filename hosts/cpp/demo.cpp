@@ -70,7 +70,7 @@ void show(const char* title, const std::vector<foldflat::Crease>& creases) {
       std::cout << "  impossible: " << describe_flaw(conflict.flaw) << " " << conflict.spot << "\n";
     }
   } else if (report.doubt()->kind == foldflat_Doubt_imprecise) {
-    std::cout << "  undecided: the angles are too rough " << report.doubt()->imprecise << "\n";
+    std::cout << "  undecided: the drawing is too rough " << report.doubt()->imprecise << "\n";
   } else if (report.doubt()->kind == foldflat_Doubt_too_fine) {
     std::cout << "  undecided: the detail is too fine " << report.doubt()->too_fine << "\n";
   } else if (report.doubt()->kind == foldflat_Doubt_grazing) {
