@@ -2,11 +2,13 @@
 
 import math { pi }
 import /foldflat { check }
-import /paper/drawing { Crease, Tolerances }
+import /paper/drawing { Crease, Fold, Tolerances }
 import /paper/plane { Point, point }
 import /paper/vertices { Flaw }
+import /report { Conflict }
+import ./folded { Blank, folded_at_random }
 import ./judge { report_on }
-import ./patterns { Pattern, mountain, on_150_mm, valley }
+import ./patterns { Pattern, mountain, on_150_mm, turned_and_rounded, valley }
 
 fn Pattern.only_fails_for(self, flaw: Flaw, at: Point) -> Bool {
   report_on(self).verdict is :impossible([conflict])
@@ -73,4 +75,68 @@ test "a crease that stops short is only doubtful if that's flagged" {
 test "a curved crease is impossible, though each of its bends is slight" {
   expect report_on(bow(5)).verdict is :impossible(conflicts)
     and conflicts.all(conflict => conflict.flaw == :unbalanced_angles)
+}
+
+fn vertex_conflicts(pattern: Pattern) -> List<Conflict> {
+  :impossible(conflicts) = report_on(pattern).verdict else return []
+  conflicts.filter(conflict => conflict.flaw != :layers_collide)
+}
+
+// The sheet was really folded, so it has no conflict unless one of its creases is then reversed.
+test "saving to 0.01 mm makes no vertex a conflict that wasn't one" (
+  seed: u32,
+  blank: Blank,
+  turn: u8,
+  has_mistake: Bool,
+) {
+  var design = folded_at_random(blank, seed, 4, true)
+  if has_mistake and edit design.creases.last() is some(crease) {
+    crease.fold = Fold.all[1 - Int(crease.fold)]
+  }
+
+  real = vertex_conflicts(design.moved(at => turned_and_rounded(at * 25.0, F64(turn), 1e9)))
+  shown = vertex_conflicts(design.moved(at => turned_and_rounded(at * 25.0, F64(turn), 100)))
+  expect shown.all(one => real.any(other => one.spot.at.distance(other.spot.at) < 0.05))
+}
+
+// Each crease is about half a sheet long, so moving its ends by a tolerance turns it by 4 times
+// that.
+test "angles are doubtful between what `join` explains and what `flag` does" (step: u8) {
+  tolerances = each(Tolerances {}, Tolerances { join: 1e-6, flag: 1e-2 }, Tolerances { flag: 1e-5 })
+  angle = 1e-5 * 1.04.powi(Int(step))  // This goes up to 0.22.
+  pattern = quarters(75.0 + 75.0 * angle.tan())
+  verdict = check(pattern.outline, pattern.creases, tolerances, _ => true).verdict
+  turn = 4.0 * (3.0 + angle.cos())
+  expect (verdict is :impossible(_)) == (angle > turn * tolerances.flag)
+  if angle > turn * tolerances.join { expect verdict is not :folds(_) }
+}
+
+// A ripple of 0.01 mm makes each bend fail. It's 0 in the middle, where the row strays the
+// farthest.
+test "slight bends are certain just if their row strays by more than twice `flag`" (step: u8) {
+  bulge = 0.0125 + F64(step) / 400.0
+  stops = bow(bulge).creases.map(crease => crease.from) + [point(75, 150)]
+  rippled = List.filled_by(stops.size, at => stops[at] - point(0.01 * F64(at % 2), 0))
+  verdict = report_on(row_through(rippled)).verdict
+  if bulge > 0.3 {
+    expect verdict is :impossible(conflicts) and conflicts.size == 99
+  } else {
+    expect verdict is :undecided(_)
+  }
+}
+
+// Two mountains trap a wedge on the top side. A third crease stops 0.02 mm short of that side,
+// `gap` from the wedge's tip, which is a near miss.
+test "a vertex is doubtful just if a near miss is within `flag` of it, in any units" (
+  step: u8,
+  shift: u8,
+) {
+  (gap, x) = (0.0505 + F64(step) / 1000.0, 75.0 + F64(shift) / 100.0)
+  end = x + each(1.0, -1.0) * (gap * gap - 0.02 * 0.02).sqrt()
+  wedge = [mountain(x, 150, x - 10.0, 0), mountain(x, 150, x + 10.0, 0)]
+  pattern = on_150_mm(wedge + [valley(end, 149.98, if end > x { 150.0 } else { 0.0 }, 100)])
+  (scale, origin) = each((1.0, 0.0), (1e-200, 0.0), (1e200, 0.0), (-25.4, 1e6))
+  flaws = vertex_conflicts(pattern.moved(at => at * scale + point(origin, origin)))
+    .map(conflict => conflict.flaw)
+  expect flaws == if gap > 0.15 { [:trapped_wedge] } else { [] }
 }
