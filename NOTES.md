@@ -8,10 +8,10 @@
 - **Is a pattern impossible if it only fails by a hair?** Rounded coordinates can cause that, so a
   collision that's no deeper than about `flag` is undecided. Among very thin panels, the limit is an
   eighth of the thinnest one's width, so a graze that involves a sliver can be impossible.
-- **Is a vertex impossible if it only fails by a hair?** It always is. If a near miss or a join is
-  why, there's a notice beside it, but angles that rounding has put off have none. So a good pattern
-  on a 150 mm sheet is often impossible once it's saved to 0.01 mm, unless `join` is raised. A
-  vertex that `flag` could explain might be undecided instead.
+- **Where does a row of pieces end, when asking how far it strays?** It's taken to end where another
+  line meets it, or at a vertex by a near miss that would fail even with `flag`. Otherwise two
+  straight creases that meet just short of the outline would be one crooked row, and their rounded
+  pieces would make a good pattern impossible. A row does go on past any other corner.
 - **Is a graze worth a search at every scale?** After one, the sheet is searched again for a deeper
   collision, but without paper that's narrower than about `flag`. A collision that needs such a
   sliver can stay hidden, which leaves an impossible pattern undecided.
@@ -24,6 +24,8 @@
 5. Lines that almost meet are joined or flagged, and I'm told where.
 6. When my pattern is impossible, I'm shown creases and faces that really are in conflict.
 7. A stacking that I'm given was always checked at least as finely as my `flag` tolerance.
+8. A vertex only makes my pattern impossible if it's certain, and I'm shown every certain one.
+9. A pattern with a failing vertex, doubtful or certain, is never said to fold.
 
 ## Other rules
 - The largest face stays where it is, front up, and "above" means toward someone who faces it.
@@ -31,13 +33,15 @@
 - Creases that lie on each other count as one if they fold the same way, and are refused if not.
 - Creases that lie end to end, straight to within `join`, are folded as one. A row that bends or
   curves by more than that is checked at its bends, and fails there as any vertex would.
+- A row strays by its farthest bend's distance from the line between its ends, or for a ring, from
+  its first vertex. A bend that's only certain because of that has `unbalanced_angles`.
 - A crease that ends more than 1,000 sheet sizes away is refused, since it can't be placed precisely.
 - Sides of the outline aren't flagged as almost meeting if they're within twice `flag` along it.
 - Lines that meet at an angle don't lie on each other. If joining leaves them sharing a stub, its ends
   are joined too, with a notice, if it's at most 32 times `join` and no line moves more than `flag`.
 - Lines are refused as `tangled` if they're so crowded that joining them never settles, leaves a
   mountain on a valley that was drawn at an angle to it, or pinches an outline that's sound by itself.
-- Every failing vertex is reported, and the layers aren't searched until all pass.
+- The layers aren't searched until every vertex passes.
 - Only one collision of layers is reported, though there may be more. None of its panels can be left
   out, unless narrowing it down would take more than a few seconds.
 - An error in the folded shape is a gap between faces, or a dent of up to `join` that's left in one.

@@ -7,6 +7,7 @@ import ./layers/narrow { narrow }
 import ./layers/puzzle { Above, Puzzle }
 import ./layers/solve { solve }
 import ./paper/drawing { BadPattern, Crease, Drawing, Tolerances }
+import ./paper/excuses { excuses_of }
 import ./paper/faces { Faces }
 import ./paper/joining { join_lines }
 import ./paper/mesh { Mesh, check_outline }
@@ -91,8 +92,7 @@ fn examine(drawing: Drawing, edit report: Report, keep_going: fn(Progress) -> Bo
   }
 
   sheet = unfolded(drawing, edit report, keep_going)
-  conflicts = sheet.vertex_conflicts(drawing.tolerances.join)
-  if not conflicts.is_empty() { return :impossible(conflicts) }
+  if sheet.vertex_verdict(drawing.tolerances) is some(verdict) { return verdict }
 
   fold(sheet, drawing.tolerances, edit report, keep_going) catch failure {
     match failure {
@@ -115,7 +115,8 @@ fn unfolded(drawing: Drawing, edit report: Report, keep_going: fn(Progress) -> B
   report.notices = find_notices(drawing, network, mesh, step => ask(keep_going, step))
   proof no_crease_is_lost(drawing, network, mesh, report.notices)
 
-  sheet = Sheet { frame: drawing.frame, faces: Faces(mesh), mesh }
+  excuses = excuses_of(drawing, mesh, report.notices)
+  sheet = Sheet { frame: drawing.frame, faces: Faces(mesh), mesh, excuses }
   report.faces = sheet.faces.rims.map(rim => Face { corners: sheet.places(rim) })
   sheet
 }

@@ -85,12 +85,13 @@ test "long flaps collide across even a sliver" {
   expect strip([1, 0.0002, 1]).report().verdict is :impossible(_)
 }
 
-test "a crease that stops short is joined, or else flagged beside the conflict" {
+test "a crease that stops short is joined, or else flagged and doubtful" {
   joined = on_square([valley(0.5, 0, 0.5, 0.999995)]).report()
   expect joined.verdict is :folds(_) and joined.notices.map(notice => notice.kind) == [:joined]
 
   flagged = on_square([valley(0.5, 0, 0.5, 0.9995)]).report()
-  expect flagged.verdict is :impossible([conflict]) and conflict.flaw == :odd_creases
+  expect flagged.verdict is :undecided(:doubtful_vertices([spot]))
+    and (spot.at, spot.creases, spot.faces) == (point(0.5, 0.9995), [0], [0])
   expect flagged.notices.map(notice => (notice.kind, notice.at))
     == [(:near_miss, point(0.5, 0.9995))]
 }

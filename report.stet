@@ -55,3 +55,7 @@ pub type Doubt =
   // These faces collide, but only by about the `flag` tolerance or less, which may be an error in
   // the drawing and not in the design. No deeper collision was found.
   | grazing(Spot)
+  // These are all the vertices that fail, and a rough drawing could explain each: a near miss is
+  // within `flag` of it, or its angles are off by no more than `flag` allows. The layers weren't
+  // searched. Raising `join` may settle it.
+  | doubtful_vertices(List<Spot>)

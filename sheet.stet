@@ -1,14 +1,15 @@
 // The unfolded pattern, with what's needed to point at its parts in the designer's terms.
 
 import ./layers/layout { Hinge, Layout }
-import ./paper/drawing { Frame }
+import ./paper/drawing { Frame, Tolerances }
+import ./paper/excuses { Excuse, unexcused_flaw }
 import ./paper/faces { Faces }
 import ./paper/mesh { Mesh }
 import ./paper/plane { Point, area, point }
 import ./paper/vertices { vertex_flaw }
-import ./report { Conflict, Panel, Spot }
+import ./report { Conflict, Panel, Spot, Verdict }
 
-pub data Sheet { frame: Frame, mesh: Mesh, faces: Faces }
+pub data Sheet { frame: Frame, mesh: Mesh, faces: Faces, excuses: List<Excuse> }
 
 pub fn Sheet.places(self, vertices: [Int]) -> List<Point> {
   vertices.map(vertex => @frame.outward(@mesh.points[vertex]))
@@ -41,16 +42,27 @@ pub spec fn Sheet.is_vertex(self, place: Point, vertex: Int) -> Bool {
   0 <= vertex < @mesh.points.size and identical(place, @frame.outward(@mesh.points[vertex]))
 }
 
-pub fn Sheet.vertex_conflicts(self, tolerance: F64) -> List<Conflict> {
-  claim every conflict in result { conflict.flaw != :layers_collide }
-
-  var conflicts = List<Conflict>()
-  for vertex in 0..@mesh.points.size {
-    flaw = vertex_flaw(@mesh, vertex, tolerance) else continue
-    conflicts.push(Conflict { flaw, spot: @spot_at(vertex) })
+// Returns none if every vertex passes. Doubtful vertices are left out if any is certain, so that
+// they don't bury her real mistake.
+pub fn Sheet.vertex_verdict(self, tolerances: Tolerances) -> Verdict? {
+  claim if result is some(:impossible(conflicts)) {
+    every conflict in conflicts { conflict.flaw != :layers_collide }
   }
 
-  conflicts
+  var certain = List<Conflict>(), doubtful = List<Spot>()
+  for vertex in 0..@mesh.points.size {
+    if vertex_flaw(@mesh, vertex, tolerances.join) is none { continue }
+
+    spot = @spot_at(vertex)
+    if unexcused_flaw(@mesh, vertex, @excuses[vertex], tolerances.flag) is some(flaw) {
+      certain.push(Conflict { flaw, spot })
+    } else {
+      doubtful.push(spot)
+    }
+  }
+
+  if not certain.is_empty() { return :impossible(certain) }
+  if doubtful.is_empty() { none } else { :undecided(:doubtful_vertices(doubtful)) }
 }
 
 pub fn Sheet.spot_at(self, vertex: Int) -> Spot {

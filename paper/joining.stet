@@ -80,17 +80,9 @@ pub fn join_lines(drawing: Drawing, tell: fn(Progress) fails Canceled) -> Networ
 // Points that are all farther apart than the tolerance, with a grid to find them by.
 type Vertices { tolerance: F64, points: List<Point> = [], grid: Map<(Int, Int), List<Int>> = Map() }
 
-fn Vertices.cell(self, place: Point) -> (Int, Int) {
-  scaled = place / (@tolerance * shallow_reach)
-  (
-    scaled.x.floor().to_int() else panic("a drawing is near its sheet"),
-    scaled.y.floor().to_int() else panic("a drawing is near its sheet"),
-  )
-}
-
 // Returns the vertex nearest to `place` that fits, or else a new one there.
 fn Vertices.find_or_add(edit self, place: Point, fits: fn(Point) -> Bool) -> Int {
-  (column, row) = @cell(place)
+  (column, row) = place.cell(@tolerance * shallow_reach)
   var nearest: Int? = none, least = @tolerance * shallow_reach
   for x in column - 1..=column + 1 {
     for y in row - 1..=row + 1 {

@@ -27,6 +27,15 @@ pub fn Point.angle_to(self, other: Point) -> F64 {
   if angle < 0.0 { angle + tau } else { angle }
 }
 
+// The column and the row that a place is in, on a grid of squares.
+pub fn Point.cell(self, width: F64) -> (Int, Int) {
+  scaled = self / width
+  (
+    scaled.x.floor().to_int() else panic("a drawing is near its sheet"),
+    scaled.y.floor().to_int() else panic("a drawing is near its sheet"),
+  )
+}
+
 pub data Segment { from: Point, to: Point }
 
 pub fn segment(from: Point, to: Point) -> Segment { Segment { from, to } }

@@ -1,7 +1,7 @@
 // Finds the straight creases that were drawn in pieces. A short piece says little about which way
 // its crease runs, so angles and reflections go by the whole run.
 
-import ./mesh { Edge }
+import ./mesh { Edge, Mesh }
 import ./plane { Point, segment }
 
 // The vertices at the ends of a row of edges that's straight, and that nothing else meets.
@@ -15,7 +15,7 @@ pub fn runs_of(points: [Point], edges: [Edge], fans: [List<Int>], tolerance: F64
     if is_break(fan, edges) { continue }
 
     for first in fan {
-      chain = chain_from(start, first, edges, fans)
+      chain = chain_from(start, first, edges, fans, _ => false)
       for (low, high) in straight_parts(chain.vertices.map(vertex => points[vertex]), tolerance) {
         for at in low..high {
           // A chain is followed from both ends, and each edge is set on the way that it points.
@@ -30,6 +30,28 @@ pub fn runs_of(points: [Point], edges: [Edge], fans: [List<Int>], tolerance: F64
   runs
 }
 
+// Returns, for each vertex inside a row of edges, how far the whole row strays from the straight
+// line between its ends. It's 0 for any other vertex. A row goes on until something else meets it,
+// or `is_end` says so. A ring starts and ends at its first vertex.
+pub fn strays_of(mesh: Mesh, is_end: fn(Int) -> Bool) -> List<F64> {
+  points = mesh.points
+  var strays = List.filled(points.size, 0.0), is_done = List.filled(points.size, false)
+  for start, fan in mesh.fans {
+    if is_done[start] or not is_break(fan, mesh.edges) or is_end(start) { continue }
+
+    // The row is followed to one of its ends, and then all the way back.
+    ahead = chain_from(start, fan[0], mesh.edges, mesh.fans, is_end)
+    (end, last) = (ahead.vertices[ahead.edges.size], ahead.edges[ahead.edges.size - 1])
+    row = chain_from(end, last, mesh.edges, mesh.fans, is_end).vertices
+    (chord, breaks) = (segment(points[end], points[row[row.size - 1]]), row[1..row.size - 1])
+    var stray = 0.0
+    for vertex in breaks { stray = max(stray, chord.distance(points[vertex])) }
+    for vertex in breaks + [start] { (strays[vertex], is_done[vertex]) = (stray, true) }
+  }
+
+  strays
+}
+
 // Whether all that happens at a vertex is that one crease takes over from another.
 fn is_break(fan: [Int], edges: [Edge]) -> Bool {
   fan.size == 2 and fan.all(edge => edges[edge].fold is not none)
@@ -38,13 +60,19 @@ fn is_break(fan: [Int], edges: [Edge]) -> Bool {
 // Edges that lie end to end, and the vertices before, between and after them.
 data Chain { vertices: List<Int>, edges: List<Int> }
 
-fn chain_from(start: Int, first: Int, edges: [Edge], fans: [List<Int>]) -> Chain {
+fn chain_from(
+  start: Int,
+  first: Int,
+  edges: [Edge],
+  fans: [List<Int>],
+  is_end: fn(Int) -> Bool,
+) -> Chain {
   var chain = Chain { vertices: [start], edges: [] }, vertex = start, edge = first
   loop {
     vertex = edges[edge].other_end(vertex)
     chain.vertices.push(vertex)
     chain.edges.push(edge)
-    if not is_break(fans[vertex], edges) { return chain }
+    if vertex == start or not is_break(fans[vertex], edges) or is_end(vertex) { return chain }
 
     edge = if fans[vertex][0] == edge { fans[vertex][1] } else { fans[vertex][0] }
   }

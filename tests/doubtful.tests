@@ -5,7 +5,7 @@ import /foldflat { check }
 import /paper/drawing { Crease, Fold, Tolerances }
 import /paper/plane { Point, point }
 import /paper/vertices { Flaw }
-import /report { Conflict }
+import /report { Conflict, Spot }
 import ./folded { Blank, folded_at_random }
 import ./judge { report_on }
 import ./patterns { Pattern, mountain, on_150_mm, turned_and_rounded, valley }
@@ -43,14 +43,18 @@ test "a good pattern that's saved to 0.01 mm is undecided, until `join` is raise
   report = report_on(pattern)
   expect report.notices.map(notice => (notice.kind, notice.creases))
     == [(:near_miss, [0, 1, 2]), (:near_miss, [0, 1, 2])]
-  expect report.verdict is :undecided(_)
+  :undecided(:doubtful_vertices(spots)) = report.verdict else panic("it should be doubtful")
+  expect spots.map(spot => (spot.creases, spot.faces.size)) == [([1, 2], 2), ([0, 2], 4)]
+  expect spots.all(spot => spot.at.distance(point(31.07, 75)) < 0.01)
+  expect report.panels.is_empty()
   expect check(pattern.outline, pattern.creases, Tolerances { join: 1e-4 }, _ => true).verdict
     is :folds(_)
 }
 
 test "a vertex passes, is doubtful or is certain, by how far its angles are off" {
   expect report_on(quarters(75.01)).verdict is :folds(_)
-  expect report_on(quarters(75.5)).verdict is :undecided(_)
+  expect report_on(quarters(75.5)).verdict is :undecided(:doubtful_vertices([spot]))
+    and spot == Spot { at: point(75, 75), creases: [0, 1, 2, 3], faces: [0, 1, 2, 3] }
   expect quarters(77).only_fails_for(:unbalanced_angles, point(75, 75))
 }
 
@@ -68,13 +72,29 @@ test "a crease that stops short is only doubtful if that's flagged" {
   report = report_on(on_150_mm([mountain(75, 0, 75, 149.9)]))
   [notice] = report.notices else panic("there should be one notice")
   expect notice.kind == :near_miss and notice.at.distance(point(75, 149.9)) < 1e-9
-  expect report.verdict is :undecided(_)
+  expect report.verdict is :undecided(:doubtful_vertices([spot])) and spot.at == notice.at
   expect on_150_mm([mountain(75, 0, 75, 149.8)]).only_fails_for(:odd_creases, point(75, 149.8))
 }
 
 test "a curved crease is impossible, though each of its bends is slight" {
   expect report_on(bow(5)).verdict is :impossible(conflicts)
     and conflicts.all(conflict => conflict.flaw == :unbalanced_angles)
+}
+
+test "a ring is impossible at every bend" {
+  stops = List.filled_by(101, at => {
+    angle = pi * F64(at) / 50.0
+    point(75, 75) + point(angle.cos(), angle.sin()) * 30.0
+  })
+
+  expect report_on(row_through(stops)).verdict is :impossible(conflicts) and conflicts.size == 100
+}
+
+// Two of its creases meet just short of the outline, and one of them is in two rounded pieces.
+test "creases that only meet each other because of a near miss aren't a crooked row" {
+  design = folded_at_random(:fork, 2758933221, 4, true)
+  saved = design.moved(at => turned_and_rounded(at * 25.0, 128, 100))
+  expect report_on(saved).verdict is :undecided(:doubtful_vertices(_))
 }
 
 fn vertex_conflicts(pattern: Pattern) -> List<Conflict> {
@@ -95,8 +115,14 @@ test "saving to 0.01 mm makes no vertex a conflict that wasn't one" (
   }
 
   real = vertex_conflicts(design.moved(at => turned_and_rounded(at * 25.0, F64(turn), 1e9)))
-  shown = vertex_conflicts(design.moved(at => turned_and_rounded(at * 25.0, F64(turn), 100)))
+  saved = design.moved(at => turned_and_rounded(at * 25.0, F64(turn), 100))
+  shown = vertex_conflicts(saved)
   expect shown.all(one => real.any(other => one.spot.at.distance(other.spot.at) < 0.05))
+
+  // Nor does it hide her mistake, except at a near miss.
+  misses = report_on(saved).notices.filter(notice => notice.kind == :near_miss)
+  places = shown.map(conflict => conflict.spot.at) + misses.map(miss => miss.at)
+  expect real.all(conflict => places.any(at => at.distance(conflict.spot.at) < 0.05))
 }
 
 // Each crease is about half a sheet long, so moving its ends by a tolerance turns it by 4 times
@@ -108,20 +134,21 @@ test "angles are doubtful between what `join` explains and what `flag` does" (st
   verdict = check(pattern.outline, pattern.creases, tolerances, _ => true).verdict
   turn = 4.0 * (3.0 + angle.cos())
   expect (verdict is :impossible(_)) == (angle > turn * tolerances.flag)
-  if angle > turn * tolerances.join { expect verdict is not :folds(_) }
+  expect (verdict is :undecided(:doubtful_vertices([_])))
+    == (turn * tolerances.join < angle <= turn * tolerances.flag)
 }
 
 // A ripple of 0.01 mm makes each bend fail. It's 0 in the middle, where the row strays the
 // farthest.
 test "slight bends are certain just if their row strays by more than twice `flag`" (step: u8) {
-  bulge = 0.0125 + F64(step) / 400.0
+  bulge = 0.011 + F64(step) / 400.0
   stops = bow(bulge).creases.map(crease => crease.from) + [point(75, 150)]
   rippled = List.filled_by(stops.size, at => stops[at] - point(0.01 * F64(at % 2), 0))
   verdict = report_on(row_through(rippled)).verdict
   if bulge > 0.3 {
     expect verdict is :impossible(conflicts) and conflicts.size == 99
   } else {
-    expect verdict is :undecided(_)
+    expect verdict is :undecided(:doubtful_vertices(spots)) and spots.size == 99
   }
 }
 

@@ -167,3 +167,13 @@ fn Checked.untrue(self) -> List<Notice> { @report.notices.filter(notice => not @
 test "what each notice says is true" (sketch: Sketch) {
   for checked in checked_batch(sketch) { expect checked.untrue() == [] }
 }
+
+test "no vertex within `flag` of a near miss is a conflict" (sketch: Sketch) {
+  for checked in checked_batch(sketch) {
+    :impossible(conflicts) = checked.report.verdict else continue
+    misses = checked.report.notices.filter(notice => notice.kind == :near_miss)
+    for conflict in conflicts.filter(each => each.flaw != :layers_collide) {
+      expect misses.all(miss => miss.at.distance(conflict.spot.at) > checked.flag - checked.blur)
+    }
+  }
+}

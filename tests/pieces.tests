@@ -9,7 +9,7 @@ import /paper/vertices { Flaw }
 import ./folded { folded_at_random }
 import ./judge { folds, middle_of, report_on }
 import ./paper_model { Model }
-import ./patterns { Pattern, map, mountain, on_square, star, turned_and_rounded, valley }
+import ./patterns { Pattern, map, mountain, on_square, rectangle, star, turned_and_rounded, valley }
 
 test "Justin's map still collides when it's drawn in short pieces, and saved to a micron" {
   exact = map(5, 2).spelled("VMMVMMMMMMVMM").in_pieces(60)
@@ -80,13 +80,19 @@ test "a vertex whose angles are off still fails when a crease has a break near i
   last: List<Crease> =
     each([mountain(0.5, 0.5, 1, 0.5)], [mountain(0.5, 0.5, 0.51, 0.5), mountain(0.51, 0.5, 1, 0.5)])
 
-  expect report_on(on_square(arms + last)).verdict is :impossible([conflict])
+  expect report_on(on_square(arms + last)).verdict is :undecided(:doubtful_vertices([_]))
+  tight = Tolerances { flag: 1e-5 }
+  expect check(rectangle(1, 1), arms + last, tight, _ => true).verdict is :impossible([conflict])
     and conflict.flaw == :unbalanced_angles
 }
 
-fn failures(pattern: Pattern) -> List<(Flaw, Point)> {
-  :impossible(conflicts) = report_on(pattern).verdict else return []
-  conflicts.map(conflict => (conflict.flaw, conflict.spot.at))
+// A doubtful vertex has no flaw.
+fn failures(pattern: Pattern) -> List<(Flaw?, Point)> {
+  match report_on(pattern).verdict {
+    :impossible(conflicts) => conflicts.map(conflict => (some(conflict.flaw), conflict.spot.at))
+    :undecided(:doubtful_vertices(spots)) => spots.map(spot => (none, spot.at))
+    else => []
+  }
 }
 
 test "in any number of pieces, a vertex fails just if it does when it's drawn whole" (

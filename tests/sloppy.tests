@@ -78,6 +78,10 @@ test "any drawing is reported on, or refused for a reason that's true" (sketch: 
         not conflict.spot.creases.is_empty() and not conflict.spot.faces.is_empty()
       })
     }
+
+    if report.verdict is :undecided(:doubtful_vertices(spots)) {
+      expect spots.all(spot => not spot.creases.is_empty() and not spot.faces.is_empty())
+    }
   }
 }
 

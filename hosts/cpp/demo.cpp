@@ -75,6 +75,10 @@ void show(const char* title, const std::vector<foldflat::Crease>& creases) {
     std::cout << "  undecided: the detail is too fine " << report.doubt()->too_fine << "\n";
   } else if (report.doubt()->kind == foldflat_Doubt_grazing) {
     std::cout << "  undecided: the layers barely collide " << report.doubt()->grazing << "\n";
+  } else if (report.doubt()->kind == foldflat_Doubt_doubtful_vertices) {
+    for (auto& spot : items(report.doubt()->doubtful_vertices)) {
+      std::cout << "  undecided: a doubtful vertex " << spot << "\n";
+    }
   } else {
     std::cout << "  undecided: canceled\n";
   }
@@ -87,4 +91,5 @@ int main() {
        {valley({75, 0}, {75, 150}), valley({0, 75}, {75, 75}), mountain({75, 75}, {150, 75})});
   show("Two long flaps on a narrow middle", {valley({60, 0}, {60, 150}), valley({90, 0}, {90, 150})});
   show("A crease that stops short", {mountain({75, 0}, {75, 149.9})});
+  show("A crease that stops well short", {mountain({75, 0}, {75, 149.8})});
 }

@@ -8,4 +8,6 @@ Two long flaps on a narrow middle
   impossible: the layers collide at (75, 75), creases 0 1, faces 0 1 2
 A crease that stops short
   note: lines almost meet at (75, 149.9), creases 0, gap 0.1
-  impossible: an odd number of creases at (75, 149.9), creases 0, faces 0
+  undecided: a doubtful vertex at (75, 149.9), creases 0, faces 0
+A crease that stops well short
+  impossible: an odd number of creases at (75, 149.8), creases 0, faces 0

@@ -49,7 +49,10 @@ void refuses_a_bad_drawing() {
 void takes_the_callers_tolerances() {
   Pattern pattern(1, 1);
   pattern.add({0.5, 0}, {0.5, 0.9995}, true);
-  EXPECT(pattern.check().conflicts());
+  auto report = pattern.check();
+  EXPECT(report.doubt() && report.doubt()->kind == foldflat_Doubt_doubtful_vertices);
+  EXPECT(report.doubt()->doubtful_vertices.size == 1);
+  EXPECT(pattern.check({.tolerances = {.join = 1e-5, .flag = 1e-4}}).conflicts());
   EXPECT(pattern.check({.tolerances = {.join = 1e-3, .flag = 1e-2}}).stacking());
 }
 

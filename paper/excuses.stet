@@ -1,0 +1,58 @@
+// Tells a vertex that's certain to fail from one that a rough drawing could explain.
+
+import ./drawing { Drawing }
+import ./mesh { Mesh }
+import ./notices { Notice }
+import ./runs { strays_of }
+import ./vertices { Flaw, vertex_flaw }
+
+// What can be put down to the drawing, if a vertex fails.
+pub type Excuse =
+  // A near miss is flagged within `flag` of it, so it may not be the vertex that she meant.
+  | any_flaw
+  // Its angles may be off by as much as `flag` explains.
+  | rough_angles
+  // It's a bend in a row of pieces that isn't straight. With rough angles, short enough pieces
+  // would let any curve through.
+  | nothing
+
+// Returns the flaw that makes a failing vertex certain, or none if it's only doubtful.
+pub fn unexcused_flaw(mesh: Mesh, vertex: Int, excuse: Excuse, flag: F64) -> Flaw? {
+  match excuse {
+    :any_flaw => none
+    :rough_angles => vertex_flaw(mesh, vertex, flag)
+    :nothing => vertex_flaw(mesh, vertex, flag) else :unbalanced_angles
+  }
+}
+
+// Returns each vertex's excuse.
+pub fn excuses_of(drawing: Drawing, mesh: Mesh, notices: [Notice]) -> List<Excuse> {
+  flag = drawing.tolerances.flag
+  is_flagged = near_a_miss(drawing, mesh, notices)
+
+  // Two creases that just miss a line are left meeting only each other. That corner doesn't make
+  // them one crooked row.
+  strays =
+    strays_of(mesh, vertex => is_flagged[vertex] and vertex_flaw(mesh, vertex, flag) is not none)
+
+  List.filled_by(mesh.points.size, vertex => {
+    if is_flagged[vertex] { return Excuse.any_flaw }
+    if strays[vertex] > 2.0 * flag { :nothing } else { :rough_angles }
+  })
+}
+
+// Whether a near miss is flagged within `flag` of each vertex. A large drawing that's rounded can
+// have one at every vertex, so they're looked up in a grid.
+fn near_a_miss(drawing: Drawing, mesh: Mesh, notices: [Notice]) -> List<Bool> {
+  (frame, flag) = (drawing.frame, drawing.tolerances.flag)
+  misses = notices.filter(notice => notice.kind == :near_miss).map(miss => frame.inward(miss.at))
+  grid = misses.group_by(miss => miss.cell(flag))
+  mesh.points.map(exact => {
+    // A notice's place was rounded in her coordinates, so the vertex has to be rounded likewise.
+    place = frame.inward(frame.outward(exact))
+    (column, row) = place.cell(flag)
+    any x in column - 1..=column + 1, y in row - 1..=row + 1 {
+      grid.get((x, y)) is some(near) and near.any(miss => miss.distance(place) <= flag)
+    }
+  })
+}
