@@ -17,7 +17,7 @@ import ./paper/plane { Point }
 import ./paper/vertices { least_balanced }
 import ./progress { Canceled, Progress, Stage }
 import ./promises {
-  has_no_order, is_earned, is_only_at, keeps_each_crease, no_crease_is_lost,
+  has_no_order, is_earned, is_layer_verdict, is_only_at, keeps_each_crease, no_crease_is_lost,
   valid_order_folds_each_edge,
 }
 import ./report { Conflict, Face, Panel, Report, Stacking, Verdict }
@@ -43,7 +43,7 @@ export fn check(
   claim (ask failed _) == (succeeds and result.verdict is :undecided(:canceled))
 
   // promises.stet says what each verdict has to rest on.
-  claim if succeeds and result.verdict is not :undecided(_) {
+  claim if succeeds and result.verdict is not :undecided(:canceled) {
     any unfolded returned sheet {
       keeps_each_crease(sheet.mesh, result.notices, creases)
         and is_earned(result.verdict, result.panels, result.resolution, sheet, tolerances)
@@ -130,7 +130,7 @@ fn fold(
   claim (ask failed _) == fails Canceled
   claim if succeeds { result is not :undecided(:canceled) }
   claim if succeeds {
-    is_earned(result, report.panels, report.resolution, sheet, tolerances)
+    is_layer_verdict(result, report.panels, report.resolution, sheet, tolerances)
   }
 
   claim identical(report.notices, old report.notices)
@@ -167,9 +167,11 @@ fn collision(
 ) -> Verdict {
   claim (ask failed _) == fails Canceled
   claim if succeeds and result is not :undecided(:grazing(_)) {
-    result is :impossible([conflict]) and any puzzle_of(part, _) returned small {
-      is_only_at(conflict.spot, part, layout, sheet) and has_no_order(small)
-    }
+    result is :impossible([conflict])
+      and conflict.flaw == :layers_collide
+      and any puzzle_of(part, _) returned small {
+        is_only_at(conflict.spot, part, layout, sheet) and has_no_order(small)
+      }
   }
 
   var panels = copy found, searched = layout.resolution

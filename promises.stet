@@ -10,8 +10,22 @@ import ./paper/notices { Notice, says_left_out, tells_each_loss }
 import ./report { Panel, Spot, Verdict }
 import ./sheet { Sheet }
 
-// What each verdict has to rest on. A failing vertex is only known to be named.
+// What each verdict has to rest on. If any vertex fails, the layers have no say.
 pub spec fn is_earned(
+  verdict: Verdict,
+  panels: [Panel],
+  resolution: F64,
+  sheet: Sheet,
+  tolerances: Tolerances,
+) -> Bool {
+  if sheet.passes(tolerances) {
+    is_layer_verdict(verdict, panels, resolution, sheet, tolerances)
+  } else {
+    sheet.is_vertex_verdict(verdict, tolerances)
+  }
+}
+
+pub spec fn is_layer_verdict(
   verdict: Verdict,
   panels: [Panel],
   resolution: F64,
@@ -22,9 +36,9 @@ pub spec fn is_earned(
     :folds(stacking) => is_stacking_of(panels, resolution, stacking.order, sheet, tolerances.flag)
       and folds_each_edge(panels, stacking.order, sheet)
     :impossible(conflicts) => conflicts.size > 0 and every conflict in conflicts {
-      conflict.flaw != :layers_collide or collides_at(conflict.spot, panels, resolution, sheet)
+      conflict.flaw == :layers_collide and collides_at(conflict.spot, panels, resolution, sheet)
     }
-    :undecided(_) => true
+    :undecided(doubt) => doubt is not :doubtful_vertices(_)
   }
 }
 

@@ -42,15 +42,92 @@ pub spec fn Sheet.is_vertex(self, place: Point, vertex: Int) -> Bool {
   0 <= vertex < @mesh.points.size and identical(place, @frame.outward(@mesh.points[vertex]))
 }
 
+pub spec fn Sheet.fails_at(self, vertex: Int, tolerances: Tolerances) -> Bool {
+  vertex_flaw(@mesh, vertex, tolerances.join) is not none
+}
+
+pub spec fn Sheet.passes(self, tolerances: Tolerances) -> Bool {
+  every vertex in 0..@mesh.points.size { not @fails_at(vertex, tolerances) }
+}
+
+pub spec fn Sheet.is_doubtful(self, vertex: Int, tolerances: Tolerances) -> Bool {
+  excuse = @excuses.get(vertex)
+  passes_roughly = vertex_flaw(@mesh, vertex, tolerances.flag) is none
+  @fails_at(vertex, tolerances)
+    and (excuse == :any_flaw or (excuse == :rough_angles and passes_roughly))
+}
+
+pub spec fn Sheet.is_certain(self, vertex: Int, tolerances: Tolerances) -> Bool {
+  @fails_at(vertex, tolerances) and not @is_doubtful(vertex, tolerances)
+}
+
+// Whether a conflict is at a certain vertex, and has any flaw that's left there with `flag`
+// allowed.
+pub spec fn Sheet.is_conflict_at(
+  self,
+  conflict: Conflict,
+  vertex: Int,
+  tolerances: Tolerances,
+) -> Bool {
+  @is_certain(vertex, tolerances)
+    and @is_vertex(conflict.spot.at, vertex)
+    and conflict.flaw != :layers_collide
+    and conflict.flaw == (vertex_flaw(@mesh, vertex, tolerances.flag) else :unbalanced_angles)
+}
+
+// Whether the conflicts are at just the certain vertices, of those before `end`.
+pub spec fn Sheet.lists_certain(
+  self,
+  conflicts: [Conflict],
+  tolerances: Tolerances,
+  end: Int,
+) -> Bool {
+  are_certain = every conflict in conflicts {
+    any vertex in 0..end { @is_conflict_at(conflict, vertex, tolerances) }
+  }
+
+  are_certain and every vertex in 0..end {
+    not @is_certain(vertex, tolerances)
+      or any conflict in conflicts { @is_conflict_at(conflict, vertex, tolerances) }
+  }
+}
+
+// Whether the spots are at just the doubtful vertices, of those before `end`.
+pub spec fn Sheet.lists_doubtful(self, spots: [Spot], tolerances: Tolerances, end: Int) -> Bool {
+  are_doubtful = every spot in spots {
+    any vertex in 0..end {
+      @is_doubtful(vertex, tolerances) and @is_vertex(spot.at, vertex)
+    }
+  }
+
+  are_doubtful and every vertex in 0..end {
+    not @is_doubtful(vertex, tolerances) or any spot in spots { @is_vertex(spot.at, vertex) }
+  }
+}
+
+// The verdict on a sheet that has a failing vertex.
+pub spec fn Sheet.is_vertex_verdict(self, verdict: Verdict, tolerances: Tolerances) -> Bool {
+  opaque
+  count = @mesh.points.size
+  match verdict {
+    :impossible(conflicts) => conflicts.size > 0 and @lists_certain(conflicts, tolerances, count)
+    :undecided(:doubtful_vertices(spots)) =>
+      @lists_certain([], tolerances, count) and @lists_doubtful(spots, tolerances, count)
+    else => false
+  }
+}
+
 // Returns none if every vertex passes. Doubtful vertices are left out if any is certain, so that
 // they don't bury her real mistake.
 pub fn Sheet.vertex_verdict(self, tolerances: Tolerances) -> Verdict? {
-  claim if result is some(:impossible(conflicts)) {
-    every conflict in conflicts { conflict.flaw != :layers_collide }
-  }
+  claim (result is none) == @passes(tolerances)
+  claim if result is some(verdict) { @is_vertex_verdict(verdict, tolerances) }
 
   var certain = List<Conflict>(), doubtful = List<Spot>()
   for vertex in 0..@mesh.points.size {
+    invariant @lists_certain(certain, tolerances, vertex)
+    invariant @lists_doubtful(doubtful, tolerances, vertex)
+
     if vertex_flaw(@mesh, vertex, tolerances.join) is none { continue }
 
     spot = @spot_at(vertex)
