@@ -1,20 +1,10 @@
 # Notes
 
 ## Open questions about the spec
-- **Can a sheet have holes or slits?** The spec speaks of one outline, so a sheet is one simple
-  polygon, which needn't be convex. An outline that touches or crosses itself is refused.
-- **Does "folds flat" include getting there?** It's taken to mean that a flat folded state exists,
-  for paper with no thickness. Whether fingers can reach that state isn't asked.
-- **Is a pattern impossible if it only fails by a hair?** Rounded coordinates can cause that, so a
-  collision that's no deeper than about `flag` is undecided. Among very thin panels, the limit is an
-  eighth of the thinnest one's width, so a graze that involves a sliver can be impossible.
 - **Where does a row of pieces end, when asking how far it strays?** It's taken to end where another
   line meets it, or at a vertex by a near miss that would fail even with `flag`. Otherwise two
   straight creases that meet just short of the outline would be one crooked row, and their rounded
   pieces would make a good pattern impossible. A row does go on past any other corner.
-- **Is a graze worth a search at every scale?** After one, the sheet is searched again for a deeper
-  collision, but without paper that's narrower than about `flag`. A collision that needs such a
-  sliver can stay hidden, which leaves an impossible pattern undecided.
 
 ## Rules that must always hold
 1. A stacking that I'm given folds every mountain as a mountain, and every valley as a valley.
@@ -28,6 +18,13 @@
 9. A pattern with a failing vertex, doubtful or certain, is never said to fold.
 
 ## Other rules
+- A sheet has no holes or slits. It's one simple polygon, which needn't be convex, and an outline that
+  touches or crosses itself is refused.
+- "Folds flat" means that a flat state exists, for paper with no thickness, whether or not fingers can
+  reach it.
+- A collision that needs paper narrower than about `flag` may stay hidden behind a graze.
+- A shallow collision among very thin panels may be impossible. There, a graze is at most an eighth of
+  the thinnest one's width.
 - The largest face stays where it is, front up, and "above" means toward someone who faces it.
 - Parts of creases that are off the sheet or along its outline are left out, with a notice.
 - Creases that lie on each other count as one if they fold the same way, and are refused if not.

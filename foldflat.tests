@@ -71,6 +71,16 @@ test "a sliver elsewhere doesn't stop the search for a deeper collision" {
     and spot.creases == [0, 1]
 }
 
+test "a collision that needs a sliver stays hidden behind a graze" {
+  pattern = strip([1.002, 1, 1.002, 3, 2, 0.001, 2]).spelled("MMVMVV")
+  expect pattern.report().verdict is :undecided(:grazing(_))
+}
+
+// The flaps reach a fifth of `flag` past each other's folds.
+test "a shallow collision among very thin panels is impossible" {
+  expect strip([0.0012, 0.001, 0.0012]).report().verdict is :impossible(_)
+}
+
 // The arm is folded along the base, and meets the base's other half just where two panels of that
 // face are joined. This was once taken for a graze.
 test "a collision along a seam is as deep as one beside it" {
