@@ -3,6 +3,7 @@
 import ./drawing { Drawing }
 import ./mesh { Mesh }
 import ./notices { Notice }
+import ./plane { Point }
 import ./runs { strays_of }
 import ./vertices { Flaw, vertex_flaw }
 
@@ -45,14 +46,17 @@ pub fn excuses_of(drawing: Drawing, mesh: Mesh, notices: [Notice]) -> List<Excus
 // have one at every vertex, so they're looked up in a grid.
 fn near_a_miss(drawing: Drawing, mesh: Mesh, notices: [Notice]) -> List<Bool> {
   (frame, flag) = (drawing.frame, drawing.tolerances.flag)
-  misses = notices.filter(notice => notice.kind == :near_miss).map(miss => frame.inward(miss.at))
+
+  // A notice is matched to its vertex, since converting its place back could round it or overflow.
+  flagged = Set.of(notices.filter(notice => notice.kind == :near_miss).map(miss => key(miss.at)))
+  misses = mesh.points.filter(place => flagged.has(key(frame.outward(place))))
   grid = misses.group_by(miss => miss.cell(flag))
-  mesh.points.map(exact => {
-    // A notice's place was rounded in her coordinates, so the vertex has to be rounded likewise.
-    place = frame.inward(frame.outward(exact))
+  mesh.points.map(place => {
     (column, row) = place.cell(flag)
     any x in column - 1..=column + 1, y in row - 1..=row + 1 {
       grid.get((x, y)) is some(near) and near.any(miss => miss.distance(place) <= flag)
     }
   })
 }
+
+fn key(place: Point) -> (u64, u64) { (place.x.bits(), place.y.bits()) }

@@ -8,7 +8,7 @@ import /paper/vertices { Flaw }
 import /report { Conflict, Spot }
 import ./folded { Blank, folded_at_random }
 import ./judge { report_on }
-import ./patterns { Pattern, mountain, on_150_mm, turned_and_rounded, valley }
+import ./patterns { Pattern, mountain, on_150_mm, rectangle, turned_and_rounded, valley }
 
 fn Pattern.only_fails_for(self, flaw: Flaw, at: Point) -> Bool {
   report_on(self).verdict is :impossible([conflict])
@@ -95,6 +95,13 @@ test "creases that only meet each other because of a near miss aren't a crooked 
   design = folded_at_random(:fork, 2758933221, 4, true)
   saved = design.moved(at => turned_and_rounded(at * 25.0, 128, 100))
   expect report_on(saved).verdict is :undecided(:doubtful_vertices(_))
+}
+
+test "a crease may end at the largest number that there is" {
+  size = 1e308 + 1e306 * F64(each(0..30))
+  crease = mountain(size / 2.0, 0, size / 2.0, F64.max_value())
+  expect report_on(Pattern { outline: rectangle(size, size), creases: [crease] }).verdict
+    is :folds(_)
 }
 
 fn vertex_conflicts(pattern: Pattern) -> List<Conflict> {
