@@ -1,10 +1,7 @@
 # Notes
 
 ## Open questions about the spec
-- **Where does a row of pieces end, when asking how far it strays?** It's taken to end where another
-  line meets it, or at a vertex by a near miss that would fail even with `flag`. Otherwise two
-  straight creases that meet just short of the outline would be one crooked row, and their rounded
-  pieces would make a good pattern impossible. A row does go on past any other corner.
+None.
 
 ## Rules that must always hold
 1. A stacking that I'm given folds every mountain as a mountain, and every valley as a valley.
@@ -16,6 +13,10 @@
 7. A stacking that I'm given was always checked at least as finely as my `flag` tolerance.
 8. A vertex only makes my pattern impossible if it's certain, and I'm shown every certain one.
 9. A pattern with a failing vertex, doubtful or certain, is never said to fold.
+10. The folds that are chosen for me keep my fixed creases and pass at every vertex, and my stacking
+    folds each stretch as it's listed.
+11. My pattern is only called impossible when every choice for its open creases has been ruled out.
+12. No choice that folds reverses fewer stretches than the one that I'm given.
 
 ## Other rules
 - A sheet has no holes or slits. It's one simple polygon, which needn't be convex, and an outline that
@@ -27,17 +28,28 @@
   the thinnest one's width.
 - The largest face stays where it is, front up, and "above" means toward someone who faces it.
 - Parts of creases that are off the sheet or along its outline are left out, with a notice.
-- Creases that lie on each other count as one if they fold the same way, and are refused if not.
+- Creases that lie on each other count as one, but a fixed mountain on a fixed valley is refused.
 - Creases that lie end to end, straight to within `join`, are folded as one. A row that bends or
   curves by more than that is checked at its bends, and fails there as any vertex would.
+- When asking how far a row of pieces strays, it ends where another line meets it, or at a vertex by
+  a near miss that would fail even with `flag`. It goes on past any other corner.
 - A row strays by its farthest bend's distance from the line between its ends, or for a ring, from
   its first vertex. A bend that's only certain because of that has `unbalanced_angles`.
+- A stretch is straight to within `join`, so it also ends where a row bends by more than that.
+- Where a fixed crease decides a stretch, the whole stretch counts as fixed at the vertices at its ends.
+- A stretch with both a fixed mountain and a fixed valley can't fold. If an open piece parts them, its
+  two ends want opposite things of it, which is a collision.
+- Stretches are listed in the order of their first creases, and run the way that those were drawn.
+- If the layers have an order, but only with folds that fail at some vertex, that's a graze.
+- Choosing folds has no stage of its own. Progress is `folding` while a vertex's choices are tried,
+  and `searching` while the whole pattern's are.
 - A crease that ends more than 1,000 sheet sizes away is refused, since it can't be placed precisely.
 - Sides of the outline aren't flagged as almost meeting if they're within twice `flag` along it.
 - Lines that meet at an angle don't lie on each other. If joining leaves them sharing a stub, its ends
   are joined too, with a notice, if it's at most 32 times `join` and no line moves more than `flag`.
 - Lines are refused as `tangled` if they're so crowded that joining them never settles, leaves a
-  mountain on a valley that was drawn at an angle to it, or pinches an outline that's sound by itself.
+  fixed mountain on a fixed valley that was drawn at an angle to it, or pinches an outline that's sound
+  by itself.
 - The layers aren't searched until every vertex passes.
 - Only one collision of layers is reported, though there may be more. None of its panels can be left
   out, unless narrowing it down would take more than a few seconds.
