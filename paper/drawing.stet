@@ -4,7 +4,16 @@
 import ./plane { Bounds, Point, Segment, segment }
 
 // Seen from the front, a valley brings the fronts of its two faces together.
-pub type Fold = mountain | valley
+pub type Fold =
+  | mountain
+  | valley
+  // It has to fold one way or the other, and the check chooses which.
+  | open
+  // These are open too, with a guess that the check reverses as seldom as it can.
+  | leans_mountain
+  | leans_valley
+
+pub fn Fold.is_fixed(self) -> Bool { self is :mountain | :valley }
 
 pub data Crease { from: Point, to: Point, fold: Fold }
 

@@ -4,10 +4,11 @@ import ./drawing { BadPattern, Clash, Crease, Drawing, Fold }
 import ./joining { Line, Network, are_parallel, join_lines, unordered }
 import ./plane { Point, Segment, area, encloses, segment }
 import ./runs { Run, runs_of }
+import ./stretches { OpenStretch, follow_fixed, open_stretches }
 import /progress { Canceled, Progress }
 
 // An edge of the outline has no fold and no creases, and has the sheet on its left. Any other lists
-// the drawn creases that it's part of.
+// the drawn creases that it's part of, and is a mountain, a valley or `open`. Only stretches lean.
 pub data Edge { from: Int, to: Int, fold: Fold?, creases: List<Int> }
 
 pub fn Edge.other_end(self, vertex: Int) -> Int {
@@ -25,12 +26,15 @@ pub data Mesh {
   fans: List<List<Int>>,
   // The straight run that each edge is part of.
   runs: List<Run>,
+  stretches: List<OpenStretch>,
   scraps: List<Scrap>,
 }
 
 pub spec fn fold_as_drawn(edges: [Edge], creases: [Crease]) -> Bool {
   every edge in edges, crease in edge.creases {
-    0 <= crease < creases.size and edge.fold == creases[crease].fold
+    0 <= crease < creases.size
+      and edge.fold is not none
+      and (edge.fold == creases[crease].fold or not creases[crease].fold.is_fixed())
   }
 }
 
@@ -88,7 +92,8 @@ pub fn Mesh.new(drawing: Drawing, network: Network) -> Mesh {
 
   for done, line in network.lines {
     crease = line.crease else continue
-    fold = drawing.creases[crease].fold
+    drawn = drawing.creases[crease].fold
+    fold: Fold = if drawn.is_fixed() { drawn } else { :open }
     for step in 1..line.path.size {
       invariant fold_as_drawn(edges, drawing.creases) and finds_each_edge(edge_between, edges)
       invariant every each in network.lines[..done] {
@@ -103,7 +108,10 @@ pub fn Mesh.new(drawing: Drawing, network: Network) -> Mesh {
         edit edge = edges[known]
         if edge.fold is none {
           scraps.push(Scrap { crease, step, at, is_on_outline: true })
-        } else if edge.fold == fold {
+        } else if edge.fold == fold or fold == :open {
+          edge.creases.push(crease)
+        } else if edge.fold == :open {
+          edge.fold = fold
           edge.creases.push(crease)
         } else {
           fail clash(drawing, edge.creases, crease, drawing.frame.outward(at))
@@ -119,21 +127,22 @@ pub fn Mesh.new(drawing: Drawing, network: Network) -> Mesh {
 
   fans = fans_of(network.points, edges)
   runs = runs_of(network.points, edges, fans, drawing.tolerances.join)
-  Mesh { points: network.points, edges, fans, runs, scraps }
+  stretches = open_stretches(edges, fans, runs, drawing.creases)
+  follow_fixed(edit edges, stretches, drawing.creases)
+  Mesh { points: network.points, edges, fans, runs, stretches, scraps }
 }
 
 // Says why a crease can't share an edge with others that fold the opposite way. If it isn't
 // parallel to any of them, then it was only joining that put it there.
 fn clash(drawing: Drawing, others: [Int], later: Int, at: Point) -> BadPattern {
   crease = drawing.creases[later]
-  earlier = others.first_where(other => {
+  fixed = others.filter(other => drawing.creases[other].fold.is_fixed())
+  earlier = fixed.first_where(other => {
     are_parallel(drawing.creases[other].segment(), crease.segment(), drawing.tolerances.join)
   }) else return :tangled(at)
 
-  :mountain_on_valley(match crease.fold {
-    :mountain => Clash { mountain: later, valley: earlier, at }
-    :valley => Clash { mountain: earlier, valley: later, at }
-  })
+  (mountain, valley) = if crease.fold == :mountain { (later, earlier) } else { (earlier, later) }
+  :mountain_on_valley(Clash { mountain, valley, at })
 }
 
 // Returns the vertices of the outline, counterclockwise.

@@ -1,5 +1,5 @@
 import ./plane { point }
-import /tests/patterns { Pattern, mountain, on_square, polygon, rectangle, valley }
+import /tests/patterns { Pattern, mountain, on_square, open, polygon, rectangle, valley }
 
 fn bare(outline: [Point]) -> Mesh { Pattern { outline, creases: [] }.mesh() }
 
@@ -50,4 +50,12 @@ test "creases that overlap share an edge, if they fold the same way" {
   expect mesh.edges[6..].map(edge => edge.creases) == [[0], [0, 1], [1]]
   expect refusal(on_square([valley(0, 0.5, 0.75, 0.5), mountain(1, 0.5, 0.25, 0.5)]))
     == :mountain_on_valley(Clash { mountain: 1, valley: 0, at: point(0.5, 0.5) })
+}
+
+test "an open crease may lie on either, and isn't blamed when they lie on each other" {
+  creases = [open(0, 0.5, 1, 0.5), valley(0, 0.5, 1, 0.5), open(0, 0.5, 1, 0.5)]
+  expect on_square(creases).mesh().edges[6..].map(edge => (edge.fold, edge.creases))
+    == [(:valley, [0, 1, 2])]
+  expect refusal(on_square(creases + [mountain(0, 0.5, 1, 0.5)]))
+    == :mountain_on_valley(Clash { mountain: 3, valley: 1, at: point(0.5, 0.5) })
 }

@@ -52,13 +52,25 @@ pub fn strays_of(mesh: Mesh, is_end: fn(Int) -> Bool) -> List<F64> {
   strays
 }
 
+// The edges that run straight on from one, both ways, until something else meets them. They're in
+// that edge's own direction.
+pub fn stretch_through(edge: Int, edges: [Edge], fans: [List<Int>], runs: [Run]) -> Chain {
+  back = chain_from(edges[edge].to, edge, edges, fans, vertex => ends_a_run(vertex, fans, runs))
+  (start, first) = (back.vertices[back.edges.size], back.edges[back.edges.size - 1])
+  chain_from(start, first, edges, fans, vertex => ends_a_run(vertex, fans, runs))
+}
+
+fn ends_a_run(vertex: Int, fans: [List<Int>], runs: [Run]) -> Bool {
+  fans[vertex].any(edge => runs[edge].from == vertex or runs[edge].to == vertex)
+}
+
 // Whether all that happens at a vertex is that one crease takes over from another.
 fn is_break(fan: [Int], edges: [Edge]) -> Bool {
   fan.size == 2 and fan.all(edge => edges[edge].fold is not none)
 }
 
 // Edges that lie end to end, and the vertices before, between and after them.
-data Chain { vertices: List<Int>, edges: List<Int> }
+pub data Chain { vertices: List<Int>, edges: List<Int> }
 
 fn chain_from(
   start: Int,

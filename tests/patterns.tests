@@ -51,6 +51,12 @@ pub fn valley(x0: F64, y0: F64, x1: F64, y1: F64) -> Crease {
   Crease { from: point(x0, y0), to: point(x1, y1), fold: :valley }
 }
 
+pub fn open(x0: F64, y0: F64, x1: F64, y1: F64) -> Crease { drawn_as(:open, x0, y0, x1, y1) }
+
+pub fn drawn_as(fold: Fold, x0: F64, y0: F64, x1: F64, y1: F64) -> Crease {
+  Crease { from: point(x0, y0), to: point(x1, y1), fold }
+}
+
 // Gives a pattern the folds that the bits of `choice` stand for.
 pub fn Pattern.assigned(self, choice: Int) -> Pattern {
   creases = List.filled_by(@creases.size, index => {

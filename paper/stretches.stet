@@ -1,0 +1,55 @@
+// Finds the stretches that have an open crease in them. Each of those is given one fold.
+
+import ./drawing { Crease, Fold }
+import ./mesh { Edge }
+import ./runs { Run, stretch_through }
+
+// A straight row of edges between two vertices, and the creases that they're part of, in order.
+pub data OpenStretch { from: Int, to: Int, edges: List<Int>, creases: List<Int>, leaning: Fold? }
+
+pub fn open_stretches(
+  edges: [Edge],
+  fans: [List<Int>],
+  runs: [Run],
+  drawn: [Crease],
+) -> List<OpenStretch> {
+  var stretches = List<OpenStretch>(), is_listed = List.filled(edges.size, false)
+  for index, edge in edges {
+    if is_listed[index] or edge.creases.all(crease => drawn[crease].fold.is_fixed()) { continue }
+
+    chain = stretch_through(index, edges, fans, runs)
+    for each in chain.edges { is_listed[each] = true }
+    creases = Set.of(chain.edges.flat_map(each => edges[each].creases)).keys().sorted()
+    stretches.push(OpenStretch {
+      from: chain.vertices[0],
+      to: chain.vertices[chain.edges.size],
+      edges: chain.edges,
+      leaning: unopposed(creases.filter_map(crease => leaning_of(drawn[crease].fold))),
+      creases,
+    })
+  }
+
+  stretches
+}
+
+// Gives each open edge the fold of the fixed creases in its stretch, if it has some and they agree.
+pub fn follow_fixed(edit edges: [Edge], stretches: [OpenStretch], drawn: [Crease]) {
+  for stretch in stretches {
+    folds = stretch.creases.map(crease => drawn[crease].fold)
+    fixed = unopposed(folds.filter(fold => fold.is_fixed())) else continue
+    for edge in stretch.edges {
+      if edges[edge].fold == :open { edges[edge].fold = fixed }
+    }
+  }
+}
+
+table leaning_of(fold: Fold) -> Fold? {
+  :leans_mountain => :mountain
+  :leans_valley   => :valley
+  _               => none
+}
+
+fn unopposed(folds: [Fold]) -> Fold? {
+  first = try folds.first()
+  if folds.all(fold => fold == first) { first } else { none }
+}
