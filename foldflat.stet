@@ -7,7 +7,7 @@ import ./layers/narrow { narrow }
 import ./layers/puzzle { Above, Puzzle }
 import ./layers/solve { solve }
 import ./paper/drawing { BadPattern, Crease, Drawing, Tolerances }
-import ./paper/excuses { excuses_of }
+import ./paper/excuses { checks_each_vertex, excuses_of, faults_of }
 import ./paper/faces { Faces }
 import ./paper/joining { join_lines }
 import ./paper/mesh { Mesh, check_outline }
@@ -92,7 +92,7 @@ fn examine(drawing: Drawing, edit report: Report, keep_going: fn(Progress) -> Bo
   }
 
   sheet = unfolded(drawing, edit report, keep_going)
-  if sheet.vertex_verdict(drawing.tolerances) is some(verdict) { return verdict }
+  if sheet.vertex_verdict() is some(verdict) { return verdict }
 
   fold(sheet, drawing.tolerances, edit report, keep_going) catch failure {
     match failure {
@@ -107,6 +107,7 @@ fn unfolded(drawing: Drawing, edit report: Report, keep_going: fn(Progress) -> B
   claim (ask failed _) == fails Canceled
   claim if succeeds {
     keeps_each_crease(result.mesh, report.notices, drawing.creases)
+      and checks_each_vertex(result.faults, result.mesh, drawing.tolerances)
   }
 
   check_outline(drawing, step => ask(keep_going, step))
@@ -115,8 +116,9 @@ fn unfolded(drawing: Drawing, edit report: Report, keep_going: fn(Progress) -> B
   report.notices = find_notices(drawing, network, mesh, step => ask(keep_going, step))
   proof no_crease_is_lost(drawing, network, mesh, report.notices)
 
+  faults = faults_of(mesh, drawing.tolerances, step => ask(keep_going, step))
   excuses = excuses_of(drawing, mesh, report.notices)
-  sheet = Sheet { frame: drawing.frame, faces: Faces(mesh), mesh, excuses }
+  sheet = Sheet { frame: drawing.frame, faces: Faces(mesh), mesh, faults, excuses }
   report.faces = sheet.faces.rims.map(rim => Face { corners: sheet.places(rim) })
   sheet
 }

@@ -4,6 +4,7 @@ import ./layers/contacts { makes_fold, puzzle_of, rules_each_fold }
 import ./layers/layout { Layout }
 import ./layers/puzzle { Above, Puzzle, above, is_valid, obeys_each_rule }
 import ./paper/drawing { Crease, Drawing, Tolerances }
+import ./paper/excuses { checks_each_vertex }
 import ./paper/joining { Network, lists_each_crease }
 import ./paper/mesh { Edge, Mesh, fold_as_drawn, has_piece, has_pieces }
 import ./paper/notices { Notice, says_left_out, tells_each_loss }
@@ -18,11 +19,12 @@ pub spec fn is_earned(
   sheet: Sheet,
   tolerances: Tolerances,
 ) -> Bool {
-  if sheet.passes(tolerances) {
-    is_layer_verdict(verdict, panels, resolution, sheet, tolerances)
-  } else {
-    sheet.is_vertex_verdict(verdict, tolerances)
-  }
+  checks_each_vertex(sheet.faults, sheet.mesh, tolerances)
+    and if sheet.passes() {
+      is_layer_verdict(verdict, panels, resolution, sheet, tolerances)
+    } else {
+      sheet.is_vertex_verdict(verdict)
+    }
 }
 
 pub spec fn is_layer_verdict(

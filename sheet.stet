@@ -1,15 +1,21 @@
 // The unfolded pattern, with what's needed to point at its parts in the designer's terms.
 
 import ./layers/layout { Hinge, Layout }
-import ./paper/drawing { Frame, Tolerances }
-import ./paper/excuses { Excuse, unexcused_flaw }
+import ./paper/drawing { Frame }
+import ./paper/excuses { Excuse, Fault, unexcused_flaw }
 import ./paper/faces { Faces }
 import ./paper/mesh { Mesh }
 import ./paper/plane { Point, area, point }
-import ./paper/vertices { vertex_flaw }
 import ./report { Conflict, Panel, Spot, Verdict }
+import ./paper/vertices { Flaw }
 
-pub data Sheet { frame: Frame, mesh: Mesh, faces: Faces, excuses: List<Excuse> }
+pub data Sheet {
+  frame: Frame,
+  mesh: Mesh,
+  faces: Faces,
+  faults: List<Fault?>,
+  excuses: List<Excuse>,
+}
 
 pub fn Sheet.places(self, vertices: [Int]) -> List<Point> {
   vertices.map(vertex => @frame.outward(@mesh.points[vertex]))
@@ -42,96 +48,83 @@ pub spec fn Sheet.is_vertex(self, place: Point, vertex: Int) -> Bool {
   0 <= vertex < @mesh.points.size and identical(place, @frame.outward(@mesh.points[vertex]))
 }
 
-pub spec fn Sheet.fails_at(self, vertex: Int, tolerances: Tolerances) -> Bool {
-  vertex_flaw(@mesh, vertex, tolerances.join) is not none
+pub spec fn Sheet.fails_at(self, vertex: Int) -> Bool { @faults.get(vertex) is some(some(_)) }
+
+pub spec fn Sheet.rough_flaw(self, vertex: Int) -> Flaw? {
+  if @faults.get(vertex) is some(some(fault)) { fault.rough_flaw } else { none }
 }
 
-pub spec fn Sheet.passes(self, tolerances: Tolerances) -> Bool {
-  every vertex in 0..@mesh.points.size { not @fails_at(vertex, tolerances) }
+pub spec fn Sheet.passes(self) -> Bool {
+  every vertex in 0..@mesh.points.size { not @fails_at(vertex) }
 }
 
-pub spec fn Sheet.is_doubtful(self, vertex: Int, tolerances: Tolerances) -> Bool {
+pub spec fn Sheet.is_doubtful(self, vertex: Int) -> Bool {
   excuse = @excuses.get(vertex)
-  passes_roughly = vertex_flaw(@mesh, vertex, tolerances.flag) is none
-  @fails_at(vertex, tolerances)
-    and (excuse == :any_flaw or (excuse == :rough_angles and passes_roughly))
+  passes_roughly = @rough_flaw(vertex) is none
+  @fails_at(vertex) and (excuse == :any_flaw or (excuse == :rough_angles and passes_roughly))
 }
 
-pub spec fn Sheet.is_certain(self, vertex: Int, tolerances: Tolerances) -> Bool {
-  @fails_at(vertex, tolerances) and not @is_doubtful(vertex, tolerances)
+pub spec fn Sheet.is_certain(self, vertex: Int) -> Bool {
+  @fails_at(vertex) and not @is_doubtful(vertex)
 }
 
 // Whether a conflict is at a certain vertex, and has any flaw that's left there with `flag`
 // allowed.
-pub spec fn Sheet.is_conflict_at(
-  self,
-  conflict: Conflict,
-  vertex: Int,
-  tolerances: Tolerances,
-) -> Bool {
-  @is_certain(vertex, tolerances)
+pub spec fn Sheet.is_conflict_at(self, conflict: Conflict, vertex: Int) -> Bool {
+  @is_certain(vertex)
     and @is_vertex(conflict.spot.at, vertex)
     and conflict.flaw != :layers_collide
-    and conflict.flaw == (vertex_flaw(@mesh, vertex, tolerances.flag) else :unbalanced_angles)
+    and conflict.flaw == (@rough_flaw(vertex) else :unbalanced_angles)
 }
 
 // Whether the conflicts are at just the certain vertices, of those before `end`.
-pub spec fn Sheet.lists_certain(
-  self,
-  conflicts: [Conflict],
-  tolerances: Tolerances,
-  end: Int,
-) -> Bool {
+pub spec fn Sheet.lists_certain(self, conflicts: [Conflict], end: Int) -> Bool {
   are_certain = every conflict in conflicts {
-    any vertex in 0..end { @is_conflict_at(conflict, vertex, tolerances) }
+    any vertex in 0..end { @is_conflict_at(conflict, vertex) }
   }
 
   are_certain and every vertex in 0..end {
-    not @is_certain(vertex, tolerances)
-      or any conflict in conflicts { @is_conflict_at(conflict, vertex, tolerances) }
+    not @is_certain(vertex) or any conflict in conflicts { @is_conflict_at(conflict, vertex) }
   }
 }
 
 // Whether the spots are at just the doubtful vertices, of those before `end`.
-pub spec fn Sheet.lists_doubtful(self, spots: [Spot], tolerances: Tolerances, end: Int) -> Bool {
+pub spec fn Sheet.lists_doubtful(self, spots: [Spot], end: Int) -> Bool {
   are_doubtful = every spot in spots {
-    any vertex in 0..end {
-      @is_doubtful(vertex, tolerances) and @is_vertex(spot.at, vertex)
-    }
+    any vertex in 0..end { @is_doubtful(vertex) and @is_vertex(spot.at, vertex) }
   }
 
   are_doubtful and every vertex in 0..end {
-    not @is_doubtful(vertex, tolerances) or any spot in spots { @is_vertex(spot.at, vertex) }
+    not @is_doubtful(vertex) or any spot in spots { @is_vertex(spot.at, vertex) }
   }
 }
 
 // The verdict on a sheet that has a failing vertex.
-pub spec fn Sheet.is_vertex_verdict(self, verdict: Verdict, tolerances: Tolerances) -> Bool {
+pub spec fn Sheet.is_vertex_verdict(self, verdict: Verdict) -> Bool {
   opaque
   count = @mesh.points.size
   match verdict {
-    :impossible(conflicts) => conflicts.size > 0 and @lists_certain(conflicts, tolerances, count)
+    :impossible(conflicts) => conflicts.size > 0 and @lists_certain(conflicts, count)
     :undecided(:doubtful_vertices(spots)) =>
-      @lists_certain([], tolerances, count) and @lists_doubtful(spots, tolerances, count)
+      @lists_certain([], count) and @lists_doubtful(spots, count)
     else => false
   }
 }
 
 // Returns none if every vertex passes. Doubtful vertices are left out if any is certain, so that
 // they don't bury her real mistake.
-pub fn Sheet.vertex_verdict(self, tolerances: Tolerances) -> Verdict? {
-  claim (result is none) == @passes(tolerances)
-  claim if result is some(verdict) { @is_vertex_verdict(verdict, tolerances) }
+pub fn Sheet.vertex_verdict(self) -> Verdict? {
+  claim (result is none) == @passes()
+  claim if result is some(verdict) { @is_vertex_verdict(verdict) }
 
   var certain = List<Conflict>(), doubtful = List<Spot>()
   for vertex in 0..@mesh.points.size {
-    invariant @lists_certain(certain, tolerances, vertex)
-    invariant @lists_doubtful(doubtful, tolerances, vertex)
+    invariant @lists_certain(certain, vertex)
+    invariant @lists_doubtful(doubtful, vertex)
 
-    if vertex_flaw(@mesh, vertex, tolerances.join) is none { continue }
-
+    fault = @faults[vertex] else continue
     spot = @spot_at(vertex)
-    if unexcused_flaw(@mesh, vertex, @excuses[vertex], tolerances.flag) is some(flaw) {
+    if unexcused_flaw(fault, @excuses[vertex]) is some(flaw) {
       certain.push(Conflict { flaw, spot })
     } else {
       doubtful.push(spot)

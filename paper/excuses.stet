@@ -1,11 +1,12 @@
 // Tells a vertex that's certain to fail from one that a rough drawing could explain.
 
-import ./drawing { Drawing }
+import ./drawing { Drawing, Tolerances }
 import ./mesh { Mesh }
 import ./notices { Notice }
 import ./plane { Point }
 import ./runs { strays_of }
-import ./vertices { Flaw, vertex_flaw }
+import ./vertices { Flaw, flaw_with, is_flaw_at, vertex_flaw }
+import /progress { Canceled, Progress }
 
 // What can be put down to the drawing, if a vertex fails.
 pub type Excuse =
@@ -17,12 +18,47 @@ pub type Excuse =
   // would let any curve through.
   | nothing
 
+// A failing vertex's flaw with `join` allowed, and any that's left with `flag` allowed.
+pub data Fault { flaw: Flaw, rough_flaw: Flaw? }
+
+pub spec fn is_fault_at(fault: Fault?, mesh: Mesh, vertex: Int, tolerances: Tolerances) -> Bool {
+  found = fault else return is_flaw_at(none, mesh, vertex, tolerances.join)
+  is_flaw_at(found.flaw, mesh, vertex, tolerances.join)
+    and is_flaw_at(found.rough_flaw, mesh, vertex, tolerances.flag)
+}
+
+pub spec fn checks_each_vertex(faults: [Fault?], mesh: Mesh, tolerances: Tolerances) -> Bool {
+  opaque
+  faults.size == mesh.points.size
+    and every vertex, fault in faults { is_fault_at(fault, mesh, vertex, tolerances) }
+}
+
+// Returns each vertex's fault, or none if it passes.
+pub fn faults_of(
+  mesh: Mesh,
+  tolerances: Tolerances,
+  tell: fn(Progress) fails Canceled,
+) -> List<Fault?> {
+  claim if succeeds { checks_each_vertex(result, mesh, tolerances) }
+
+  var faults = List<Fault?>()
+  for vertex in 0..mesh.points.size {
+    if vertex_flaw(mesh, vertex, tolerances.join, tell) is some(flaw) {
+      faults.push(Fault { flaw, rough_flaw: vertex_flaw(mesh, vertex, tolerances.flag, tell) })
+    } else {
+      faults.push(none)
+    }
+  }
+
+  faults
+}
+
 // Returns the flaw that makes a failing vertex certain, or none if it's only doubtful.
-pub fn unexcused_flaw(mesh: Mesh, vertex: Int, excuse: Excuse, flag: F64) -> Flaw? {
+pub fn unexcused_flaw(fault: Fault, excuse: Excuse) -> Flaw? {
   match excuse {
     :any_flaw => none
-    :rough_angles => vertex_flaw(mesh, vertex, flag)
-    :nothing => vertex_flaw(mesh, vertex, flag) else :unbalanced_angles
+    :rough_angles => fault.rough_flaw
+    :nothing => fault.rough_flaw else :unbalanced_angles
   }
 }
 
@@ -33,8 +69,9 @@ pub fn excuses_of(drawing: Drawing, mesh: Mesh, notices: [Notice]) -> List<Excus
 
   // Two creases that just miss a line are left meeting only each other. That corner doesn't make
   // them one crooked row.
-  strays =
-    strays_of(mesh, vertex => is_flagged[vertex] and vertex_flaw(mesh, vertex, flag) is not none)
+  strays = strays_of(mesh, vertex => {
+    is_flagged[vertex] and flaw_with(mesh, vertex, mesh.folds_at(vertex), flag) is not none
+  })
 
   List.filled_by(mesh.points.size, vertex => {
     if is_flagged[vertex] { return Excuse.any_flaw }

@@ -192,6 +192,10 @@ pub fn Mesh.arm(self, edge: Int, vertex: Int) -> Point {
   (if vertex == @edges[edge].from { run.to } else { run.from }) - @points[vertex]
 }
 
+pub fn Mesh.folds_at(self, vertex: Int) -> List<Fold?> {
+  @fans[vertex].map(edge => @edges[edge].fold)
+}
+
 // The drawn creases that some edges are part of, in order.
 pub fn Mesh.creases_of(self, edges: [Int]) -> List<Int> {
   claim every edge in edges, crease in @edges[edge].creases { result.has(crease) }

@@ -59,18 +59,17 @@ pub fn drawn_as(fold: Fold, x0: F64, y0: F64, x1: F64, y1: F64) -> Crease {
 
 // Gives a pattern the folds that the bits of `choice` stand for.
 pub fn Pattern.assigned(self, choice: Int) -> Pattern {
-  creases = List.filled_by(@creases.size, index => {
-    Crease { ..@creases[index], fold: Fold.all[(choice >> index) & 1] }
-  })
-
-  Pattern { outline: @outline, creases }
+  @marked(index => Fold.all[(choice >> index) & 1])
 }
 
-// Reads folds that are written as M and V.
+// Reads folds that are written as M and V, or ? if they're open, or m and v if they lean.
 pub fn Pattern.spelled(self, folds: Str) -> Pattern {
-  var choice = 0
-  for index, letter in folds.bytes { choice += Int(letter == 'V') << index }
-  @assigned(choice)
+  @marked(index => Fold.all["MV?mv".find(folds[index]) else panic("that isn't a fold")])
+}
+
+pub fn Pattern.marked(self, fold_of: fn(Int) -> Fold) -> Pattern {
+  creases = List.filled_by(@creases.size, at => Crease { ..@creases[at], fold: fold_of(at) })
+  Pattern { outline: @outline, creases }
 }
 
 pub fn Pattern.moved(self, move: fn(Point) -> Point) -> Pattern {
