@@ -1,6 +1,7 @@
 // Checks whether an origami crease pattern folds flat.
 
 import graph { Graph }
+import ./choices { Choices }
 import ./layers/contacts { puzzle_of }
 import ./layers/layout { Layout, Torn }
 import ./layers/narrow { narrow }
@@ -20,7 +21,7 @@ import ./promises {
   has_no_order, is_earned, is_layer_verdict, is_only_at, keeps_each_crease, no_crease_is_lost,
   valid_order_folds_each_edge,
 }
-import ./report { Conflict, Face, Panel, Report, Stacking, Verdict }
+import ./report { Conflict, Face, Panel, Report, Stacking, Stretch, Verdict }
 import ./sheet { Sheet }
 
 export fn default_tolerances() -> Tolerances { Tolerances {} }
@@ -150,7 +151,13 @@ fn fold(
       }
 
       proof valid_order_folds_each_edge(report.panels, order, sheet, layout, puzzle)
-      :folds(Stacking { bottom_up: bottom_up(layout.leaves.size, order), order })
+      stretches: List<Stretch> = if sheet.mesh.stretches.is_empty() {
+        []
+      } else {
+        sheet.stretches_with(Choices(sheet.mesh, layout).folds_of(order))
+      }
+
+      :folds(Stacking { bottom_up: bottom_up(layout.leaves.size, order), order, stretches })
     }
     :conflict(involved) => {
       collision(sheet, layout, narrowed(puzzle, involved, keep_going), tolerances.flag, keep_going)

@@ -94,12 +94,14 @@ pub spec fn is_only_at(spot: Spot, part: Layout, whole: Layout, sheet: Sheet) ->
   }
 }
 
-// Each edge that folds has two panels along it, which lie on each other with their backs together
+// Each fixed edge has two panels along it, which lie on each other with their backs together
 // if it's a mountain, and their fronts together if it's a valley.
 pub spec fn folds_each_edge(panels: [Panel], order: [Above], sheet: Sheet) -> Bool {
   opaque
   every edge in sheet.mesh.edges {
-    edge.fold is none or any pair in order { is_folded_by(edge, pair, panels, sheet) }
+    if edge.fold is some(fold) and fold.is_fixed() {
+      any pair in order { is_folded_by(edge, pair, panels, sheet) }
+    }
   }
 }
 

@@ -2,6 +2,7 @@
 // the list that it passed, and a face or a panel is an index into the report's own lists.
 
 import /layers/puzzle { Above }
+import /paper/drawing { Fold }
 import /paper/notices { Notice }
 import /paper/plane { Point }
 import /paper/vertices { Flaw }
@@ -36,6 +37,20 @@ pub data Stacking {
   order: List<Above>,
   // All the panels, in an order to paint them in. It's empty if some lie in a ring, as in a twist.
   bottom_up: List<Int>,
+  // Each stretch that has an open crease in it, once. Draw these in place of the open creases.
+  stretches: List<Stretch> = [],
+}
+
+// It runs straight from one place where other lines meet it to the next.
+pub data Stretch {
+  from: Point,
+  to: Point,
+  // All the creases that it was drawn in, including any that are fixed.
+  creases: List<Int>,
+  // A mountain or a valley.
+  fold: Fold,
+  // Whether some crease in it leans against this fold, and none leans toward it.
+  is_reversed: Bool,
 }
 
 // A place on the sheet, with the creases and the faces that are involved there.

@@ -1,12 +1,12 @@
 // The unfolded pattern, with what's needed to point at its parts in the designer's terms.
 
 import ./layers/layout { Hinge, Layout }
-import ./paper/drawing { Frame }
+import ./paper/drawing { Fold, Frame }
 import ./paper/excuses { Excuse, Fault, unexcused_flaw }
 import ./paper/faces { Faces }
 import ./paper/mesh { Mesh }
 import ./paper/plane { Point, area, point }
-import ./report { Conflict, Panel, Spot, Verdict }
+import ./report { Conflict, Panel, Spot, Stretch, Verdict }
 import ./paper/vertices { Flaw }
 
 pub data Sheet {
@@ -46,6 +46,20 @@ pub spec fn Sheet.shows(self, panels: [Panel], layout: Layout) -> Bool {
 
 pub spec fn Sheet.is_vertex(self, place: Point, vertex: Int) -> Bool {
   0 <= vertex < @mesh.points.size and identical(place, @frame.outward(@mesh.points[vertex]))
+}
+
+// `folds` has the way that each edge is folded.
+pub fn Sheet.stretches_with(self, folds: [Fold?]) -> List<Stretch> {
+  @mesh.stretches.map(stretch => {
+    fold = folds[stretch.edges[0]] else panic("a crease is folded")
+    Stretch {
+      from: @frame.outward(@mesh.points[stretch.from]),
+      to: @frame.outward(@mesh.points[stretch.to]),
+      creases: stretch.creases,
+      fold,
+      is_reversed: stretch.leaning is some(leaning) and leaning != fold,
+    }
+  })
 }
 
 pub spec fn Sheet.fails_at(self, vertex: Int) -> Bool { @faults.get(vertex) is some(some(_)) }

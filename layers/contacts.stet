@@ -1,28 +1,33 @@
 // Finds where folded panels and hinges touch, and writes down the rule for each such place.
 
 import ./layout { Hinge, Layout, Leaf }
-import ./puzzle { Puzzle, Rule }
+import ./puzzle { Above, Puzzle, Rule, above }
 import ./relation { Relation }
 import ./shapes { Shape }
+import /paper/drawing { Fold }
 import /paper/panels { TooFine }
 import /paper/plane { Segment, each_touching_pair }
 import /progress { Canceled, Progress }
 
-// Whether each hinge that folds has a rule that makes it fold the way it was drawn.
+// Whether each hinge with a fixed fold has a rule that makes it fold the way it was drawn.
 pub spec fn rules_each_fold(rules: [Rule], hinges: [Hinge], leaves: [Leaf]) -> Bool {
   every hinge in hinges {
-    hinge.fold is none or any rule in rules { makes_fold(rule, hinge, leaves) }
+    if hinge.fold is some(fold) and fold.is_fixed() {
+      any rule in rules {
+        rule is :crease(upper, lower) and makes_fold(above(upper, lower), fold, hinge, leaves)
+      }
+    }
   }
 }
 
 // A mountain ends up with its two panels back to back, and a valley with them front to front.
-pub spec fn makes_fold(rule: Rule, hinge: Hinge, leaves: [Leaf]) -> Bool {
-  rule is :crease(upper, lower)
-    and ((upper, lower) == (hinge.left, hinge.right) or (lower, upper) == (hinge.left, hinge.right))
+pub spec fn makes_fold(pair: Above, fold: Fold, hinge: Hinge, leaves: [Leaf]) -> Bool {
+  (upper, lower) = (pair.upper, pair.lower)
+  ((upper, lower) == (hinge.left, hinge.right) or (lower, upper) == (hinge.left, hinge.right))
     and 0 <= upper < leaves.size
     and 0 <= lower < leaves.size
-    and leaves[upper].is_face_up == (hinge.fold == :mountain)
-    and leaves[lower].is_face_up == (hinge.fold == :valley)
+    and leaves[upper].is_face_up == (fold == :mountain)
+    and leaves[lower].is_face_up == (fold == :valley)
 }
 
 pub fn puzzle_of(layout: Layout, tell: fn(Progress) fails Canceled) -> Puzzle {
@@ -51,10 +56,11 @@ pub fn puzzle_of(layout: Layout, tell: fn(Progress) fails Canceled) -> Puzzle {
     invariant rules_each_fold(rules, layout.hinges[..index], layout.leaves)
 
     tell(Progress { stage: :overlapping, done: shapes.size + index, total })
-    if hinge.fold is not none {
+    if hinge.fold is some(fold) {
       // If the two sides of a crease don't overlap, no order could say which way it folds.
       if not overlaps.has(hinge.left, hinge.right) { fail TooFine { vertex: hinge.vertex } }
-      rules.push(crease_rule(layout, hinge))
+      pair = folded_as(fold, hinge, layout)
+      if fold.is_fixed() { rules.push(:crease(pair.upper, pair.lower)) }
     }
 
     for panel in overlaps.partners(hinge.left) {
@@ -68,14 +74,14 @@ pub fn puzzle_of(layout: Layout, tell: fn(Progress) fails Canceled) -> Puzzle {
 }
 
 // A valley lays the other panel on the front of this one, and a mountain lays it on the back.
-fn crease_rule(layout: Layout, hinge: Hinge) -> Rule {
-  claim hinge.fold is none or makes_fold(result, hinge, layout.leaves)
+pub fn folded_as(fold: Fold, hinge: Hinge, layout: Layout) -> Above {
+  claim if fold.is_fixed() { makes_fold(result, fold, hinge, layout.leaves) }
 
   is_face_up = layout.leaves[hinge.left].is_face_up
   if layout.leaves[hinge.right].is_face_up == is_face_up { panic("a crease turns the paper over") }
 
-  is_right_above = (hinge.fold == :valley) == is_face_up
-  if is_right_above { :crease(hinge.right, hinge.left) } else { :crease(hinge.left, hinge.right) }
+  is_right_above = (fold == :valley) == is_face_up
+  if is_right_above { above(hinge.right, hinge.left) } else { above(hinge.left, hinge.right) }
 }
 
 fn hinges_by_panel(layout: Layout) -> List<List<Int>> {

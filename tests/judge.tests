@@ -2,7 +2,7 @@
 // show that the judge would notice.
 
 import /foldflat { check, default_tolerances }
-import /paper/drawing { Crease }
+import /paper/drawing { Crease, Fold }
 import /paper/plane { Point, area, encloses, point }
 import /report { Conflict, Panel, Report, Spot, Stacking }
 import ./paper_model { Model, Untrue, require_that }
@@ -25,6 +25,10 @@ fn judge(pattern: Pattern, report: Report) {
     :folds(stacking) => {
       judge_faces(report)
       judge_order(Model(pattern, report.panels), stacking, report.panels.size)
+      if pattern.creases.any(crease => not crease.fold.is_fixed()) {
+        judge_order(Model(redrawn(pattern, stacking), report.panels), stacking, report.panels.size)
+      }
+
       judge_bottom_up(stacking, report.panels.size)
     }
     :impossible(conflicts) => {
@@ -35,6 +39,12 @@ fn judge(pattern: Pattern, report: Report) {
     }
     :undecided(_) => fail Untrue { what: "an exact pattern is decided" }
   }
+}
+
+// The pattern that the application draws, with the listed stretches in place of the open creases.
+pub fn redrawn(pattern: Pattern, stacking: Stacking) -> Pattern {
+  listed = stacking.stretches.map(it => Crease { from: it.from, to: it.to, fold: it.fold })
+  Pattern { ..pattern, creases: (listed + pattern.creases).filter(it => it.fold.is_fixed()) }
 }
 
 fn judge_collision(pattern: Pattern, report: Report, spot: Spot) {
@@ -172,4 +182,14 @@ test "the judge wants all the faces and creases that a collision needs, and no s
 
   report.verdict = :impossible([Conflict { flaw: :layers_collide, spot: spoiled }])
   expect objection(pattern, report) == what
+}
+
+test "the judge wants each open crease listed, with the fold that the stacking gives it" {
+  pattern = strip([2, 1]).spelled("?")
+  expect objection_after(pattern, _ => {}) is none
+  expect objection_after(pattern, (edit it) => it.stretches.clear())
+    == "the paper folds at just the creases"
+  expect objection_after(pattern, (edit it) => {
+    it.stretches[0].fold = Fold.all[1 - Int(it.stretches[0].fold)]
+  }) == "paper can lie that way"
 }

@@ -2,7 +2,7 @@
 // rules. It looks at cross-sections of a folded shape, and asks whether the paper's lines would
 // cross.
 
-import /paper/drawing { Crease }
+import /paper/drawing { Crease, Fold }
 import /paper/plane { Point, Segment, area, distance_to_rim, encloses, point, side_of }
 import /report { Panel, Spot }
 import ./patterns { Pattern }
@@ -145,11 +145,12 @@ pub fn Model.allows(self, is_above: fn(Int, Int) -> Bool) -> Bool {
     and @sections.all(section => section.is_untangled(is_above))
 }
 
-// A valley has the fronts of its two panels facing each other, so the upper one is face down.
+// A valley has the fronts of its two panels facing each other, so the upper one is face down. An
+// open crease may be either.
 fn Model.folds_as_drawn(self, bond: Bond, is_above: fn(Int, Int) -> Bool) -> Bool {
   crease = @creases[bond.crease else return true]
   upper = if is_above(bond.one, bond.other) { bond.one } else { bond.other }
-  @panels[upper].is_face_up == (crease.fold == :mountain)
+  crease.fold != if @panels[upper].is_face_up { Fold.valley } else { Fold.mountain }
 }
 
 // Put the layers' ends around a circle, down the left side and up the right. Each link is then a

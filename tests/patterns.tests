@@ -131,3 +131,27 @@ pub fn map(columns: Int, rows: Int) -> Pattern {
 
   Pattern { outline: rectangle(F64(columns), F64(rows)), creases }
 }
+
+// A Miura fold of 420 creases, which folds as it's drawn. The upright creases come first, by
+// column.
+pub fn miura() -> Pattern {
+  var creases = List<Crease>()
+  for i in 1..15 {
+    for j in 0..15 {
+      creases.push(Crease { from: zigzag(i, j), to: zigzag(i, j + 1), fold: Fold.all[i % 2] })
+    }
+  }
+
+  for j in 1..15 {
+    for i in 0..15 {
+      fold = Fold.all[(i + j + 1) % 2]
+      creases.push(Crease { from: zigzag(i, j), to: zigzag(i + 1, j), fold })
+    }
+  }
+
+  on_150_mm(creases)
+}
+
+pub fn zigzag(i: Int, j: Int) -> Point {
+  point(F64(10 * i + if 0 < i < 15 { 4 * (j % 2) } else { 0 }), F64(10 * j))
+}

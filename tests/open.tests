@@ -1,0 +1,115 @@
+// Examples of patterns with open creases, on a 150 mm square.
+
+import /paper/drawing { Crease, Fold }
+import /paper/plane { Point, point }
+import /report { Stretch, Verdict }
+import ./judge { folds, redrawn, report_on }
+import ./patterns { Pattern, miura, mountain, on_150_mm, open, valley }
+
+fn Pattern.verdict(self) -> Verdict { report_on(self).verdict }
+
+fn Pattern.stretches(self) -> List<Stretch> {
+  :folds(stacking) = @verdict() else panic("it should fold")
+  stacking.stretches
+}
+
+// The listed folds as M and V, with a ! after each that's reversed. Real paper has to agree.
+fn Pattern.chosen(self) -> Text {
+  if not folds(self) { return "impossible" }
+
+  var letters = ""
+  for stretch in @stretches() {
+    letters.add(if stretch.fold == :mountain { "M" } else { "V" })
+    if stretch.is_reversed { letters.add("!") }
+  }
+
+  letters
+}
+
+fn upright(places: [F64]) -> Pattern { on_150_mm(places.map(x => open(x, 0, x, 150))) }
+
+fn cross() -> Pattern { on_150_mm([open(75, 0, 75, 150), open(0, 75, 150, 75)]) }
+
+fn four_arms() -> Pattern {
+  ends = [(150.0, 75.0), (150.0, 150.0), (0.0, 150.0), (75.0, 0.0)]
+  on_150_mm(ends.map(((x, y)) => open(75, 75, x, y)))
+}
+
+test "a pattern with only fixed creases lists no stretches" {
+  expect upright([60, 90]).spelled("MV").stretches().is_empty()
+}
+
+test "an open crease may change its fold where another line meets it" {
+  expect cross().chosen().char_list().sorted() is ['M', _, _, 'V']
+  expect cross().chosen().count("M") % 2 == 1
+
+  half_fixed = cross().spelled("M?")
+  expect half_fixed.chosen() is "MV" | "VM"
+  expect half_fixed.stretches().map(stretch => (stretch.from, stretch.to, stretch.creases))
+    == [(point(0, 75), point(75, 75), [1]), (point(75, 75), point(150, 75), [1])]
+}
+
+test "a vertex decides its open creases, or traps a wedge whatever they are" {
+  expect four_arms().spelled("M?V?").chosen() == "VV"
+  expect four_arms().spelled("MM??").verdict() is :impossible([conflict])
+    and conflict.flaw == :trapped_wedge
+}
+
+test "an open crease folds away from a flap that it would hit" {
+  expect upright([60, 90]).spelled("V?").chosen() == "M"
+}
+
+test "vertices that want opposite things of the creases between them are a collision" {
+  sides = [open(55, 60, 95, 60), open(95, 60, 75, 100), open(75, 100, 55, 60)]
+  pattern = on_150_mm(
+    sides
+      + [open(55, 60, 55, 0), open(55, 60, 0, 87.5), open(95, 60, 95, 0), open(95, 60, 150, 87.5)]
+      + [open(75, 100, 0, 137.5), open(75, 100, 150, 137.5)]
+  )
+
+  expect pattern.verdict() is :impossible([conflict]) and conflict.flaw == :layers_collide
+  expect not folds(pattern)
+}
+
+test "so are a mountain and a valley with an open piece between them" {
+  pattern = upright([75]).in_pieces(3).spelled("M?V")
+  expect pattern.verdict() is :impossible([conflict])
+    and (conflict.flaw, conflict.spot.creases) == (:layers_collide, [0, 1, 2])
+}
+
+test "a fixed crease decides a stretch that it shares, even against its leaning" {
+  pattern = on_150_mm([open(75, 0, 75, 50), open(75, 30, 75, 150)])
+  expect report_on(pattern.spelled("Mv")).notices.map(notice => (notice.kind, notice.creases))
+    == [(:doubled, [0, 1])]
+
+  (from, to) = (point(75, 0), point(75, 150))
+  expect pattern.spelled("Mv").stretches()
+    == [Stretch { from, to, creases: [0, 1], fold: :mountain, is_reversed: true }]
+  expect pattern.spelled("mv").chosen() is "M" | "V"
+}
+
+test "an open crease is never left flat" {
+  expect on_150_mm([open(75, 0, 75, 100)]).verdict() is :impossible([conflict])
+    and conflict.flaw == :odd_creases
+  expect on_150_mm([open(75, 0, 75, 149.9)]).verdict() is :undecided(:doubtful_vertices([_]))
+}
+
+test "a choice that grazes doesn't count as folding" {
+  expect upright([10.04, 20, 100]).spelled("VV?").verdict() is :undecided(:grazing(_))
+  expect upright([10.04, 20, 100]).spelled("V??").stretches()[0].fold == :mountain
+}
+
+// The first wedge is narrower than its neighbors. `flag` explains a slip of up to 2.4 mm.
+test "a vertex is doubtful if some choice passes with the wider allowance" {
+  slip = each(2.0, 3.0)
+  ends = [(150.0, 75.0), (75.0 + slip, 150.0), (0.0, 75.0 + slip), (75.0, 0.0)]
+  verdict = on_150_mm(ends.map(((x, y)) => open(75, 75, x, y))).spelled("MM??").verdict()
+  expect (verdict is :undecided(:doubtful_vertices([_]))) == (slip == 2.0)
+  expect (verdict is :impossible([conflict]) and conflict.flaw == :trapped_wedge) == (slip == 3.0)
+}
+
+test "the folds that are chosen for a Miura fold also fold when they're fixed" {
+  pattern = miura().marked(_ => :open)
+  :folds(stacking) = pattern.verdict() else panic("it should fold")
+  expect stacking.stretches.size == 420 and redrawn(pattern, stacking).verdict() is :folds(_)
+}
