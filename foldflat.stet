@@ -150,17 +150,39 @@ fn fold(
         return :undecided(:imprecise(sheet.spot_at(layout.dent else least_balanced(sheet.mesh))))
       }
 
-      proof valid_order_folds_each_edge(report.panels, order, sheet, layout, puzzle)
-      stretches: List<Stretch> = if sheet.mesh.stretches.is_empty() {
-        []
-      } else {
-        sheet.stretches_with(Choices(sheet.mesh, layout).folds_of(order))
+      if not sheet.mesh.stretches.is_empty() {
+        return chosen(sheet, layout, puzzle, order, tolerances.join, keep_going)
       }
 
-      :folds(Stacking { bottom_up: bottom_up(layout.leaves.size, order), order, stretches })
+      proof valid_order_folds_each_edge(report.panels, order, sheet, layout, puzzle)
+      :folds(Stacking { bottom_up: bottom_up(layout.leaves.size, order), order })
     }
     :conflict(involved) => {
       collision(sheet, layout, narrowed(puzzle, involved, keep_going), tolerances.flag, keep_going)
+    }
+  }
+}
+
+// The verdict on a pattern with open creases, whose layers have an order. If only its vertices rule
+// out every choice, then what's wrong is too shallow for the layers to show.
+fn chosen(
+  sheet: Sheet,
+  layout: Layout,
+  take puzzle: Puzzle,
+  take first: List<Above>,
+  join: F64,
+  keep_going: fn(Progress) -> Bool,
+) -> Verdict {
+  claim (ask failed _) == fails Canceled
+
+  choices = Choices(sheet.mesh, layout)
+  match take choices.mended(first, edit puzzle, join, step => ask(keep_going, step)) {
+    :order(order) => {
+      stretches = sheet.stretches_with(choices.folds_of(order))
+      :folds(Stacking { bottom_up: bottom_up(layout.leaves.size, order), order, stretches })
+    }
+    :conflict(involved) => {
+      :undecided(:grazing(sheet.spot_of_panels(layout, narrowed(puzzle, involved, keep_going))))
     }
   }
 }

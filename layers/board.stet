@@ -221,6 +221,7 @@ pub fn Board.premises(self, step: Step) -> List<Above> {
   match step.reason {
     :through(middle) => [above(fact.upper, middle), above(middle, fact.lower)]
     :lesson(id) => @lessons[id].filter(other => other != opposite)
+    :ban(index) => @puzzle.bans[index].filter(other => other != opposite)
     :rule(index) => terms_of(@puzzle.rules[index])
       .all()
       .filter(term => term != fact and term != opposite)

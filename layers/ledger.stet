@@ -11,6 +11,8 @@ pub type Reason =
   | through(Int)
   // Its opposite would complete the lesson with this id.
   | lesson(Int)
+  // Its opposite would complete the puzzle's ban with this index.
+  | ban(Int)
 
 pub data Step { fact: Above, reason: Reason }
 
@@ -89,9 +91,13 @@ fn Ledger.justifies(self, step: Step, known: Set<Above>) -> Bool {
     :through(middle) => known.has(above(upper, middle))
       and known.has(above(middle, lower))
       and @puzzle.are_stacked(upper, middle, lower)
-    :lesson(id) =>
-      @lessons.get(id) is some(facts) and facts.all(fact => fact == opposite or known.has(fact))
+    :lesson(id) => @lessons.get(id) is some(facts) and is_complete(facts, known, opposite)
+    :ban(index) => @puzzle.bans.get(index) is some(facts) and is_complete(facts, known, opposite)
   }
+}
+
+fn is_complete(facts: [Above], known: Set<Above>, extra: Above) -> Bool {
+  facts.all(fact => fact == extra or known.has(fact))
 }
 
 // Whether the known facts and one more are enough to break a rule.

@@ -1,6 +1,6 @@
 // Narrows a conflict down to a few panels that can't be stacked even on their own.
 
-import ./puzzle { Puzzle, Rule }
+import ./puzzle { Puzzle, Rule, above }
 import ./relation { Relation }
 import ./solve { solve }
 import /progress { Canceled, Progress }
@@ -57,7 +57,12 @@ pub fn only(puzzle: Puzzle, panels: [Int]) -> Puzzle {
   }
 
   rules = puzzle.rules.filter_map(rule => renumbered(rule, numbers))
-  Puzzle { shapes: panels.map(panel => puzzle.shapes[panel]), overlaps, rules }
+  bans = puzzle.bans.filter_map(ban => {
+    kept = ban.filter_map(fact => above(try numbers[fact.upper], try numbers[fact.lower]))
+    if kept.size == ban.size { kept } else { none }
+  })
+
+  Puzzle { shapes: panels.map(panel => puzzle.shapes[panel]), overlaps, rules, bans }
 }
 
 fn renumbered(rule: Rule, to: [Int?]) -> Rule? {

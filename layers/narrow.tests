@@ -24,3 +24,9 @@ test "narrowing that runs out of budget still gives a conflict" {
   panels = narrow(puzzle, List.filled_by(10, panel => panel), _ => {}, each(0, 10, 30, 100))
   expect is_conflict(puzzle, panels)
 }
+
+test "a ban is kept only with all of its panels" {
+  var puzzle = in_a_pile(6, [:crease(0, 1), :crease(1, 2), :crease(4, 5)])
+  puzzle.bans = [[above(1, 2), above(4, 5)]]
+  expect narrow(puzzle, [0, 1, 2, 3, 4, 5], _ => {}) == [1, 2, 4, 5]
+}

@@ -24,9 +24,14 @@ pub type Rule =
   // swap.
   | parallel(Int, Int, Int, Int)
 
-// `overlaps` has each pair of panels that overlap, both ways round.
-pub data Puzzle { shapes: List<Shape>, overlaps: Relation, rules: List<Rule> }
-  where overlaps.size == shapes.size
+pub data Puzzle {
+  shapes: List<Shape>,
+  // Each pair of panels that overlap, both ways round.
+  overlaps: Relation,
+  rules: List<Rule>,
+  // Lists of facts that mustn't all be true.
+  bans: List<List<Above>> = [],
+} where overlaps.size == shapes.size
 
 // Whether some point of the folded shape has all three panels on it.
 pub fn Puzzle.are_stacked(self, a: Int, b: Int, c: Int) -> Bool {
@@ -43,6 +48,13 @@ pub spec fn is_valid(puzzle: Puzzle, order: [Above]) -> Bool {
   orders_each_overlap(puzzle, order)
     and obeys_each_rule(puzzle, order)
     and has_no_loop_at_a_point(puzzle, order)
+    and avoids_each(puzzle.bans, order)
+}
+
+pub spec fn avoids_each(bans: [List<Above>], order: [Above]) -> Bool {
+  every ban in bans {
+    any fact in ban { not order.has(fact) }
+  }
 }
 
 pub spec fn orders_each_overlap(puzzle: Puzzle, order: [Above]) -> Bool {
@@ -100,6 +112,7 @@ pub fn Puzzle.accepts(self, order: [Above], tell: fn(Progress) fails Canceled) -
   }
 
   if not @rules.all(rule => rule.holds_in(over)) { return false }
+  if @bans.any(ban => ban.all(fact => over.has(fact.upper, fact.lower))) { return false }
   for a in 0..size {
     invariant every panel in 0..a { @is_in_order_at(panel, over) }
 

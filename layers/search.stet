@@ -43,7 +43,7 @@ pub fn search(
   claim if succeeds and result is :refutation(found) { identical(found.ledger.puzzle, puzzle) }
 
   var state = Search.new(puzzle, lesson_limit), restarts = 0, patience = restart_unit
-  var dead_end = state.board.apply_creases()
+  var dead_end = state.learn_bans(puzzle.bans) else state.board.apply_creases()
   loop {
     if dead_end is none { dead_end = state.board.deduce(tell) }
     if dead_end.take() is some(step) {
@@ -79,6 +79,19 @@ fn Search.new(puzzle: Puzzle, lesson_limit: Int) -> Search {
     is_involved: List.filled(puzzle.shapes.size, false),
     lesson_limit,
   }
+}
+
+// Each ban becomes a lesson that's never dropped.
+fn Search.learn_bans(edit self, bans: [List<Above>]) -> Step? {
+  for index, ban in bans {
+    (id, facts) = (@board.lessons.size, Set.of(ban).keys())
+    step = Step { fact: facts[0].flipped(), reason: :ban(index) }
+    @submit(id, facts, [step])
+    @board.add_lesson(id, facts)
+    if facts.size == 1 and @board.force(step) is not none { return step }
+  }
+
+  none
 }
 
 // Returns false if there's nothing left to guess at.

@@ -1,5 +1,6 @@
+import random
 import ./puzzle { Rule, above }
-import /tests/puzzles { in_a_pile, in_a_ring, permutations, random_pile, top_down }
+import /tests/puzzles { in_a_pile, in_a_ring, permutations, random_facts, random_pile, top_down }
 
 test "a loop of creases is fine in a ring, and a conflict in a pile" {
   rules: List<Rule> = [:crease(0, 1), :crease(1, 2), :crease(2, 0)]
@@ -23,4 +24,11 @@ test "a pile that's known to have an order gets one" (seed: u32) {
 
 test "a search that's canceled has no answer" {
   expect solve(random_pile(1, 12, 50, true), _ => fail Canceled {}) fails Canceled {}
+}
+
+test "it agrees when some facts are banned together, too" (seed: u32) {
+  var rng = random.new(seed), puzzle = random_pile(seed, 4, 1, true)
+  puzzle.bans = List.filled_by(rng.below(12), _ => random_facts(edit rng, 4, 1 + rng.below(3)))
+  can_be_piled = permutations(4).any(pile => puzzle.accepts(top_down(pile), _ => {}))
+  expect (solve(puzzle, _ => {}) is :order(_)) == can_be_piled
 }

@@ -65,3 +65,11 @@ pub fn random_pile(seed: Int, size: Size, rule_count: Int, is_solvable: Bool) ->
 
   in_a_pile(size, rules)
 }
+
+// Facts about a pile, which may repeat or oppose each other.
+pub fn random_facts(edit rng: random.Rng, size: Size, count: Size) -> List<Above> {
+  List.filled_by(count, _ => {
+    upper = rng.below(size)
+    above(upper, (upper + 1 + rng.below(size - 1)) % size)
+  })
+}

@@ -1,0 +1,87 @@
+// Compares the answer for a pattern that has open creases with the answers for each way of fixing
+// them. In these patterns, each crease is one stretch.
+
+import random
+import /paper/drawing { Fold }
+import /paper/plane { Point, point }
+import /paper/vertices { Flaw }
+import /report { Verdict }
+import ./judge { folds, redrawn, report_on }
+import ./patterns { Pattern, half_star, map, star, strip }
+
+fn Pattern.choices(self) -> List<Pattern> {
+  at = @creases.find_where(crease => not crease.fold.is_fixed()) else return [self]
+  [Fold.mountain, Fold.valley].flat_map(fold => {
+    @marked(index => if index == at { fold } else { @creases[index].fold }).choices()
+  })
+}
+
+fn Pattern.marked_at_random(self, edit rng: random.Rng) -> Pattern {
+  @marked(_ => Fold.all[rng.below(5)])
+}
+
+fn flaw_at(place: Point, verdict: Verdict) -> Flaw? {
+  :impossible(conflicts) = verdict else return none
+  conflicts.first_where(it => it.spot.at == place and it.flaw != :layers_collide)?.flaw
+}
+
+// Returns how the two answers differ, if they do.
+fn disagreement(pattern: Pattern) -> Text? {
+  verdict = report_on(pattern).verdict
+  others = pattern.choices().map(choice => report_on(choice).verdict)
+  if (verdict is :folds(_)) != others.any(other => other is :folds(_)) {
+    return "it folds just if some choice does"
+  }
+
+  if verdict is :folds(stacking) {
+    chosen = redrawn(pattern, stacking)
+    if report_on(chosen).verdict is not :folds(_) { return "the choice that's listed folds" }
+    if chosen.creases.size != pattern.creases.size { return "each stretch is listed once" }
+  }
+
+  :impossible(conflicts) = verdict else return none
+  if others.any(other => other is not :impossible(_)) { return "every choice is impossible" }
+  for conflict in conflicts.filter(it => it.flaw != :layers_collide) {
+    flaws = others.map(other => flaw_at(conflict.spot.at, other))
+    furthest: Flaw? = if flaws.has(:trapped_wedge) { :trapped_wedge } else { flaws[0] }
+    if flaws.has(none) or conflict.flaw != furthest { return "no choice gets past a vertex's flaw" }
+  }
+
+  none
+}
+
+test "a pattern with open creases gets the answer of its best choice" (seed: u32) {
+  var rng = random.new(seed)
+  shapes = [
+    strip(List.filled_by(8, _ => F64(1 + rng.below(4)))),
+    map(3, 2),
+    star([0, 20, 30, 70, 120, 180, 240, 300]),
+    star([0, 45, 135, 180, 225, 315]),
+    half_star(rng.sample(List.filled_by(11, at => 15 * (at + 1)), 6)),
+  ]
+
+  for shape in shapes {
+    pattern = shape.marked_at_random(edit rng)
+    expect folds(pattern) succeeds
+    expect disagreement(pattern) == none
+  }
+}
+
+// The errors in the angles blur the folded shape, so the layers may not show a wedge that's
+// trapped.
+test "so does a rough one, where a choice can fail at a vertex and still be stacked" (seed: u32) {
+  var rng = random.new(seed)
+  for _ in 0..10 {
+    var pattern = star([0, 90, 180, 270]).marked_at_random(edit rng)
+    slip = 6e-4 * rng.float()
+    pattern.creases[1].to += point(slip, 0)
+    pattern.creases[2].to += point(0, slip + 2e-4 * rng.float())
+    expect disagreement(pattern) == none
+  }
+}
+
+test "so does one whose flaps may graze" (seed: u32) {
+  var rng = random.new(seed)
+  widths = List.filled_by(7, _ => [1.0, 1.0, 1.001, 1.002, 2.0][rng.below(5)])
+  expect disagreement(strip(widths).marked_at_random(edit rng)) == none
+}
