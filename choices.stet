@@ -3,7 +3,7 @@
 
 import ./layers/contacts { folded_as }
 import ./layers/layout { Layout }
-import ./layers/puzzle { Above, Puzzle }
+import ./layers/puzzle { Above, Puzzle, held_among }
 import ./layers/solve { Answer, solve }
 import ./paper/drawing { Fold }
 import ./paper/mesh { Mesh }
@@ -24,8 +24,7 @@ pub fn Choices.new(mesh: Mesh, layout: Layout) -> Choices {
 
 // Returns the way that an order folds each edge.
 pub fn Choices.folds_of(self, order: [Above]) -> List<Fold?> {
-  wanted = Set.of(@mountains.filter_map(fact => fact))
-  held = Set.of(order.filter(fact => wanted.has(fact)))
+  held = held_among(@mountains.filter_map(fact => fact), order)
   @mountains.map(mountain => {
     mountain.map(fact => if held.has(fact) { Fold.mountain } else { Fold.valley })
   })

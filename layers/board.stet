@@ -1,5 +1,6 @@
 // The facts that the search has guessed so far, and all that follows from them.
 
+import ./gates { gate_of }
 import ./ledger { Reason, Step }
 import ./pairs { Pairs, terms_of }
 import ./puzzle { Above, Puzzle, above }
@@ -20,6 +21,8 @@ pub type Board {
   origins: List<Origin>,
   over: Relation,
   under: Relation,
+  // Each gate's fact or its opposite, once it's decided.
+  gates: List<Above?> = [],
   // Facts that can't all be true. Each lesson watches its first two, and can only matter once one
   // of those holds.
   pub readonly lessons: List<List<Above>> = [],
@@ -34,9 +37,23 @@ pub fn Board.new(puzzle: Puzzle) -> Board {
 }
 
 pub fn Board.level(self) -> Int { @guesses.size }
-pub fn Board.holds(self, fact: Above) -> Bool { @over.has(fact.upper, fact.lower) }
 pub fn Board.is_open(self, fact: Above) -> Bool { not @holds(fact) and not @holds(fact.flipped()) }
-pub fn Board.origin(self, fact: Above) -> Origin { @origins[@pairs.number(fact)] }
+pub fn Board.origin(self, fact: Above) -> Origin { @origins[@number(fact)] }
+
+pub fn Board.holds(self, fact: Above) -> Bool {
+  if gate_of(fact) is some(id) { @gates[id] == fact } else { @over.has(fact.upper, fact.lower) }
+}
+
+// The gates are numbered after the pairs.
+pub fn Board.number(self, fact: Above) -> Int {
+  if gate_of(fact) is some(id) { @pairs.facts.size + id } else { @pairs.number(fact) }
+}
+
+// Makes room for a gate. It takes lessons to give it a meaning.
+pub fn Board.add_gate(edit self) {
+  @gates.push(none)
+  @origins.push(Origin { reason: none, level: 0, position: 0 })
+}
 
 pub fn Board.guess(edit self, fact: Above) {
   @guesses.push(@trail.size)
@@ -52,14 +69,15 @@ pub fn Board.force(edit self, step: Step) -> Step? {
 }
 
 fn Board.record(edit self, fact: Above, reason: Reason?) {
-  @origins[@pairs.number(fact)] = Origin {
-    reason,
-    level: u32(@level()),
-    position: u32(@trail.size),
+  @origins[@number(fact)] = Origin { reason, level: u32(@level()), position: u32(@trail.size) }
+
+  if gate_of(fact) is some(id) {
+    @gates[id] = fact
+  } else {
+    @over.add(fact.upper, fact.lower)
+    @under.add(fact.lower, fact.upper)
   }
 
-  @over.add(fact.upper, fact.lower)
-  @under.add(fact.lower, fact.upper)
   @trail.push(fact)
 }
 
@@ -69,6 +87,11 @@ pub fn Board.undo_to(edit self, level: Int, on_undo: fn(Int, Above)) {
 
   kept = @guesses[level]
   for fact in @trail[kept..] {
+    if gate_of(fact) is some(id) {
+      @gates[id] = none
+      continue
+    }
+
     @over.remove(fact.upper, fact.lower)
     @under.remove(fact.lower, fact.upper)
     on_undo(@pairs.number(fact), fact)
@@ -97,7 +120,12 @@ pub fn Board.deduce(edit self, tell: fn(Progress) fails Canceled) -> Step? {
     tell(Progress { stage: :searching, done: @trail.size, total: @pairs.facts.size })
     fact = @trail[@followed]
     @followed += 1
-    dead_end = @apply_rules(fact) else @apply_lessons(fact) else @apply_chains(fact, edit scratch)
+    dead_end = if gate_of(fact) is none {
+      @apply_rules(fact) else @apply_lessons(fact) else @apply_chains(fact, edit scratch)
+    } else {
+      @apply_lessons(fact)
+    }
+
     if dead_end is not none { return dead_end }
   }
 
@@ -221,7 +249,7 @@ pub fn Board.premises(self, step: Step) -> List<Above> {
   match step.reason {
     :through(middle) => [above(fact.upper, middle), above(middle, fact.lower)]
     :lesson(id) => @lessons[id].filter(other => other != opposite)
-    :ban(index) => @puzzle.bans[index].filter(other => other != opposite)
+    :ban(_) | :gate(_) => panic("the board only knows these as lessons")
     :rule(index) => terms_of(@puzzle.rules[index])
       .all()
       .filter(term => term != fact and term != opposite)

@@ -40,6 +40,23 @@ pub fn cause_of(board: Board, dead_end: Step) -> Cause {
   Cause { facts, givens: trace.givens.keys(), steps, seen: trace.seen.keys() }
 }
 
+// Returns a wish whose opposite holds, and then some others that led to that. Every guess has to be
+// a wish.
+pub fn rivals_of(board: Board, wish: Above, wishes: Set<Above>) -> List<Above> {
+  var rivals: List<Above> = [wish], waiting: List<Above> = [wish.flipped()], seen = Set<Above>()
+  while waiting.pop() is some(fact) {
+    if board.origin(fact).level == 0 or not seen.add(fact) { continue }
+
+    if wishes.has(fact) {
+      rivals.push(fact)
+    } else {
+      waiting.append(board.premises(board.step_to(fact)))
+    }
+  }
+
+  rivals
+}
+
 type Trace {
   board: read Board,
   seen: Set<Above> = Set(),

@@ -1,7 +1,9 @@
 // Checks the search's reasoning, one lesson at a time. The search itself isn't trusted: a pattern
-// is only called impossible once this has accepted that no order at all is valid.
+// is only called impossible once this has accepted that no order at all is valid, and an order is
+// only the best once this has conceded as many wishes as it misses.
 
-import ./puzzle { Above, Puzzle, Rule, above, is_valid }
+import ./gates { Gate, World, gate_fact, gate_of }
+import ./puzzle { Above, Puzzle, Rule, above, is_valid, missed }
 
 // Why a fact follows from those that are known.
 pub type Reason =
@@ -13,36 +15,89 @@ pub type Reason =
   | lesson(Int)
   // Its opposite would complete the puzzle's ban with this index.
   | ban(Int)
+  // Its opposite would go against the gate with this id.
+  | gate(Int)
 
 pub data Step { fact: Above, reason: Reason }
 
 // A lesson is a list of facts that can't all be true. So an empty one rules out every order.
-pub type Ledger { pub readonly puzzle: read Puzzle, lessons: Map<Int, List<Above>> }
-  claim every order: List<Above> {
-    if is_valid(@puzzle, order) {
-      every _, facts in @lessons { not all_hold(order, facts) }
+pub type Ledger {
+  pub readonly puzzle: read Puzzle,
+  lessons: Map<Int, List<Above>> = Map(),
+  pub readonly gates: List<Gate> = [],
+  // Any valid order misses at least `conceded` more of the wishes that were asked than of these.
+  pub readonly asked: List<Above>,
+  pub readonly wishes: List<Above>,
+  pub readonly conceded: Int = 0,
+}
+  claim every id, gate in @gates { gate.only_reads_before(id) }
+  claim every world: World {
+    if is_possible(world, @puzzle, @gates) {
+      every _, facts in @lessons { not all_hold(world, facts) }
+    }
+  }
+  claim every world: World {
+    if is_possible(world, @puzzle, @gates) {
+      @conceded + unmet(world, @wishes) <= missed(@asked, world.order)
     }
   }
 
-spec fn all_hold(order: [Above], facts: [Above]) -> Bool {
-  every fact in facts { order.has(fact) }
+spec fn is_possible(world: World, puzzle: Puzzle, gates: [Gate]) -> Bool {
+  is_valid(puzzle, world.order) and world.follows(gates)
 }
 
-spec fn knows_only_truths(known: Set<Above>, order: [Above]) -> Bool {
+spec fn all_hold(world: World, facts: [Above]) -> Bool {
+  every fact in facts { world.has(fact) }
+}
+
+spec fn unmet(world: World, wishes: [Above]) -> Int { wishes.count(wish => not world.has(wish)) }
+
+spec fn knows_only_truths(known: Set<Above>, world: World) -> Bool {
   every fact: Above {
-    if known.has(fact) { order.has(fact) }
+    if known.has(fact) { world.has(fact) }
   }
 }
 
-pub fn Ledger.new(puzzle: Puzzle) -> Ledger {
-  claim identical(result.puzzle, puzzle)
+pub spec fn Ledger.is_about(self, puzzle: Puzzle, wishes: [Above]) -> Bool {
+  identical(@puzzle, puzzle) and @asked == wishes
+}
 
-  Ledger { puzzle, lessons: Map() }
+pub fn Ledger.new(puzzle: Puzzle, wishes: [Above] = []) -> Ledger {
+  claim result.is_about(puzzle, wishes)
+
+  Ledger { puzzle, asked: wishes, wishes }
+}
+
+// Replaces two wishes by a wish for both, which goes first, and one for either, which goes last.
+// An order misses as many of the new two as of the old. The result is the wish for both.
+pub fn Ledger.merge(edit self, one: Above, other: Above) -> Above {
+  require Gate.both(one, other).only_reads_before(@gates.size)
+  claim @is_about(old @puzzle, old @asked)
+
+  id = @gates.size
+  @wishes = [gate_fact(id)] + without(without(@wishes, one), other) + [gate_fact(id + 1)]
+  @gates.extend([Gate.both(one, other), Gate.either(one, other)])
+  gate_fact(id)
+}
+
+fn without(wishes: [Above], wish: Above) -> List<Above> {
+  at = wishes.find(wish) else panic("only a wish can be merged or conceded")
+  wishes[..at] + wishes[at + 1..]
+}
+
+// Gives up on a wish, if the steps lead from it to a contradiction.
+pub fn Ledger.concede(edit self, wish: Above, steps: [Step]) -> Bool {
+  claim @is_about(old @puzzle, old @asked)
+
+  if not @refutes([wish], steps) { return false }
+  @wishes = without(@wishes, wish)
+  @conceded += 1
+  true
 }
 
 // Records a lesson under an id, if the steps lead from its facts to a contradiction.
 pub fn Ledger.learn(edit self, id: Int, facts: [Above], steps: [Step]) -> Bool {
-  claim identical(@puzzle, old @puzzle)
+  claim @is_about(old @puzzle, old @asked)
 
   if not @refutes(facts, steps) { return false }
   @lessons[id] = facts
@@ -50,7 +105,7 @@ pub fn Ledger.learn(edit self, id: Int, facts: [Above], steps: [Step]) -> Bool {
 }
 
 pub fn Ledger.forget(edit self, id: Int) {
-  claim identical(@puzzle, old @puzzle)
+  claim @is_about(old @puzzle, old @asked)
 
   _ = @lessons.swap_remove(id)
 }
@@ -58,13 +113,17 @@ pub fn Ledger.forget(edit self, id: Int) {
 // Whether the steps lead from the facts to a contradiction.
 pub fn Ledger.refutes(self, facts: [Above], steps: [Step]) -> Bool {
   claim if result {
-    every order: List<Above> { not (is_valid(@puzzle, order) and all_hold(order, facts)) }
+    every world: World {
+      not (is_possible(world, @puzzle, @gates) and all_hold(world, facts))
+    }
   }
 
   var known = Set.of(facts)
   for step in steps {
-    invariant every order: List<Above> {
-      if is_valid(@puzzle, order) and all_hold(order, facts) { knows_only_truths(known, order) }
+    invariant every world: World {
+      if is_possible(world, @puzzle, @gates) and all_hold(world, facts) {
+        knows_only_truths(known, world)
+      }
     }
 
     if not @justifies(step, known) { return false }
@@ -77,13 +136,16 @@ pub fn Ledger.refutes(self, facts: [Above], steps: [Step]) -> Bool {
 
 fn Ledger.justifies(self, step: Step, known: Set<Above>) -> Bool {
   claim if result {
-    every order: List<Above> {
-      if is_valid(@puzzle, order) and knows_only_truths(known, order) { order.has(step.fact) }
+    every world: World {
+      if is_possible(world, @puzzle, @gates) and knows_only_truths(known, world) {
+        world.has(step.fact)
+      }
     }
   }
 
   (upper, lower) = (step.fact.upper, step.fact.lower)
-  if not @puzzle.overlaps.has(upper, lower) { return false }
+  is_gate = gate_of(step.fact) is some(id) and 0 <= id < @gates.size
+  if not (is_gate or @puzzle.overlaps.has(upper, lower)) { return false }
 
   opposite = step.fact.flipped()
   match step.reason {
@@ -93,6 +155,8 @@ fn Ledger.justifies(self, step: Step, known: Set<Above>) -> Bool {
       and @puzzle.are_stacked(upper, middle, lower)
     :lesson(id) => @lessons.get(id) is some(facts) and is_complete(facts, known, opposite)
     :ban(index) => @puzzle.bans.get(index) is some(facts) and is_complete(facts, known, opposite)
+    :gate(id) =>
+      @gates.get(id) is some(gate) and gate.bans(id).any(ban => is_complete(ban, known, opposite))
   }
 }
 

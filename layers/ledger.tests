@@ -37,3 +37,14 @@ test "a lesson can be used from when it's learned until it's forgotten" {
   ledger.forget(7)
   expect not ledger.refutes(facts, [step(1, 2, :lesson(7))])
 }
+
+test "two wishes that can't both hold are only conceded as one" {
+  puzzle = in_a_pile(3, [:closed(0, 1, 2)])
+  var ledger = Ledger(puzzle, [above(0, 2), above(2, 1)])
+  expect not ledger.concede(above(0, 2), [step(1, 2, :rule(0))])
+
+  both = ledger.merge(above(0, 2), above(2, 1))
+  steps = [step(0, 2, :gate(0)), step(2, 1, :gate(0)), step(1, 2, :rule(0))]
+  expect ledger.concede(both, steps) and not ledger.concede(gate_fact(1), steps)
+  expect ledger.conceded == 1 and ledger.wishes == [gate_fact(1)]
+}

@@ -93,6 +93,19 @@ pub spec fn has_no_loop_at_a_point(puzzle: Puzzle, order: [Above]) -> Bool {
   }
 }
 
+// A wish is a fact that an order should have if it can.
+pub spec fn missed(wishes: [Above], order: [Above]) -> Int {
+  wishes.count(wish => not order.has(wish))
+}
+
+// Returns those of a few facts that a long order has.
+pub fn held_among(facts: [Above], order: [Above]) -> Set<Above> {
+  claim every fact in facts { result.has(fact) == order.has(fact) }
+
+  wanted = Set.of(facts)
+  if facts.is_empty() { wanted } else { Set.of(order.filter(fact => wanted.has(fact))) }
+}
+
 pub fn Puzzle.accepts(self, order: [Above], tell: fn(Progress) fails Canceled) -> Bool {
   claim if succeeds and result { is_valid(self, order) }
 

@@ -1,17 +1,23 @@
 // Searches for an order by guessing, and learning a lesson from each dead end (as a CDCL solver
 // does). Each lesson goes through the ledger, and `solve` checks the result.
+//
+// Any wishes are guessed before all else. When some can't all hold, they're merged into a wish for
+// all of them, which is then conceded, and others that only hold if the rest do. So an order that
+// meets every wish that's left is the best there is (as in core-guided MaxSAT).
 
 import ./agenda { Agenda }
 import ./board { Board }
-import ./cause { cause_of }
-import ./ledger { Ledger, Step }
+import ./cause { cause_of, rivals_of }
+import ./gates { gate_of }
+import ./ledger { Ledger, Reason, Step }
 import ./puzzle { Above, Puzzle }
 import /progress { Canceled, Progress }
 
 // `steps` lead from the ledger's lessons to a contradiction, and `panels` has all that were used.
 pub data Refutation { ledger: Ledger, steps: List<Step>, panels: List<Int> }
 
-pub type Proposal = order(List<Above>) | refutation(Refutation)
+// An order comes with a ledger that has conceded as many wishes as it misses.
+pub type Proposal = order(List<Above>, Ledger) | refutation(Refutation)
 
 // The search starts afresh after a multiple of this many dead ends, and keeps what it has learned.
 const restart_unit = 100
@@ -26,23 +32,27 @@ type Search {
   agenda: Agenda,
   // Whether each pair was last decided against `pairs.facts`. A guess tries the same again.
   is_flipped: List<Bool>,
-  // Whether the ledger has a lesson that says how a pair has to be, with no guess.
+  // Whether the ledger has a lesson that says how a pair or a gate has to be, with no guess.
   is_settled: List<Bool>,
   is_involved: List<Bool>,
   // How many guesses' facts each of the board's lessons has. Fewer makes a more useful lesson.
   spreads: Map<Int, Int> = Map(),
   free_ids: List<Int> = [],
   lesson_limit: Int,
+  // All of the ledger's wishes before this one hold.
+  next_wish: Int = 0,
 }
 
 pub fn search(
   puzzle: Puzzle,
   tell: fn(Progress) fails Canceled,
   lesson_limit: Int = first_lesson_limit,
+  wishes: [Above] = [],
 ) -> Proposal {
   claim if succeeds and result is :refutation(found) { identical(found.ledger.puzzle, puzzle) }
+  claim if succeeds and result is :order(_, ledger) { ledger.is_about(puzzle, wishes) }
 
-  var state = Search.new(puzzle, lesson_limit), restarts = 0, patience = restart_unit
+  var state = Search.new(puzzle, wishes, lesson_limit), restarts = 0, patience = restart_unit
   var dead_end = state.learn_bans(puzzle.bans) else state.board.apply_creases()
   loop {
     if dead_end is none { dead_end = state.board.deduce(tell) }
@@ -54,8 +64,12 @@ pub fn search(
       state.restart()
       restarts += 1
       patience = restart_unit * luby(restarts + 1)
+    } else if state.unmet_wish() is some(wish) {
+      state.pursue(wish)
     } else if not state.guess() {
-      return :order(state.board.trail)
+      var order = copy state.board.trail
+      order.retain(fact => gate_of(fact) is none)
+      return :order(order, take state.ledger)
     }
   }
 }
@@ -67,12 +81,12 @@ fn luby(index: Int) -> Int {
   (at + 1) / 2
 }
 
-fn Search.new(puzzle: Puzzle, lesson_limit: Int) -> Search {
+fn Search.new(puzzle: Puzzle, wishes: [Above], lesson_limit: Int) -> Search {
   board = Board(puzzle)
   size = board.pairs.facts.size
   Search {
     board,
-    ledger: Ledger(puzzle),
+    ledger: Ledger(puzzle, wishes),
     agenda: Agenda(size),
     is_flipped: List.filled(size, false),
     is_settled: List.filled(size, false),
@@ -81,17 +95,52 @@ fn Search.new(puzzle: Puzzle, lesson_limit: Int) -> Search {
   }
 }
 
-// Each ban becomes a lesson that's never dropped.
 fn Search.learn_bans(edit self, bans: [List<Above>]) -> Step? {
   for index, ban in bans {
-    (id, facts) = (@board.lessons.size, Set.of(ban).keys())
-    step = Step { fact: facts[0].flipped(), reason: :ban(index) }
-    @submit(id, facts, [step])
-    @board.add_lesson(id, facts)
+    facts = Set.of(ban).keys()
+    step = Step { fact: facts[0].flipped(), reason: :lesson(@learn_for_good(facts, :ban(index))) }
     if facts.size == 1 and @board.force(step) is not none { return step }
   }
 
   none
+}
+
+// Adds a lesson that's never dropped, and returns its id.
+fn Search.learn_for_good(edit self, facts: [Above], reason: Reason) -> Int {
+  id = @board.lessons.size
+  @submit(id, facts, [Step { fact: facts[0].flipped(), reason }])
+  @board.add_lesson(id, facts)
+  id
+}
+
+fn Search.unmet_wish(edit self) -> Above? {
+  while @board.holds(try @ledger.wishes.get(@next_wish)) { @next_wish += 1 }
+  @ledger.wishes[@next_wish]
+}
+
+fn Search.pursue(edit self, wish: Above) {
+  if @board.is_open(wish) {
+    @board.guess(wish)
+  } else if @board.origin(wish).level > 0 {
+    @merge(rivals_of(@board, wish, Set.of(@ledger.wishes)))
+  } else {
+    steps = @settle([wish.flipped()])
+    if not @ledger.concede(wish, steps) { panic("the search gave up on a wish that may hold") }
+  }
+}
+
+// Merges wishes two at a time, in a balanced tree, which leaves the wish for all of them first.
+fn Search.merge(edit self, take rivals: List<Above>) {
+  @undo_to(0)
+  for at in 0..rivals.size - 1 {
+    first = @ledger.gates.size
+    rivals.push(@ledger.merge(rivals[2 * at], rivals[2 * at + 1]))
+    for id in first..@ledger.gates.size {
+      @board.add_gate()
+      @is_settled.push(false)
+      for ban in @ledger.gates[id].bans(id) { _ = @learn_for_good(ban, :gate(id)) }
+    }
+  }
 }
 
 // Returns false if there's nothing left to guess at.
@@ -103,6 +152,7 @@ fn Search.guess(edit self) -> Bool {
 }
 
 fn Search.undo_to(edit self, level: Int) {
+  @next_wish = 0
   @board.undo_to(level, (pair, fact) => {
     @is_flipped[pair] = fact.upper > fact.lower
     @agenda.reopen(pair)
@@ -131,7 +181,8 @@ fn Search.learn(edit self, dead_end: Step) {
   id = @free_ids.pop() else @board.lessons.size
   steps = @settle(cause.givens) + cause.steps
   @submit(id, cause.facts, steps)
-  @agenda.promote(cause.seen.map(fact => @board.pairs.number(fact)))
+  pairs = cause.seen.filter(fact => gate_of(fact) is none)
+  @agenda.promote(pairs.map(fact => @board.number(fact)))
 
   levels = cause.facts.map(fact => @board.origin(fact).level)
   @spreads[id] = Set.of(levels).size
@@ -153,7 +204,7 @@ fn Search.refute(take self, dead_end: Step) -> Refutation {
 fn Search.settle(edit self, givens: [Above]) -> List<Step> {
   var unsettled = List<Above>(), waiting = copy givens
   while waiting.pop() is some(fact) {
-    if replace(edit @is_settled[@board.pairs.number(fact)], true) { continue }
+    if replace(edit @is_settled[@board.number(fact)], true) { continue }
     unsettled.push(fact)
     waiting.append(@board.premises(@board.step_to(fact)))
   }
@@ -168,7 +219,7 @@ fn Search.settle(edit self, givens: [Above]) -> List<Step> {
 }
 
 // These ids are negative, to keep them apart from those of the board's lessons.
-fn Search.settled_id(self, fact: Above) -> Int { -1 - @board.pairs.number(fact) }
+fn Search.settled_id(self, fact: Above) -> Int { -1 - @board.number(fact) }
 
 fn Search.settled_step(self, fact: Above) -> Step {
   Step { fact, reason: :lesson(@settled_id(fact)) }
@@ -181,6 +232,7 @@ fn Search.submit(edit self, id: Int, facts: [Above], steps: [Step]) {
 }
 
 fn Search.involve(edit self, fact: Above) {
+  if gate_of(fact) is not none { return }
   @is_involved[fact.upper] = true
   @is_involved[fact.lower] = true
 }

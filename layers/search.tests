@@ -9,7 +9,7 @@ test "a long search that keeps dropping its lessons still ends well" {
   is_solvable = each(true, false)
   puzzle = random_pile(each(1..4), 30, 170, is_solvable)
   match search(puzzle, _ => {}, lesson_limit: 10) {
-    :order(order) => expect is_solvable and puzzle.accepts(order, _ => {})
+    :order(order, _) => expect is_solvable and puzzle.accepts(order, _ => {})
     :refutation(found) => expect not is_solvable and found.ledger.refutes([], found.steps)
   }
 }

@@ -32,3 +32,15 @@ test "it agrees when some facts are banned together, too" (seed: u32) {
   can_be_piled = permutations(4).any(pile => puzzle.accepts(top_down(pile), _ => {}))
   expect (solve(puzzle, _ => {}) is :order(_)) == can_be_piled
 }
+
+fn misses(order: [Above], wishes: [Above]) -> Int { wishes.count(wish => not order.has(wish)) }
+
+test "the order misses as few wishes as the best pile does" (seed: u32) {
+  var rng = random.new(seed)
+  puzzle = random_pile(seed, 5, rng.below(8), false)
+  wishes = random_facts(edit rng, 5, rng.below(25))
+  valid = permutations(5).map(pile => top_down(pile)).filter(it => puzzle.accepts(it, _ => {}))
+  answer = solve(puzzle, _ => {}, wishes)
+  fewest: Int? = if answer is :order(order) { misses(order, wishes) } else { none }
+  expect fewest == valid.map(order => misses(order, wishes)).min()
+}
