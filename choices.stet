@@ -30,6 +30,17 @@ pub fn Choices.folds_of(self, order: [Above]) -> List<Fold?> {
   })
 }
 
+// The fact that folds each leaning stretch the way that it leans.
+pub fn Choices.wishes(self) -> List<Above> {
+  var wishes = List<Above>()
+  for stretch in @mesh.stretches {
+    leaning = stretch.leaning else continue
+    wishes.push(@fact_for(stretch.edges[0], leaning) else panic("a crease has a hinge"))
+  }
+
+  wishes
+}
+
 // A vertex's angles can be checked more finely than the layers are compared, so the folds that an
 // order chose may fail there. This bans those, and searches again until every vertex passes.
 pub fn Choices.mended(
@@ -44,7 +55,7 @@ pub fn Choices.mended(
     if bans.is_empty() { return :order(order) }
 
     puzzle.bans.append(bans)
-    match take solve(puzzle, tell) {
+    match take solve(puzzle, tell, @wishes()) {
       :order(next) => order = next
       :conflict(involved) => return :conflict(involved)
     }

@@ -142,16 +142,19 @@ fn fold(
   report.resolution = layout.resolution * sheet.frame.size
   report.panels = sheet.panels_of(layout)
 
+  // A coarser search can still find a collision, but an order that it finds may hide one.
+  is_precise = layout.resolution <= tolerances.flag
+  choices = Choices(sheet.mesh, layout)
+  wishes: List<Above> = if is_precise { choices.wishes() } else { [] }
   puzzle = puzzle_of(layout, step => ask(keep_going, step))
-  match take solve(puzzle, step => ask(keep_going, step)) {
+  match take solve(puzzle, step => ask(keep_going, step), wishes) {
     :order(order) => {
-      // A coarser search can still find a collision, but an order that it finds may hide one.
-      if not (layout.resolution <= tolerances.flag) {
+      if not is_precise {
         return :undecided(:imprecise(sheet.spot_at(layout.dent else least_balanced(sheet.mesh))))
       }
 
       if not sheet.mesh.stretches.is_empty() {
-        return chosen(sheet, layout, puzzle, order, tolerances.join, keep_going)
+        return chosen(sheet, layout, choices, puzzle, order, tolerances.join, keep_going)
       }
 
       proof valid_order_folds_each_edge(report.panels, order, sheet, layout, puzzle)
@@ -168,6 +171,7 @@ fn fold(
 fn chosen(
   sheet: Sheet,
   layout: Layout,
+  choices: Choices,
   take puzzle: Puzzle,
   take first: List<Above>,
   join: F64,
@@ -175,7 +179,6 @@ fn chosen(
 ) -> Verdict {
   claim (ask failed _) == fails Canceled
 
-  choices = Choices(sheet.mesh, layout)
   match take choices.mended(first, edit puzzle, join, step => ask(keep_going, step)) {
     :order(order) => {
       stretches = sheet.stretches_with(choices.folds_of(order))

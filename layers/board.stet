@@ -117,7 +117,7 @@ pub fn Board.apply_creases(edit self) -> Step? {
 pub fn Board.deduce(edit self, tell: fn(Progress) fails Canceled) -> Step? {
   var scratch = List<Int>()
   while @followed < @trail.size {
-    tell(Progress { stage: :searching, done: @trail.size, total: @pairs.facts.size })
+    tell(Progress { stage: :searching, done: @trail.size, total: @origins.size })
     fact = @trail[@followed]
     @followed += 1
     dead_end = if gate_of(fact) is none {

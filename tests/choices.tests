@@ -20,6 +20,12 @@ fn Pattern.marked_at_random(self, edit rng: random.Rng) -> Pattern {
   @marked(_ => Fold.all[rng.below(5)])
 }
 
+fn Pattern.reversals(self, choice: Pattern) -> Int {
+  List.filled_by(@creases.size, at => (@creases[at].fold, choice.creases[at].fold)).count(pair => {
+    pair is (:leans_mountain, :valley) | (:leans_valley, :mountain)
+  })
+}
+
 fn flaw_at(place: Point, verdict: Verdict) -> Flaw? {
   :impossible(conflicts) = verdict else return none
   conflicts.first_where(it => it.spot.at == place and it.flaw != :layers_collide)?.flaw
@@ -37,6 +43,10 @@ fn disagreement(pattern: Pattern) -> Text? {
     chosen = redrawn(pattern, stacking)
     if report_on(chosen).verdict is not :folds(_) { return "the choice that's listed folds" }
     if chosen.creases.size != pattern.creases.size { return "each stretch is listed once" }
+
+    folding = pattern.choices().filter(choice => report_on(choice).verdict is :folds(_))
+    fewest = folding.map(choice => pattern.reversals(choice)).min()
+    if stacking.stretches.count(it => it.is_reversed) != fewest { return "it reverses the fewest" }
   }
 
   :impossible(conflicts) = verdict else return none

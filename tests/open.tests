@@ -1,10 +1,10 @@
 // Examples of patterns with open creases, on a 150 mm square.
 
-import /paper/drawing { Crease, Fold }
-import /paper/plane { Point, point }
+import /paper/drawing { Fold }
+import /paper/plane { point }
 import /report { Stretch, Verdict }
 import ./judge { folds, redrawn, report_on }
-import ./patterns { Pattern, miura, mountain, on_150_mm, open, valley }
+import ./patterns { Pattern, miura, on_150_mm, open, zigzag }
 
 fn Pattern.verdict(self) -> Verdict { report_on(self).verdict }
 
@@ -96,7 +96,7 @@ test "an open crease is never left flat" {
 
 test "a choice that grazes doesn't count as folding" {
   expect upright([10.04, 20, 100]).spelled("VV?").verdict() is :undecided(:grazing(_))
-  expect upright([10.04, 20, 100]).spelled("V??").stretches()[0].fold == :mountain
+  expect upright([10.04, 20, 100]).spelled("Vv?").chosen() is "M!M" | "M!V"
 }
 
 // The first wedge is narrower than its neighbors. `flag` explains a slip of up to 2.4 mm.
@@ -112,4 +112,41 @@ test "the folds that are chosen for a Miura fold also fold when they're fixed" {
   pattern = miura().marked(_ => :open)
   :folds(stacking) = pattern.verdict() else panic("it should fold")
   expect stacking.stretches.size == 420 and redrawn(pattern, stacking).verdict() is :folds(_)
+}
+
+test "no more creases are reversed than have to be" {
+  expect four_arms().spelled("mmmv").chosen() is "V!MV!V" | "V!MMM!" | "MV!V!V" | "MV!MM!"
+  expect upright([60, 90]).spelled("vv").chosen() is "M!V" | "VM!"
+  expect upright([40, 110]).spelled("vv").chosen() == "VV"
+}
+
+test "a stretch counts as one reversal, however many pieces it's in" {
+  mountains = [
+    open(0, 75, 60, 75),
+    open(90, 75, 150, 75),
+    open(60, 75, 60, 150),
+    open(90, 0, 90, 75),
+  ]
+  valleys = [open(60, 0, 60, 75), open(90, 75, 90, 150)]
+  pieces = [open(60, 75, 70, 75), open(70, 75, 80, 75), open(80, 75, 90, 75)]
+  pattern = on_150_mm(mountains[..] + valleys + pieces).spelled("mmmmvvvvv")
+  expect folds(pattern) and pattern.stretches().size == 7
+
+  (from, to) = (point(60, 75), point(90, 75))
+  expect pattern.stretches().filter(stretch => stretch.is_reversed)
+    == [Stretch { from, to, creases: [6, 7, 8], fold: :mountain, is_reversed: true }]
+}
+
+test "just the mistakes in a Miura fold are reversed" {
+  mistakes = each<List<(Int, Int)>>([], [(3, 3), (7, 8), (12, 5)])
+  wrong = mistakes.map(((i, j)) => (zigzag(i, j), zigzag(i, j + 1)))
+  drawn = miura().creases
+  pattern = miura().marked(at => {
+    is_wrong = wrong.has((drawn[at].from, drawn[at].to))
+    if (drawn[at].fold == :mountain) != is_wrong { Fold.leans_mountain } else { Fold.leans_valley }
+  })
+
+  stretches = pattern.stretches()
+  reversed = stretches.filter(stretch => stretch.is_reversed).flat_map(stretch => stretch.creases)
+  expect stretches.size == 420 and reversed.map(at => (drawn[at].from, drawn[at].to)) == wrong
 }
