@@ -5,7 +5,7 @@ import ./paper/drawing { Fold, Frame }
 import ./paper/excuses { Excuse, Fault, unexcused_flaw }
 import ./paper/faces { Faces }
 import ./paper/mesh { Mesh }
-import ./paper/plane { Point, area, point }
+import ./paper/plane { Point, area }
 import ./report { Conflict, Panel, Spot, Stretch, Verdict }
 import ./paper/vertices { Flaw }
 
@@ -179,9 +179,6 @@ pub fn Sheet.spot_of_panels(self, layout: Layout, panels: [Int]) -> Spot {
 
   leaves = panels.map(panel => layout.leaves[panel])
   smallest = leaves.min_by(leaf => area(leaf.corners).abs()) else panic("a conflict has panels")
-  var middle = point(0, 0)
-  for vertex in smallest.rim { middle += @mesh.points[vertex] / F64(smallest.rim.size) }
-
   faces = Set.of(leaves.map(leaf => leaf.face)).keys()
-  Spot { at: @frame.outward(middle), creases: @mesh.creases_of(edges), faces }
+  Spot { at: @frame.outward(smallest.middle), creases: @mesh.creases_of(edges), faces }
 }

@@ -36,16 +36,19 @@ pub fn Agenda.reopen(edit self, pair: Int) {
 
 // Moves some decided pairs to the front, and keeps their order.
 pub fn Agenda.promote(edit self, pairs: [Int]) {
-  for pair in pairs.sorted_by(pair => @links[pair].stamp) {
-    link = @links[pair]
-    ahead = link.ahead else continue
-    front = @front else panic("a list with a pair in it has a front")
-    if @cursor == u32(pair) { @cursor = link.behind }
+  for pair in pairs.sorted_by(pair => @links[pair].stamp) { @move_to_front(pair) }
+}
 
-    @links[ahead].behind = link.behind
-    if link.behind is some(behind) { @links[behind].ahead = ahead }
-    @links[pair] = Link { ahead: none, behind: front, stamp: @links[front].stamp + 1 }
-    @links[front].ahead = u32(pair)
-    @front = u32(pair)
-  }
+// If the pair isn't decided, it then has to be reopened.
+pub fn Agenda.move_to_front(edit self, pair: Int) {
+  link = @links[pair]
+  ahead = link.ahead else return
+  front = @front else panic("a list with a pair in it has a front")
+  if @cursor == u32(pair) { @cursor = link.behind }
+
+  @links[ahead].behind = link.behind
+  if link.behind is some(behind) { @links[behind].ahead = ahead }
+  @links[pair] = Link { ahead: none, behind: front, stamp: @links[front].stamp + 1 }
+  @links[front].ahead = u32(pair)
+  @front = u32(pair)
 }

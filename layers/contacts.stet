@@ -70,7 +70,16 @@ pub fn puzzle_of(layout: Layout, tell: fn(Progress) fails Canceled) -> Puzzle {
     }
   }
 
-  Puzzle { shapes, overlaps, rules }
+  Puzzle { shapes, overlaps, rules, sweep: sweep_of(layout) }
+}
+
+// Open creases leave so much free that guesses about distant panels clash, and only show it much
+// later. So the search works up the sheet, at a slight slant to take each row from left to right.
+fn sweep_of(layout: Layout) -> List<Int> {
+  if not layout.hinges.any(hinge => hinge.fold == :open) { return [] }
+
+  heights = layout.leaves.map(leaf => leaf.middle.y + 0.001 * leaf.middle.x)
+  List.filled_by(heights.size, panel => panel).sorted_by(panel => heights[panel])
 }
 
 // A valley lays the other panel on the front of this one, and a mountain lays it on the back.

@@ -6,11 +6,11 @@ import /paper/faces { Faces }
 import /paper/mesh { Edge, Mesh }
 import /paper/panels { Panels, TooFine, has_ends, joins_each_fold }
 import /paper/placing { Placement, place_faces, widest_tear }
-import /paper/plane { Point, Segment, rounding, segment }
+import /paper/plane { Point, Segment, point, rounding, segment }
 import /progress { Canceled, Progress }
 
-// A panel's vertices, and where they are once it's folded.
-pub data Leaf { face: Int, rim: List<Int>, corners: List<Point>, is_face_up: Bool }
+// A panel's vertices, their middle on the sheet, and where they are once it's folded.
+pub data Leaf { face: Int, rim: List<Int>, middle: Point, corners: List<Point>, is_face_up: Bool }
 
 // A joint between two panels, and where it is once it's folded. A seam has no fold and no edges.
 pub data Hinge { left: Int, right: Int, line: Segment, fold: Fold?, edges: List<Int>, vertex: Int }
@@ -77,7 +77,9 @@ fn laid_out(mesh: Mesh, panels: Panels, placements: [Placement], tear: F64, join
   leaves = panels.patches.map(patch => {
     placement = placements[patch.face]
     corners = patch.rim.map(vertex => placement.move(mesh.points[vertex]))
-    Leaf { face: patch.face, rim: patch.rim, corners, is_face_up: placement.is_face_up() }
+    var middle = point(0, 0)
+    for vertex in patch.rim { middle += mesh.points[vertex] / F64(patch.rim.size) }
+    Leaf { face: patch.face, rim: patch.rim, middle, corners, is_face_up: placement.is_face_up() }
   })
 
   hinges = panels.joints.map(joint => {

@@ -62,7 +62,8 @@ pub fn only(puzzle: Puzzle, panels: [Int]) -> Puzzle {
     if kept.size == ban.size { kept } else { none }
   })
 
-  Puzzle { shapes: panels.map(panel => puzzle.shapes[panel]), overlaps, rules, bans }
+  sweep = puzzle.sweep.filter_map(panel => numbers[panel])
+  Puzzle { shapes: panels.map(panel => puzzle.shapes[panel]), overlaps, rules, bans, sweep }
 }
 
 fn renumbered(rule: Rule, to: [Int?]) -> Rule? {

@@ -31,6 +31,8 @@ pub data Puzzle {
   rules: List<Rule>,
   // Lists of facts that mustn't all be true.
   bans: List<List<Above>> = [],
+  // All the panels, in a good order for the search to stack them in. If it's empty, any will do.
+  sweep: List<Int> = [],
 } where overlaps.size == shapes.size
 
 // Whether some point of the folded shape has all three panels on it.

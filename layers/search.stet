@@ -10,7 +10,7 @@ import ./board { Board }
 import ./cause { cause_of, rivals_of }
 import ./gates { gate_of }
 import ./ledger { Ledger, Reason, Step }
-import ./puzzle { Above, Puzzle }
+import ./puzzle { Above, Puzzle, above }
 import /progress { Canceled, Progress }
 
 // `steps` lead from the ledger's lessons to a contradiction, and `panels` has all that were used.
@@ -53,6 +53,7 @@ pub fn search(
   claim if succeeds and result is :order(_, ledger) { ledger.is_about(puzzle, wishes) }
 
   var state = Search.new(puzzle, wishes, lesson_limit), restarts = 0, patience = restart_unit
+  state.follow_sweep(puzzle)
   var dead_end = state.learn_bans(puzzle.bans) else state.board.apply_creases()
   loop {
     if dead_end is none { dead_end = state.board.deduce(tell) }
@@ -92,6 +93,22 @@ fn Search.new(puzzle: Puzzle, wishes: [Above], lesson_limit: Int) -> Search {
     is_settled: List.filled(size, false),
     is_involved: List.filled(puzzle.shapes.size, false),
     lesson_limit,
+  }
+}
+
+// Has the first guesses put each panel of the sweep in turn above those that come after it.
+fn Search.follow_sweep(edit self, puzzle: Puzzle) {
+  var ranks = List.filled(puzzle.sweep.size, 0)
+  for rank, panel in puzzle.sweep { ranks[panel] = rank }
+  for rank, upper in reverse puzzle.sweep {
+    var later = puzzle.overlaps.partners(upper).filter(lower => ranks[lower] > rank)
+    later.sort_by_int(lower => -ranks[lower])
+    for lower in later {
+      pair = @board.number(above(upper, lower))
+      @is_flipped[pair] = upper > lower
+      @agenda.move_to_front(pair)
+      @agenda.reopen(pair)
+    }
   }
 }
 
