@@ -6,6 +6,7 @@
 #include "foldflat.hpp"
 
 using foldflat::items, foldflat::mountain, foldflat::valley;
+using foldflat::leans_valley, foldflat::open_crease;
 
 namespace {
 
@@ -59,6 +60,11 @@ void show(const char* title, const std::vector<foldflat::Crease>& creases) {
 
   if (auto* stacking = report.stacking()) {
     std::cout << "  folds flat, with " << report.faces.size << " faces\n";
+    for (auto& stretch : items(stacking->stretches)) {
+      std::cout << (stretch.fold == foldflat_Fold_mountain ? "  mountain" : "  valley") << " from "
+                << stretch.from << " to " << stretch.to << ", creases" << stretch.creases
+                << (stretch.is_reversed ? ", reversed\n" : "\n");
+    }
     for (auto index : items(stacking->bottom_up)) {
       auto& panel = items(report.panels)[index];
       std::cout << "  face " << panel.face << (panel.is_face_up ? ", front up:" : ", back up:");
@@ -92,4 +98,8 @@ int main() {
   show("Two long flaps on a narrow middle", {valley({60, 0}, {60, 150}), valley({90, 0}, {90, 150})});
   show("A crease that stops short", {mountain({75, 0}, {75, 149.9})});
   show("A crease that stops well short", {mountain({75, 0}, {75, 149.8})});
+  show("In quarters, with the folds chosen",
+       {open_crease({75, 0}, {75, 150}), open_crease({0, 75}, {150, 75})});
+  show("Two long flaps, with one reversed",
+       {leans_valley({60, 0}, {60, 150}), leans_valley({90, 0}, {90, 150})});
 }

@@ -26,6 +26,13 @@ using Tolerances = foldflat_Tolerances;
 inline Crease mountain(Point from, Point to) { return {from, to, foldflat_Fold_mountain}; }
 inline Crease valley(Point from, Point to) { return {from, to, foldflat_Fold_valley}; }
 
+// These have to fold, and the check chooses which way. It reverses as few leanings as it can.
+inline Crease open_crease(Point from, Point to) { return {from, to, foldflat_Fold_open}; }
+inline Crease leans_mountain(Point from, Point to) {
+  return {from, to, foldflat_Fold_leans_mountain};
+}
+inline Crease leans_valley(Point from, Point to) { return {from, to, foldflat_Fold_leans_valley}; }
+
 // Lets a loop run over any of a report's lists. The span lasts as long as the report does.
 template <class List>
 auto items(const List& list) {
@@ -97,8 +104,8 @@ inline void throw_if_stopped(foldflat_TryStatus status) {
 }  // namespace detail
 
 // Checks whether a pattern folds flat. Checks share nothing, so several threads may run one each.
-// Throws BadPattern, std::bad_alloc or whatever `keep_going` threw. A fold that's neither mountain
-// nor valley, or a bug in the library, throws std::logic_error.
+// Throws BadPattern, std::bad_alloc or whatever `keep_going` threw. A fold that isn't one of the
+// five above, or a bug in the library, throws std::logic_error.
 inline Report check(std::span<const Point> outline, std::span<const Crease> creases,
                     const Options& options = {}) {
   std::shared_ptr<foldflat_Heap> heap(new foldflat_Heap{}, [](foldflat_Heap* used) {

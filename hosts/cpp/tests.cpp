@@ -1,6 +1,8 @@
 // Tests the library as a C++ application sees it. The geometry has its own tests, in Stet.
+#include <chrono>
 #include <cmath>
 #include <future>
+#include <set>
 
 #include "patterns.hpp"
 
@@ -108,6 +110,40 @@ void finds_a_small_conflict_in_a_large_pattern() {
   EXPECT(spot.faces.size == 3 && spot.creases.size == 2 && items(spot.creases)[0] == 250);
 }
 
+void chooses_the_folds_of_large_patterns() {
+  for (auto pattern : {miura(64, 0.4), miura(32, 0)}) {
+    for (auto& crease : pattern.creases) crease = foldflat::open_crease(crease.from, crease.to);
+    auto report = pattern.check();
+    EXPECT(report.stacking() && report.stacking()->stretches.size == pattern.creases.size());
+
+    pattern.creases.clear();
+    for (auto& stretch : items(report.stacking()->stretches)) {
+      pattern.creases.push_back({stretch.from, stretch.to, stretch.fold});
+    }
+    auto fixed = pattern.check();
+    EXPECT(fixed.stacking() && fixed.stacking()->stretches.size == 0);
+  }
+}
+
+void reverses_just_the_mistakes(int size, std::chrono::seconds limit) {
+  auto pattern = miura(size, 0.4);
+  const std::set<std::size_t> mistakes = {100, 200, 300};
+  for (std::size_t at = 0; at < pattern.creases.size(); at++) {
+    auto [from, to, fold] = pattern.creases[at];
+    bool is_valley = (fold == foldflat_Fold_valley) != mistakes.contains(at);
+    pattern.creases[at] = (is_valley ? foldflat::leans_valley : foldflat::leans_mountain)(from, to);
+  }
+
+  auto deadline = std::chrono::steady_clock::now() + limit;
+  auto report = pattern.check({.keep_going = [&](const Progress&) {
+    return std::chrono::steady_clock::now() < deadline;
+  }});
+  EXPECT(report.stacking() && report.stacking()->stretches.size == pattern.creases.size());
+  for (auto& stretch : items(report.stacking()->stretches)) {
+    EXPECT(stretch.is_reversed == mistakes.contains(items(stretch.creases)[0]));
+  }
+}
+
 int main() {
   returns_the_folded_shape_and_its_order();
   refuses_a_bad_drawing();
@@ -118,4 +154,7 @@ int main() {
   checks_on_several_threads_at_once();
   handles_large_patterns();
   finds_a_small_conflict_in_a_large_pattern();
+  chooses_the_folds_of_large_patterns();
+  reverses_just_the_mistakes(15, std::chrono::seconds(10));
+  reverses_just_the_mistakes(64, std::chrono::seconds(120));
 }
