@@ -37,7 +37,7 @@ pub spec fn World.value_of(self, gate: Gate) -> Bool {
 }
 
 pub spec fn World.follows(self, gates: [Gate]) -> Bool {
-  @values.size == gates.size and every id, gate in gates { @values[id] == @value_of(gate) }
+  @values.size >= gates.size and every id, gate in gates { @values[id] == @value_of(gate) }
 }
 
 pub fn Gate.only_reads_before(self, id: Int) -> Bool {
@@ -47,3 +47,23 @@ pub fn Gate.only_reads_before(self, id: Int) -> Bool {
 }
 
 fn is_before(fact: Above, id: Int) -> Bool { (gate_of(fact) else return true) < id }
+
+// Each gate only reads earlier ones, so any order gives them all a value.
+pub spec fn world_of(order: [Above], gates: [Gate]) -> World {
+  claim result.order == order and result.values.size == gates.size
+
+  last = gates.last() else return World { order, values: [] }
+  before = world_of(order, gates[..gates.size - 1])
+  World { order, values: before.values + [before.value_of(last)] }
+}
+
+pub proof fn world_follows_its_gates(order: [Above], gates: [Gate]) {
+  require every id, gate in gates { gate.only_reads_before(id) }
+  claim world_of(order, gates).follows(gates)
+
+  if gates.size > 0 {
+    world_follows_its_gates(order, gates[..gates.size - 1])
+    (before, after) = (world_of(order, gates[..gates.size - 1]), world_of(order, gates))
+    prove every id, gate in gates { after.value_of(gate) == before.value_of(gate) }
+  }
+}

@@ -2,8 +2,8 @@
 // is only called impossible once this has accepted that no order at all is valid, and an order is
 // only the best once this has conceded as many wishes as it misses.
 
-import ./gates { Gate, World, gate_fact, gate_of }
-import ./puzzle { Above, Puzzle, Rule, above, is_valid, missed }
+import ./gates { Gate, World, gate_fact, gate_of, world_follows_its_gates, world_of }
+import ./puzzle { Above, Puzzle, Rule, above, is_valid, missed, obeys }
 
 // Why a fact follows from those that are known.
 pub type Reason =
@@ -28,7 +28,7 @@ pub type Ledger {
   // Any valid order misses at least `conceded` more of the wishes that were asked than of these.
   pub readonly asked: List<Above>,
   pub readonly wishes: List<Above>,
-  pub readonly conceded: Int = 0,
+  conceded: Int = 0,
 }
   claim every id, gate in @gates { gate.only_reads_before(id) }
   claim every world: World {
@@ -58,6 +58,10 @@ spec fn knows_only_truths(known: Set<Above>, world: World) -> Bool {
   }
 }
 
+spec fn is_one_way(order: [Above]) -> Bool {
+  every a: Int, b: Int { not (order.has(above(a, b)) and order.has(above(b, a))) }
+}
+
 pub spec fn Ledger.is_about(self, puzzle: Puzzle, wishes: [Above]) -> Bool {
   identical(@puzzle, puzzle) and @asked == wishes
 }
@@ -81,6 +85,10 @@ pub fn Ledger.merge(edit self, one: Above, other: Above) -> Above {
 }
 
 fn without(wishes: [Above], wish: Above) -> List<Above> {
+  claim every world: World {
+    unmet(world, result) + Int(not world.has(wish)) == unmet(world, wishes)
+  }
+
   at = wishes.find(wish) else panic("only a wish can be merged or conceded")
   wishes[..at] + wishes[at + 1..]
 }
@@ -108,6 +116,30 @@ pub fn Ledger.forget(edit self, id: Int) {
   claim @is_about(old @puzzle, old @asked)
 
   _ = @lessons.swap_remove(id)
+}
+
+// No valid order misses fewer of the wishes that were asked than this.
+pub fn Ledger.fewest_missed(self) -> Int {
+  claim every order: List<Above> {
+    if is_valid(@puzzle, order) { result <= missed(@asked, order) }
+  } by {
+    world_follows_its_gates(order, @gates)
+    prove is_possible(world_of(order, @gates), @puzzle, @gates)
+  }
+
+  @conceded
+}
+
+// Whether the steps lead to a contradiction from no facts at all.
+pub fn Ledger.refutes_all(self, steps: [Step]) -> Bool {
+  claim every order: List<Above> {
+    if is_valid(@puzzle, order) { not result }
+  } by {
+    world_follows_its_gates(order, @gates)
+    prove is_possible(world_of(order, @gates), @puzzle, @gates)
+  }
+
+  @refutes([], steps)
 }
 
 // Whether the steps lead from the facts to a contradiction.
@@ -143,21 +175,42 @@ fn Ledger.justifies(self, step: Step, known: Set<Above>) -> Bool {
     }
   }
 
-  (upper, lower) = (step.fact.upper, step.fact.lower)
   is_gate = gate_of(step.fact) is some(id) and 0 <= id < @gates.size
-  if not (is_gate or @puzzle.overlaps.has(upper, lower)) { return false }
+  (is_gate or @puzzle.overlaps.has(step.fact.upper, step.fact.lower))
+    and @rules_out(step.fact.flipped(), step.reason, known)
+}
 
-  opposite = step.fact.flipped()
-  match step.reason {
+fn Ledger.rules_out(self, opposite: Above, reason: Reason, known: Set<Above>) -> Bool {
+  claim if result {
+    every world: World {
+      if is_possible(world, @puzzle, @gates) and knows_only_truths(known, world) {
+        not world.has(opposite)
+      }
+    }
+  }
+
+  (upper, lower) = (opposite.lower, opposite.upper)
+  match reason {
     :rule(index) => @puzzle.rules.get(index) is some(rule) and is_broken(rule, known, opposite)
     :through(middle) => known.has(above(upper, middle))
       and known.has(above(middle, lower))
       and @puzzle.are_stacked(upper, middle, lower)
     :lesson(id) => @lessons.get(id) is some(facts) and is_complete(facts, known, opposite)
-    :ban(index) => @puzzle.bans.get(index) is some(facts) and is_complete(facts, known, opposite)
-    :gate(id) =>
-      @gates.get(id) is some(gate) and gate.bans(id).any(ban => is_complete(ban, known, opposite))
+    :ban(index) => @puzzle.bans.get(index) is some(facts)
+      and facts.all(fact => gate_of(fact) is none)
+      and is_complete(facts, known, opposite)
+    :gate(id) => @gates.get(id) is some(gate) and goes_against(gate, id, known, opposite)
   }
+}
+
+fn goes_against(gate: Gate, id: Size, known: Set<Above>, extra: Above) -> Bool {
+  claim every world: World {
+    if result and knows_only_truths(known, world) and world.has(extra) and is_one_way(world.order) {
+      world.values.get(id) != world.value_of(gate)
+    }
+  }
+
+  gate.bans(id).any(ban => is_complete(ban, known, extra))
 }
 
 fn is_complete(facts: [Above], known: Set<Above>, extra: Above) -> Bool {
@@ -166,6 +219,12 @@ fn is_complete(facts: [Above], known: Set<Above>, extra: Above) -> Bool {
 
 // Whether the known facts and one more are enough to break a rule.
 fn is_broken(rule: Rule, known: Set<Above>, extra: Above) -> Bool {
+  claim every world: World {
+    if result and knows_only_truths(known, world) and world.has(extra) and is_one_way(world.order) {
+      not obeys(world.order, rule)
+    }
+  }
+
   match rule {
     :crease(a, b) => is_above(a, b, known, extra) == false
     :closed(a, b, c) => agree(above(a, c), above(b, c), known, extra) == false
@@ -183,6 +242,13 @@ fn agree(one: Above, other: Above, known: Set<Above>, extra: Above) -> Bool? {
 }
 
 fn is_above(a: Int, b: Int, known: Set<Above>, extra: Above) -> Bool? {
+  claim every world: World {
+    if knows_only_truths(known, world) and world.has(extra) and is_one_way(world.order) {
+      result is none or result == world.order.has(above(a, b))
+    }
+  }
+
+  if gate_of(above(a, b)) is not none { return none }
   if above(a, b) == extra or known.has(above(a, b)) { return true }
   if above(b, a) == extra or known.has(above(b, a)) { return false }
   none

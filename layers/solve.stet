@@ -27,14 +27,14 @@ pub fn solve(puzzle: Puzzle, tell: fn(Progress) fails Canceled, wishes: [Above] 
       if not puzzle.accepts(order, tell) { panic("the search found an order that isn't valid") }
 
       held = held_among(wishes, order)
-      if wishes.count(wish => not held.has(wish)) > ledger.conceded {
+      if wishes.count(wish => not held.has(wish)) > ledger.fewest_missed() {
         panic("the search found an order that may not be the best")
       }
 
       :order(order)
     }
     :refutation(refutation) => {
-      if not refutation.ledger.refutes([], refutation.steps) {
+      if not refutation.ledger.refutes_all(refutation.steps) {
         panic("the search's argument has a gap")
       }
 
