@@ -1,14 +1,14 @@
 // Checks whether an origami crease pattern folds flat.
 
 import graph { Graph }
-import ./choices { Choices }
-import ./layers/contacts { puzzle_of }
+import ./choices { Choices, adds_bans, are_mountains, fair_bans_keep_the_best }
+import ./layers/contacts { puzzle_of, rules_each_fold }
 import ./layers/layout { Layout, Torn }
 import ./layers/narrow { narrow }
-import ./layers/puzzle { Above, Puzzle }
-import ./layers/solve { solve }
+import ./layers/puzzle { Above, Puzzle, is_valid }
+import ./layers/solve { Answer, is_best, solve }
 import ./paper/drawing { BadPattern, Crease, Drawing, Tolerances }
-import ./paper/excuses { checks_each_vertex, excuses_of, faults_of }
+import ./paper/excuses { Fault, checks_each_vertex, excuses_of, faults_of }
 import ./paper/faces { Faces }
 import ./paper/joining { join_lines }
 import ./paper/mesh { Mesh, check_outline }
@@ -18,10 +18,11 @@ import ./paper/plane { Point }
 import ./paper/vertices { least_balanced }
 import ./progress { Canceled, Progress, Stage }
 import ./promises {
-  has_no_order, is_earned, is_layer_verdict, is_only_at, keeps_each_crease, no_crease_is_lost,
+  folds_as, folds_each_edge, folds_each_stretch, has_no_order, is_best_of, is_earned,
+  is_layer_verdict, is_only_at, keeps_each_crease, no_crease_is_lost, order_folds_as_chosen,
   valid_order_folds_each_edge,
 }
-import ./report { Conflict, Face, Panel, Report, Stacking, Stretch, Verdict }
+import ./report { Conflict, Face, Panel, Report, Stacking, Verdict }
 import ./sheet { Sheet }
 
 export fn default_tolerances() -> Tolerances { Tolerances {} }
@@ -117,7 +118,7 @@ fn unfolded(drawing: Drawing, edit report: Report, keep_going: fn(Progress) -> B
   report.notices = find_notices(drawing, network, mesh, step => ask(keep_going, step))
   proof no_crease_is_lost(drawing, network, mesh, report.notices)
 
-  faults = faults_of(mesh, drawing.tolerances, step => ask(keep_going, step))
+  faults = faults_found(mesh, drawing.tolerances, keep_going)
   excuses = excuses_of(drawing, mesh, report.notices)
   sheet = Sheet { frame: drawing.frame, faces: Faces(mesh), mesh, faults, excuses }
   report.faces = sheet.faces.rims.map(rim => Face { corners: sheet.places(rim) })
@@ -147,14 +148,14 @@ fn fold(
   choices = Choices(sheet.mesh, layout)
   wishes: List<Above> = if is_precise { choices.wishes() } else { [] }
   puzzle = puzzle_of(layout, step => ask(keep_going, step))
-  match take solve(puzzle, step => ask(keep_going, step), wishes) {
+  match take solved(puzzle, wishes, none, keep_going) {
     :order(order) => {
       if not is_precise {
         return :undecided(:imprecise(sheet.spot_at(layout.dent else least_balanced(sheet.mesh))))
       }
 
       if not sheet.mesh.stretches.is_empty() {
-        return chosen(sheet, layout, choices, puzzle, order, tolerances.join, keep_going)
+        return chosen(sheet, layout, choices, puzzle, order, wishes, tolerances.join, keep_going)
       }
 
       proof valid_order_folds_each_edge(report.panels, order, sheet, layout, puzzle)
@@ -174,18 +175,86 @@ fn chosen(
   choices: Choices,
   take puzzle: Puzzle,
   take first: List<Above>,
+  wishes: [Above],
   join: F64,
   keep_going: fn(Progress) -> Bool,
 ) -> Verdict {
+  proved require layout.hinges_each_fold(sheet.mesh), layout.has_true_edges(sheet.mesh)
+  proved require identical(choices.mesh, sheet.mesh), are_mountains(choices.mountains, layout)
+  proved require rules_each_fold(puzzle.rules, layout.hinges, layout.leaves)
+  proved require choices.are_wishes(wishes), is_best(puzzle, first, wishes)
   claim (ask failed _) == fails Canceled
+  claim if succeeds and result is not :undecided(:grazing(_)) {
+    result is :folds(stacking)
+      and is_valid(old puzzle, stacking.order)
+      and is_best_of(layout, old puzzle, stacking.order, sheet, join)
+      and every panels: List<Panel> {
+        if sheet.shows(panels, layout) {
+          folds_each_edge(panels, stacking.order, sheet)
+            and folds_each_stretch(panels, stacking, sheet)
+        }
+      }
+  }
 
-  match take choices.mended(first, edit puzzle, join, step => ask(keep_going, step)) {
+  match take mended(choices, first, edit puzzle, wishes, join, keep_going) {
     :order(order) => {
+      prove is_valid(old puzzle, order)
+      prove every panels: List<Panel> {
+        if sheet.shows(panels, layout) { folds_each_edge(panels, order, sheet) }
+      } by {
+        valid_order_folds_each_edge(panels, order, sheet, layout, old puzzle)
+      }
+
+      prove every panels: List<Panel>, edge: Int {
+        if sheet.shows(panels, layout) and choices.fold_in(order, edge) is some(way) {
+          folds_as(way, edge, panels, order, sheet)
+        }
+      } by {
+        order_folds_as_chosen(panels, order, sheet, layout, choices, edge)
+      }
+
       stretches = sheet.stretches_with(choices.folds_of(order))
       :folds(Stacking { bottom_up: bottom_up(layout.leaves.size, order), order, stretches })
     }
     :conflict(involved) => {
       :undecided(:grazing(sheet.spot_of_panels(layout, narrowed(puzzle, involved, keep_going))))
+    }
+  }
+}
+
+// A vertex's angles can be checked more finely than the layers are compared, so the folds that an
+// order chose may fail there. This bans those, and searches again until every vertex passes.
+fn mended(
+  choices: Choices,
+  take order: List<Above>,
+  edit puzzle: Puzzle,
+  wishes: [Above],
+  join: F64,
+  keep_going: fn(Progress) -> Bool,
+) -> Answer {
+  require choices.are_overlaps(puzzle)
+  proved require choices.are_wishes(wishes), is_best(puzzle, order, wishes)
+  claim (ask failed _) == fails Canceled
+  claim if succeeds and result is :order(best) {
+    choices.is_best(best, old puzzle, join) and choices.are_decided(best)
+  }
+
+  spec var added = List<List<Above>>()
+  loop {
+    invariant adds_bans(puzzle, old puzzle, added)
+    invariant choices.are_fair(added, join) and is_best(puzzle, order, wishes)
+
+    bans = choices.bans_on(order, join)
+    if bans.is_empty() {
+      proof fair_bans_keep_the_best(choices, order, old puzzle, puzzle, added, wishes, join)
+      return :order(order)
+    }
+
+    spec added += bans
+    puzzle.bans.append(bans)
+    match take solved(puzzle, wishes, none, keep_going) {
+      :order(next) => order = next
+      :conflict(involved) => return :conflict(involved)
     }
   }
 }
@@ -228,12 +297,36 @@ fn colliding_panels(coarse: Layout, keep_going: fn(Progress) -> Bool) -> List<In
   claim (ask failed _) == fails Canceled
 
   puzzle = puzzle_of(coarse, step => ask(keep_going, Progress { ..step, stage: :narrowing }))
-  answer = solve(puzzle, step => ask(keep_going, Progress { ..step, stage: :narrowing }))
-  :conflict(involved) = answer else return none
+  :conflict(involved) = solved(puzzle, [], :narrowing, keep_going) else return none
   narrowed(puzzle, involved, keep_going)
 }
 
-// This and `unfolded` are functions of their own to keep each proof about canceling short.
+// This, the next two and `unfolded` are functions of their own to keep each proof about canceling
+// short. If a stage is given, all the progress is put down to that.
+fn solved(
+  puzzle: Puzzle,
+  wishes: [Above],
+  stage: Stage?,
+  keep_going: fn(Progress) -> Bool,
+) -> Answer {
+  claim (ask failed _) == fails Canceled
+  claim if succeeds and result is :order(order) { is_best(puzzle, order, wishes) }
+  claim if succeeds and result is :conflict(_) { has_no_order(puzzle) }
+
+  solve(puzzle, step => ask(keep_going, Progress { ..step, stage: stage else step.stage }), wishes)
+}
+
+fn faults_found(
+  mesh: Mesh,
+  tolerances: Tolerances,
+  keep_going: fn(Progress) -> Bool,
+) -> List<Fault?> {
+  claim (ask failed _) == fails Canceled
+  claim if succeeds { checks_each_vertex(result, mesh, tolerances) }
+
+  faults_of(mesh, tolerances, step => ask(keep_going, step))
+}
+
 fn narrowed(puzzle: Puzzle, involved: [Int], keep_going: fn(Progress) -> Bool) -> List<Int> {
   claim (ask failed _) == fails Canceled
 
@@ -251,7 +344,7 @@ fn is_deep(coarse: Layout, keep_going: fn(Progress) -> Bool) -> Bool {
   }
 
   puzzle = puzzle_of(coarse, step => ask(keep_going, Progress { ..step, stage: :narrowing }))
-  solve(puzzle, step => ask(keep_going, Progress { ..step, stage: :narrowing })) is :conflict(_)
+  solved(puzzle, [], :narrowing, keep_going) is :conflict(_)
 }
 
 fn bottom_up(panel_count: Size, order: [Above]) -> List<Int> {

@@ -1,14 +1,15 @@
 // The terms that `check` states its claims in. None of this is built into the library.
 
+import ./choices { Choices, are_mountains }
 import ./layers/contacts { makes_fold, puzzle_of, rules_each_fold }
 import ./layers/layout { Layout }
 import ./layers/puzzle { Above, Puzzle, above, is_valid, obeys_each_rule }
-import ./paper/drawing { Crease, Drawing, Tolerances }
+import ./paper/drawing { Crease, Drawing, Fold, Tolerances }
 import ./paper/excuses { checks_each_vertex }
 import ./paper/joining { Network, lists_each_crease }
 import ./paper/mesh { Edge, Mesh, fold_as_drawn, has_piece, has_pieces }
 import ./paper/notices { Notice, says_left_out, tells_each_loss }
-import ./report { Panel, Spot, Verdict }
+import ./report { Panel, Spot, Stacking, Verdict }
 import ./sheet { Sheet }
 
 // What each verdict has to rest on. If any vertex fails, the layers have no say.
@@ -37,6 +38,8 @@ pub spec fn is_layer_verdict(
   match verdict {
     :folds(stacking) => is_stacking_of(panels, resolution, stacking.order, sheet, tolerances.flag)
       and folds_each_edge(panels, stacking.order, sheet)
+      and folds_each_stretch(panels, stacking, sheet)
+      and is_well_chosen(panels, resolution, stacking.order, sheet, tolerances.join)
     :impossible(conflicts) => conflicts.size > 0 and every conflict in conflicts {
       conflict.flaw == :layers_collide and collides_at(conflict.spot, panels, resolution, sheet)
     }
@@ -63,6 +66,59 @@ pub spec fn is_stacking_of(
       and layout.resolution <= flag
       and is_valid(puzzle, order)
   }
+}
+
+// If anything was open, the order is the best choice for a puzzle that was made from the reported
+// layout.
+pub spec fn is_well_chosen(
+  panels: [Panel],
+  resolution: F64,
+  order: [Above],
+  sheet: Sheet,
+  join: F64,
+) -> Bool {
+  sheet.mesh.stretches.is_empty() or any puzzle_of(layout, _) returned puzzle {
+    is_reported(layout, panels, resolution, sheet)
+      and is_best_of(layout, puzzle, order, sheet, join)
+  }
+}
+
+pub spec fn is_best_of(
+  layout: Layout,
+  puzzle: Puzzle,
+  order: [Above],
+  sheet: Sheet,
+  join: F64,
+) -> Bool {
+  opaque
+  any mountains: List<Above?> {
+    are_mountains(mountains, layout)
+      and Choices { mesh: sheet.mesh, mountains }.is_best(order, puzzle, join)
+  }
+}
+
+// Each stretch is listed, and its edges are folded just as if they'd been fixed that way.
+pub spec fn folds_each_stretch(panels: [Panel], stacking: Stacking, sheet: Sheet) -> Bool {
+  opaque
+  stacking.stretches.size == sheet.mesh.stretches.size
+    and every at, stretch in sheet.mesh.stretches {
+      listed = stacking.stretches[at]
+      sheet.is_listed(listed, stretch) and listed.fold.is_fixed() and every edge in stretch.edges {
+        folds_as(listed.fold, edge, panels, stacking.order, sheet)
+      }
+    }
+}
+
+pub spec fn folds_as(
+  fold: Fold,
+  index: Int,
+  panels: [Panel],
+  order: [Above],
+  sheet: Sheet,
+) -> Bool {
+  opaque
+  edge = sheet.mesh.edges.get(index) else return false
+  any pair in order { is_folded_by(Edge { ..edge, fold }, pair, panels, sheet) }
 }
 
 // No order is valid for a puzzle that was made from the reported layout. Nor is any for a puzzle
@@ -138,6 +194,20 @@ pub proof fn valid_order_folds_each_edge(
   require rules_each_fold(puzzle.rules, layout.hinges, layout.leaves),
     obeys_each_rule(puzzle, order)
   claim folds_each_edge(panels, order, sheet)
+}
+
+// A valid order has either the fact that makes an edge a mountain, or its opposite.
+pub proof fn order_folds_as_chosen(
+  panels: [Panel],
+  order: [Above],
+  sheet: Sheet,
+  layout: Layout,
+  choices: Choices,
+  edge: Int,
+) {
+  require sheet.shows(panels, layout), layout.has_true_edges(sheet.mesh)
+  require are_mountains(choices.mountains, layout), choices.are_decided(order)
+  claim if choices.fold_in(order, edge) is some(fold) { folds_as(fold, edge, panels, order, sheet) }
 }
 
 // A crease has a line, which is either one vertex or has a first piece.

@@ -7,6 +7,7 @@ import ./paper/faces { Faces }
 import ./paper/mesh { Mesh }
 import ./paper/plane { Point, area }
 import ./report { Conflict, Panel, Spot, Stretch, Verdict }
+import ./paper/stretches { OpenStretch }
 import ./paper/vertices { Flaw }
 
 pub data Sheet {
@@ -48,10 +49,26 @@ pub spec fn Sheet.is_vertex(self, place: Point, vertex: Int) -> Bool {
   0 <= vertex < @mesh.points.size and identical(place, @frame.outward(@mesh.points[vertex]))
 }
 
+// Whether a stretch is listed as it was found.
+pub spec fn Sheet.is_listed(self, listed: Stretch, stretch: OpenStretch) -> Bool {
+  @is_vertex(listed.from, stretch.from)
+    and @is_vertex(listed.to, stretch.to)
+    and listed.creases == stretch.creases
+    and listed.is_reversed == (stretch.leaning is not none and stretch.leaning != listed.fold)
+}
+
 // `folds` has the way that each edge is folded.
 pub fn Sheet.stretches_with(self, folds: [Fold?]) -> List<Stretch> {
+  claim result.size == @mesh.stretches.size and every at, stretch in @mesh.stretches {
+    @is_listed(result[at], stretch)
+      and stretch.edges.size > 0
+      and every edge in stretch.edges { folds.get(edge) == some(some(result[at].fold)) }
+  }
+
   @mesh.stretches.map(stretch => {
     fold = folds[stretch.edges[0]] else panic("a crease is folded")
+    if stretch.edges.any(edge => folds[edge] != fold) { panic("a stretch has one fold") }
+
     Stretch {
       from: @frame.outward(@mesh.points[stretch.from]),
       to: @frame.outward(@mesh.points[stretch.to]),

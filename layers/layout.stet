@@ -4,9 +4,9 @@ import ./shapes { Shape, thickness }
 import /paper/drawing { Fold, Tolerances }
 import /paper/faces { Faces }
 import /paper/mesh { Edge, Mesh }
-import /paper/panels { Panels, TooFine, has_ends, joins_each_fold }
+import /paper/panels { Panels, TooFine, has_ends, joins_each_fold, lie_on_their_edges }
 import /paper/placing { Placement, place_faces, widest_tear }
-import /paper/plane { Point, Segment, point, rounding, segment }
+import /paper/plane { Point, Segment, rounding, segment }
 import /progress { Canceled, Progress }
 
 // A panel's vertices, their middle on the sheet, and where they are once it's folded.
@@ -35,6 +35,14 @@ pub spec fn Layout.hinges_each_fold(self, mesh: Mesh) -> Bool {
   }
 }
 
+pub spec fn Layout.has_true_edges(self, mesh: Mesh) -> Bool {
+  every hinge in @hinges, index in hinge.edges {
+    mesh.edges.get(index) is some(edge)
+      and @borders(hinge.left, edge)
+      and @borders(hinge.right, edge)
+  }
+}
+
 pub spec fn Layout.borders(self, panel: Int, edge: Edge) -> Bool {
   0 <= panel < @leaves.size and has_ends(@leaves[panel].rim, edge)
 }
@@ -56,6 +64,7 @@ pub fn Layout.new(
   tell: fn(Progress) fails Canceled,
 ) -> Layout {
   claim if succeeds { result.hinges_each_fold(mesh) }
+  claim if succeeds { result.has_true_edges(mesh) }
 
   placements = place_faces(mesh, faces)
   tear = max(widest_tear(mesh, faces, placements), rounding)
@@ -74,11 +83,14 @@ fn laid_out(mesh: Mesh, panels: Panels, placements: [Placement], tear: F64, join
     result.hinges_each_fold(mesh)
   }
 
+  claim if succeeds and lie_on_their_edges(panels.joints, mesh.edges, panels.patches) {
+    result.has_true_edges(mesh)
+  }
+
   leaves = panels.patches.map(patch => {
     placement = placements[patch.face]
     corners = patch.rim.map(vertex => placement.move(mesh.points[vertex]))
-    var middle = point(0, 0)
-    for vertex in patch.rim { middle += mesh.points[vertex] / F64(patch.rim.size) }
+    middle = mesh.middle_of(patch.rim)
     Leaf { face: patch.face, rim: patch.rim, middle, corners, is_face_up: placement.is_face_up() }
   })
 

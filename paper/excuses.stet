@@ -19,7 +19,7 @@ pub type Excuse =
   | nothing
 
 // A failing vertex's flaw with `join` allowed, and any that's left with `flag` allowed.
-pub data Fault { flaw: Flaw, rough_flaw: Flaw? }
+pub data Fault { flaw: Flaw, rough_flaw: Flaw? } where rough_flaw != :layers_collide
 
 pub spec fn is_fault_at(fault: Fault?, mesh: Mesh, vertex: Int, tolerances: Tolerances) -> Bool {
   found = fault else return is_flaw_at(none, mesh, vertex, tolerances.join)

@@ -2,7 +2,7 @@
 
 import ./drawing { BadPattern, Clash, Crease, Drawing, Fold }
 import ./joining { Line, Network, are_parallel, join_lines, unordered }
-import ./plane { Point, Segment, area, encloses, segment }
+import ./plane { Point, Segment, area, encloses, point, segment }
 import ./runs { Run, runs_of }
 import ./stretches { OpenStretch, follow_fixed, open_stretches }
 import /progress { Canceled, Progress }
@@ -190,6 +190,12 @@ pub fn Mesh.run(self, edge: Int) -> Segment {
 pub fn Mesh.arm(self, edge: Int, vertex: Int) -> Point {
   run = @run(edge)
   (if vertex == @edges[edge].from { run.to } else { run.from }) - @points[vertex]
+}
+
+pub fn Mesh.middle_of(self, vertices: [Int]) -> Point {
+  var middle = point(0, 0)
+  for vertex in vertices { middle += @points[vertex] / F64(vertices.size) }
+  middle
 }
 
 pub fn Mesh.folds_at(self, vertex: Int) -> List<Fold?> {

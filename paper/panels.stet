@@ -23,6 +23,7 @@ pub data Joint { left: Int, right: Int, from: Int, to: Int, edges: List<Int>, fo
 // Lengthens a joint by another edge that's between the same panels, and so is in line with it.
 fn Joint.add_edge(edit self, mesh: Mesh, edge: Int) {
   claim @left == old @left and @right == old @right and @fold == old @fold
+  claim @edges == old @edges + [edge]
 
   @edges.push(edge)
   for end in [mesh.edges[edge].from, mesh.edges[edge].to] {
@@ -54,6 +55,12 @@ pub spec fn joins_each_fold(joints: [Joint], edges: [Edge], patches: [Patch]) ->
   }
 }
 
+pub spec fn lie_on_their_edges(joints: [Joint], edges: [Edge], patches: [Patch]) -> Bool {
+  every joint in joints, index in joint.edges {
+    0 <= index < edges.size and is_joint_at(joint, edges[index], patches)
+  }
+}
+
 // A dent that's no deeper than `tolerance` is left in.
 pub fn Panels.new(
   mesh: Mesh,
@@ -62,6 +69,9 @@ pub fn Panels.new(
   tell: fn(Progress) fails Canceled,
 ) -> Panels {
   claim if succeeds { joins_each_fold(result.joints, mesh.edges, result.patches) }
+  claim if succeeds {
+    lie_on_their_edges(result.joints, mesh.edges, result.patches)
+  }
 
   var patches = List<Patch>()
   for face, whole in faces.rims {
@@ -136,6 +146,7 @@ type JointBetween = Map<((Int, Int), Fold?), Int>
 
 fn joints_between(mesh: Mesh, patches: [Patch]) -> List<Joint> {
   claim if succeeds { joins_each_fold(result, mesh.edges, patches) }
+  claim if succeeds { lie_on_their_edges(result, mesh.edges, patches) }
 
   var panel_left_of = Map<(Int, Int), Int>(), joints = List<Joint>()
   for panel, patch in patches {
@@ -150,6 +161,7 @@ fn joints_between(mesh: Mesh, patches: [Patch]) -> List<Joint> {
   for index, edge in mesh.edges {
     invariant has_true_sides(panel_left_of, patches)
     invariant joins_each_fold(joints, mesh.edges[..index], patches)
+    invariant lie_on_their_edges(joints, mesh.edges, patches)
     invariant finds_each_joint(joint_between, joints)
 
     if edge.fold is none { continue }

@@ -32,8 +32,17 @@ pub fn open_stretches(
   stretches
 }
 
+pub spec fn only_fixes_open(edges: [Edge], before: [Edge]) -> Bool {
+  edges.size == before.size and every index, edge in before {
+    edges[index] == Edge { ..edge, fold: edges[index].fold }
+      and (edges[index].fold == edge.fold or (edge.fold == :open and edges[index].fold is not none))
+  }
+}
+
 // Gives each open edge the fold of the fixed creases in its stretch, if it has some and they agree.
 pub fn follow_fixed(edit edges: [Edge], stretches: [OpenStretch], drawn: [Crease]) {
+  claim only_fixes_open(edges, old edges)
+
   for stretch in stretches {
     folds = stretch.creases.map(crease => drawn[crease].fold)
     fixed = unopposed(folds.filter(fold => fold.is_fixed())) else continue
