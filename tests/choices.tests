@@ -1,11 +1,13 @@
 // Compares the answer for a pattern that has open creases with the answers for each way of fixing
-// them. In these patterns, each crease is one stretch.
+// them.
 
 import random
 import /paper/drawing { Fold }
 import /paper/plane { Point, point }
 import /paper/vertices { Flaw }
 import /report { Verdict }
+import ./collisions { with_chords }
+import ./folded { Blank, folded_at_random }
 import ./judge { folds, redrawn, report_on }
 import ./patterns { Pattern, half_star, map, star, strip }
 
@@ -31,7 +33,7 @@ fn flaw_at(place: Point, verdict: Verdict) -> Flaw? {
   conflicts.first_where(it => it.spot.at == place and it.flaw != :layers_collide)?.flaw
 }
 
-// Returns how the two answers differ, if they do.
+// Returns how the two answers differ, if they do. Each crease has to be one stretch.
 fn disagreement(pattern: Pattern) -> Text? {
   verdict = report_on(pattern).verdict
   others = pattern.choices().map(choice => report_on(choice).verdict)
@@ -94,4 +96,32 @@ test "so does one whose flaps may graze" (seed: u32) {
   var rng = random.new(seed)
   widths = List.filled_by(7, _ => [1.0, 1.0, 1.001, 1.002, 2.0][rng.below(5)])
   expect disagreement(strip(widths).marked_at_random(edit rng)) == none
+}
+
+test "so does a notched sheet with creases from edge to edge" (seed: u32, blank: Blank) {
+  var rng = random.new(seed)
+  pattern = with_chords(blank, seed).marked_at_random(edit rng)
+  expect folds(pattern) succeeds
+  expect disagreement(pattern) == none
+  expect counts(pattern.in_pieces(3)) == counts(pattern)
+}
+
+// How many stretches are listed, and how many of those are reversed.
+fn counts(pattern: Pattern) -> (Int, Int)? {
+  :folds(stacking) = report_on(pattern).verdict else return none
+  (stacking.stretches.size, stacking.stretches.count(stretch => stretch.is_reversed))
+}
+
+test "what was really folded still folds with any of its creases open, and none is reversed" (
+  seed: u32,
+  blank: Blank,
+) {
+  var rng = random.new(seed)
+  shape = folded_at_random(blank, seed, 5, true)
+  pattern = shape.marked(at => {
+    fold = shape.creases[at].fold
+    [fold, :open, if fold == :mountain { :leans_mountain } else { :leans_valley }][rng.below(3)]
+  })
+
+  expect folds(pattern) and counts(pattern) is some((_, 0))
 }

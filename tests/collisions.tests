@@ -9,7 +9,7 @@ import ./judge { folds, report_on }
 import ./paper_model { Model }
 import ./patterns { Pattern, strip }
 
-fn with_chords(blank: Blank, seed: Int) -> Pattern {
+pub fn with_chords(blank: Blank, seed: Int) -> Pattern {
   var rng = random.new(seed), creases = List<Crease>(), taken = List<Point>()
   outline = blank.outline()
   for _ in 0..12 {
