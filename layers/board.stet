@@ -238,6 +238,11 @@ pub fn Board.drop_lessons(edit self, ids: [Int]) {
   for _, edit watching in @watchers { watching.retain(id => not @lessons[id].is_empty()) }
 }
 
+pub fn Board.into_order(take self) -> List<Above> {
+  @trail.retain(fact => gate_of(fact) is none)
+  take @trail
+}
+
 // The step that put a fact on the board.
 pub fn Board.step_to(self, fact: Above) -> Step {
   Step { fact, reason: @origin(fact).reason else panic("a guess needs no explaining") }

@@ -68,9 +68,7 @@ pub fn search(
     } else if state.unmet_wish() is some(wish) {
       state.pursue(wish)
     } else if not state.guess() {
-      var order = copy state.board.trail
-      order.retain(fact => gate_of(fact) is none)
-      return :order(order, take state.ledger)
+      return :order((take state.board).into_order(), take state.ledger)
     }
   }
 }
