@@ -2,7 +2,7 @@
 // does). Each lesson goes through the ledger, and `solve` checks the result.
 //
 // Any wishes are guessed before all else. When some can't all hold, they're merged into a wish for
-// all of them, which is then conceded, and others that only hold if the rest do. So an order that
+// all of them, which is then conceded, and others that count any further misses. So an order that
 // meets every wish that's left is the best there is (as in core-guided MaxSAT).
 
 import ./agenda { Agenda }
