@@ -1,7 +1,9 @@
 # Notes
 
 ## Open questions about the spec
-None.
+- **Does a stretch end at a bend that's slight enough to pass?** It's taken to, since a stretch is
+  straight and she'll draw it that way. So a row of pieces that strays by a little more than `join`
+  is listed as several stretches. They get the same fold, and each counts if it's reversed.
 
 ## Rules that must always hold
 1. A stacking that I'm given folds every mountain as a mountain, and every valley as a valley.
@@ -35,7 +37,6 @@ None.
   a near miss that would fail even with `flag`. It goes on past any other corner.
 - A row strays by its farthest bend's distance from the line between its ends, or for a ring, from
   its first vertex. A bend that's only certain because of that has `unbalanced_angles`.
-- A stretch is straight to within `join`, so it also ends where a row bends by more than that.
 - Where a fixed crease decides a stretch, the whole stretch counts as fixed at the vertices at its ends.
 - A stretch with both a fixed mountain and a fixed valley can't fold. If an open piece parts them, its
   two ends want opposite things of it, which is a collision.

@@ -125,3 +125,12 @@ test "what was really folded still folds with any of its creases open, and none 
 
   expect folds(pattern) and counts(pattern) is some((_, 0))
 }
+
+// The right vertex needs a mountain in the middle, which barely traps a wedge at the left one.
+test "vertices that want opposite things are a graze if the layers are too blurred to show it" {
+  var pattern = map(3, 2).spelled("?MMM??V")
+  pattern.creases[2].to.x += 1e-3
+  pattern.creases[4].from.y += 1.2e-3
+  expect report_on(pattern).verdict is :undecided(:grazing(spot)) and spot.creases.has(5)
+  expect disagreement(pattern) == none
+}

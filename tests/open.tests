@@ -150,3 +150,10 @@ test "just the mistakes in a Miura fold are reversed" {
   reversed = stretches.filter(stretch => stretch.is_reversed).flat_map(stretch => stretch.creases)
   expect stretches.size == 420 and reversed.map(at => (drawn[at].from, drawn[at].to)) == wrong
 }
+
+test "a bend that's slight enough to pass still parts two stretches, which get one fold" {
+  x = each(75.001, 75.002)
+  bent = on_150_mm([open(75, 0, x, 75), open(x, 75, 75, 150)]).spelled("v?")
+  expect bent.stretches().all(stretch => stretch.fold == :valley)
+  expect bent.stretches().size == if x == 75.001 { 1 } else { 2 }
+}
