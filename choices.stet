@@ -37,13 +37,8 @@ pub fn Choices.new(mesh: Mesh, layout: Layout) -> Choices {
   claim identical(result.mesh, mesh) and are_mountains(result.mountains, layout)
 
   var mountains = List<Above?>.filled(mesh.edges.size, none)
-  for done, hinge in layout.hinges {
-    for at, edge in hinge.edges {
-      invariant make_mountains(mountains, layout) and cover(mountains, hinge.edges[..at])
-      invariant every each in layout.hinges[..done] { cover(mountains, each.edges) }
-
-      mountains[edge] = folded_as(:mountain, hinge, layout)
-    }
+  for hinge in layout.hinges {
+    for edge in hinge.edges { mountains[edge] = folded_as(:mountain, hinge, layout) }
   }
 
   Choices { mesh, mountains }
@@ -180,11 +175,6 @@ pub fn Choices.bans_on(self, order: [Above], join: F64) -> List<List<Above>> {
   folds = @folds_of(order)
   var bans = List<List<Above>>()
   for vertex in 0..@mesh.fans.size {
-    invariant @are_fair(bans, join)
-    invariant if bans.is_empty() {
-      every done in 0..vertex { @passes_at(order, done, join) }
-    }
-
     if @ban_at(vertex, folds, join) is some(ban) { bans.push(ban) }
   }
 
@@ -211,14 +201,7 @@ fn Choices.ban_at(self, vertex: Int, folds: [Fold?], join: F64) -> List<Above>? 
 
   if flaw_with(@mesh, vertex, around, join) is none { return none }
 
-  ban = fan.filter_map(edge => @fact_for(edge, try folds[edge]))
-  prove every order: List<Above> {
-    if @are_decided(order) and ban.all(fact => order.has(fact)) {
-      fan.map(edge => @fold_in(order, edge)) == around
-    }
-  }
-
-  ban
+  fan.filter_map(edge => @fact_for(edge, try folds[edge]))
 }
 
 fn Choices.fact_for(self, edge: Int, fold: Fold) -> Above? {

@@ -61,9 +61,5 @@ pub proof fn world_follows_its_gates(order: [Above], gates: [Gate]) {
   require every id, gate in gates { gate.only_reads_before(id) }
   claim world_of(order, gates).follows(gates)
 
-  if gates.size > 0 {
-    world_follows_its_gates(order, gates[..gates.size - 1])
-    (before, after) = (world_of(order, gates[..gates.size - 1]), world_of(order, gates))
-    prove every id, gate in gates { after.value_of(gate) == before.value_of(gate) }
-  }
+  if gates.size > 0 { world_follows_its_gates(order, gates[..gates.size - 1]) }
 }

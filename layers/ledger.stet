@@ -124,7 +124,6 @@ pub fn Ledger.fewest_missed(self) -> Int {
     if is_valid(@puzzle, order) { result <= missed(@asked, order) }
   } by {
     world_follows_its_gates(order, @gates)
-    prove is_possible(world_of(order, @gates), @puzzle, @gates)
   }
 
   @conceded
@@ -136,7 +135,6 @@ pub fn Ledger.refutes_all(self, steps: [Step]) -> Bool {
     if is_valid(@puzzle, order) { not result }
   } by {
     world_follows_its_gates(order, @gates)
-    prove is_possible(world_of(order, @gates), @puzzle, @gates)
   }
 
   @refutes([], steps)
