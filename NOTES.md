@@ -1,9 +1,12 @@
 # Notes
 
 ## Open questions about the spec
-- **Does a stretch end at a bend that's slight enough to pass?** It's taken to, since a stretch is
-  straight and she'll draw it that way. So a row of pieces that strays by a little more than `join`
-  is listed as several stretches. They get the same fold, and each counts if it's reversed.
+- **May a mark reverse more of her leanings?** The ticket asks for the mark to show whenever the
+  pattern can fold that way, but it doesn't lift rule 12. So the rule is kept, and the mark only
+  chooses among the stackings that reverse the fewest. With one crease that leans valley, a mark on
+  the front of either face doesn't show, though a mountain would show it.
+- **Is a bad mark refused even if the pattern is impossible or undecided?** It's taken to be, as any
+  other bad input is. Only a mark that's accepted leaves such a report as it is without one.
 
 ## Rules that must always hold
 1. A stacking that I'm given folds every mountain as a mountain, and every valley as a valley.
@@ -19,6 +22,9 @@
     folds each stretch as it's listed.
 11. My pattern is only called impossible when every choice for its open creases has been ruled out.
 12. No choice that folds reverses fewer stretches than the one that I'm given.
+13. I'm told that my mark shows just if no paper lies over that side of its face in the stacking that
+    I'm given.
+14. A pattern that folds without a mark still folds with any mark that's accepted.
 
 ## Other rules
 - A sheet has no holes or slits. It's one simple polygon, which needn't be convex, and an outline that
@@ -37,6 +43,9 @@
   a near miss that would fail even with `flag`. It goes on past any other corner.
 - A row strays by its farthest bend's distance from the line between its ends, or for a ring, from
   its first vertex. A bend that's only certain because of that has `unbalanced_angles`.
+- A stretch is straight to within `join`, so it also ends at a bend of more than that, even one that's
+  slight enough to pass. The stretches on either side get the same fold, and each counts if it's
+  reversed.
 - Where a fixed crease decides a stretch, the whole stretch counts as fixed at the vertices at its ends.
 - A stretch with both a fixed mountain and a fixed valley can't fold. If an open piece parts them, its
   two ends want opposite things of it, which is a collision.
@@ -44,6 +53,9 @@
 - If the layers have an order, but only with folds that fail at some vertex, that's a graze.
 - Choosing folds has no stage of its own. Progress is `folding` while a vertex's choices are tried,
   and `searching` while the whole pattern's are.
+- A mark shows if it can in any stacking that reverses the fewest stretches. If it can't, or if it
+  shows already, the stacking is the one that's given with no mark.
+- A drawing that isn't a pattern is refused for that, whatever its mark is.
 - A crease that ends more than 1,000 sheet sizes away is refused, since it can't be placed precisely.
 - Sides of the outline aren't flagged as almost meeting if they're within twice `flag` along it.
 - Lines that meet at an angle don't lie on each other. If joining leaves them sharing a stub, its ends
