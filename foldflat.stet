@@ -5,9 +5,10 @@ import ./choices { Choices, adds_bans, are_mountains, fair_bans_keep_the_best }
 import ./layers/contacts { puzzle_of, rules_each_fold }
 import ./layers/layout { Layout, Torn }
 import ./layers/narrow { narrow }
-import ./layers/puzzle { Above, Puzzle, is_valid }
+import ./layers/puzzle { Above, Puzzle, held_among, is_valid }
 import ./layers/solve { Answer, is_best, solve }
-import ./paper/drawing { BadPattern, Crease, Drawing, Tolerances }
+import ./marks { MarkedFace }
+import ./paper/drawing { BadPattern, Crease, Drawing, Mark, Tolerances }
 import ./paper/excuses { Fault, checks_each_vertex, excuses_of, faults_of }
 import ./paper/faces { Faces }
 import ./paper/joining { join_lines }
@@ -52,7 +53,26 @@ export fn check(
     }
   }
 
-  drawing = Drawing(outline, creases, tolerances)
+  check_marked(outline, creases, tolerances, none, keep_going)
+}
+
+// The same, with a mark on a face that should end up on the outside.
+export fn check_marked(
+  outline: [Point],
+  creases: [Crease],
+  tolerances: Tolerances,
+  mark: Mark?,
+  keep_going: fn(Progress) -> Bool,
+) -> Report fails BadPattern {
+  claim (ask failed _) == (succeeds and result.verdict is :undecided(:canceled))
+  claim if succeeds and result.verdict is not :undecided(:canceled) {
+    any unfolded returned sheet {
+      keeps_each_crease(sheet.mesh, result.notices, creases)
+        and is_earned(result.verdict, result.panels, result.resolution, sheet, tolerances)
+    }
+  }
+
+  drawing = Drawing(outline, creases, tolerances, mark)
   canceled: Verdict = :undecided(:canceled)
   var report = Report { verdict: canceled, notices: [], faces: [], panels: [], resolution: 0.0 }
   var pace = Pace {}
@@ -118,9 +138,11 @@ fn unfolded(drawing: Drawing, edit report: Report, keep_going: fn(Progress) -> B
   report.notices = find_notices(drawing, network, mesh, step => ask(keep_going, step))
   proof no_crease_is_lost(drawing, network, mesh, report.notices)
 
+  faces = Faces(mesh)
+  mark = drawing.mark.map(it => MarkedFace(it, mesh, faces, drawing.tolerances.join))
   faults = faults_found(mesh, drawing.tolerances, keep_going)
   excuses = excuses_of(drawing, mesh, report.notices)
-  sheet = Sheet { frame: drawing.frame, faces: Faces(mesh), mesh, faults, excuses }
+  sheet = Sheet { frame: drawing.frame, faces, mesh, faults, excuses, mark }
   report.faces = sheet.faces.rims.map(rim => Face { corners: sheet.places(rim) })
   sheet
 }
@@ -159,7 +181,8 @@ fn fold(
       }
 
       proof valid_order_folds_each_edge(report.panels, order, sheet, layout, puzzle)
-      :folds(Stacking { bottom_up: bottom_up(layout.leaves.size, order), order })
+      shows_mark = is_showing(sheet.mark, layout, puzzle, order)
+      :folds(Stacking { bottom_up: bottom_up(layout.leaves.size, order), order, shows_mark })
     }
     :conflict(involved) => {
       collision(sheet, layout, narrowed(puzzle, involved, keep_going), tolerances.flag, keep_going)
@@ -214,12 +237,20 @@ fn chosen(
       }
 
       stretches = sheet.stretches_with(choices.folds_of(order))
-      :folds(Stacking { bottom_up: bottom_up(layout.leaves.size, order), order, stretches })
+      shows_mark = is_showing(sheet.mark, layout, puzzle, order)
+      pile = bottom_up(layout.leaves.size, order)
+      :folds(Stacking { bottom_up: pile, order, stretches, shows_mark })
     }
     :conflict(involved) => {
       :undecided(:grazing(sheet.spot_of_panels(layout, narrowed(puzzle, involved, keep_going))))
     }
   }
+}
+
+fn is_showing(mark: MarkedFace?, layout: Layout, puzzle: Puzzle, order: [Above]) -> Bool {
+  covers = (mark else return false).covers(layout, puzzle)
+  held = held_among(covers, order)
+  not covers.any(cover => held.has(cover))
 }
 
 // A vertex's angles can be checked more finely than the layers are compared, so the folds that an

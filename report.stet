@@ -39,6 +39,8 @@ pub data Stacking {
   bottom_up: List<Int>,
   // Each stretch that has an open crease in it, once. Draw these in place of the open creases.
   stretches: List<Stretch> = [],
+  // Whether there's a mark, and no paper lies over any part of its face on its side.
+  shows_mark: Bool = false,
 }
 
 // It runs straight from one place where other lines meet it to the next.

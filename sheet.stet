@@ -1,6 +1,7 @@
 // The unfolded pattern, with what's needed to point at its parts in the designer's terms.
 
 import ./layers/layout { Hinge, Layout }
+import ./marks { MarkedFace }
 import ./paper/drawing { Fold, Frame }
 import ./paper/excuses { Excuse, Fault, unexcused_flaw }
 import ./paper/faces { Faces }
@@ -16,6 +17,7 @@ pub data Sheet {
   faces: Faces,
   faults: List<Fault?>,
   excuses: List<Excuse>,
+  mark: MarkedFace?,
 }
 
 pub fn Sheet.places(self, vertices: [Int]) -> List<Point> {

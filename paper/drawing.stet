@@ -17,6 +17,11 @@ pub fn Fold.is_fixed(self) -> Bool { self is :mountain | :valley }
 
 pub data Crease { from: Point, to: Point, fold: Fold }
 
+pub type Side = front | back
+
+// One side of the whole face that a point of the unfolded sheet is in.
+pub data Mark { at: Point, side: Side }
+
 // Both are fractions of the sheet's size, which is its width or its height, whichever is larger.
 // They have to satisfy 1e-10 <= join <= flag <= 1.
 pub data Tolerances {
@@ -38,6 +43,7 @@ pub type BadPattern =
   | outline_touches_itself(Point)
   | mountain_on_valley(Clash)
   | tangled(Point)
+  | bad_mark
 
 BadPattern is Shown {
   fn text(self) -> Text {
@@ -50,6 +56,7 @@ BadPattern is Shown {
       :mountain_on_valley(Clash { mountain, valley, at }) =>
         "mountain {mountain} lies on valley {valley} at ({at.x}, {at.y})"
       :tangled(at) => "too many lines almost meet at ({at.x}, {at.y}) to tell how they join"
+      :bad_mark => "the mark isn't finite, is off the sheet, or is on a crease or the outline"
     }
   }
 }
@@ -72,10 +79,15 @@ pub type Drawing {
   pub readonly outline: List<Point>,
   pub readonly creases: List<Crease>,
   pub readonly tolerances: Tolerances,
+  pub readonly mark: Mark?,
 }
 
-pub fn Drawing.new(outline: [Point], creases: [Crease], tolerances: Tolerances) -> Drawing
-    fails BadPattern {
+pub fn Drawing.new(
+  outline: [Point],
+  creases: [Crease],
+  tolerances: Tolerances,
+  mark: Mark? = none,
+) -> Drawing fails BadPattern {
   claim if succeeds {
     result.creases.size == creases.size
       and every index, crease in creases { result.creases[index].fold == crease.fold }
@@ -97,6 +109,7 @@ pub fn Drawing.new(outline: [Point], creases: [Crease], tolerances: Tolerances) 
     outline: outline.map(corner => frame.inward(corner)),
     creases: scaled,
     tolerances,
+    mark: mark.map(it => Mark { ..it, at: frame.inward(it.at) }),
   }
 }
 

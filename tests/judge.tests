@@ -1,8 +1,8 @@
 // Judges a whole report by the model of real paper. The tests at the end spoil a good report, to
 // show that the judge would notice.
 
-import /foldflat { check, default_tolerances }
-import /paper/drawing { Crease, Fold }
+import /foldflat { check, check_marked, default_tolerances }
+import /paper/drawing { Crease, Fold, Mark }
 import /paper/plane { Point, area, encloses, point }
 import /report { Conflict, Panel, Report, Spot, Stacking }
 import ./paper_model { Model, Untrue, require_that }
@@ -18,6 +18,22 @@ pub fn folds(pattern: Pattern) -> Bool {
   report = report_on(pattern)
   judge(pattern, report)
   report.verdict is :folds(_)
+}
+
+pub fn marked_report_on(pattern: Pattern, mark: Mark) -> Report {
+  check_marked(pattern.outline, pattern.creases, default_tolerances(), mark, _ => true)
+}
+
+// Returns whether the library says that a mark shows. It fails unless the pattern folds, and real
+// paper agrees with all of the report.
+pub fn shows(pattern: Pattern, mark: Mark) -> Bool {
+  report = marked_report_on(pattern, mark)
+  judge(pattern, report)
+  :folds(stacking) = report.verdict else fail Untrue { what: "the pattern folds" }
+  order = Set.of(stacking.order.map(pair => (pair.upper, pair.lower)))
+  is_seen = Model(pattern, report.panels).shows(mark, (a, b) => order.has((a, b)))
+  require_that(stacking.shows_mark == is_seen, "a mark is said to show just if it does")
+  is_seen
 }
 
 fn judge(pattern: Pattern, report: Report) {

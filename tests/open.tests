@@ -4,7 +4,7 @@ import /paper/drawing { Fold }
 import /paper/plane { point }
 import /report { Stretch, Verdict }
 import ./judge { folds, redrawn, report_on }
-import ./patterns { Pattern, miura, on_150_mm, open, zigzag }
+import ./patterns { Pattern, miura, on_150_mm, open, upright, zigzag }
 
 fn Pattern.verdict(self) -> Verdict { report_on(self).verdict }
 
@@ -25,8 +25,6 @@ fn Pattern.chosen(self) -> Text {
 
   letters
 }
-
-fn upright(places: [F64]) -> Pattern { on_150_mm(places.map(x => open(x, 0, x, 150))) }
 
 fn cross() -> Pattern { on_150_mm([open(75, 0, 75, 150), open(0, 75, 150, 75)]) }
 

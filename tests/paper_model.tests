@@ -2,7 +2,7 @@
 // rules. It looks at cross-sections of a folded shape, and asks whether the paper's lines would
 // cross.
 
-import /paper/drawing { Crease, Fold }
+import /paper/drawing { Crease, Fold, Mark, Side }
 import /paper/plane { Point, Segment, area, distance_to_rim, encloses, point, side_of }
 import /report { Panel, Spot }
 import ./patterns { Pattern }
@@ -136,6 +136,26 @@ fn is_beyond(panel: Panel, other: Panel) -> Bool {
   any at in 0..other.folded.size {
     side = side_of(other.folded, at)
     panel.folded.all(corner => side.side(corner) * inward < reach * side.length())
+  }
+}
+
+// Whether someone who looks at the marked side of a face sees all of it. The face is all the paper
+// that can be reached from the mark without crossing a crease.
+pub fn Model.shows(self, mark: Mark, is_above: fn(Int, Int) -> Bool) -> Bool {
+  start = @panels.find_where(panel => {
+    encloses(panel.corners, mark.at) or distance_to_rim(panel.corners, mark.at) < reach
+  }) else panic("a mark is on the sheet")
+
+  var face = Set.of([start])
+  for _ in @panels {
+    for bond in @bonds.filter(it => it.crease is none) {
+      if face.has(bond.one) or face.has(bond.other) { face.extend([bond.one, bond.other]) }
+    }
+  }
+
+  side_on_top = if @panels[start].is_face_up { Side.front } else { Side.back }
+  every part in face.keys(), other in 0..@panels.size {
+    not @overlap(part, other) or is_above(part, other) == (mark.side == side_on_top)
   }
 }
 

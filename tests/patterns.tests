@@ -1,7 +1,7 @@
 // Crease patterns for the tests to share.
 
 import /layers/layout { Layout }
-import /paper/drawing { Crease, Drawing, Fold, Tolerances }
+import /paper/drawing { Crease, Drawing, Fold, Mark, Tolerances }
 import /paper/faces { Faces }
 import /paper/joining { join_lines }
 import /paper/mesh { Mesh, check_outline }
@@ -56,6 +56,12 @@ pub fn open(x0: F64, y0: F64, x1: F64, y1: F64) -> Crease { drawn_as(:open, x0, 
 pub fn drawn_as(fold: Fold, x0: F64, y0: F64, x1: F64, y1: F64) -> Crease {
   Crease { from: point(x0, y0), to: point(x1, y1), fold }
 }
+
+pub fn front(x: F64, y: F64) -> Mark { Mark { at: point(x, y), side: :front } }
+pub fn back(x: F64, y: F64) -> Mark { Mark { at: point(x, y), side: :back } }
+
+// Open creases that run up a 150 mm square.
+pub fn upright(places: [F64]) -> Pattern { on_150_mm(places.map(x => open(x, 0, x, 150))) }
 
 // Gives a pattern the folds that the bits of `choice` stand for.
 pub fn Pattern.assigned(self, choice: Int) -> Pattern {

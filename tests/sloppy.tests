@@ -90,7 +90,7 @@ fn is_true(reason: BadPattern, pattern: Pattern, tolerances: Tolerances) -> Bool
   size = pattern.size()
   (join, flag) = (tolerances.join * size, tolerances.flag * size)
   match reason {
-    :bad_tolerances | :bad_corner(_) => false
+    :bad_tolerances | :bad_corner(_) | :bad_mark => false
     :no_sheet => size == 0.0 or (is_refused_bare(pattern, tolerances) and is_thin(pattern, join))
     :bad_crease(index) => {
       crease = pattern.creases[index]

@@ -1,0 +1,86 @@
+// Examples of patterns with a mark, on a 150 mm square.
+
+import /foldflat { check_marked, explain }
+import /paper/drawing { Mark, Side, Tolerances }
+import /paper/plane { point }
+import ./judge { marked_report_on, report_on, shows }
+import ./patterns { Pattern, back, front, on_150_mm, open, polygon, upright, valley }
+
+fn letter() -> Pattern { upright([45, 105]).spelled("VV") }
+
+// The ends of its arms are creased, and the rest is one face that isn't convex.
+fn ell() -> Pattern {
+  outline = polygon([(0, 0), (150, 0), (150, 50), (50, 50), (50, 150), (0, 150)])
+  Pattern { outline, creases: [open(120, 0, 120, 50), open(0, 120, 50, 120)] }
+}
+
+test "with no mark, none shows" {
+  expect report_on(on_150_mm([])).verdict is :folds(stacking) and not stacking.shows_mark
+}
+
+test "both sides of a bare sheet show" {
+  expect shows(on_150_mm([]), each(front(75, 75), back(75, 75)))
+}
+
+test "the middle of a letter shows on its back, and is covered on its front" {
+  x = each(75.0, 45.01)
+  expect shows(letter(), back(x, 75)) and not shows(letter(), front(x, 75))
+}
+
+test "a mark doesn't show if any part of its face is covered" {
+  rolled = upright([70, 120]).spelled("VV")
+  expect not shows(rolled, each(front(10, 75), front(135, 75), back(135, 75)))
+}
+
+test "a face that isn't convex is marked as a whole, even from a seam" {
+  mark = each(front(25, 100), front(25, 25), front(50, 25), front(25, 50))
+  expect shows(ell().spelled("MM"), mark) and not shows(ell().spelled(each("VM", "MV")), mark)
+}
+
+test "paper that only touches a face's edge doesn't cover it" {
+  expect shows(upright([37.5, 112.5]).spelled("VV"), each(back(20, 75), back(130, 75)))
+}
+
+test "a pattern that's impossible or undecided is reported as it is without a mark" {
+  pattern = each(
+    upright([60, 90]).spelled("VV"),
+    upright([10.04, 20, 100]).spelled("VV?"),
+    on_150_mm([valley(75, 0, 75, 100)]),
+    on_150_mm([valley(75, 0, 75, 149.9)]),
+  )
+
+  expect report_on(pattern).verdict is not :folds(_)
+  mark = Mark { at: point(each(5.0, 25.0), 75), side: each(Side.all) }
+  expect marked_report_on(pattern, mark) == report_on(pattern)
+}
+
+test "a mark on either long flap leaves their collision as it is" {
+  pattern = upright([60, 90]).spelled("VV")
+  expect marked_report_on(pattern, each(front(20, 75), back(20, 75))) == report_on(pattern)
+}
+
+test "a mark is refused on a line, off the sheet, or if it isn't finite" {
+  x = each(45.0, 45.001, 0.0, 149.999, 200.0, -1e308, 0.0 / 0.0, F64.infinity())
+  expect marked_report_on(letter(), each(front(x, 75), back(x, 75))) fails :bad_mark
+  expect marked_report_on(letter(), front(75, each(0.0, 150.001, 0.0 / 0.0))) fails :bad_mark
+  expect explain(:bad_mark).starts_with("the mark")
+}
+
+test "so is one in a notch, or on a pattern that can't fold" {
+  expect marked_report_on(ell(), front(100, 100)) fails :bad_mark
+  expect marked_report_on(on_150_mm([valley(75, 0, 75, 100)]), front(75, 50)) fails :bad_mark
+}
+
+// The second crease is joined to the first, which moves it from x = 45.1 to x = 45.
+test "a mark's distance is from the lines after joining, by the caller's `join`" {
+  pattern = upright([45, 45.1])
+  loose = Tolerances { join: 1e-3, flag: 1e-2 }
+  expect check_marked(pattern.outline, pattern.creases, loose, front(45.2, 75), _ => true) succeeds
+  expect check_marked(
+    pattern.outline,
+    pattern.creases,
+    loose,
+    front(44.9, 75),
+    _ => true,
+  ) fails :bad_mark
+}
