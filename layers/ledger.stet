@@ -129,6 +129,10 @@ pub fn Ledger.fewest_missed(self) -> Int {
   @conceded
 }
 
+pub fn Ledger.misses_more_than(self, limit: Size?) -> Bool {
+  limit is some(most) and @fewest_missed() > most
+}
+
 // Whether the steps lead to a contradiction from no facts at all.
 pub fn Ledger.refutes_all(self, steps: [Step]) -> Bool {
   claim every order: List<Above> {

@@ -13,7 +13,8 @@ import ./ledger { Ledger, Reason, Step }
 import ./puzzle { Above, Puzzle, above }
 import /progress { Canceled, Progress }
 
-// `steps` lead from the ledger's lessons to a contradiction, and `panels` has all that were used.
+// `steps` lead from the ledger's lessons to a contradiction, unless it has conceded more wishes
+// than may be missed. `panels` has all that were used.
 pub data Refutation { ledger: Ledger, steps: List<Step>, panels: List<Int> }
 
 // An order comes with a ledger that has conceded as many wishes as it misses.
@@ -48,8 +49,9 @@ pub fn search(
   tell: fn(Progress) fails Canceled,
   lesson_limit: Int = first_lesson_limit,
   wishes: [Above] = [],
+  most_missed: Size? = none,
 ) -> Proposal {
-  claim if succeeds and result is :refutation(found) { identical(found.ledger.puzzle, puzzle) }
+  claim if succeeds and result is :refutation(found) { found.ledger.is_about(puzzle, wishes) }
   claim if succeeds and result is :order(_, ledger) { ledger.is_about(puzzle, wishes) }
 
   var state = Search.new(puzzle, wishes, lesson_limit), restarts = 0, patience = restart_unit
@@ -67,6 +69,7 @@ pub fn search(
       patience = restart_unit * luby(restarts + 1)
     } else if state.unmet_wish() is some(wish) {
       state.pursue(wish)
+      if state.ledger.misses_more_than(most_missed) { return :refutation(state.conclude([])) }
     } else if not state.guess() {
       return :order((take state.board).into_order(), take state.ledger)
     }
@@ -209,6 +212,10 @@ fn Search.learn(edit self, dead_end: Step) {
 fn Search.refute(take self, dead_end: Step) -> Refutation {
   givens = @board.premises(dead_end) + [dead_end.fact.flipped()]
   steps = @settle(givens) + [dead_end]
+  @conclude(steps)
+}
+
+fn Search.conclude(take self, take steps: List<Step>) -> Refutation {
   for step in steps { @involve(step.fact) }
   panels = List.filled_by(@is_involved.size, panel => panel).filter(panel => @is_involved[panel])
   Refutation { ledger: @ledger, steps, panels }

@@ -15,14 +15,28 @@ pub spec fn is_best(puzzle: Puzzle, order: [Above], wishes: [Above]) -> Bool {
   }
 }
 
-// A search that's cut short fails with Canceled, and so has no answer.
-pub fn solve(puzzle: Puzzle, tell: fn(Progress) fails Canceled, wishes: [Above] = []) -> Answer {
-  claim if succeeds and result is :order(order) { is_best(puzzle, order, wishes) }
-  claim if succeeds and result is :conflict(_) {
-    every order: List<Above> { not is_valid(puzzle, order) }
+pub spec fn is_within(limit: Size?, count: Int) -> Bool { count <= (limit else count) }
+
+// It's also a conflict if every valid order misses more wishes than `most_missed`, which can be far
+// quicker to show than how many more. A search that's cut short fails with Canceled, and so has no
+// answer.
+pub fn solve(
+  puzzle: Puzzle,
+  tell: fn(Progress) fails Canceled,
+  wishes: [Above] = [],
+  most_missed: Size? = none,
+) -> Answer {
+  claim if succeeds and result is :order(order) {
+    is_best(puzzle, order, wishes) and is_within(most_missed, missed(wishes, order))
   }
 
-  match take search(puzzle, tell, wishes: wishes) {
+  claim if succeeds and result is :conflict(_) {
+    every order: List<Above> {
+      not (is_valid(puzzle, order) and is_within(most_missed, missed(wishes, order)))
+    }
+  }
+
+  match take search(puzzle, tell, wishes: wishes, most_missed: most_missed) {
     :order(order, ledger) => {
       if not puzzle.accepts(order, tell) { panic("the search found an order that isn't valid") }
 
@@ -31,10 +45,13 @@ pub fn solve(puzzle: Puzzle, tell: fn(Progress) fails Canceled, wishes: [Above] 
         panic("the search found an order that may not be the best")
       }
 
+      if ledger.misses_more_than(most_missed) { panic("the search went past its limit") }
+
       :order(order)
     }
     :refutation(refutation) => {
-      if not refutation.ledger.refutes_all(refutation.steps) {
+      ledger = refutation.ledger
+      if not (ledger.misses_more_than(most_missed) or ledger.refutes_all(refutation.steps)) {
         panic("the search's argument has a gap")
       }
 

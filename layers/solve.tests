@@ -44,3 +44,16 @@ test "the order misses as few wishes as the best pile does" (seed: u32) {
   fewest: Int? = if answer is :order(order) { misses(order, wishes) } else { none }
   expect fewest == valid.map(order => misses(order, wishes)).min()
 }
+
+test "it's a conflict just if the best pile misses more wishes than it may" (seed: u32) {
+  var rng = random.new(seed)
+  puzzle = random_pile(seed, 5, rng.below(8), true)
+  wishes = random_facts(edit rng, 5, rng.below(25))
+  valid = permutations(5).map(pile => top_down(pile)).filter(it => puzzle.accepts(it, _ => {}))
+  fewest = valid.map(order => misses(order, wishes)).min() else panic("it's solvable")
+  for most in 0..=fewest + 1 {
+    answer = solve(puzzle, _ => {}, wishes, most)
+    expect (answer is :order(order) and misses(order, wishes) == fewest) == (most >= fewest)
+    expect (answer is :conflict(_)) == (most < fewest)
+  }
+}
