@@ -5,7 +5,7 @@ import ./choices { Choices, adds_bans, are_mountains, fair_bans_keep_the_best }
 import ./layers/contacts { puzzle_of, rules_each_fold }
 import ./layers/layout { Layout, Torn }
 import ./layers/narrow { narrow }
-import ./layers/puzzle { Above, Puzzle, held_among, is_valid }
+import ./layers/puzzle { Above, Puzzle, count_held, is_valid }
 import ./layers/solve { Answer, is_best, solve }
 import ./marks { MarkedFace }
 import ./paper/drawing { BadPattern, Crease, Drawing, Mark, Tolerances }
@@ -170,18 +170,20 @@ fn fold(
   choices = Choices(sheet.mesh, layout)
   wishes: List<Above> = if is_precise { choices.wishes() } else { [] }
   puzzle = puzzle_of(layout, step => ask(keep_going, step))
-  match take solved(puzzle, wishes, none, keep_going) {
-    :order(order) => {
+  match take solved(puzzle, wishes, none, none, keep_going) {
+    :order(first) => {
       if not is_precise {
         return :undecided(:imprecise(sheet.spot_at(layout.dent else least_balanced(sheet.mesh))))
       }
 
       if not sheet.mesh.stretches.is_empty() {
-        return chosen(sheet, layout, choices, puzzle, order, wishes, tolerances.join, keep_going)
+        return chosen(sheet, layout, choices, puzzle, first, wishes, tolerances.join, keep_going)
       }
 
-      proof valid_order_folds_each_edge(report.panels, order, sheet, layout, puzzle)
-      shows_mark = is_showing(sheet.mark, layout, puzzle, order)
+      spec unmarked = puzzle
+      (order, shows_mark) =
+        uncovered(sheet, layout, choices, puzzle, first, wishes, tolerances.join, keep_going)
+      proof valid_order_folds_each_edge(report.panels, order, sheet, layout, unmarked)
       :folds(Stacking { bottom_up: bottom_up(layout.leaves.size, order), order, shows_mark })
     }
     :conflict(involved) => {
@@ -219,8 +221,10 @@ fn chosen(
       }
   }
 
-  match take mended(choices, first, edit puzzle, wishes, join, keep_going) {
-    :order(order) => {
+  match take mended(choices, first, edit puzzle, wishes, none, join, keep_going) {
+    :order(best) => {
+      (order, shows_mark) =
+        uncovered(sheet, layout, choices, puzzle, best, wishes, join, keep_going)
       prove is_valid(old puzzle, order)
       prove every panels: List<Panel> {
         if sheet.shows(panels, layout) { folds_each_edge(panels, order, sheet) }
@@ -237,7 +241,6 @@ fn chosen(
       }
 
       stretches = sheet.stretches_with(choices.folds_of(order))
-      shows_mark = is_showing(sheet.mark, layout, puzzle, order)
       pile = bottom_up(layout.leaves.size, order)
       :folds(Stacking { bottom_up: pile, order, stretches, shows_mark })
     }
@@ -247,10 +250,29 @@ fn chosen(
   }
 }
 
-fn is_showing(mark: MarkedFace?, layout: Layout, puzzle: Puzzle, order: [Above]) -> Bool {
-  covers = (mark else return false).covers(layout, puzzle)
-  held = held_among(covers, order)
-  not covers.any(cover => held.has(cover))
+// Swaps the best order for one that shows the mark, if there's one that reverses no more stretches.
+// It also returns whether the mark then shows.
+fn uncovered(
+  sheet: Sheet,
+  layout: Layout,
+  choices: Choices,
+  take puzzle: Puzzle,
+  take best: List<Above>,
+  wishes: [Above],
+  join: F64,
+  keep_going: fn(Progress) -> Bool,
+) -> (List<Above>, Bool) {
+  mark = sheet.mark else return (best, false)
+  covers = mark.covers(layout, puzzle)
+  if count_held(covers, best) == 0 { return (best, true) }
+
+  fewest = wishes.size - count_held(wishes, best)
+  puzzle.bans.append(covers.map(cover => [cover]))
+  :order(first) = take solved(puzzle, wishes, fewest, none, keep_going) else return (best, false)
+  match take mended(choices, first, edit puzzle, wishes, fewest, join, keep_going) {
+    :order(order) => (order, true)
+    :conflict(_) => (best, false)
+  }
 }
 
 // A vertex's angles can be checked more finely than the layers are compared, so the folds that an
@@ -260,6 +282,7 @@ fn mended(
   take order: List<Above>,
   edit puzzle: Puzzle,
   wishes: [Above],
+  most_missed: Size?,
   join: F64,
   keep_going: fn(Progress) -> Bool,
 ) -> Answer {
@@ -283,7 +306,7 @@ fn mended(
 
     spec added += bans
     puzzle.bans.append(bans)
-    match take solved(puzzle, wishes, none, keep_going) {
+    match take solved(puzzle, wishes, most_missed, none, keep_going) {
       :order(next) => order = next
       :conflict(involved) => return :conflict(involved)
     }
@@ -328,7 +351,7 @@ fn colliding_panels(coarse: Layout, keep_going: fn(Progress) -> Bool) -> List<In
   claim (ask failed _) == fails Canceled
 
   puzzle = puzzle_of(coarse, step => ask(keep_going, Progress { ..step, stage: :narrowing }))
-  :conflict(involved) = solved(puzzle, [], :narrowing, keep_going) else return none
+  :conflict(involved) = solved(puzzle, [], none, :narrowing, keep_going) else return none
   narrowed(puzzle, involved, keep_going)
 }
 
@@ -337,6 +360,7 @@ fn colliding_panels(coarse: Layout, keep_going: fn(Progress) -> Bool) -> List<In
 fn solved(
   puzzle: Puzzle,
   wishes: [Above],
+  most_missed: Size?,
   stage: Stage?,
   keep_going: fn(Progress) -> Bool,
 ) -> Answer {
@@ -344,7 +368,12 @@ fn solved(
   claim if succeeds and result is :order(order) { is_best(puzzle, order, wishes) }
   claim if succeeds and result is :conflict(_) { has_no_order(puzzle) }
 
-  solve(puzzle, step => ask(keep_going, Progress { ..step, stage: stage else step.stage }), wishes)
+  solve(
+    puzzle,
+    step => ask(keep_going, Progress { ..step, stage: stage else step.stage }),
+    wishes,
+    most_missed,
+  )
 }
 
 fn faults_found(
@@ -375,7 +404,7 @@ fn is_deep(coarse: Layout, keep_going: fn(Progress) -> Bool) -> Bool {
   }
 
   puzzle = puzzle_of(coarse, step => ask(keep_going, Progress { ..step, stage: :narrowing }))
-  solved(puzzle, [], :narrowing, keep_going) is :conflict(_)
+  solved(puzzle, [], none, :narrowing, keep_going) is :conflict(_)
 }
 
 fn bottom_up(panel_count: Size, order: [Above]) -> List<Int> {

@@ -1,7 +1,7 @@
 // How the library says what it's doing, and hears that it should stop.
 
-// The parts of a check, in the order that they run. With open creases in a rough drawing,
-// `searching` and `verifying` may take several turns.
+// The parts of a check, in the order that they run. With a mark, or open creases in a rough
+// drawing, `searching` and `verifying` may take several turns.
 pub type Stage = joining | folding | overlapping | searching | verifying | narrowing
 
 // `done` is at most `total`. It can go back down, as when the search undoes a guess.

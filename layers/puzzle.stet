@@ -108,6 +108,11 @@ pub fn held_among(facts: [Above], order: [Above]) -> Set<Above> {
   if facts.is_empty() { wanted } else { Set.of(order.filter(fact => wanted.has(fact))) }
 }
 
+pub fn count_held(facts: [Above], order: [Above]) -> Size {
+  held = held_among(facts, order)
+  facts.count(fact => held.has(fact))
+}
+
 pub fn Puzzle.accepts(self, order: [Above], tell: fn(Progress) fails Canceled) -> Bool {
   claim if succeeds and result { is_valid(self, order) }
 

@@ -2,9 +2,10 @@
 
 import /foldflat { check_marked, explain }
 import /paper/drawing { Mark, Side, Tolerances }
-import /paper/plane { point }
-import ./judge { marked_report_on, report_on, shows }
-import ./patterns { Pattern, back, front, on_150_mm, open, polygon, upright, valley }
+import /paper/plane { encloses, point }
+import /report { Stacking }
+import ./judge { marked_report_on, redrawn, report_on, shows }
+import ./patterns { Pattern, back, front, miura, on_150_mm, open, polygon, upright, valley }
 
 fn letter() -> Pattern { upright([45, 105]).spelled("VV") }
 
@@ -12,6 +13,16 @@ fn letter() -> Pattern { upright([45, 105]).spelled("VV") }
 fn ell() -> Pattern {
   outline = polygon([(0, 0), (150, 0), (150, 50), (50, 50), (50, 150), (0, 150)])
   Pattern { outline, creases: [open(120, 0, 120, 50), open(0, 120, 50, 120)] }
+}
+
+fn Pattern.stacking(self, mark: Mark) -> Stacking {
+  :folds(stacking) = marked_report_on(self, mark).verdict else panic("it should fold")
+  stacking
+}
+
+// The listed folds, as M and V.
+fn Pattern.chosen(self, mark: Mark) -> Text {
+  @stacking(mark).stretches.map(it => if it.fold == :mountain { "M" } else { "V" }).join("")
 }
 
 test "with no mark, none shows" {
@@ -83,4 +94,53 @@ test "a mark's distance is from the lines after joining, by the caller's `join`"
     front(44.9, 75),
     _ => true,
   ) fails :bad_mark
+}
+
+test "either flap of a letter is put on top to show its back" {
+  mark = each(back(20, 75), back(130, 75))
+  expect shows(letter(), mark)
+
+  top = letter().stacking(mark).bottom_up[2]
+  expect encloses(marked_report_on(letter(), mark).panels[top].corners, mark.at)
+}
+
+test "a flap that's as long as the middle can lie outside it" {
+  expect shows(upright([50, 100]).spelled("VV"), back(135, 75))
+}
+
+test "an open crease is folded to suit the mark" {
+  (mark, fold) = each((front(20, 75), "M"), (back(20, 75), "V"))
+  expect shows(upright([60]), mark) and upright([60]).chosen(mark) == fold
+}
+
+test "so is each half of one that a mountain crosses" {
+  pattern = upright([75]).spelled("M")
+  crossed = Pattern { ..pattern, creases: pattern.creases + [open(0, 75, 150, 75)] }
+  (x, folds) = each((30.0, "MV"), (120.0, "VM"))
+  expect shows(crossed, front(x, 30)) and crossed.chosen(front(x, 30)) == folds
+  expect not shows(crossed, back(x, 30))
+}
+
+test "so are those that could cover any part of a face that isn't convex" {
+  mark = each(front(25, 100), front(25, 25), front(50, 25), front(25, 50))
+  expect shows(ell(), mark) and ell().chosen(mark) == "MM"
+  expect not shows(ell().spelled("V?"), mark)
+}
+
+test "a mark doesn't reverse a leaning that could be kept" {
+  pattern = upright([60]).spelled("v")
+  expect shows(pattern, back(20, 75))
+  expect not shows(pattern, front(20, 75)) and pattern.chosen(front(20, 75)) == "V"
+}
+
+test "but it chooses which to reverse, if one has to be" {
+  pattern = upright([60, 90]).spelled("vv")
+  (mark, folds) = each((front(20, 75), "MV"), (back(20, 75), "VM"))
+  expect shows(pattern, mark) and pattern.chosen(mark) == folds
+}
+
+test "a corner of an open Miura fold shows, and still does when the chosen folds are fixed" {
+  (pattern, mark) = (miura().marked(_ => :open), each(front(147, 5), back(147, 5)))
+  stacking = pattern.stacking(mark)
+  expect stacking.shows_mark and redrawn(pattern, stacking).stacking(mark).shows_mark
 }
