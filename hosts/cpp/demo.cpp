@@ -1,12 +1,14 @@
 // A small caller, which checks a few patterns on a 150 mm square and prints what it's told.
 #include <chrono>
 #include <iostream>
+#include <optional>
 #include <vector>
 
 #include "foldflat.hpp"
 
 using foldflat::items, foldflat::mountain, foldflat::valley;
 using foldflat::leans_valley, foldflat::open_crease;
+using foldflat::back_at, foldflat::front_at;
 
 namespace {
 
@@ -42,7 +44,8 @@ const char* describe_flaw(foldflat_Flaw flaw) {
   }
 }
 
-void show(const char* title, const std::vector<foldflat::Crease>& creases) {
+void show(const char* title, const std::vector<foldflat::Crease>& creases,
+          std::optional<foldflat::Mark> mark = std::nullopt) {
   const std::vector<foldflat::Point> square = {{0, 0}, {150, 0}, {150, 150}, {0, 150}};
 
   // An application would move its progress bar here, and look at its Cancel button.
@@ -50,7 +53,7 @@ void show(const char* title, const std::vector<foldflat::Crease>& creases) {
   auto keep_going = [&](const foldflat::Progress&) {
     return std::chrono::steady_clock::now() < deadline;
   };
-  auto report = foldflat::check(square, creases, {.keep_going = keep_going});
+  auto report = foldflat::check(square, creases, {.keep_going = keep_going, .mark = mark});
 
   std::cout << title << "\n";
   for (auto& notice : items(report.notices)) {
@@ -60,6 +63,10 @@ void show(const char* title, const std::vector<foldflat::Crease>& creases) {
 
   if (auto* stacking = report.stacking()) {
     std::cout << "  folds flat, with " << report.faces.size << " faces\n";
+    if (mark) {
+      std::cout << "  the mark at " << mark->at
+                << (stacking->shows_mark ? " shows\n" : " doesn't show\n");
+    }
     for (auto& stretch : items(stacking->stretches)) {
       std::cout << (stretch.fold == foldflat_Fold_mountain ? "  mountain" : "  valley") << " from "
                 << stretch.from << " to " << stretch.to << ", creases" << stretch.creases
@@ -102,4 +109,8 @@ int main() {
        {open_crease({75, 0}, {75, 150}), open_crease({0, 75}, {150, 75})});
   show("Two long flaps, with one reversed",
        {leans_valley({60, 0}, {60, 150}), leans_valley({90, 0}, {90, 150})});
+
+  const std::vector letter = {valley({45, 0}, {45, 150}), valley({105, 0}, {105, 150})};
+  show("A letter, with the back of its right flap marked", letter, back_at({130, 75}));
+  show("A letter, with its inside marked", letter, front_at({75, 75}));
 }

@@ -28,3 +28,15 @@ Two long flaps, with one reversed
   face 0, front up: (0, 0) (60, 0) (60, 150) (0, 150)
   face 1, back up: (60, 0) (30, 0) (30, 150) (60, 150)
   face 2, front up: (30, 0) (90, 0) (90, 150) (30, 150)
+A letter, with the back of its right flap marked
+  folds flat, with 3 faces
+  the mark at (130, 75) shows
+  face 1, front up: (45, 0) (105, 0) (105, 150) (45, 150)
+  face 0, back up: (90, 0) (45, 0) (45, 150) (90, 150)
+  face 2, back up: (105, 0) (60, 0) (60, 150) (105, 150)
+A letter, with its inside marked
+  folds flat, with 3 faces
+  the mark at (75, 75) doesn't show
+  face 1, front up: (45, 0) (105, 0) (105, 150) (45, 150)
+  face 2, back up: (105, 0) (60, 0) (60, 150) (105, 150)
+  face 0, back up: (90, 0) (45, 0) (45, 150) (90, 150)

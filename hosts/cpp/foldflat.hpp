@@ -6,6 +6,7 @@
 #include <functional>
 #include <memory>
 #include <new>
+#include <optional>
 #include <span>
 #include <stdexcept>
 #include <string>
@@ -20,6 +21,7 @@ namespace foldflat {
 
 using Point = foldflat_Point;
 using Crease = foldflat_Crease;
+using Mark = foldflat_Mark;
 using Progress = foldflat_Progress;
 using Tolerances = foldflat_Tolerances;
 
@@ -33,13 +35,17 @@ inline Crease leans_mountain(Point from, Point to) {
 }
 inline Crease leans_valley(Point from, Point to) { return {from, to, foldflat_Fold_leans_valley}; }
 
+// These mark one side of the whole face that a point of the unfolded sheet is in.
+inline Mark front_at(Point at) { return {at, foldflat_Side_front}; }
+inline Mark back_at(Point at) { return {at, foldflat_Side_back}; }
+
 // Lets a loop run over any of a report's lists. The span lasts as long as the report does.
 template <class List>
 auto items(const List& list) {
   return std::span<const std::remove_pointer_t<decltype(list.data)>>(list.data, list.size);
 }
 
-// The drawing isn't a crease pattern. `reason` says why, and where.
+// The drawing isn't a crease pattern, or its mark isn't in a face. `reason` says why, and where.
 struct BadPattern : std::invalid_argument {
   foldflat_BadPattern reason;
 
@@ -76,6 +82,8 @@ struct Options {
   KeepGoing keep_going = nullptr;
   // The most bytes that a check may use before it throws std::bad_alloc, or 0 for no limit.
   std::size_t memory_limit = 0;
+  // What to keep on the outside. The stacking's `shows_mark` says whether it is.
+  std::optional<Mark> mark = std::nullopt;
 };
 
 namespace detail {
@@ -104,8 +112,8 @@ inline void throw_if_stopped(foldflat_TryStatus status) {
 }  // namespace detail
 
 // Checks whether a pattern folds flat. Checks share nothing, so several threads may run one each.
-// Throws BadPattern, std::bad_alloc or whatever `keep_going` threw. A fold that isn't one of the
-// five above, or a bug in the library, throws std::logic_error.
+// Throws BadPattern, std::bad_alloc or whatever `keep_going` threw. A fold or a side that isn't one
+// of those above, or a bug in the library, throws std::logic_error.
 inline Report check(std::span<const Point> outline, std::span<const Crease> creases,
                     const Options& options = {}) {
   std::shared_ptr<foldflat_Heap> heap(new foldflat_Heap{}, [](foldflat_Heap* used) {
@@ -116,9 +124,10 @@ inline Report check(std::span<const Point> outline, std::span<const Crease> crea
 
   detail::Watcher watcher{options.keep_going, nullptr};
   foldflat_ReportOrBadPattern result;
-  auto status = foldflat_try_check(heap.get(), {outline.data(), outline.size()},
-                                   {creases.data(), creases.size()}, &options.tolerances,
-                                   detail::Watcher::call, &watcher, &result);
+  foldflat_MarkOrNone mark{options.mark.has_value(), options.mark.value_or(Mark{})};
+  auto status = foldflat_try_check_marked(heap.get(), {outline.data(), outline.size()},
+                                          {creases.data(), creases.size()}, &options.tolerances,
+                                          mark, detail::Watcher::call, &watcher, &result);
   if (watcher.thrown) std::rethrow_exception(watcher.thrown);
   detail::throw_if_stopped(status);
   if (result.kind == foldflat_ReportOrBadPattern_ok) return Report(result.ok, std::move(heap));

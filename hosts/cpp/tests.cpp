@@ -144,6 +144,32 @@ void reverses_just_the_mistakes(int size, std::chrono::seconds limit) {
   }
 }
 
+void refuses_a_bad_mark() {
+  for (double x : {1.0, 3.0, double(NAN)}) {
+    try {
+      miura(2, 0).check({.mark = foldflat::front_at({x, 0.5})});
+      EXPECT(false);
+    } catch (const foldflat::BadPattern& error) {
+      EXPECT(error.reason.kind == foldflat_BadPattern_bad_mark);
+      EXPECT(std::string(error.what()).starts_with("the mark"));
+    }
+  }
+
+  EXPECT(throws<std::logic_error>([] { miura(2, 0).check({.mark = {{{0.5, 0.5}, 7}}}); }));
+}
+
+void shows_a_marked_corner(int size, std::chrono::seconds limit) {
+  auto pattern = miura(size, 0.4);
+  for (auto& crease : pattern.creases) crease = foldflat::open_crease(crease.from, crease.to);
+  foldflat::Point corner = {size - 0.3, 0.5};
+  for (auto mark : {foldflat::front_at(corner), foldflat::back_at(corner)}) {
+    auto deadline = std::chrono::steady_clock::now() + limit;
+    auto in_time = [&](const Progress&) { return std::chrono::steady_clock::now() < deadline; };
+    auto report = pattern.check({.keep_going = in_time, .mark = mark});
+    EXPECT(report.stacking() && report.stacking()->shows_mark);
+  }
+}
+
 int main() {
   returns_the_folded_shape_and_its_order();
   refuses_a_bad_drawing();
@@ -157,4 +183,7 @@ int main() {
   chooses_the_folds_of_large_patterns();
   reverses_just_the_mistakes(15, std::chrono::seconds(10));
   reverses_just_the_mistakes(64, std::chrono::seconds(120));
+  refuses_a_bad_mark();
+  shows_a_marked_corner(15, std::chrono::seconds(10));
+  shows_a_marked_corner(64, std::chrono::seconds(120));
 }
