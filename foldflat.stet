@@ -268,6 +268,7 @@ fn uncovered(
 
   fewest = wishes.size - count_held(wishes, best)
   puzzle.bans.append(covers.map(cover => [cover]))
+  puzzle.sweep = mark.sweep_from(layout, puzzle.sweep)
   :order(first) = take solved(puzzle, wishes, fewest, none, keep_going) else return (best, false)
   match take mended(choices, first, edit puzzle, wishes, fewest, join, keep_going) {
     :order(order) => (order, true)

@@ -40,3 +40,13 @@ pub fn MarkedFace.covers(self, layout: Layout, puzzle: Puzzle) -> List<Above> {
 
   covers
 }
+
+// The marked face has to be outermost, and a search that only reaches it halfway up the sheet finds
+// that its earlier guesses clash with that. So this works outward from the face, row by row.
+pub fn MarkedFace.sweep_from(self, layout: Layout, sweep: [Int]) -> List<Int> {
+  start = layout.leaves.first_where(leaf => leaf.face == @face) else panic("a face has a panel")
+  sweep.sorted_by(panel => {
+    offset = layout.leaves[panel].middle - start.middle
+    offset.y.abs() + 0.001 * offset.x.abs()
+  })
+}

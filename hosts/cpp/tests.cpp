@@ -158,11 +158,9 @@ void refuses_a_bad_mark() {
   EXPECT(throws<std::logic_error>([] { miura(2, 0).check({.mark = {{{0.5, 0.5}, 7}}}); }));
 }
 
-void shows_a_marked_corner(int size, std::chrono::seconds limit) {
-  auto pattern = miura(size, 0.4);
+void shows_either_side(Pattern pattern, foldflat::Point at, std::chrono::seconds limit) {
   for (auto& crease : pattern.creases) crease = foldflat::open_crease(crease.from, crease.to);
-  foldflat::Point corner = {size - 0.3, 0.5};
-  for (auto mark : {foldflat::front_at(corner), foldflat::back_at(corner)}) {
+  for (auto mark : {foldflat::front_at(at), foldflat::back_at(at)}) {
     auto deadline = std::chrono::steady_clock::now() + limit;
     auto in_time = [&](const Progress&) { return std::chrono::steady_clock::now() < deadline; };
     auto report = pattern.check({.keep_going = in_time, .mark = mark});
@@ -184,6 +182,7 @@ int main() {
   reverses_just_the_mistakes(15, std::chrono::seconds(10));
   reverses_just_the_mistakes(64, std::chrono::seconds(120));
   refuses_a_bad_mark();
-  shows_a_marked_corner(15, std::chrono::seconds(10));
-  shows_a_marked_corner(64, std::chrono::seconds(120));
+  shows_either_side(miura(15, 0.4), {14.7, 0.5}, std::chrono::seconds(10));
+  shows_either_side(miura(64, 0.4), {63.7, 0.5}, std::chrono::seconds(120));
+  shows_either_side(miura(32, 0), {10.5, 20.5}, std::chrono::seconds(120));
 }
