@@ -1,7 +1,7 @@
 import math { tau }
 import ./paper/plane { encloses, point }
 import ./tests/patterns {
-  Pattern, map, mountain, on_square, polygon, rectangle, star, strip, valley,
+  Pattern, back, front, map, mountain, on_square, polygon, rectangle, star, strip, valley,
 }
 
 fn Pattern.report(self) -> Report { check(@outline, @creases, default_tolerances(), _ => true) }
@@ -149,6 +149,27 @@ test "a check that's canceled at any call is undecided" {
 
     expect count == last + 1
     expect report.verdict == :undecided(:canceled)
+  }
+}
+
+test "so is one that's canceled while it tries to show a mark" {
+  pattern = each(strip([3, 4, 3]).spelled("VV"), map(4, 3).marked(_ => :leans_valley))
+  mark = each(front(0.5, 0.5), back(0.5, 0.5), back(3.5, 0.5))
+  var calls = 0
+  whole = check_marked(pattern.outline, pattern.creases, default_tolerances(), mark, _ => {
+    calls += 1
+    true
+  })
+
+  expect whole.verdict is :folds(_)
+  for last in 0..calls {
+    var count = 0
+    report = check_marked(pattern.outline, pattern.creases, default_tolerances(), mark, _ => {
+      count += 1
+      count <= last
+    })
+
+    expect count == last + 1 and report.verdict == :undecided(:canceled)
   }
 }
 

@@ -11,23 +11,6 @@ import ./folded { Blank, folded_at_random }
 import ./judge { folds, redrawn, report_on }
 import ./patterns { Pattern, half_star, map, star, strip }
 
-fn Pattern.choices(self) -> List<Pattern> {
-  at = @creases.find_where(crease => not crease.fold.is_fixed()) else return [self]
-  [Fold.mountain, Fold.valley].flat_map(fold => {
-    @marked(index => if index == at { fold } else { @creases[index].fold }).choices()
-  })
-}
-
-fn Pattern.marked_at_random(self, edit rng: random.Rng) -> Pattern {
-  @marked(_ => Fold.all[rng.below(5)])
-}
-
-fn Pattern.reversals(self, choice: Pattern) -> Int {
-  List.filled_by(@creases.size, at => (@creases[at].fold, choice.creases[at].fold)).count(pair => {
-    pair is (:leans_mountain, :valley) | (:leans_valley, :mountain)
-  })
-}
-
 fn flaw_at(place: Point, verdict: Verdict) -> Flaw? {
   :impossible(conflicts) = verdict else return none
   conflicts.first_where(it => it.spot.at == place and it.flaw != :layers_collide)?.flaw

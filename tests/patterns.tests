@@ -1,5 +1,6 @@
 // Crease patterns for the tests to share.
 
+import random
 import /layers/layout { Layout }
 import /paper/drawing { Crease, Drawing, Fold, Mark, Tolerances }
 import /paper/faces { Faces }
@@ -76,6 +77,23 @@ pub fn Pattern.spelled(self, folds: Str) -> Pattern {
 pub fn Pattern.marked(self, fold_of: fn(Int) -> Fold) -> Pattern {
   creases = List.filled_by(@creases.size, at => Crease { ..@creases[at], fold: fold_of(at) })
   Pattern { outline: @outline, creases }
+}
+
+pub fn Pattern.choices(self) -> List<Pattern> {
+  at = @creases.find_where(crease => not crease.fold.is_fixed()) else return [self]
+  [Fold.mountain, Fold.valley].flat_map(fold => {
+    @marked(index => if index == at { fold } else { @creases[index].fold }).choices()
+  })
+}
+
+pub fn Pattern.marked_at_random(self, edit rng: random.Rng) -> Pattern {
+  @marked(_ => Fold.all[rng.below(5)])
+}
+
+pub fn Pattern.reversals(self, choice: Pattern) -> Int {
+  List.filled_by(@creases.size, at => (@creases[at].fold, choice.creases[at].fold)).count(pair => {
+    pair is (:leans_mountain, :valley) | (:leans_valley, :mountain)
+  })
 }
 
 pub fn Pattern.moved(self, move: fn(Point) -> Point) -> Pattern {
