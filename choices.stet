@@ -142,6 +142,35 @@ pub spec fn adds_bans(after: Puzzle, before: Puzzle, added: [List<Above>]) -> Bo
   identical(Puzzle { ..after, bans: before.bans }, before) and after.bans == before.bans + added
 }
 
+// Whether `after` has no valid order that `before` hasn't, and has lost none whose folds pass.
+pub spec fn Choices.is_as_good(self, after: Puzzle, before: Puzzle, join: F64) -> Bool {
+  every order: List<Above> {
+    if is_valid(after, order) {
+      is_valid(before, order)
+    } else {
+      not (is_valid(before, order) and @passes(order, join))
+    }
+  }
+}
+
+pub proof fn fair_bans_lose_nothing(
+  choices: Choices,
+  before: Puzzle,
+  after: Puzzle,
+  added: [List<Above>],
+  join: F64,
+) {
+  require adds_bans(after, before, added), choices.are_fair(added, join)
+  require choices.are_overlaps(before)
+  claim choices.is_as_good(after, before, join)
+
+  prove every order: List<Above> {
+    if is_valid(before, order) and choices.passes(order, join) { is_valid(after, order) }
+  } by {
+    prove choices.are_decided(order)
+  }
+}
+
 pub proof fn fair_bans_keep_the_best(
   choices: Choices,
   order: [Above],

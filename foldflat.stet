@@ -1,12 +1,14 @@
 // Checks whether an origami crease pattern folds flat.
 
 import graph { Graph }
-import ./choices { Choices, adds_bans, are_mountains, fair_bans_keep_the_best }
+import ./choices {
+  Choices, adds_bans, are_mountains, fair_bans_keep_the_best, fair_bans_lose_nothing,
+}
 import ./layers/contacts { puzzle_of, rules_each_fold }
 import ./layers/layout { Layout, Torn }
 import ./layers/narrow { narrow }
-import ./layers/puzzle { Above, Puzzle, count_held, is_valid }
-import ./layers/solve { Answer, is_best, solve }
+import ./layers/puzzle { Above, Puzzle, count_held, is_valid, missed }
+import ./layers/solve { Answer, is_best, is_within, solve }
 import ./marks { MarkedFace }
 import ./paper/drawing { BadPattern, Crease, Drawing, Mark, Tolerances }
 import ./paper/excuses { Fault, checks_each_vertex, excuses_of, faults_of }
@@ -20,8 +22,8 @@ import ./paper/vertices { least_balanced }
 import ./progress { Canceled, Progress, Stage }
 import ./promises {
   folds_as, folds_each_edge, folds_each_stretch, has_no_order, is_best_of, is_earned,
-  is_layer_verdict, is_only_at, keeps_each_crease, no_crease_is_lost, order_folds_as_chosen,
-  valid_order_folds_each_edge,
+  is_layer_verdict, is_only_at, costs_more, stays_hidden, tells_of_mark, keeps_mark,
+  keeps_each_crease, no_crease_is_lost, order_folds_as_chosen, valid_order_folds_each_edge,
 }
 import ./report { Conflict, Face, Panel, Report, Stacking, Verdict }
 import ./sheet { Sheet }
@@ -69,7 +71,13 @@ export fn check_marked(
     any unfolded returned sheet {
       keeps_each_crease(sheet.mesh, result.notices, creases)
         and is_earned(result.verdict, result.panels, result.resolution, sheet, tolerances)
+        and keeps_mark(sheet.mark, mark)
     }
+  }
+
+  // By the time that the search turns to the mark, the pattern is sure to fold.
+  claim if uncovered called {
+    succeeds and result.verdict is :folds(_) | :undecided(:canceled)
   }
 
   drawing = Drawing(outline, creases, tolerances, mark)
@@ -110,8 +118,11 @@ fn examine(drawing: Drawing, edit report: Report, keep_going: fn(Progress) -> Bo
     any unfolded returned sheet {
       keeps_each_crease(sheet.mesh, report.notices, drawing.creases)
         and is_earned(result, report.panels, report.resolution, sheet, drawing.tolerances)
+        and keeps_mark(sheet.mark, drawing.mark)
     }
   }
+
+  claim if uncovered called { fails Canceled or (succeeds and result is :folds(_)) }
 
   sheet = unfolded(drawing, edit report, keep_going)
   if sheet.vertex_verdict() is some(verdict) { return verdict }
@@ -130,6 +141,7 @@ fn unfolded(drawing: Drawing, edit report: Report, keep_going: fn(Progress) -> B
   claim if succeeds {
     keeps_each_crease(result.mesh, report.notices, drawing.creases)
       and checks_each_vertex(result.faults, result.mesh, drawing.tolerances)
+      and keeps_mark(result.mark, drawing.mark)
   }
 
   check_outline(drawing, step => ask(keep_going, step))
@@ -160,6 +172,7 @@ fn fold(
   }
 
   claim identical(report.notices, old report.notices)
+  claim if uncovered called { fails Canceled or (succeeds and result is :folds(_)) }
 
   layout = Layout(sheet.mesh, sheet.faces, tolerances, step => ask(keep_going, step))
   report.resolution = layout.resolution * sheet.frame.size
@@ -213,13 +226,17 @@ fn chosen(
     result is :folds(stacking)
       and is_valid(old puzzle, stacking.order)
       and is_best_of(layout, old puzzle, stacking.order, sheet, join)
+      and (stacking.shows_mark or stays_hidden(layout, old puzzle, stacking.order, sheet, join))
       and every panels: List<Panel> {
         if sheet.shows(panels, layout) {
           folds_each_edge(panels, stacking.order, sheet)
             and folds_each_stretch(panels, stacking, sheet)
+            and tells_of_mark(panels, stacking, sheet.mark)
         }
       }
   }
+
+  claim if uncovered called { fails Canceled or (succeeds and result is :folds(_)) }
 
   match take mended(choices, first, edit puzzle, wishes, none, join, keep_going) {
     :order(best) => {
@@ -262,13 +279,32 @@ fn uncovered(
   join: F64,
   keep_going: fn(Progress) -> Bool,
 ) -> (List<Above>, Bool) {
+  require choices.are_overlaps(puzzle)
+  proved require choices.are_wishes(wishes), is_valid(puzzle, best)
+  claim (ask failed _) == fails Canceled
+  claim if succeeds {
+    (order, shows) = result
+    is_valid(old puzzle, order)
+      and choices.are_decided(order)
+      and (order == old best or choices.passes(order, join))
+      and choices.reversals(order) <= choices.reversals(old best)
+      and shows == (sheet.mark is some(mark) and mark.shows_in(order, layout.leaves))
+      and (shows or costs_more(sheet.mark, layout, choices, old puzzle, order, join))
+  }
+
   mark = sheet.mark else return (best, false)
   covers = mark.covers(layout, puzzle)
   if count_held(covers, best) == 0 { return (best, true) }
 
   fewest = wishes.size - count_held(wishes, best)
-  puzzle.bans.append(covers.map(cover => [cover]))
-  puzzle.sweep = mark.sweep_from(layout, puzzle.sweep)
+  prove choices.are_decided(best) and fewest == choices.reversals(best)
+  prove every other: List<Above> {
+    if is_valid(puzzle, other) { missed(wishes, other) == choices.reversals(other) }
+  } by {
+    prove choices.are_decided(other)
+  }
+
+  mark.keep_bare(edit puzzle, covers, layout)
   :order(first) = take solved(puzzle, wishes, fewest, none, keep_going) else return (best, false)
   match take mended(choices, first, edit puzzle, wishes, fewest, join, keep_going) {
     :order(order) => (order, true)
@@ -289,24 +325,39 @@ fn mended(
 ) -> Answer {
   require choices.are_overlaps(puzzle)
   proved require choices.are_wishes(wishes), is_best(puzzle, order, wishes)
+  proved require is_within(most_missed, missed(wishes, order))
   claim (ask failed _) == fails Canceled
   claim if succeeds and result is :order(best) {
-    choices.is_best(best, old puzzle, join) and choices.are_decided(best)
+    choices.is_best(best, old puzzle, join)
+      and choices.are_decided(best)
+      and is_within(most_missed, missed(wishes, best))
+      and choices.is_as_good(puzzle, old puzzle, join)
+  }
+
+  claim if succeeds and result is :conflict(_) {
+    every other: List<Above> {
+      if is_valid(old puzzle, other) and choices.passes(other, join) {
+        not is_within(most_missed, missed(wishes, other))
+      }
+    }
   }
 
   spec var added = List<List<Above>>()
   loop {
     invariant adds_bans(puzzle, old puzzle, added)
     invariant choices.are_fair(added, join) and is_best(puzzle, order, wishes)
+    invariant is_within(most_missed, missed(wishes, order))
 
     bans = choices.bans_on(order, join)
     if bans.is_empty() {
       proof fair_bans_keep_the_best(choices, order, old puzzle, puzzle, added, wishes, join)
+      proof fair_bans_lose_nothing(choices, old puzzle, puzzle, added, join)
       return :order(order)
     }
 
     spec added += bans
     puzzle.bans.append(bans)
+    proof fair_bans_lose_nothing(choices, old puzzle, puzzle, added, join)
     match take solved(puzzle, wishes, most_missed, none, keep_going) {
       :order(next) => order = next
       :conflict(involved) => return :conflict(involved)
@@ -366,8 +417,15 @@ fn solved(
   keep_going: fn(Progress) -> Bool,
 ) -> Answer {
   claim (ask failed _) == fails Canceled
-  claim if succeeds and result is :order(order) { is_best(puzzle, order, wishes) }
-  claim if succeeds and result is :conflict(_) { has_no_order(puzzle) }
+  claim if succeeds and result is :order(order) {
+    is_best(puzzle, order, wishes) and is_within(most_missed, missed(wishes, order))
+  }
+
+  claim if succeeds and result is :conflict(_) {
+    every order: List<Above> {
+      not (is_valid(puzzle, order) and is_within(most_missed, missed(wishes, order)))
+    }
+  }
 
   solve(
     puzzle,

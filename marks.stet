@@ -1,7 +1,7 @@
 // Finds the face that a mark is on, and the ways that other paper could cover it.
 
-import ./layers/layout { Layout }
-import ./layers/puzzle { Above, Puzzle, above }
+import ./layers/layout { Layout, Leaf }
+import ./layers/puzzle { Above, Puzzle, above, avoids_each, is_valid }
 import ./paper/drawing { BadPattern, Mark, Side }
 import ./paper/faces { Faces }
 import ./paper/mesh { Mesh }
@@ -12,6 +12,8 @@ pub data MarkedFace { face: Int, side: Side }
 // A seam between two panels isn't on the sheet, so a mark may lie on one.
 pub fn MarkedFace.new(mark: Mark, mesh: Mesh, faces: Faces, join: F64) -> MarkedFace
     fails BadPattern {
+  claim if succeeds { result.side == mark.side }
+
   if not mark.at.is_finite() { fail :bad_mark }
 
   // A face's rim also goes around any island in it, so the smallest rim is the mark's own.
@@ -25,17 +27,55 @@ pub fn MarkedFace.new(mark: Mark, mesh: Mesh, faces: Faces, join: F64) -> Marked
   MarkedFace { face, side: mark.side }
 }
 
+// Whether a panel is part of the face, and has the marked side upward, or else downward.
+pub spec fn MarkedFace.is_on(self, leaves: [Leaf], panel: Int, is_upward: Bool) -> Bool {
+  leaf = leaves.get(panel) else return false
+  leaf.face == @face and is_upward == (leaf.is_face_up == (@side == :front))
+}
+
+pub spec fn MarkedFace.is_covered_by(self, pair: Above, leaves: [Leaf]) -> Bool {
+  @is_on(leaves, pair.lower, true) or @is_on(leaves, pair.upper, false)
+}
+
+pub spec fn MarkedFace.shows_in(self, order: [Above], leaves: [Leaf]) -> Bool {
+  every pair in order { not @is_covered_by(pair, leaves) }
+}
+
+pub spec fn MarkedFace.has_covers(self, covers: [Above], leaves: [Leaf], puzzle: Puzzle) -> Bool {
+  every pair: Above {
+    covers.has(pair)
+      == (puzzle.overlaps.has(pair.upper, pair.lower) and @is_covered_by(pair, leaves))
+  }
+}
+
 // Returns each fact that would put a panel over the marked side of the face.
 pub fn MarkedFace.covers(self, layout: Layout, puzzle: Puzzle) -> List<Above> {
+  claim @has_covers(result, layout.leaves, puzzle)
+
   var covers = List<Above>()
   for panel, leaf in layout.leaves {
+    invariant @has_covers(covers, layout.leaves[..panel], puzzle)
+
     if leaf.face != @face { continue }
 
     is_upward = leaf.is_face_up == (@side == :front)
-    for other in 0..puzzle.shapes.size {
-      cover = if is_upward { above(other, panel) } else { above(panel, other) }
-      if puzzle.overlaps.has(cover.upper, cover.lower) { covers.push(cover) }
+    all = List.filled_by(puzzle.shapes.size, other => {
+      if is_upward { above(other, panel) } else { above(panel, other) }
+    })
+
+    near = all.filter(cover => puzzle.overlaps.has(cover.upper, cover.lower))
+    prove every pair: Above {
+      near.has(pair)
+        == (puzzle.overlaps.has(pair.upper, pair.lower)
+          and panel == if is_upward { pair.lower } else { pair.upper })
+    } by {
+      prove if puzzle.overlaps.has(pair.upper, pair.lower)
+          and panel == (if is_upward { pair.lower } else { pair.upper }) {
+        all[if is_upward { pair.upper } else { pair.lower }] == pair
+      }
     }
+
+    covers.append(near)
   }
 
   covers
@@ -43,10 +83,40 @@ pub fn MarkedFace.covers(self, layout: Layout, puzzle: Puzzle) -> List<Above> {
 
 // The marked face has to be outermost, and a search that only reaches it halfway up the sheet finds
 // that its earlier guesses clash with that. So this works outward from the face, row by row.
-pub fn MarkedFace.sweep_from(self, layout: Layout, sweep: [Int]) -> List<Int> {
+fn MarkedFace.sweep_from(self, layout: Layout, sweep: [Int]) -> List<Int> {
   start = layout.leaves.first_where(leaf => leaf.face == @face) else panic("a face has a panel")
   sweep.sorted_by(panel => {
     offset = layout.leaves[panel].middle - start.middle
     offset.y.abs() + 0.001 * offset.x.abs()
   })
+}
+
+// Whether `after` has just those valid orders of `before` that show the mark.
+pub spec fn MarkedFace.is_kept_bare(self, after: Puzzle, before: Puzzle, leaves: [Leaf]) -> Bool {
+  every order: List<Above> {
+    is_valid(after, order) == (is_valid(before, order) and @shows_in(order, leaves))
+  }
+}
+
+pub fn MarkedFace.keep_bare(self, edit puzzle: Puzzle, covers: [Above], layout: Layout) {
+  proved require @has_covers(covers, layout.leaves, puzzle)
+  claim @is_kept_bare(puzzle, old puzzle, layout.leaves)
+  claim identical(puzzle.overlaps, old puzzle.overlaps)
+
+  bans: List<List<Above>> = covers.map(cover => [cover])
+  prove every order: List<Above> {
+    avoids_each(bans, order) == every cover in covers { not order.has(cover) }
+  }
+
+  prove every order: List<Above> {
+    avoids_each(puzzle.bans + bans, order)
+      == (avoids_each(puzzle.bans, order) and avoids_each(bans, order))
+  }
+
+  prove every order: List<Above> {
+    if is_valid(puzzle, order) { avoids_each(bans, order) == @shows_in(order, layout.leaves) }
+  }
+
+  puzzle.bans.append(bans)
+  puzzle.sweep = @sweep_from(layout, puzzle.sweep)
 }

@@ -4,7 +4,8 @@ import ./choices { Choices, are_mountains }
 import ./layers/contacts { makes_fold, puzzle_of, rules_each_fold }
 import ./layers/layout { Layout }
 import ./layers/puzzle { Above, Puzzle, above, is_valid, obeys_each_rule }
-import ./paper/drawing { Crease, Drawing, Fold, Tolerances }
+import ./marks { MarkedFace }
+import ./paper/drawing { Crease, Drawing, Fold, Mark, Side, Tolerances }
 import ./paper/excuses { checks_each_vertex }
 import ./paper/joining { Network, lists_each_crease }
 import ./paper/mesh { Edge, Mesh, fold_as_drawn, has_piece, has_pieces }
@@ -40,6 +41,8 @@ pub spec fn is_layer_verdict(
       and folds_each_edge(panels, stacking.order, sheet)
       and folds_each_stretch(panels, stacking, sheet)
       and is_well_chosen(panels, resolution, stacking.order, sheet, tolerances.join)
+      and tells_of_mark(panels, stacking, sheet.mark)
+      and is_fairly_hidden(panels, resolution, stacking, sheet, tolerances.join)
     :impossible(conflicts) => conflicts.size > 0 and every conflict in conflicts {
       conflict.flaw == :layers_collide and collides_at(conflict.spot, panels, resolution, sheet)
     }
@@ -94,6 +97,81 @@ pub spec fn is_best_of(
   any mountains: List<Above?> {
     are_mountains(mountains, layout)
       and Choices { mesh: sheet.mesh, mountains }.is_best(order, puzzle, join)
+  }
+}
+
+// A face is marked just if she gave a mark, and on the side that she gave.
+pub spec fn keeps_mark(marked: MarkedFace?, mark: Mark?) -> Bool { marked?.side == mark?.side }
+
+// The mark is said to show just if no panel lies on that side of any panel of its face.
+pub spec fn tells_of_mark(panels: [Panel], stacking: Stacking, mark: MarkedFace?) -> Bool {
+  opaque
+  marked = mark else return not stacking.shows_mark
+  stacking.shows_mark == every pair in stacking.order { not hides(pair, marked, panels) }
+}
+
+// What's above a panel lies on its front if it's face up, and what's below it does if it isn't.
+pub spec fn hides(pair: Above, mark: MarkedFace, panels: [Panel]) -> Bool {
+  is_from_above = panels.get(pair.lower) is some(lower)
+    and lower.face == mark.face
+    and mark.side == if lower.is_face_up { Side.front } else { Side.back }
+  is_from_below = panels.get(pair.upper) is some(upper)
+    and upper.face == mark.face
+    and mark.side == if upper.is_face_up { Side.back } else { Side.front }
+  is_from_above or is_from_below
+}
+
+// If a mark doesn't show, that's so for a puzzle that was made from the reported layout.
+pub spec fn is_fairly_hidden(
+  panels: [Panel],
+  resolution: F64,
+  stacking: Stacking,
+  sheet: Sheet,
+  join: F64,
+) -> Bool {
+  stacking.shows_mark or any puzzle_of(layout, _) returned puzzle {
+    is_reported(layout, panels, resolution, sheet)
+      and stays_hidden(layout, puzzle, stacking.order, sheet, join)
+  }
+}
+
+pub spec fn stays_hidden(
+  layout: Layout,
+  puzzle: Puzzle,
+  order: [Above],
+  sheet: Sheet,
+  join: F64,
+) -> Bool {
+  opaque
+  any mountains: List<Above?> {
+    are_mountains(mountains, layout)
+      and costs_more(
+        sheet.mark,
+        layout,
+        Choices { mesh: sheet.mesh, mountains },
+        puzzle,
+        order,
+        join,
+      )
+  }
+}
+
+// Any valid order that shows the mark, and whose folds pass, reverses more stretches than this one.
+pub spec fn costs_more(
+  mark: MarkedFace?,
+  layout: Layout,
+  choices: Choices,
+  puzzle: Puzzle,
+  order: [Above],
+  join: F64,
+) -> Bool {
+  marked = mark else return true
+  every other: List<Above> {
+    if is_valid(puzzle, other)
+        and choices.passes(other, join)
+        and marked.shows_in(other, layout.leaves) {
+      choices.reversals(other) > choices.reversals(order)
+    }
   }
 }
 

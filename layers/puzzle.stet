@@ -109,6 +109,9 @@ pub fn held_among(facts: [Above], order: [Above]) -> Set<Above> {
 }
 
 pub fn count_held(facts: [Above], order: [Above]) -> Size {
+  claim result == facts.size - missed(facts, order)
+  claim (result == 0) == every fact in facts { not order.has(fact) }
+
   held = held_among(facts, order)
   facts.count(fact => held.has(fact))
 }
