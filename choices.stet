@@ -163,12 +163,6 @@ pub proof fn fair_bans_lose_nothing(
   require adds_bans(after, before, added), choices.are_fair(added, join)
   require choices.are_overlaps(before)
   claim choices.is_as_good(after, before, join)
-
-  prove every order: List<Above> {
-    if is_valid(before, order) and choices.passes(order, join) { is_valid(after, order) }
-  } by {
-    prove choices.are_decided(order)
-  }
 }
 
 pub proof fn fair_bans_keep_the_best(

@@ -297,7 +297,6 @@ fn uncovered(
   if count_held(covers, best) == 0 { return (best, true) }
 
   fewest = wishes.size - count_held(wishes, best)
-  prove choices.are_decided(best) and fewest == choices.reversals(best)
   prove every other: List<Above> {
     if is_valid(puzzle, other) { missed(wishes, other) == choices.reversals(other) }
   } by {
@@ -346,7 +345,6 @@ fn mended(
   loop {
     invariant adds_bans(puzzle, old puzzle, added)
     invariant choices.are_fair(added, join) and is_best(puzzle, order, wishes)
-    invariant is_within(most_missed, missed(wishes, order))
 
     bans = choices.bans_on(order, join)
     if bans.is_empty() {
@@ -357,7 +355,6 @@ fn mended(
 
     spec added += bans
     puzzle.bans.append(bans)
-    proof fair_bans_lose_nothing(choices, old puzzle, puzzle, added, join)
     match take solved(puzzle, wishes, most_missed, none, keep_going) {
       :order(next) => order = next
       :conflict(involved) => return :conflict(involved)

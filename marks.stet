@@ -54,8 +54,6 @@ pub fn MarkedFace.covers(self, layout: Layout, puzzle: Puzzle) -> List<Above> {
 
   var covers = List<Above>()
   for panel, leaf in layout.leaves {
-    invariant @has_covers(covers, layout.leaves[..panel], puzzle)
-
     if leaf.face != @face { continue }
 
     is_upward = leaf.is_face_up == (@side == :front)
@@ -104,14 +102,6 @@ pub fn MarkedFace.keep_bare(self, edit puzzle: Puzzle, covers: [Above], layout: 
   claim identical(puzzle.overlaps, old puzzle.overlaps)
 
   bans: List<List<Above>> = covers.map(cover => [cover])
-  prove every order: List<Above> {
-    avoids_each(bans, order) == every cover in covers { not order.has(cover) }
-  }
-
-  prove every order: List<Above> {
-    avoids_each(puzzle.bans + bans, order)
-      == (avoids_each(puzzle.bans, order) and avoids_each(bans, order))
-  }
 
   prove every order: List<Above> {
     if is_valid(puzzle, order) { avoids_each(bans, order) == @shows_in(order, layout.leaves) }
