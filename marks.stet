@@ -96,6 +96,7 @@ pub spec fn MarkedFace.is_kept_bare(self, after: Puzzle, before: Puzzle, leaves:
   }
 }
 
+// Bans each of the covers.
 pub fn MarkedFace.keep_bare(self, edit puzzle: Puzzle, covers: [Above], layout: Layout) {
   proved require @has_covers(covers, layout.leaves, puzzle)
   claim @is_kept_bare(puzzle, old puzzle, layout.leaves)
