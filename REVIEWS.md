@@ -52,3 +52,67 @@ I called the release build from C++. Tolerances are the defaults unless they're 
   happened to 56 of about 40,000 nudged patterns, whose points moved by a tenth of `flag` at most. In
   those that I looked at, a row's rounded bends were listed as certain, as README.md says they are if
   the row has a real corner. It didn't happen in 18,000 more that had no very short pieces.
+
+## 2027-01-07, a second look
+I called the release build through the C++ header. The sheet is the square from (0, 0) to (150, 150),
+and the tolerances are the defaults, unless they're given. The code hasn't changed since the review above.
+
+**Tried, and found nothing wrong:**
+- The host's side: checks inside a callback, reports that outlive their threads, 3,000 memory limits,
+  other floating-point modes, and canceling at each of about 20,000 callbacks.
+- Twist, waterbomb, Kresling and rabbit-ear tessellations and the bird base, open and then fixed,
+  shuffled, turned and saved as floats. Rosettes, and curved outlines with up to 3,000 corners.
+- 230,000 strips with a deep collision among grazes and thin panels. Each was impossible.
+
+**Also tried:** 41,000 sheets that were really folded, at extreme scales and tolerances, and 55,000
+patterns on stars, flowers and perforated stamps, judged by a convex sheet inside or around each. No
+call panicked, and none that should collide was said to fold. What look like bugs 1 and 2 above came up
+again: 26 of 43,700 exact patterns on those outlines were wrongly impossible, or 179 with `join` at
+1e-4, and 21 of the really folded sheets were refused as a mountain on a valley.
+
+### Bugs
+**4. A small map whose lines lean like an accordion takes minutes.**
+- Input: the square from (0, 0) to (120, 120), with 22 creases from edge to edge, wherever x or y is
+  10, 20, … 110. Those at 10, 30, … lean valley, and those at 20, 40, … lean mountain.
+- Right answer: it folds with 61 reversals, in seconds. It has only 144 faces, and that's the natural
+  guess for a map. The Miura fold of that size with the same leanings takes 0.05 s, and its folds are
+  a best choice for the map too, which the library confirms in 0.01 s when they're fixed. README.md
+  warns of arbitrary leanings and of large grids, and this is neither.
+- It did: 99 s. At 160 × 160, where the answer is 113 and the Miura fold takes 0.3 s, I canceled it
+  after 400 s. At 80 × 80 it takes 0.06 s, and at 100 × 100 1.8 s.
+- Another, with only two reversals: 56 creases of length 200 from (75, 75), with crease i at
+  360i / 56 degrees. The odd ones and 0, 14 and 28 lean valley, and the rest mountain. It took 74 s,
+  though README.md only warns of 60 creases or more.
+
+**5. A plain fan is refused because of where its lines cross off the sheet.**
+- Input: for i from 0 to 13, let u be the unit vector at 72.5 + 2.5i degrees, and c be (75, -40).
+  Crease i goes from c - 20u to c + 300u, rounded to 0.01. It's a mountain if i is even, or else a valley.
+- Right answer: it folds, with `off_sheet` notices, as it does when the same lines are cut off at y = 0.
+  NOTES.md says that the parts off the sheet are left out. On the sheet no two creases come within
+  1.7 mm of each other.
+- It said: `BadPattern`, "too many lines almost meet at (74.999, -39.993) to tell how they join", which
+  is 40 mm from the paper. So were 12 of 100 such fans of 24 creases. None was with `join` at 1e-4.
+
+**6. A stretch whose first crease is fixed is listed out of order, and backward.** This is minor.
+- Input: a valley from (60, 0) to (60, 75), an open crease from (120, 0) to (120, 150), and an open
+  crease from (60, 150) to (60, 75).
+- Right answer: first the stretch with creases 0 and 2, from (60, 0) to (60, 150). NOTES.md says that
+  stretches are listed in the order of their first creases, and run the way that those were drawn.
+- It did: it listed that stretch second, from (60, 150) to (60, 0).
+
+### Known gaps, for the owner to decide
+- **Rounding alone reverses a correct leaning, with no notice.** Two creases lean mountain, from
+  (150, 75) to (75, 150) and to (118.93, 150). The second is reversed. With its exact end, 118.93398…,
+  neither is, and as fixed mountains they're only `grazing`. README.md does say that a choice mustn't
+  graze, but she can't tell this from a real mistake. It happened to 5% of 213,000 good 22.5° designs
+  that were saved to 0.01 mm, and to 0.1% with `join` at 1e-4.
+- **Errors of half of `flag` can make a good pattern impossible, with no short pieces.** Valleys from
+  the corner (150, 0) to (87.87, 150) and to (0, 150) fold. Start them at (149.93, 0) and (150, 0.07),
+  and it's impossible, with `unbalanced_folds` where they cross, 0.29 mm from the corner. The misses are
+  flagged, but more than `flag` from there. README.md only warns of errors that come to more than
+  `flag`. With each end off by up to 0.05 mm in x and y, 0.5% of those designs were impossible.
+- **Overshooting by 0.01 mm is refused, where falling short is flagged.** Take a valley at x = 75, a
+  mountain from (0, 75) to (75, 75), and a valley from (74.99, 75) to (150, 75). That's refused as a
+  mountain on a valley, with no report. From (75.01, 75), it's doubtful, with near misses.
+- **A curved crease can pass at every bend.** A half circle of radius 50 around (75, 0), as 300 valleys,
+  is `imprecise`, and raising `flag` doesn't settle it. In 250 pieces or 600, it's impossible.
