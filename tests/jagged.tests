@@ -1,9 +1,18 @@
 // Sheets that aren't convex, whose faces are cut into panels along seams that fall anywhere. Some
 // of those panels are slivers, and some seams almost lie along a fold.
 
+import math { tau }
+import random
 import /foldflat { check }
-import /paper/drawing { Tolerances }
+import /layers/contacts { puzzle_of }
+import /layers/layout { Layout }
+import /paper/drawing { Drawing, Tolerances }
+import /paper/faces { Faces }
+import /paper/joining { join_lines }
+import /paper/mesh { Mesh }
+import /paper/plane { Point, point }
 import /report { Verdict }
+import ./folded { folded_at_random }
 import ./judge { folds }
 import ./patterns { Pattern, mountain, polygon, valley }
 
@@ -39,4 +48,43 @@ test "long flaps still collide on such a sheet" {
   pattern = Pattern { ..pentagon(), creases: [valley(70, 0, 70, 150), valley(80, 0, 80, 150)] }
   expect pattern.verdict(1e-5) is :impossible([conflict]) and conflict.flaw == :layers_collide
   expect not folds(pattern)
+}
+
+// Any part of a sheet that folds also folds, so this cuts a star out of a square that was folded.
+pub fn jagged(seed: Int) -> Pattern {
+  var rng = random.new(seed)
+  count = rng.between(5, 16)
+  outline: List<Point> = List.filled_by(count, at => {
+    angle = tau * (F64(at) + 0.8 * rng.float()) / F64(count)
+    point(3, 3) + point(angle.cos(), angle.sin()) * (0.8 + 2.1 * rng.float())
+  })
+
+  Pattern { ..folded_at_random(:square, seed, rng.between(2, 4), rng.chance(0.25)), outline }
+}
+
+// Whether a stacking that's found with next to no tolerance is still valid when the layers are
+// compared more coarsely. Seams and folds seldom fall within `join` of each other, but they often
+// do within these resolutions.
+fn stays_valid(pattern: Pattern) -> Bool {
+  exact = Tolerances { join: 1e-10, flag: 1e-10 }
+  :folds(stacking) =
+    check(pattern.outline, pattern.creases, exact, _ => true).verdict else return false
+  drawing = Drawing(pattern.outline, pattern.creases, exact)
+  mesh = Mesh(drawing, join_lines(drawing, _ => {}))
+  layout = Layout(mesh, Faces(mesh), exact, _ => {})
+  [1e-4, 1e-3, 3e-3, 1e-2].all(resolution => {
+    puzzle = puzzle_of(layout.coarsened(resolution), _ => {})
+    order = stacking.order.filter(pair => puzzle.overlaps.has(pair.upper, pair.lower))
+    puzzle.accepts(order, _ => {})
+  })
+}
+
+// Leanings that are drawn at random lead to other stackings than the one that it was folded in.
+test "at no resolution do the rules forbid a way that paper can lie" (seed: u32) {
+  var rng = random.new(seed)
+  for more in 0..10 {
+    pattern = jagged(10 * seed + more)
+    expect stays_valid(pattern)
+    expect stays_valid(pattern.marked(_ => if rng.chance(0.5) { :leans_valley } else { :open }))
+  }
 }
