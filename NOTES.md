@@ -25,6 +25,7 @@
 13. I'm told that my mark shows just if no paper lies over that side of its face in the stacking that
     I'm given.
 14. A pattern that folds without a mark still folds with any mark that's accepted.
+15. My layers are only said to collide if real paper would, whatever the shape of my sheet.
 
 ## Other rules
 - A sheet has no holes or slits. It's one simple polygon, which needn't be convex, and an outline that

@@ -6,7 +6,9 @@ import ./relation { Relation }
 import ./shapes { Shape }
 import /paper/drawing { Fold }
 import /paper/panels { TooFine }
-import /paper/plane { Segment, each_touching_pair }
+import /paper/plane {
+  Point, Segment, distance_to_rim, each_touching_pair, encloses, point, rounding, segment,
+}
 import /progress { Canceled, Progress }
 
 // Whether each hinge with a fixed fold has a rule that makes it fold the way it was drawn.
@@ -122,19 +124,21 @@ fn Contacts.add_rules(self, index: Int, c: Int, edit rules: List<Rule>) {
   var is_closed = @overlaps.has(b, c) and @shapes[c].is_entered_by(hinge.line, resolution)
   for other_index in @hinges_of[c] {
     other = @layout.hinges[other_index]
-    if not run_together(hinge.line, other.line, resolution) { continue }
+    shared = shared_part(hinge.line, other.line, resolution) else continue
 
     d = if other.left == c { other.right } else { other.left }
     is_first_visit = index < other_index
     match (hinge.fold, other.fold) {
-      (some(_), some(_)) => if is_first_visit and c == other.left and @all_overlap(a, b, c, d) {
-        rules.push(:nested(a, b, c, d))
+      (some(_), some(_)) => {
+        is_paired = is_first_visit and c == other.left and @all_overlap(a, b, c, d)
+        if is_paired and @meet(hinge, other, shared) { rules.push(:nested(a, b, c, d)) }
       }
-      (none, none) => if is_first_visit and @overlaps.has(b, d) {
+      (none, none) => if is_first_visit and @overlaps.has(b, d) and @meet(hinge, other, shared) {
         rules.push(:parallel(a, b, c, d))
       }
       // To a fold, a sheet with a seam in it is as solid as any other.
-      (some(_), none) => is_closed = is_closed or @overlaps.has(b, c)
+      (some(_), none) =>
+        is_closed = is_closed or (@overlaps.has(b, c) and @meet(hinge, other, shared))
       (none, some(_)) => {}
     }
   }
@@ -146,17 +150,50 @@ fn Contacts.all_overlap(self, a: Int, b: Int, c: Int, d: Int) -> Bool {
   @overlaps.has(a, c) and @overlaps.has(a, d) and @overlaps.has(b, c) and @overlaps.has(b, d)
 }
 
-// Whether two hinges lie on each other for some length. They may be two resolutions apart, and a
+// Two hinges that are a hair apart needn't be in each other's way, since a face may end within that
+// hair. So this looks for paper that reaches from one to the other, along the part that they share.
+fn Contacts.meet(self, one: Hinge, other: Hinge, shared: Segment) -> Bool {
+  [0.5, 0.25, 0.75, 0.05, 0.95].any(fraction => @meet_at(shared.at(fraction), one, other))
+}
+
+// `place` is on the first hinge, which is only a seam if the other is too.
+fn Contacts.meet_at(self, place: Point, one: Hinge, other: Hinge) -> Bool {
+  resolution = @layout.resolution
+  if one.fold is not none and other.fold is none {
+    // A face that only reaches as far as a fold fits inside it.
+    face = @layout.face_of(other.left)
+    if not encloses(face, place) or distance_to_rim(face, place) < resolution { return false }
+  }
+
+  beside = other.line.at(other.line.fraction(place))
+  if beside.distance(place) <= rounding { return true }
+  if one.fold is none { return @covers(one, beside) and @covers(other, place) }
+
+  // A fold's paper is all on one side of it, and has to go on past both lines.
+  along = one.line.direction()
+  inward = point(-along.y, along.x) * if @layout.leaves[one.left].is_face_up { 1.0 } else { -1.0 }
+  inside = place + inward * (max((beside - place).dot(inward), 0.0) + 0.5 * resolution)
+  @covers(one, inside) and @covers(other, inside)
+}
+
+// Whether the faces on both sides of a hinge have paper at a place.
+fn Contacts.covers(self, hinge: Hinge, place: Point) -> Bool {
+  encloses(@layout.face_of(hinge.left), place) and encloses(@layout.face_of(hinge.right), place)
+}
+
+// The part of one hinge that lies on another, if any does. They may be two resolutions apart, and a
 // hinge that's one resolution inside a panel has entered it, so no distance escapes both tests.
 // Where both apply, the rules for entering imply the ones for running together.
-fn run_together(one: Segment, other: Segment, resolution: F64) -> Bool {
+fn shared_part(one: Segment, other: Segment, resolution: F64) -> Segment? {
   (from, to) = (one.fraction(other.from), one.fraction(other.to))
   (start, end) = (max(min(from, to), 0.0), min(max(from, to), 1.0))
   length = one.length()
-  if (end - start) * length <= 4.0 * resolution { return false }
+  if (end - start) * length <= 4.0 * resolution { return none }
 
-  [start, end].all(fraction => {
+  is_near = [start, end].all(fraction => {
     beside = other.at((fraction - from) / (to - from))
     one.side(beside).abs() <= 2.0 * resolution * length
   })
+
+  if is_near { segment(one.at(start), one.at(end)) } else { none }
 }

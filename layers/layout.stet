@@ -21,10 +21,15 @@ pub fn Hinge.is_between(self, panels: Set<Int>) -> Bool { panels.has(@left) and 
 pub data Layout {
   leaves: List<Leaf>,
   hinges: List<Hinge>,
+  // The corners of each whole face, once it's folded.
+  rims: List<List<Point>>,
   resolution: F64,
   // The vertex of the sheet's deepest dent, if that's a larger error than any tear.
   dent: Int?,
 }
+
+// The folded corners of the whole face that a panel is part of.
+pub fn Layout.face_of(self, panel: Int) -> [Point] { @rims[@leaves[panel].face] }
 
 // Whether each edge that folds has a hinge that folds the same way, between panels that it borders.
 pub spec fn Layout.hinges_each_fold(self, mesh: Mesh) -> Bool {
@@ -73,12 +78,26 @@ pub fn Layout.new(
   // Leaving shallow dents in makes fewer slivers, but a dent counts as an error. So if that leaves
   // a panel too thin to resolve, the dents are cut too.
   join = tolerances.join
-  laid_out(mesh, Panels(mesh, faces, join, tell), placements, tear, join) catch TooFine { .. } {
-    laid_out(mesh, Panels(mesh, faces, min(tear, join), tell), placements, tear, join)
+  laid_out(
+    mesh,
+    faces,
+    Panels(mesh, faces, join, tell),
+    placements,
+    tear,
+    join,
+  ) catch TooFine { .. } {
+    laid_out(mesh, faces, Panels(mesh, faces, min(tear, join), tell), placements, tear, join)
   }
 }
 
-fn laid_out(mesh: Mesh, panels: Panels, placements: [Placement], tear: F64, join: F64) -> Layout {
+fn laid_out(
+  mesh: Mesh,
+  faces: Faces,
+  panels: Panels,
+  placements: [Placement],
+  tear: F64,
+  join: F64,
+) -> Layout {
   claim if succeeds and joins_each_fold(panels.joints, mesh.edges, panels.patches) {
     result.hinges_each_fold(mesh)
   }
@@ -107,6 +126,10 @@ fn laid_out(mesh: Mesh, panels: Panels, placements: [Placement], tear: F64, join
     }
   })
 
+  rims = List.filled_by(faces.rims.size, face => {
+    faces.rims[face].map(vertex => placements[face].move(mesh.points[vertex]))
+  })
+
   thinnest = leaves.min_by(leaf => thickness(leaf.corners)) else panic("a sheet has a panel")
   dented = panels.patches.max_by(patch => patch.dent) else panic("a sheet has a panel")
   finest = max(tear, dented.dent) * error_margin
@@ -114,7 +137,7 @@ fn laid_out(mesh: Mesh, panels: Panels, placements: [Placement], tear: F64, join
   if finest > coarsest { fail TooFine { vertex: thinnest.rim[0] } }
 
   dent = if dented.dent > tear { dented.deepest } else { none }
-  Layout { resolution: join.clamp(finest, coarsest), leaves, hinges, dent }
+  Layout { resolution: join.clamp(finest, coarsest), leaves, hinges, rims, dent }
 }
 
 // The same panels at a coarser resolution. The paper is cut along any crease whose two sides are
@@ -125,7 +148,7 @@ pub fn Layout.coarsened(self, resolution: F64) -> Layout {
     hinge.fold is none or shapes[hinge.left].overlaps(shapes[hinge.right])
   })
 
-  Layout { leaves: @leaves, hinges, resolution, dent: @dent }
+  Layout { leaves: @leaves, hinges, rims: @rims, resolution, dent: @dent }
 }
 
 pub spec fn Layout.has_in_face(self, panel: Int, face: Int) -> Bool {
@@ -181,5 +204,5 @@ pub fn Layout.coarse_part(self, panels: [Int], wanted: F64) -> Layout {
     resolution = min(resolution, thickness(@leaves[panel].corners) / thickness_margin)
   }
 
-  Layout { leaves, hinges, resolution: max(resolution, @resolution), dent: @dent }
+  Layout { leaves, hinges, rims: @rims, resolution: max(resolution, @resolution), dent: @dent }
 }

@@ -88,3 +88,34 @@ test "at no resolution do the rules forbid a way that paper can lie" (seed: u32)
     expect stays_valid(pattern.marked(_ => if rng.chance(0.5) { :leans_valley } else { :open }))
   }
 }
+
+test "folds that are a hair apart needn't nest if a face ends between them" {
+  expect stays_valid(jagged(each(758, 997, 1015)))
+}
+
+// The folded edge of the first face just misses the tip of a notch in the last, which goes on both
+// sides of it.
+test "seams that are a hair apart may swap if a face ends between them" {
+  creases = [
+    mountain(2.38806, 0, 2.28938, 6),
+    mountain(3.02424, 0, 3.0661, 6),
+    mountain(3.57476, 0, 3.8068, 6),
+  ]
+
+  expect stays_valid(Pattern { ..jagged(26889), creases }.spelled("mmv"))
+}
+
+// The stem of a T is rolled up, so that its first fold is level with the seam under the bar.
+test "a face that goes on past its seam grazes or collides, by how far it does" {
+  depth = each(0.1, 0.3, 3.0)
+  outline =
+    polygon([(50, 0), (100, 0), (100, 50), (150, 50), (150, 100), (0, 100), (0, 50), (50, 50)])
+  creases = [
+    mountain(0, 25, 150, 25),
+    mountain(0, 37.5, 150, 37.5),
+    mountain(0, 50.0 + depth, 150, 50.0 + depth),
+  ]
+
+  verdict = Pattern { outline, creases }.verdict(1e-5)
+  expect if depth < 0.15 { verdict is :undecided(:grazing(_)) } else { verdict is :impossible(_) }
+}
