@@ -26,6 +26,8 @@
     I'm given.
 14. A pattern that folds without a mark still folds with any mark that's accepted.
 15. My layers are only said to collide if real paper would, whatever the shape of my sheet.
+16. A pattern that folds is never refused or called impossible because I split a crease at a point
+    that's exactly on it.
 
 ## Other rules
 - A sheet has no holes or slits. It's one simple polygon, which needn't be convex, and an outline that
@@ -38,6 +40,9 @@
 - The largest face stays where it is, front up, and "above" means toward someone who faces it.
 - Parts of creases that are off the sheet or along its outline are left out, with a notice.
 - Creases that lie on each other count as one, but a fixed mountain on a fixed valley is refused.
+- Creases with one fold that lie end to end, exactly in line, are joined to other lines as one crease.
+  No line is drawn to a point where it's split, though one that's within `flag` of it is flagged. If
+  joining moves the crease, its splits move with it, and each has a notice.
 - Creases that lie end to end, straight to within `join`, are folded as one. A row that bends or
   curves by more than that is checked at its bends, and fails there as any vertex would.
 - When asking how far a row of pieces strays, it ends where another line meets it, or at a vertex by

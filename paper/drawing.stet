@@ -1,7 +1,7 @@
 // What the designer drew. It's checked here, and scaled to a sheet of size 1, so that the rest of
 // the library needn't know her units.
 
-import ./plane { Bounds, Point, Segment, segment }
+import ./plane { Bounds, Point, Segment, rounding, segment }
 
 // Seen from the front, a valley brings the fronts of its two faces together.
 pub type Fold =
@@ -114,6 +114,13 @@ pub fn Drawing.new(
 }
 
 pub fn Drawing.without_creases(self) -> Drawing { Drawing { ..self, creases: [] } }
+
+// How far the arithmetic alone may have put one of her points from where she meant it. That's more
+// on a sheet that's far from her origin.
+pub fn Drawing.blur(self) -> F64 {
+  sheets_away = (@frame.origin / @frame.size).length()
+  min(rounding + 4.0 * F64.epsilon() * sheets_away, @tolerances.join)
+}
 
 fn frame_around(outline: [Point]) -> Frame fails BadPattern {
   if outline.find_where(corner => not corner.is_finite()) is some(index) { fail :bad_corner(index) }

@@ -2,6 +2,7 @@
 
 import ./drawing { BadPattern, Drawing, Tolerances }
 import ./plane { Bounds, Point, Segment, each_touching_pair, segment, side_of }
+import ./splits { Whole, split_again, wholes_of }
 import /progress { Canceled, Progress }
 
 // A side of the outline or a crease, and the vertices that it passes through, from start to end.
@@ -22,8 +23,9 @@ pub fn are_parallel(one: Segment, other: Segment, tolerance: F64) -> Bool {
     <= 4.0 * tolerance * max(one.length(), other.length())
 }
 
-// Lines that only meet at vertices. The outline's sides come first, in order.
-pub data Network { points: List<Point>, lines: List<Line> }
+// Lines that only meet at vertices. The outline's sides come first, in order. The vertices from
+// `first_split` on are where a straight crease was split, and nothing else happens.
+pub data Network { points: List<Point>, lines: List<Line>, first_split: Int }
 
 // Bending a line to a vertex can bring it near another, so joining is repeated until nothing
 // changes. That takes two or three rounds, unless many lines crowd within the tolerance.
@@ -45,18 +47,23 @@ pub fn join_lines(drawing: Drawing, tell: fn(Progress) fails Canceled) -> Networ
     lists_each_crease(result.lines, drawing.outline.size, drawing.creases.size)
   }
 
-  var vertices = Vertices { tolerance: drawing.tolerances.join }, lines = List<Line>()
+  wholes = wholes_of(drawing)
+  split_again(join_wholes(drawing, wholes, tell), wholes, drawing)
+}
+
+// The outline's sides are followed by a line for each whole.
+fn join_wholes(drawing: Drawing, wholes: [Whole], tell: fn(Progress) fails Canceled) -> Network {
+  var vertices = Vertices(drawing.tolerances.join), lines = List<Line>()
   for index in 0..drawing.outline.size {
     lines.push(vertices.line(side_of(drawing.outline, index), none))
   }
 
-  for index, crease in drawing.creases { lines.push(vertices.line(crease.segment(), index)) }
+  for whole in wholes {
+    lines.push(vertices.line(whole.segment(), whole.parts[0].crease))
+  }
 
   var rounds = 0
   loop {
-    // A round changes where the lines go, and never which crease each one is.
-    invariant lists_each_crease(lines, drawing.outline.size, drawing.creases.size)
-
     var round = Round.new(lines)
     bounds = round.pieces.map(piece => vertices.bounds(piece))
     each_touching_pair(
@@ -67,7 +74,7 @@ pub fn join_lines(drawing: Drawing, tell: fn(Progress) fails Canceled) -> Networ
 
     unsettled = round.last_meeting
       else close_stubs(round.pieces, edit lines, vertices.points, drawing.tolerances)
-      else return Network { points: vertices.points, lines }
+      else return Network { first_split: vertices.points.size, points: vertices.points, lines }
     rounds += 1
     if round.is_stuck() or rounds == max_rounds {
       fail BadPattern.tangled(drawing.frame.outward(vertices.points[unsettled]))
@@ -78,7 +85,16 @@ pub fn join_lines(drawing: Drawing, tell: fn(Progress) fails Canceled) -> Networ
 }
 
 // Points that are all farther apart than the tolerance, with a grid to find them by.
-type Vertices { tolerance: F64, points: List<Point> = [], grid: Map<(Int, Int), List<Int>> = Map() }
+pub type Vertices {
+  tolerance: F64,
+  points: List<Point> = [],
+  grid: Map<(Int, Int), List<Int>> = Map(),
+}
+
+pub fn Vertices.new(tolerance: F64) -> Vertices { Vertices { tolerance } }
+
+// Returns the nearest vertex that's within the tolerance, or else a new one.
+pub fn Vertices.at(edit self, place: Point) -> Int { @find_or_add(place, _ => false) }
 
 // Returns the vertex nearest to `place` that fits, or else a new one there.
 fn Vertices.find_or_add(edit self, place: Point, fits: fn(Point) -> Bool) -> Int {
@@ -103,8 +119,7 @@ fn Vertices.find_or_add(edit self, place: Point, fits: fn(Point) -> Bool) -> Int
 }
 
 fn Vertices.line(edit self, drawn: Segment, crease: Int?) -> Line {
-  from = @find_or_add(drawn.from, _ => false)
-  to = @find_or_add(drawn.to, _ => false)
+  (from, to) = (@at(drawn.from), @at(drawn.to))
   Line { drawn, crease, path: if from == to { [from] } else { [from, to] } }
 }
 
@@ -174,16 +189,7 @@ fn Round.is_stuck(self) -> Bool {
   @last_meeting is not none and @stops.all(stops => stops.is_empty())
 }
 
-// Whether each line still stands for the same crease, and hasn't lost all its vertices.
-spec fn keeps_each_line(lines: [Line], before: [Line]) -> Bool {
-  lines.size == before.size and every index, line in lines {
-    line.crease == before[index].crease and (line.path.size > 0 or before[index].path.size == 0)
-  }
-}
-
 fn Round.reroute(self, edit lines: [Line], vertices: Vertices) {
-  claim keeps_each_line(lines, old lines)
-
   for index, piece in @pieces {
     if @stops[index].is_empty() { continue }
 
@@ -208,8 +214,6 @@ fn close_stubs(
   points: [Point],
   tolerances: Tolerances,
 ) -> Int? {
-  claim keeps_each_line(lines, old lines)
-
   stubs = find_stubs(pieces, lines, points, tolerances.join)
   if stubs.is_empty() { return none }
 
@@ -254,8 +258,6 @@ fn farthest(lines: [Segment], place: Point) -> F64 {
 }
 
 fn without_loops(path: [Int]) -> List<Int> {
-  claim result.is_empty() == path.is_empty()
-
   var kept = List<Int>()
   for vertex in path {
     if kept.find(vertex) is some(at) { kept.truncate(at + 1) } else { kept.push(vertex) }

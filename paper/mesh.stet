@@ -20,6 +20,8 @@ pub data Scrap { crease: Int, step: Int, at: Point, is_on_outline: Bool }
 
 pub data Mesh {
   points: List<Point>,
+  // The points from this one on are only where a straight crease was split.
+  first_split: Int,
   // The outline's come first, in order.
   edges: List<Edge>,
   // The edges at each vertex, counterclockwise. A vertex that's off the sheet has none.
@@ -129,7 +131,15 @@ pub fn Mesh.new(drawing: Drawing, network: Network) -> Mesh {
   runs = runs_of(network.points, edges, fans, drawing.tolerances.join)
   stretches = open_stretches(edges, fans, runs, drawing.creases)
   follow_fixed(edit edges, stretches, drawing.creases)
-  Mesh { points: network.points, edges, fans, runs, stretches, scraps }
+  Mesh {
+    points: network.points,
+    first_split: network.first_split,
+    edges,
+    fans,
+    runs,
+    stretches,
+    scraps,
+  }
 }
 
 // Says why a crease can't share an edge with others that fold the opposite way. If it isn't

@@ -78,15 +78,19 @@ pub fn Panels.new(
     var rims: List<List<Int>> = [whole]
     while rims.pop() is some(rim) {
       tell(Progress { stage: :folding, done: face, total: faces.rims.size })
-      corners = rim.map(vertex => mesh.points[vertex])
-      (deepest, dent) = deepest_dent(corners)
+
+      // A cut to where a crease was split could leave a sliver that the whole crease doesn't.
+      kept = List.filled_by(rim.size, at => at).filter(at => rim[at] < mesh.first_split)
+      corners = kept.map(at => mesh.points[rim[at]])
+      (corner, dent) = deepest_dent(corners)
+      deepest = kept[corner]
       if dent <= tolerance {
         patches.push(Patch { face, rim, dent, deepest: rim[deepest] })
         continue
       }
 
-      other = best_cut(corners, deepest) else fail TooFine { vertex: rim[deepest] }
-      (first, last) = unordered(deepest, other)
+      other = best_cut(corners, corner) else fail TooFine { vertex: rim[deepest] }
+      (first, last) = unordered(deepest, kept[other])
       rims.push(rim[first..last + 1])
       rims.push(rim[last..] + rim[..first + 1])
     }

@@ -42,6 +42,7 @@ pub fn segment(from: Point, to: Point) -> Segment { Segment { from, to } }
 
 pub fn Segment.length(self) -> F64 { @from.distance(@to) }
 pub fn Segment.direction(self) -> Point { (@to - @from) / @length() }
+pub fn Segment.turned(self) -> Segment { segment(@to, @from) }
 pub fn Segment.at(self, fraction: F64) -> Point { @from + (@to - @from) * fraction }
 
 // How far along the segment `place` lies, where 0 is its start and 1 is its end.
