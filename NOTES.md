@@ -28,6 +28,7 @@
 15. My layers are only said to collide if real paper would, whatever the shape of my sheet.
 16. A pattern that folds is never refused or called impossible because I split a crease at a point
     that's exactly on it.
+17. How my creases meet each other more than `flag` from the sheet never changes my verdict.
 
 ## Other rules
 - A sheet has no holes or slits. It's one simple polygon, which needn't be convex, and an outline that

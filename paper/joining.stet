@@ -1,12 +1,18 @@
 // Finds where the drawn lines meet, and makes the lines that almost meet pass through one vertex.
 
 import ./drawing { BadPattern, Drawing, Tolerances }
-import ./plane { Bounds, Point, Segment, each_touching_pair, segment, side_of }
+import ./plane {
+  Bounds, Point, Segment, distance_to_rim, each_touching_pair, encloses, segment, side_of,
+}
 import ./splits { Whole, split_again, wholes_of }
 import /progress { Canceled, Progress }
 
 // A side of the outline or a crease, and the vertices that it passes through, from start to end.
 pub data Line { drawn: Segment, crease: Int?, path: List<Int> }
+
+fn Line.new(drawn: Segment, crease: Int?, from: Int, to: Int) -> Line {
+  Line { drawn, crease, path: if from == to { [from] } else { [from, to] } }
+}
 
 // How far a line is moved by passing through one of its vertices, if that's at `place`.
 pub fn Line.displacement(self, vertex: Int, place: Point) -> F64 {
@@ -23,8 +29,8 @@ pub fn are_parallel(one: Segment, other: Segment, tolerance: F64) -> Bool {
     <= 4.0 * tolerance * max(one.length(), other.length())
 }
 
-// Lines that only meet at vertices. The outline's sides come first, in order. The vertices from
-// `first_split` on are where a straight crease was split, and nothing else happens.
+// Lines that only meet at vertices, on the sheet and near it. The outline's sides come first, in
+// order. The vertices from `first_split` on are where a crease was split, and nothing else happens.
 pub data Network { points: List<Point>, lines: List<Line>, first_split: Int }
 
 // Bending a line to a vertex can bring it near another, so joining is repeated until nothing
@@ -55,21 +61,24 @@ pub fn join_lines(drawing: Drawing, tell: fn(Progress) fails Canceled) -> Networ
 fn join_wholes(drawing: Drawing, wholes: [Whole], tell: fn(Progress) fails Canceled) -> Network {
   var vertices = Vertices(drawing.tolerances.join), lines = List<Line>()
   for index in 0..drawing.outline.size {
-    lines.push(vertices.line(side_of(drawing.outline, index), none))
+    side = side_of(drawing.outline, index)
+    lines.push(Line(side, none, vertices.at(side.from), vertices.at(side.to)))
   }
 
+  var zone = Zone { outline: drawing.outline, reach: drawing.tolerances.flag }
   for whole in wholes {
-    lines.push(vertices.line(whole.segment(), whole.parts[0].crease))
+    lines.push(vertices.crease(whole.segment(), whole.parts[0].crease, zone))
   }
 
   var rounds = 0
   loop {
     var round = Round.new(lines)
+    zone.widen(lines[..drawing.outline.size], vertices)
     bounds = round.pieces.map(piece => vertices.bounds(piece))
     each_touching_pair(
       bounds,
       done => tell(Progress { stage: :joining, done, total: bounds.size }),
-      (a, b) => round.join(a, b, lines, edit vertices),
+      (a, b) => round.join(a, b, lines, zone, edit vertices),
     )
 
     unsettled = round.last_meeting
@@ -84,11 +93,30 @@ fn join_wholes(drawing: Drawing, wholes: [Whole], tell: fn(Progress) fails Cance
   }
 }
 
-// Points that are all farther apart than the tolerance, with a grid to find them by.
+// The sheet, and all that's within `reach` of it. Lines aren't joined anywhere else, since that
+// would move them on the sheet too, or leave them tangled where it doesn't matter.
+data Zone { outline: List<Point>, reach: F64 }
+
+fn Zone.has(self, place: Point) -> Bool {
+  encloses(@outline, place) or distance_to_rim(@outline, place) <= @reach
+}
+
+// Takes in the outline's sides, even if joining has bent them farther than `flag`.
+fn Zone.widen(edit self, sides: [Line], vertices: Vertices) {
+  for side in sides {
+    for vertex in side.path {
+      @reach = max(@reach, side.drawn.distance(vertices.points[vertex]) + vertices.tolerance)
+    }
+  }
+}
+
+// Points that are all farther apart than the tolerance, with a grid to find them by. The ends of
+// creases that are outside the zone are an exception, and aren't in the grid.
 pub type Vertices {
   tolerance: F64,
   points: List<Point> = [],
   grid: Map<(Int, Int), List<Int>> = Map(),
+  far_ends: Set<Int> = Set(),
 }
 
 pub fn Vertices.new(tolerance: F64) -> Vertices { Vertices { tolerance } }
@@ -118,9 +146,18 @@ fn Vertices.find_or_add(edit self, place: Point, fits: fn(Point) -> Bool) -> Int
   @points.size - 1
 }
 
-fn Vertices.line(edit self, drawn: Segment, crease: Int?) -> Line {
-  (from, to) = (@at(drawn.from), @at(drawn.to))
-  Line { drawn, crease, path: if from == to { [from] } else { [from, to] } }
+fn Vertices.crease(edit self, drawn: Segment, crease: Int, zone: Zone) -> Line {
+  from = @end_at(drawn.from, zone)
+  is_a_speck = @far_ends.has(from) and drawn.length() <= @tolerance
+  Line(drawn, crease, from, if is_a_speck { from } else { @end_at(drawn.to, zone) })
+}
+
+fn Vertices.end_at(edit self, place: Point, zone: Zone) -> Int {
+  if zone.has(place) { return @at(place) }
+
+  @far_ends.add(@points.size)
+  @points.push(place)
+  @points.size - 1
 }
 
 fn Vertices.segment(self, piece: Piece) -> Segment {
@@ -150,7 +187,7 @@ fn Round.new(lines: [Line]) -> Round {
   Round { stops: List.filled(pieces.size, List<Int>()), pieces }
 }
 
-fn Round.join(edit self, a: Int, b: Int, lines: [Line], edit vertices: Vertices) {
+fn Round.join(edit self, a: Int, b: Int, lines: [Line], zone: Zone, edit vertices: Vertices) {
   (first, second) = (@pieces[a], @pieces[b])
   var is_touching = false
   for (piece, end) in [(a, second.from), (a, second.to), (b, first.from), (b, first.to)] {
@@ -164,6 +201,15 @@ fn Round.join(edit self, a: Int, b: Int, lines: [Line], edit vertices: Vertices)
 
   (one, other, tolerance) = (vertices.segment(first), vertices.segment(second), vertices.tolerance)
   crossing = one.crossing(other) else return
+  if not zone.has(crossing) { return }
+
+  // Lines that stay this close all across the sheet lie on each other, and are joined at its edge.
+  is_level = one.direction().cross(other.direction()).abs() <= 0.5 * tolerance
+  if is_level
+      and [first.from, first.to, second.from, second.to].any(end => vertices.far_ends.has(end)) {
+    return
+  }
+
   vertex = vertices.find_or_add(crossing, place => {
     max(one.distance(place), other.distance(place)) <= tolerance
   })
@@ -176,6 +222,7 @@ fn Round.join(edit self, a: Int, b: Int, lines: [Line], edit vertices: Vertices)
 fn is_passed_by(vertex: Int, piece: Piece, lines: [Line], vertices: Vertices) -> Bool {
   not piece.ends_at(vertex)
     and vertices.segment(piece).distance(vertices.points[vertex]) <= vertices.tolerance
+    and not vertices.far_ends.has(vertex)
     and not lines[piece.line].path.has(vertex)
 }
 
