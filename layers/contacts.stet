@@ -124,21 +124,18 @@ fn Contacts.add_rules(self, index: Int, c: Int, edit rules: List<Rule>) {
   var is_closed = @overlaps.has(b, c) and @shapes[c].is_entered_by(hinge.line, resolution)
   for other_index in @hinges_of[c] {
     other = @layout.hinges[other_index]
-    shared = shared_part(hinge.line, other.line, resolution) else continue
-
     d = if other.left == c { other.right } else { other.left }
     is_first_visit = index < other_index
     match (hinge.fold, other.fold) {
       (some(_), some(_)) => {
-        is_paired = is_first_visit and c == other.left and @all_overlap(a, b, c, d)
-        if is_paired and @meet(hinge, other, shared) { rules.push(:nested(a, b, c, d)) }
+        is_met = is_first_visit and c == other.left and @meet(hinge, other)
+        if is_met and @all_overlap(a, b, c, d) { rules.push(:nested(a, b, c, d)) }
       }
-      (none, none) => if is_first_visit and @overlaps.has(b, d) and @meet(hinge, other, shared) {
+      (none, none) => if is_first_visit and @overlaps.has(b, d) and @meet(hinge, other) {
         rules.push(:parallel(a, b, c, d))
       }
       // To a fold, a sheet with a seam in it is as solid as any other.
-      (some(_), none) =>
-        is_closed = is_closed or (@overlaps.has(b, c) and @meet(hinge, other, shared))
+      (some(_), none) => is_closed = is_closed or (@overlaps.has(b, c) and @meet(hinge, other))
       (none, some(_)) => {}
     }
   }
@@ -152,7 +149,8 @@ fn Contacts.all_overlap(self, a: Int, b: Int, c: Int, d: Int) -> Bool {
 
 // Two hinges that are a hair apart needn't be in each other's way, since a face may end within that
 // hair. So this looks for paper that reaches from one to the other, along the part that they share.
-fn Contacts.meet(self, one: Hinge, other: Hinge, shared: Segment) -> Bool {
+fn Contacts.meet(self, one: Hinge, other: Hinge) -> Bool {
+  shared = shared_part(one.line, other.line, @layout.resolution) else return false
   [0.5, 0.25, 0.75, 0.05, 0.95].any(fraction => @meet_at(shared.at(fraction), one, other))
 }
 
