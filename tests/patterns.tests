@@ -116,6 +116,19 @@ pub fn Pattern.in_pieces(self, count: Int) -> Pattern {
   Pattern { outline: @outline, creases }
 }
 
+// The creases come in any order, and run either way.
+pub fn Pattern.jumbled(self, edit rng: random.Rng) -> Pattern {
+  var creases = copy @creases
+  for edit crease in creases {
+    if rng.chance(0.5) {
+      crease = Crease { ..crease, from: crease.to, to: crease.from }
+    }
+  }
+
+  rng.shuffle(edit creases)
+  Pattern { outline: @outline, creases }
+}
+
 // Creases that run from (0, 0) to the edge of a square around it, in directions given in degrees.
 pub fn star(directions: [Int]) -> Pattern {
   creases = directions.map(degrees => {

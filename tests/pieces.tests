@@ -32,19 +32,6 @@ fn random_map(edit rng: random.Rng, columns: Int, rows: Int) -> Pattern {
   pattern
 }
 
-// The pieces come in any order, and run either way.
-fn Pattern.jumbled(self, edit rng: random.Rng) -> Pattern {
-  var creases = copy @creases
-  for edit crease in creases {
-    if rng.chance(0.5) {
-      crease = Crease { ..crease, from: crease.to, to: crease.from }
-    }
-  }
-
-  rng.shuffle(edit creases)
-  Pattern { outline: @outline, creases }
-}
-
 type Count = Int where 2 <= it <= 16
 
 // The tolerances are coarse, so that the shortest pieces are less than twice `join`.

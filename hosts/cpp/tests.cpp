@@ -1,7 +1,9 @@
 // Tests the library as a C++ application sees it. The geometry has its own tests, in Stet.
+#include <algorithm>
 #include <chrono>
 #include <cmath>
 #include <future>
+#include <random>
 #include <set>
 
 #include "patterns.hpp"
@@ -168,6 +170,31 @@ void shows_either_side(Pattern pattern, foldflat::Point at, std::chrono::seconds
   }
 }
 
+// Cancels the check if it isn't done in ten seconds.
+foldflat::Report check_promptly(const Pattern& pattern, std::optional<foldflat::Mark> mark = {}) {
+  auto deadline = std::chrono::steady_clock::now() + std::chrono::seconds(10);
+  auto in_time = [&](const Progress&) { return std::chrono::steady_clock::now() < deadline; };
+  return pattern.check({.keep_going = in_time, .mark = mark});
+}
+
+void answers_a_map_that_leans_like_an_accordion() {
+  Pattern pattern(120, 120);
+  for (int line = 1; line < 12; line++) {
+    auto leans = line % 2 ? foldflat::leans_valley : foldflat::leans_mountain;
+    pattern.creases.push_back(leans({10.0 * line, 0}, {10.0 * line, 120}));
+    pattern.creases.push_back(leans({0, 10.0 * line}, {120, 10.0 * line}));
+  }
+
+  std::mt19937 random;
+  for (int order = 0; order < 20; order++) {
+    auto report = check_promptly(pattern);
+    EXPECT(report.stacking() && report.stacking()->stretches.size == 264);
+    auto stretches = items(report.stacking()->stretches);
+    EXPECT(std::ranges::count(stretches, true, &foldflat_Stretch::is_reversed) == 61);
+    std::ranges::shuffle(pattern.creases, random);
+  }
+}
+
 int main() {
   returns_the_folded_shape_and_its_order();
   refuses_a_bad_drawing();
@@ -181,6 +208,7 @@ int main() {
   chooses_the_folds_of_large_patterns();
   reverses_just_the_mistakes(15, std::chrono::seconds(10));
   reverses_just_the_mistakes(64, std::chrono::seconds(120));
+  answers_a_map_that_leans_like_an_accordion();
   refuses_a_bad_mark();
   shows_either_side(miura(15, 0.4), {14.7, 0.5}, std::chrono::seconds(10));
   shows_either_side(miura(64, 0.4), {63.7, 0.5}, std::chrono::seconds(120));

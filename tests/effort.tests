@@ -1,0 +1,51 @@
+// Some patterns have to be quick. The work is counted in calls of `keep_going`, which is the same
+// on every machine, and hosts/cpp/tests.cpp times the largest.
+
+import random
+import /foldflat { check_marked, default_tolerances }
+import /paper/drawing { Fold, Mark }
+import /report { Stacking }
+import ./patterns { Pattern, drawn_as, rectangle }
+
+// Returns none if it doesn't fold within that many calls, and also how many there were.
+fn Pattern.within(self, most: Int, mark: Mark? = none) -> (Stacking?, Int) {
+  var calls = 0
+  report = check_marked(@outline, @creases, default_tolerances(), mark, _ => {
+    calls += 1
+    calls <= most
+  })
+
+  (if report.verdict is :folds(stacking) { stacking } else { none }, calls)
+}
+
+// The stacking, if it takes at most five times the work of the same lines, all open and unmarked.
+fn Pattern.quickly(self, mark: Mark? = none) -> Stacking? {
+  (_, plain) = @marked(_ => :open).within(Int.max_value())
+  @within(5 * plain, mark).0
+}
+
+// Squares of 10 mm, with creases from edge to edge. `fold_of` is given each one's column or row.
+fn grid(columns: Int, rows: Int, fold_of: fn(Int) -> Fold) -> Pattern {
+  (width, height) = (F64(10 * columns), F64(10 * rows))
+  upright = List.filled_by(columns - 1, at => {
+    drawn_as(fold_of(at), F64(10 * at + 10), 0, F64(10 * at + 10), height)
+  })
+
+  level = List.filled_by(rows - 1, at => {
+    drawn_as(fold_of(at), 0, F64(10 * at + 10), width, F64(10 * at + 10))
+  })
+
+  Pattern { outline: rectangle(width, height), creases: upright + level }
+}
+
+fn counts(stacking: Stacking) -> (Int, Int) {
+  (stacking.stretches.size, stacking.stretches.count(stretch => stretch.is_reversed))
+}
+
+test "a map that leans like an accordion is quick, in any order" {
+  (size, stretches, reversed) = each((12, 264, 61), (10, 180, 41))
+  var rng = random.new(each(0..3))
+  pattern = grid(size, size, at => if at % 2 == 0 { :leans_valley } else { :leans_mountain })
+  expect pattern.quickly().map(it => counts(it)) == (stretches, reversed)
+  expect pattern.jumbled(edit rng).quickly().map(it => counts(it)) == (stretches, reversed)
+}
