@@ -49,3 +49,19 @@ test "a map that leans like an accordion is quick, in any order" {
   expect pattern.quickly().map(it => counts(it)) == (stretches, reversed)
   expect pattern.jumbled(edit rng).quickly().map(it => counts(it)) == (stretches, reversed)
 }
+
+type Half = Int where 3 <= it <= 7
+
+// Where two lines cross, one of their four stretches has to be reversed, and that can serve two
+// vertices at most.
+test "so is any such map with an even number of squares each way" (
+  across: Half,
+  up: Half,
+  seed: u32,
+) {
+  var rng = random.new(seed)
+  (columns, rows, first) = (2 * across, 2 * up, rng.below(2))
+  pattern = grid(columns, rows, at => [Fold.leans_valley, Fold.leans_mountain][(first + at) % 2])
+  expect pattern.jumbled(edit rng).quickly().map(it => counts(it).1)
+    == ((columns - 1) * (rows - 1)).ceil_div(2)
+}
