@@ -33,6 +33,8 @@ pub data Puzzle {
   bans: List<List<Above>> = [],
   // All the panels, in a good order for the search to stack them in. If it's empty, any will do.
   sweep: List<Int> = [],
+  // Small groups of panels, where the search looks first for wishes that can't all hold.
+  huddles: List<List<Int>> = [],
 } where overlaps.size == shapes.size
 
 // Whether some point of the folded shape has all three panels on it.

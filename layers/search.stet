@@ -55,21 +55,24 @@ pub fn search(
   claim if succeeds and result is :order(_, ledger) { ledger.is_about(puzzle, wishes) }
 
   var state = Search.new(puzzle, wishes, lesson_limit), restarts = 0, patience = restart_unit
+  var dead_end = state.learn_bans(puzzle.bans)
+    else state.board.apply_creases()
+    else state.try_huddles(puzzle, tell)
   state.follow_sweep(puzzle)
-  var dead_end = state.learn_bans(puzzle.bans) else state.board.apply_creases()
   loop {
     if dead_end is none { dead_end = state.board.deduce(tell) }
     if dead_end.take() is some(step) {
       if state.board.level() == 0 { return :refutation(state.refute(step)) }
       state.learn(step)
       patience -= 1
+    } else if state.ledger.misses_more_than(most_missed) {
+      return :refutation(state.conclude([]))
     } else if patience <= 0 {
       state.restart()
       restarts += 1
       patience = restart_unit * luby(restarts + 1)
     } else if state.unmet_wish() is some(wish) {
-      state.pursue(wish)
-      if state.ledger.misses_more_than(most_missed) { return :refutation(state.conclude([])) }
+      _ = state.pursue(wish)
     } else if not state.guess() {
       return :order((take state.board).into_order(), take state.ledger)
     }
@@ -136,15 +139,67 @@ fn Search.unmet_wish(edit self) -> Above? {
   @ledger.wishes[@next_wish]
 }
 
-fn Search.pursue(edit self, wish: Above) {
+// Guesses a wish that doesn't hold yet, or else merges or concedes it. It returns the wishes that
+// are then gone.
+fn Search.pursue(edit self, wish: Above) -> List<Above> {
   if @board.is_open(wish) {
     @board.guess(wish)
+    []
   } else if @board.origin(wish).level > 0 {
-    @merge(rivals_of(@board, wish, Set.of(@ledger.wishes)))
+    rivals = rivals_of(@board, wish, Set.of(@ledger.wishes))
+    @merge(rivals)
+    rivals
   } else {
     steps = @settle([wish.flipped()])
     if not @ledger.concede(wish, steps) { panic("the search gave up on a wish that may hold") }
+    [wish]
   }
+}
+
+// Each set of rivals that shares no wish with another proves one more miss. Found in any order,
+// they may get in each other's way, and the last miss can then take an argument about the whole
+// sheet. So they're first taken row by row, which packs them tightly. It returns any dead end that
+// needs no guess.
+fn Search.try_huddles(edit self, puzzle: Puzzle, tell: fn(Progress) fails Canceled) -> Step? {
+  var unspent = Set.of(@ledger.wishes)
+  for huddle in puzzle.huddles {
+    if unspent.is_empty() { break }
+
+    facts = huddle.flat_map(upper => {
+      huddle.filter(lower => puzzle.overlaps.has(upper, lower)).map(lower => above(upper, lower))
+    })
+
+    if @try_huddle(facts, edit unspent, tell) is some(dead_end) { return dead_end }
+    @undo_to(0)
+  }
+
+  none
+}
+
+// Searches among just these facts, until the wishes among them all hold, or a miss is conceded.
+fn Search.try_huddle(
+  edit self,
+  facts: [Above],
+  edit unspent: Set<Above>,
+  tell: fn(Progress) fails Canceled,
+) -> Step? {
+  var wishes = facts.filter(fact => unspent.has(fact))
+  while not wishes.is_empty() {
+    if @board.deduce(tell) is some(dead_end) {
+      if @board.level() == 0 { return dead_end }
+      @learn(dead_end)
+    } else if wishes.find_where(wish => not @board.holds(wish)) is some(at) {
+      spent = @pursue(wishes[at])
+      for wish in spent { _ = unspent.swap_remove(wish) }
+      if spent.size == 1 { break }
+      if spent.size > 1 { wishes = [@ledger.wishes[0]] }  // That's the wish for all of them.
+    } else {
+      at = facts.find_where(fact => @board.is_open(fact)) else break
+      @board.guess(facts[at])
+    }
+  }
+
+  none
 }
 
 // Merges wishes two at a time, in a balanced tree, which leaves the wish for all of them first.

@@ -57,3 +57,20 @@ test "it's a conflict just if the best pile misses more wishes than it may" (see
     expect (answer is :conflict(_)) == (most < fewest)
   }
 }
+
+test "huddles change neither of those answers" (seed: u32) {
+  var rng = random.new(seed)
+  plain = random_pile(seed, 6, rng.below(12), false)
+  wishes = random_facts(edit rng, 6, rng.below(25))
+  huddles = List.filled_by(5, _ => rng.sample([0, 1, 2, 3, 4, 5], rng.between(3, 6)))
+  most: Size? = if rng.chance(0.5) { rng.below(8) } else { none }
+  fewest = [plain, Puzzle { ..plain, huddles }].map(puzzle => {
+    if solve(puzzle, _ => {}, wishes, most) is :order(order) {
+      some(misses(order, wishes))
+    } else {
+      none
+    }
+  })
+
+  expect fewest[0] == fewest[1]
+}
