@@ -5,7 +5,7 @@ import random
 import /foldflat { check_marked, default_tolerances }
 import /paper/drawing { Fold, Mark }
 import /report { Stacking }
-import ./patterns { Pattern, drawn_as, rectangle }
+import ./patterns { Pattern, drawn_as, front, open, rectangle }
 
 // Returns none if it doesn't fold within that many calls, and also how many there were.
 fn Pattern.within(self, most: Int, mark: Mark? = none) -> (Stacking?, Int) {
@@ -64,4 +64,20 @@ test "so is any such map with an even number of squares each way" (
   pattern = grid(columns, rows, at => [Fold.leans_valley, Fold.leans_mountain][(first + at) % 2])
   expect pattern.jumbled(edit rng).quickly().map(it => counts(it).1)
     == ((columns - 1) * (rows - 1)).ceil_div(2)
+}
+
+// A square grid of open creases, with a diagonal across each square.
+fn box_pleats(squares: Int) -> Pattern {
+  (plain, size) = (grid(squares, squares, _ => :open), F64(10 * squares))
+  diagonals = List.filled_by(squares - 1, at => F64(20 * at + 20)).flat_map(sum => {
+    (low, high) = (max(sum - size, 0.0), min(sum, size))
+    [open(low, high, high, low), open(size - low, high, size - high, low)]
+  })
+
+  Pattern { ..plain, creases: plain.creases + diagonals }
+}
+
+test "a mark in the middle of a box-pleating grid is quick" {
+  mark = each(front(57, 65), front(63, 65), front(57, 55))
+  expect box_pleats(12).quickly(mark)?.shows_mark == true
 }

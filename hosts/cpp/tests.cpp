@@ -195,6 +195,26 @@ void answers_a_map_that_leans_like_an_accordion() {
   }
 }
 
+void shows_a_mark_on_a_box_pleating_grid() {
+  Pattern pattern(200, 200);
+  for (double at = 10; at < 200; at += 10) {
+    double low = std::max(2 * at - 200, 0.0), high = std::min(2 * at, 200.0);
+    pattern.creases.push_back(foldflat::open_crease({at, 0}, {at, 200}));
+    pattern.creases.push_back(foldflat::open_crease({0, at}, {200, at}));
+    pattern.creases.push_back(foldflat::open_crease({low, high}, {high, low}));
+    pattern.creases.push_back(foldflat::open_crease({200 - low, high}, {200 - high, low}));
+  }
+
+  std::mt19937 random;
+  for (int order = 0; order < 3; order++) {
+    for (foldflat::Point at : {foldflat::Point{97, 105}, {103, 105}, {97, 95}}) {
+      auto report = check_promptly(pattern, foldflat::front_at(at));
+      EXPECT(report.stacking() && report.stacking()->shows_mark && report.faces.size == 800);
+    }
+    std::ranges::shuffle(pattern.creases, random);
+  }
+}
+
 int main() {
   returns_the_folded_shape_and_its_order();
   refuses_a_bad_drawing();
@@ -213,4 +233,5 @@ int main() {
   shows_either_side(miura(15, 0.4), {14.7, 0.5}, std::chrono::seconds(10));
   shows_either_side(miura(64, 0.4), {63.7, 0.5}, std::chrono::seconds(120));
   shows_either_side(miura(32, 0), {10.5, 20.5}, std::chrono::seconds(120));
+  shows_a_mark_on_a_box_pleating_grid();
 }
