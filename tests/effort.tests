@@ -3,7 +3,8 @@
 
 import random
 import /foldflat { check_marked, default_tolerances }
-import /paper/drawing { Fold, Mark }
+import /paper/drawing { Fold, Mark, Side }
+import /paper/plane { point }
 import /report { Stacking }
 import ./patterns { Pattern, drawn_as, front, open, rectangle }
 
@@ -80,4 +81,19 @@ fn box_pleats(squares: Int) -> Pattern {
 test "a mark in the middle of a box-pleating grid is quick" {
   mark = each(front(57, 65), front(63, 65), front(57, 55))
   expect box_pleats(12).quickly(mark)?.shows_mark == true
+}
+
+// Each face of these grids folds onto one shape, so any of them can be brought to the outside.
+test "so is any mark on an open grid, and it shows" (
+  half: Half,
+  is_pleated: Bool,
+  side: Side,
+  seed: u32,
+) {
+  var rng = random.new(seed)
+  squares = if is_pleated { 2 * min(half, 5) } else { 2 * half }
+  pattern = if is_pleated { box_pleats(squares) } else { grid(squares, squares, _ => :open) }
+  corner = point(F64(rng.below(squares)), F64(rng.below(squares))) * 10.0
+  mark = Mark { at: corner + if rng.chance(0.5) { point(5, 2) } else { point(5, 8) }, side }
+  expect pattern.jumbled(edit rng).quickly(mark)?.shows_mark == true
 }
