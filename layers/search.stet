@@ -42,6 +42,18 @@ type Search {
   lesson_limit: Int,
   // All of the ledger's wishes before this one hold.
   next_wish: Int = 0,
+  trial: Trial,
+}
+
+// The search among the facts of one huddle, and those wishes for them that are still to be met.
+data Trial {
+  facts: List<Above> = [],
+  wishes: List<Above> = [],
+  // The huddle to try next. It's past the last once they've all been tried, and the sweep has
+  // begun.
+  next: Int = 0,
+  // The wishes that were asked, and haven't been merged or conceded.
+  unspent: Set<Above>,
 }
 
 pub fn search(
@@ -55,10 +67,7 @@ pub fn search(
   claim if succeeds and result is :order(_, ledger) { ledger.is_about(puzzle, wishes) }
 
   var state = Search.new(puzzle, wishes, lesson_limit), restarts = 0, patience = restart_unit
-  var dead_end = state.learn_bans(puzzle.bans)
-    else state.board.apply_creases()
-    else state.try_huddles(puzzle, tell)
-  state.follow_sweep(puzzle)
+  var dead_end = state.learn_bans(puzzle.bans) else state.board.apply_creases()
   loop {
     if dead_end is none { dead_end = state.board.deduce(tell) }
     if dead_end.take() is some(step) {
@@ -71,6 +80,8 @@ pub fn search(
       state.restart()
       restarts += 1
       patience = restart_unit * luby(restarts + 1)
+    } else if state.trial.next <= puzzle.huddles.size {
+      state.try_huddles(puzzle)
     } else if state.unmet_wish() is some(wish) {
       _ = state.pursue(wish)
     } else if not state.guess() {
@@ -97,6 +108,7 @@ fn Search.new(puzzle: Puzzle, wishes: [Above], lesson_limit: Int) -> Search {
     is_settled: List.filled(size, false),
     is_involved: List.filled(puzzle.shapes.size, false),
     lesson_limit,
+    trial: Trial { unspent: Set.of(wishes) },
   }
 }
 
@@ -158,48 +170,31 @@ fn Search.pursue(edit self, wish: Above) -> List<Above> {
 
 // Each set of rivals that shares no wish with another proves one more miss. Found in any order,
 // they may get in each other's way, and the last miss can then take an argument about the whole
-// sheet. So they're first taken row by row, which packs them tightly. It returns any dead end that
-// needs no guess.
-fn Search.try_huddles(edit self, puzzle: Puzzle, tell: fn(Progress) fails Canceled) -> Step? {
-  var unspent = Set.of(@ledger.wishes)
-  for huddle in puzzle.huddles {
-    if unspent.is_empty() { break }
-
-    facts = huddle.flat_map(upper => {
-      huddle.filter(lower => puzzle.overlaps.has(upper, lower)).map(lower => above(upper, lower))
-    })
-
-    if @try_huddle(facts, edit unspent, tell) is some(dead_end) { return dead_end }
+// sheet. So they're first taken a huddle at a time, row by row, which packs them tightly. This
+// takes one step, and a huddle is done once its wishes all hold, or a miss is conceded.
+fn Search.try_huddles(edit self, puzzle: Puzzle) {
+  if @trial.wishes.find_where(wish => not @board.holds(wish)) is some(at) {
+    spent = @pursue(@trial.wishes[at])
+    for wish in spent { _ = @trial.unspent.swap_remove(wish) }
+    if spent.size == 1 { @trial.wishes = [] }
+    if spent.size > 1 { @trial.wishes = [@ledger.wishes[0]] }  // That's the wish for all of them.
+  } else if not @trial.wishes.is_empty()
+      and @trial.facts.find_where(fact => @board.is_open(fact)) is some(at) {
+    @board.guess(@trial.facts[at])
+  } else {
     @undo_to(0)
-  }
+    if puzzle.huddles.get(@trial.next) is some(huddle) {
+      @trial.facts = huddle.flat_map(upper => {
+        huddle.filter(lower => puzzle.overlaps.has(upper, lower)).map(lower => above(upper, lower))
+      })
 
-  none
-}
-
-// Searches among just these facts, until the wishes among them all hold, or a miss is conceded.
-fn Search.try_huddle(
-  edit self,
-  facts: [Above],
-  edit unspent: Set<Above>,
-  tell: fn(Progress) fails Canceled,
-) -> Step? {
-  var wishes = facts.filter(fact => unspent.has(fact))
-  while not wishes.is_empty() {
-    if @board.deduce(tell) is some(dead_end) {
-      if @board.level() == 0 { return dead_end }
-      @learn(dead_end)
-    } else if wishes.find_where(wish => not @board.holds(wish)) is some(at) {
-      spent = @pursue(wishes[at])
-      for wish in spent { _ = unspent.swap_remove(wish) }
-      if spent.size == 1 { break }
-      if spent.size > 1 { wishes = [@ledger.wishes[0]] }  // That's the wish for all of them.
+      @trial.wishes = @trial.facts.filter(fact => @trial.unspent.has(fact))
     } else {
-      at = facts.find_where(fact => @board.is_open(fact)) else break
-      @board.guess(facts[at])
+      @follow_sweep(puzzle)
     }
-  }
 
-  none
+    @trial.next += 1
+  }
 }
 
 // Merges wishes two at a time, in a balanced tree, which leaves the wish for all of them first.
