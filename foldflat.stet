@@ -304,11 +304,37 @@ fn uncovered(
   }
 
   mark.keep_bare(edit puzzle, covers, layout)
+  cut = mark.cut_to(best, covers, layout)
+  if if_as_good(cut, choices, puzzle, wishes, fewest, join, keep_going) is some(order) {
+    return (order, true)
+  }
+
   :order(first) = take solved(puzzle, wishes, fewest, none, keep_going) else return (best, false)
   match take mended(choices, first, edit puzzle, wishes, fewest, join, keep_going) {
     :order(order) => (order, true)
     :conflict(_) => (best, false)
   }
+}
+
+// Returns an order that was made without a search, if it's all that a search's would be.
+fn if_as_good(
+  take order: List<Above>,
+  choices: Choices,
+  puzzle: Puzzle,
+  wishes: [Above],
+  most_missed: Size,
+  join: F64,
+  keep_going: fn(Progress) -> Bool,
+) -> List<Above>? {
+  claim (ask failed _) == fails Canceled
+  claim if succeeds and result is some(good) {
+    is_valid(puzzle, good) and choices.passes(good, join) and missed(wishes, good) <= most_missed
+  }
+
+  is_good = wishes.size - count_held(wishes, order) <= most_missed
+    and puzzle.accepts(order, step => ask(keep_going, step))
+    and choices.bans_on(order, join).is_empty()
+  if is_good { order } else { none }
 }
 
 // A vertex's angles can be checked more finely than the layers are compared, so the folds that an

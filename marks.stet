@@ -1,7 +1,7 @@
 // Finds the face that a mark is on, and the ways that other paper could cover it.
 
 import ./layers/layout { Layout, Leaf }
-import ./layers/puzzle { Above, Puzzle, above, avoids_each, is_valid }
+import ./layers/puzzle { Above, Puzzle, above, avoids_each, held_among, is_valid }
 import ./paper/drawing { BadPattern, Mark, Side }
 import ./paper/faces { Faces }
 import ./paper/mesh { Mesh }
@@ -77,6 +77,23 @@ pub fn MarkedFace.covers(self, layout: Layout, puzzle: Puzzle) -> List<Above> {
   }
 
   covers
+}
+
+// Moves the panels that cover the mark to the far side of all the rest, as if cutting a deck of
+// cards. If every face folds onto one shape, as on a map or a box-pleating grid, the folds still
+// nest, and only the creases between the two parts change. Otherwise it's seldom valid.
+pub fn MarkedFace.cut_to(self, order: [Above], covers: [Above], layout: Layout) -> List<Above> {
+  var is_moved = List.filled(layout.leaves.size, false)
+  for cover in held_among(covers, order) {
+    is_from_above = layout.leaves[cover.lower].face == @face
+    is_moved[if is_from_above { cover.upper } else { cover.lower }] = true
+  }
+
+  order.map(pair => if is_moved[pair.upper] == is_moved[pair.lower] {
+    pair
+  } else {
+    pair.flipped()
+  })
 }
 
 // The marked face has to be outermost, and a search that only reaches it halfway up the sheet finds
