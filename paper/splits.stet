@@ -59,6 +59,7 @@ pub fn wholes_of(drawing: Drawing) -> List<Whole> {
 }
 
 // The vertices where wholes are split, between each pair of others that are next to each other.
+// They're in order from the lower-numbered of those two.
 type Splits { points: List<Point>, between: Map<(Int, Int), List<Int>> = Map() }
 
 // Takes a network with a line for each whole, and gives each crease a line of its own. No line
@@ -119,14 +120,16 @@ fn Splits.vertex_at(edit self, drawn: Point, from: Int, to: Int, join: F64) -> I
   span = segment(@points[from], @points[to])
   is_moved = span.distance(drawn) > rounding
   place = if is_moved { span.at(span.fraction(drawn).clamp(0.0, 1.0)) } else { drawn }
+  start = @points[min(from, to)]
   edit inner = @between.get_or_insert(unordered(from, to), [])
-  for vertex in [from, to] + inner {
+  at = inner.partition_point(vertex => start.distance(@points[vertex]) < start.distance(place))
+  for vertex in [from, to] + inner[max(at - 1, 0)..min(at + 1, inner.size)] {
     // Her own point is more exact than a crossing that was worked out.
     if @points[vertex].distance(drawn) <= rounding { @points[vertex] = drawn }
     if @points[vertex].distance(place) <= join { return vertex }
   }
 
-  inner.push(@points.size)
+  inner.insert(at, @points.size)
   @points.push(place)
   @points.size - 1
 }
@@ -137,7 +140,7 @@ fn Splits.refined(self, path: [Int]) -> List<Int> {
   for step in 1..path.size {
     (from, to) = (path[step - 1], path[step])
     if @between.get(unordered(from, to)) is some(inner) {
-      refined.append(inner.sorted_by(vertex => @points[from].distance(@points[vertex])))
+      refined.append(if from < to { copy inner } else { inner.reversed() })
     }
 
     refined.push(to)

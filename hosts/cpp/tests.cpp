@@ -215,6 +215,13 @@ void shows_a_mark_on_a_box_pleating_grid() {
   }
 }
 
+void takes_a_crease_in_very_many_pieces() {
+  Pattern pattern(90000, 90000);
+  for (double x = 0; x < 90000; x++) pattern.add({x, 40000}, {x + 1, 40000}, true);
+  auto report = check_promptly(pattern);
+  EXPECT(report.stacking() && report.faces.size == 2);
+}
+
 int main() {
   returns_the_folded_shape_and_its_order();
   refuses_a_bad_drawing();
@@ -234,4 +241,5 @@ int main() {
   shows_either_side(miura(64, 0.4), {63.7, 0.5}, std::chrono::seconds(120));
   shows_either_side(miura(32, 0), {10.5, 20.5}, std::chrono::seconds(120));
   shows_a_mark_on_a_box_pleating_grid();
+  takes_a_crease_in_very_many_pieces();
 }
