@@ -1,12 +1,9 @@
 # Notes
 
 ## Open questions about the spec
-- **May a mark reverse more of her leanings?** The ticket asks for the mark to show whenever the
-  pattern can fold that way, but it doesn't lift rule 12. So the rule is kept, and the mark only
-  chooses among the stackings that reverse the fewest. With one crease that leans valley, a mark on
-  the front of either face doesn't show, though a mountain would show it.
-- **Is a bad mark refused even if the pattern is impossible or undecided?** It's taken to be, as any
-  other bad input is. Only a mark that's accepted leaves such a report as it is without one.
+- **Where does a stretch go in the list if its open crease lies on an earlier fixed one?** The rule is
+  that stretches go by their first open creases, with no change of behavior. But where the two lie on
+  each other, the program goes by the earlier one, for both the order and the direction. That's kept.
 
 ## Rules that must always hold
 1. A stacking that I'm given folds every mountain as a mountain, and every valley as a valley.
@@ -39,7 +36,8 @@
 - A shallow collision among very thin panels may be impossible. There, a graze is at most an eighth of
   the thinnest one's width.
 - The largest face stays where it is, front up, and "above" means toward someone who faces it.
-- Parts of creases that are off the sheet or along its outline are left out, with a notice.
+- Parts of creases that are off the sheet or along its outline are left out, with a notice. Lines
+  aren't joined more than `flag` from the sheet, so they can't be `tangled` there.
 - Creases that lie on each other count as one, but a fixed mountain on a fixed valley is refused.
 - Creases with one fold that lie end to end, exactly in line, are joined to other lines as one crease.
   No line is drawn to a point where it's split, though one that's within `flag` of it is flagged. If
@@ -56,12 +54,14 @@
 - Where a fixed crease decides a stretch, the whole stretch counts as fixed at the vertices at its ends.
 - A stretch with both a fixed mountain and a fixed valley can't fold. If an open piece parts them, its
   two ends want opposite things of it, which is a collision.
-- Stretches are listed in the order of their first creases, and run the way that those were drawn.
+- Stretches are listed in the order of their first open creases, and run the way that those were
+  drawn. Where an open crease lies on an earlier fixed one, it takes that one's place and direction.
 - If the layers have an order, but only with folds that fail at some vertex, that's a graze.
 - Choosing folds has no stage of its own. Progress is `folding` while a vertex's choices are tried,
   and `searching` while the whole pattern's are.
-- A mark shows if it can in any stacking that reverses the fewest stretches. If it can't, or if it
-  shows already, the stacking is the one that's given with no mark.
+- Leanings outrank the mark. It shows if it can in any stacking that reverses the fewest stretches. If
+  it can't, or if it shows already, the stacking is the one that's given with no mark.
+- A bad mark is refused even if the pattern is impossible or undecided.
 - A drawing that isn't a pattern is refused for that, whatever its mark is.
 - A crease that ends more than 1,000 sheet sizes away is refused, since it can't be placed precisely.
 - Sides of the outline aren't flagged as almost meeting if they're within twice `flag` along it.

@@ -80,6 +80,7 @@ test "a mark is refused on a line, off the sheet, or if it isn't finite" {
 test "so is one in a notch, or on a pattern that can't fold" {
   expect marked_report_on(ell(), front(100, 100)) fails :bad_mark
   expect marked_report_on(on_150_mm([valley(75, 0, 75, 100)]), front(75, 50)) fails :bad_mark
+  expect marked_report_on(on_150_mm([valley(75, 0, 75, 149.9)]), front(75, 50)) fails :bad_mark
 }
 
 // The second crease is joined to the first, which moves it from x = 45.1 to x = 45.

@@ -4,7 +4,7 @@ import /paper/drawing { Fold }
 import /paper/plane { point }
 import /report { Stretch, Verdict }
 import ./judge { folds, redrawn, report_on }
-import ./patterns { Pattern, miura, on_150_mm, open, upright, zigzag }
+import ./patterns { Pattern, miura, on_150_mm, open, upright, valley, zigzag }
 
 fn Pattern.verdict(self) -> Verdict { report_on(self).verdict }
 
@@ -45,6 +45,15 @@ test "an open crease may change its fold where another line meets it" {
   expect half_fixed.chosen() is "MV" | "VM"
   expect half_fixed.stretches().map(stretch => (stretch.from, stretch.to, stretch.creases))
     == [(point(0, 75), point(75, 75), [1]), (point(75, 75), point(150, 75), [1])]
+}
+
+test "stretches go by their first open creases, or by an earlier fixed one that those lie on" {
+  opens = [open(120, 0, 120, 150), open(60, 150, 60, 75)]
+  (low, high) = (point(60, 0), point(60, 150))
+  expect on_150_mm([valley(60, 0, 60, 75)] + opens).stretches().map(it => (it.from, it.creases))
+    == [(point(120, 0), [1]), (high, [0, 2])]
+  expect on_150_mm([valley(60, 0, 60, 150)] + opens).stretches().map(it => (it.from, it.creases))
+    == [(low, [0, 2]), (point(120, 0), [1])]
 }
 
 test "a vertex decides its open creases, or traps a wedge whatever they are" {
