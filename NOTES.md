@@ -4,6 +4,8 @@
 - **Where does a stretch go in the list if its open crease lies on an earlier fixed one?** The rule is
   that stretches go by their first open creases, with no change of behavior. But where the two lie on
   each other, the program goes by the earlier one, for both the order and the direction. That's kept.
+- **Is rule 15 about the pattern after joining?** It's taken to be, as every verdict is. Joining can
+  bend paper that's about as narrow as `join` until it does collide, and that's still `impossible`.
 
 ## Rules that must always hold
 1. A stacking that I'm given folds every mountain as a mountain, and every valley as a valley.
