@@ -299,8 +299,6 @@ fn uncovered(
   fewest = wishes.size - count_held(wishes, best)
   prove every other: List<Above> {
     if is_valid(puzzle, other) { missed(wishes, other) == choices.reversals(other) }
-  } by {
-    prove choices.are_decided(other)
   }
 
   mark.keep_bare(edit puzzle, covers, layout)

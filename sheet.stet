@@ -153,6 +153,8 @@ pub fn Sheet.vertex_verdict(self) -> Verdict? {
   var certain = List<Conflict>(), doubtful = List<Spot>()
   for vertex in 0..@mesh.points.size {
     invariant @lists_certain(certain, vertex)
+
+    // With the line above, this puts each failing vertex so far in just one of the two lists.
     invariant @lists_doubtful(doubtful, vertex)
 
     fault = @faults[vertex] else continue
