@@ -1,23 +1,22 @@
 import math { tau }
 import ./paper/plane { encloses, point }
+import ./tests/judge { report_on }
 import ./tests/patterns {
   Pattern, back, front, map, mountain, on_square, polygon, rectangle, star, strip, valley,
 }
 
-fn Pattern.report(self) -> Report { check(@outline, @creases, default_tolerances(), _ => true) }
-
 fn Pattern.conflicts(self) -> List<Conflict> {
-  if @report().verdict is :impossible(conflicts) { conflicts } else { [] }
+  if report_on(self).verdict is :impossible(conflicts) { conflicts } else { [] }
 }
 
 test "a bare sheet folds" {
-  report = on_square([]).report()
+  report = report_on(on_square([]))
   expect report.verdict == :folds(Stacking { order: [], bottom_up: [0] })
   expect report.faces == [Face { corners: on_square([]).outline }]
 }
 
 test "a letter folds with its flaps on top, in the designer's units" {
-  report = strip([2, 4, 3]).spelled("VV").report()
+  report = report_on(strip([2, 4, 3]).spelled("VV"))
   :folds(stacking) = report.verdict else panic("it should fold")
   expect report.panels.map(panel => panel.is_face_up) == [false, true, false]
   expect stacking.order.size == 3 and stacking.bottom_up[0] == 1
@@ -42,43 +41,43 @@ test "two flaps that are too long for the panel between them collide" {
   expect conflict.flaw == :layers_collide and conflict.spot.creases == [2, 3]
   expect conflict.spot.at.distance(point(10, 0.5)) < 1e-12
 
-  faces = pattern.report().faces
+  faces = report_on(pattern).faces
   middles = [point(7.5, 0.5), point(10, 0.5), point(12.5, 0.5)]
   expect conflict.spot.faces.size == 3
   expect middles.all(at => conflict.spot.faces.any(face => encloses(faces[face].corners, at)))
 }
 
 test "flaps that barely collide are undecided, unless the tolerances are tight" {
-  expect strip([1.00001, 1, 1.00001]).report().verdict is :folds(_)
-  expect strip([1.01, 1, 1.01]).report().verdict is :impossible(_)
+  expect report_on(strip([1.00001, 1, 1.00001])).verdict is :folds(_)
+  expect report_on(strip([1.01, 1, 1.01])).verdict is :impossible(_)
 
   pattern = strip([1.001, 1, 1.001])
-  expect pattern.report().verdict is :undecided(:grazing(spot)) and spot.creases == [0, 1]
+  expect report_on(pattern).verdict is :undecided(:grazing(spot)) and spot.creases == [0, 1]
   tight = Tolerances { join: 1e-5, flag: 1e-5 }
-  expect check(pattern.outline, pattern.creases, tight, _ => true).verdict is :impossible(_)
+  expect report_on(pattern, tight).verdict is :impossible(_)
 }
 
 test "flaps that barely collide don't hide others that collide deeply" {
   pattern = strip([1.002, 1, 1.002, 3, 2, 1, 2]).spelled("MMVMVV")
-  expect pattern.report().verdict is :impossible([conflict]) and conflict.spot.creases == [4, 5]
+  expect report_on(pattern).verdict is :impossible([conflict]) and conflict.spot.creases == [4, 5]
 }
 
 test "a sliver elsewhere doesn't stop the search for a deeper collision" {
   pattern = strip([1.002, 1, 1.002, 3, 0.001, 0.5, 2, 1, 2])
-  expect pattern.spelled("MMVMVMVV").report().verdict is :impossible([conflict])
+  expect report_on(pattern.spelled("MMVMVMVV")).verdict is :impossible([conflict])
     and conflict.spot.creases == [6, 7]
-  expect pattern.spelled("MMVMVMVM").report().verdict is :undecided(:grazing(spot))
+  expect report_on(pattern.spelled("MMVMVMVM")).verdict is :undecided(:grazing(spot))
     and spot.creases == [0, 1]
 }
 
 test "a collision that needs a sliver stays hidden behind a graze" {
   pattern = strip([1.002, 1, 1.002, 3, 2, 0.001, 2]).spelled("MMVMVV")
-  expect pattern.report().verdict is :undecided(:grazing(_))
+  expect report_on(pattern).verdict is :undecided(:grazing(_))
 }
 
 // The flaps reach a fifth of `flag` past each other's folds.
 test "a shallow collision among very thin panels is impossible" {
-  expect strip([0.0012, 0.001, 0.0012]).report().verdict is :impossible(_)
+  expect report_on(strip([0.0012, 0.001, 0.0012])).verdict is :impossible(_)
 }
 
 // The arm is folded along the base, and meets the base's other half just where two panels of that
@@ -87,19 +86,20 @@ test "a collision along a seam is as deep as one beside it" {
   x = each(3.9, 3.9995, 4.0, 4.0005, 4.1)
   outline = polygon([(0, 0), (8, 0), (8, 8), (6, 8), (6, 2), (2, 2), (2, 8), (0, 8)])
   tolerances = each(default_tolerances(), Tolerances { join: 1e-10, flag: 1e-10 })
-  report = check(outline, [valley(8, 0, 6, 2), valley(x, 0, x, 2)], tolerances, _ => true)
+  pattern = Pattern { outline, creases: [valley(8, 0, 6, 2), valley(x, 0, x, 2)] }
+  report = report_on(pattern, tolerances)
   expect report.verdict is :impossible([conflict]) and conflict.spot.creases == [0, 1]
 }
 
 test "long flaps collide across even a sliver" {
-  expect strip([1, 0.0002, 1]).report().verdict is :impossible(_)
+  expect report_on(strip([1, 0.0002, 1])).verdict is :impossible(_)
 }
 
 test "a crease that stops short is joined, or else flagged and doubtful" {
-  joined = on_square([valley(0.5, 0, 0.5, 0.999995)]).report()
+  joined = report_on(on_square([valley(0.5, 0, 0.5, 0.999995)]))
   expect joined.verdict is :folds(_) and joined.notices.map(notice => notice.kind) == [:joined]
 
-  flagged = on_square([valley(0.5, 0, 0.5, 0.9995)]).report()
+  flagged = report_on(on_square([valley(0.5, 0, 0.5, 0.9995)]))
   expect flagged.verdict is :undecided(:doubtful_vertices([spot]))
     and (spot.at, spot.creases, spot.faces) == (point(0.5, 0.9995), [0], [0])
   expect flagged.notices.map(notice => (notice.kind, notice.at))
@@ -114,14 +114,14 @@ test "a curve of many short creases passes at each vertex, but isn't said to fol
 
   creases =
     List.filled_by(1000, at => Crease { from: circle[at], to: circle[at + 1], fold: :valley })
-  expect on_square(creases).report().verdict is :undecided(:imprecise(_))
+  expect report_on(on_square(creases)).verdict is :undecided(:imprecise(_))
 }
 
 test "a sliver that's lost in the drawing's errors is undecided, and pointed out" {
   var pattern = star([0, 90, 180, 270]).spelled("MMMV")
   pattern.creases[0].to.y += 2e-5
   pattern.creases.push(valley(0.9998, 1, 1, 0.9998))
-  expect pattern.report().verdict is :undecided(:too_fine(spot))
+  expect report_on(pattern).verdict is :undecided(:too_fine(spot))
     and spot.at.distance(point(1, 1)) < 1e-3
 }
 
@@ -178,7 +178,7 @@ test "so is one that's canceled while it tries to show a mark" {
 test "creases that only share an end don't lie on each other" {
   second = each(mountain(92.42, 10.98, 84.65, 10.98), valley(92.42, 10.98, 84.65, 10.98))
   creases = [valley(87.87, 0, 150, 150), second, valley(92.42, 10.98, 86.93, 16.48)]
-  [notice] = Pattern { outline: rectangle(150, 150), creases }.report().notices
+  [notice] = report_on(Pattern { outline: rectangle(150, 150), creases }).notices
     else panic("there should be one notice")
   expect notice.kind == :joined and notice.creases == [0, 1, 2]
   expect notice.at.distance(point(92.418, 10.98)) < 1e-4 and (notice.gap - 0.0021).abs() < 1e-4
@@ -186,13 +186,13 @@ test "creases that only share an end don't lie on each other" {
 
 test "they aren't moved farther than `flag` to part them" {
   creases = [valley(0.5, 0, 0.5, 1), mountain(0.50002, 0.5, 0, 0.5), valley(0.50002, 0.5, 0, 0.6)]
-  expect check(rectangle(1, 1), creases, Tolerances { flag: 3e-5 }, _ => true) succeeds
-  expect check(rectangle(1, 1), creases, Tolerances { flag: 1e-5 }, _ => true) fails :tangled(_)
+  expect report_on(on_square(creases), Tolerances { flag: 3e-5 }) succeeds
+  expect report_on(on_square(creases), Tolerances { flag: 1e-5 }) fails :tangled(_)
 }
 
 test "a sharp corner doesn't touch itself where a crease cuts off its very tip" {
   outline = polygon([(0, 0), (150, 0), (0, 60)])
-  report = Pattern { outline, creases: [valley(149.997, -1, 149.997, 1)] }.report()
+  report = report_on(Pattern { outline, creases: [valley(149.997, -1, 149.997, 1)] })
   expect report.notices.any(notice => {
     notice.kind == :joined and notice.at.distance(point(150, 0)) < 0.004
   })
@@ -200,7 +200,7 @@ test "a sharp corner doesn't touch itself where a crease cuts off its very tip" 
 
 test "a drawing that isn't a pattern is refused, with a reason" {
   creases = [mountain(0, 0.5, 1, 0.5), valley(0, 0.5, 1, 0.5)]
-  _ = on_square(creases).report() catch problem {
+  _ = report_on(on_square(creases)) catch problem {
     expect explain(problem) == "mountain 0 lies on valley 1 at (0.5, 0.5)"
     return
   }

@@ -1,7 +1,6 @@
 // Vertices that fail. One that a rough drawing could explain is doubtful, and any other is certain.
 
 import math { pi }
-import /foldflat { check }
 import /paper/drawing { Crease, Fold, Tolerances }
 import /paper/plane { Point, point }
 import /paper/vertices { Flaw }
@@ -47,8 +46,7 @@ test "a good pattern that's saved to 0.01 mm is undecided, until `join` is raise
   expect spots.map(spot => (spot.creases, spot.faces.size)) == [([1, 2], 2), ([0, 2], 4)]
   expect spots.all(spot => spot.at.distance(point(31.07, 75)) < 0.01)
   expect report.panels.is_empty()
-  expect check(pattern.outline, pattern.creases, Tolerances { join: 1e-4 }, _ => true).verdict
-    is :folds(_)
+  expect report_on(pattern, Tolerances { join: 1e-4 }).verdict is :folds(_)
 }
 
 test "a vertex passes, is doubtful or is certain, by how far its angles are off" {
@@ -138,7 +136,7 @@ test "angles are doubtful between what `join` explains and what `flag` does" (st
   tolerances = each(Tolerances {}, Tolerances { join: 1e-6, flag: 1e-2 }, Tolerances { flag: 1e-5 })
   angle = 1e-5 * 1.04.powi(Int(step))  // This goes up to 0.22.
   pattern = quarters(75.0 + 75.0 * angle.tan())
-  verdict = check(pattern.outline, pattern.creases, tolerances, _ => true).verdict
+  verdict = report_on(pattern, tolerances).verdict
   turn = 4.0 * (3.0 + angle.cos())
   expect (verdict is :impossible(_)) == (angle > turn * tolerances.flag)
   expect (verdict is :undecided(:doubtful_vertices([_])))

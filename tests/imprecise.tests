@@ -1,6 +1,5 @@
 // Drawings whose vertices all pass, but whose errors blur the folded shape.
 
-import /foldflat { check }
 import /paper/drawing { Crease, Tolerances }
 import ./judge { report_on }
 import ./patterns { Pattern, mountain, on_150_mm, polygon, valley }
@@ -31,8 +30,7 @@ test "the corner collides if the pleat is exact, or if it goes deeper than the b
 test "the rough pleat alone is imprecise, until `flag` is raised" {
   rough = pleat(69.97, 80.03)
   expect report_on(rough).verdict is :undecided(:imprecise(_))
-  expect check(rough.outline, rough.creases, Tolerances { flag: 1e-2 }, _ => true).verdict
-    is :folds(_)
+  expect report_on(rough, Tolerances { flag: 1e-2 }).verdict is :folds(_)
 }
 
 // The pleat is off by up to 0.03 mm, and `flag` is 0.15 mm. The fold that the corner goes through
@@ -53,7 +51,8 @@ test "a dent in the outline is pointed out if it blurs the shape by more than `f
   dent = 0.14 * F64(step) / 255.0
   outline = polygon([(0, 0), (150, 0), (150, 150), (30, 150.0), (20, 150.0 - dent), (0, 150)])
   creases: List<Crease> = each([], [valley(100, 0, 100, 150)], pleat(70, 80).creases)
-  verdict = check(outline, creases, Tolerances { join: 1e-3, flag: 1e-3 }, _ => true).verdict
+  tolerances = Tolerances { join: 1e-3, flag: 1e-3 }
+  verdict = report_on(Pattern { outline, creases }, tolerances).verdict
   if 4.0 * dent <= 0.15 {
     expect verdict is :folds(_)
   } else {

@@ -3,7 +3,6 @@
 
 import math { tau }
 import random
-import /foldflat { check }
 import /layers/contacts { puzzle_of }
 import /layers/layout { Layout }
 import /paper/drawing { Drawing, Tolerances }
@@ -11,14 +10,9 @@ import /paper/faces { Faces }
 import /paper/joining { join_lines }
 import /paper/mesh { Mesh }
 import /paper/plane { Point, point }
-import /report { Verdict }
 import ./folded { folded_at_random }
-import ./judge { folds }
+import ./judge { folds, report_on }
 import ./patterns { Pattern, mountain, polygon, valley }
-
-fn Pattern.verdict(self, join: F64) -> Verdict {
-  check(@outline, @creases, Tolerances { join }, _ => true).verdict
-}
 
 // Each of these two is folded in half along one line, and then through both layers.
 fn pentagon() -> Pattern {
@@ -39,14 +33,14 @@ fn arrowhead() -> Pattern {
 
 test "a face with a sliver along its crease fits inside a short fold" {
   (pattern, join) = (each(pentagon(), arrowhead()), each(1e-5, 1e-4))
-  expect pattern.verdict(join) is :folds(_)
-  expect pattern.spelled("mmmv").verdict(join) is :folds(stacking)
+  expect report_on(pattern, Tolerances { join }).verdict is :folds(_)
+  expect report_on(pattern.spelled("mmmv"), Tolerances { join }).verdict is :folds(stacking)
     and stacking.stretches.all(stretch => not stretch.is_reversed)
 }
 
 test "long flaps still collide on such a sheet" {
   pattern = Pattern { ..pentagon(), creases: [valley(70, 0, 70, 150), valley(80, 0, 80, 150)] }
-  expect pattern.verdict(1e-5) is :impossible([conflict]) and conflict.flaw == :layers_collide
+  expect report_on(pattern).verdict is :impossible([conflict]) and conflict.flaw == :layers_collide
   expect not folds(pattern)
 }
 
@@ -67,8 +61,7 @@ pub fn jagged(seed: Int) -> Pattern {
 // do within these resolutions.
 fn stays_valid(pattern: Pattern) -> Bool {
   exact = Tolerances { join: 1e-10, flag: 1e-10 }
-  :folds(stacking) =
-    check(pattern.outline, pattern.creases, exact, _ => true).verdict else return false
+  :folds(stacking) = report_on(pattern, exact).verdict else return false
   drawing = Drawing(pattern.outline, pattern.creases, exact)
   mesh = Mesh(drawing, join_lines(drawing, _ => {}))
   layout = Layout(mesh, Faces(mesh), exact, _ => {})
@@ -116,6 +109,6 @@ test "a face that goes on past its seam grazes or collides, by how far it does" 
     mountain(0, 50.0 + depth, 150, 50.0 + depth),
   ]
 
-  verdict = Pattern { outline, creases }.verdict(1e-5)
+  verdict = report_on(Pattern { outline, creases }).verdict
   expect if depth < 0.15 { verdict is :undecided(:grazing(_)) } else { verdict is :impossible(_) }
 }

@@ -2,14 +2,22 @@
 // show that the judge would notice.
 
 import /foldflat { check, check_marked, default_tolerances }
-import /paper/drawing { Crease, Fold, Mark }
+import /paper/drawing { Crease, Fold, Mark, Tolerances }
 import /paper/plane { Point, area, encloses, point }
 import /report { Conflict, Panel, Report, Spot, Stacking }
 import ./paper_model { Model, Untrue, require_that }
 import ./patterns { Pattern, mountain, polygon, strip }
 
-pub fn report_on(pattern: Pattern) -> Report {
-  check(pattern.outline, pattern.creases, default_tolerances(), _ => true)
+pub fn report_on(pattern: Pattern, tolerances: Tolerances = default_tolerances()) -> Report {
+  check(pattern.outline, pattern.creases, tolerances, _ => true)
+}
+
+pub fn marked_report_on(
+  pattern: Pattern,
+  mark: Mark,
+  tolerances: Tolerances = default_tolerances(),
+) -> Report {
+  check_marked(pattern.outline, pattern.creases, tolerances, mark, _ => true)
 }
 
 // Returns whether the library says that a pattern folds, and fails if real paper disagrees with its
@@ -18,10 +26,6 @@ pub fn folds(pattern: Pattern) -> Bool {
   report = report_on(pattern)
   judge(pattern, report)
   report.verdict is :folds(_)
-}
-
-pub fn marked_report_on(pattern: Pattern, mark: Mark) -> Report {
-  check_marked(pattern.outline, pattern.creases, default_tolerances(), mark, _ => true)
 }
 
 // Returns whether the library says that a mark shows. It fails unless the pattern folds, and real

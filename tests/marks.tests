@@ -1,6 +1,6 @@
 // Examples of patterns with a mark, on a 150 mm square.
 
-import /foldflat { check_marked, explain }
+import /foldflat { explain }
 import /paper/drawing { Mark, Side, Tolerances }
 import /paper/plane { encloses, point }
 import /report { Stacking }
@@ -87,14 +87,8 @@ test "so is one in a notch, or on a pattern that can't fold" {
 test "a mark's distance is from the lines after joining, by the caller's `join`" {
   pattern = upright([45, 45.1])
   loose = Tolerances { join: 1e-3, flag: 1e-2 }
-  expect check_marked(pattern.outline, pattern.creases, loose, front(45.2, 75), _ => true) succeeds
-  expect check_marked(
-    pattern.outline,
-    pattern.creases,
-    loose,
-    front(44.9, 75),
-    _ => true,
-  ) fails :bad_mark
+  expect marked_report_on(pattern, front(45.2, 75), loose) succeeds
+  expect marked_report_on(pattern, front(44.9, 75), loose) fails :bad_mark
 }
 
 test "either flap of a letter is put on top to show its back" {

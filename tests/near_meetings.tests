@@ -1,10 +1,10 @@
 // Judges the notices on sloppy drawings, by looking at every pair of lines as they were drawn.
 
-import /foldflat { check }
 import /paper/drawing { Tolerances }
 import /paper/notices { Notice }
 import /paper/plane { Point, Segment, distance_to_rim, encloses, side_of }
 import /report { Report }
+import ./judge { report_on }
 import ./patterns { Pattern }
 import ./sloppy { Sketch }
 
@@ -17,7 +17,7 @@ fn checked_batch(first: Sketch) -> List<Checked> {
   first.batch().filter_map(sketch => {
     (pattern, join) = (sketch.pattern(), sketch.tolerances().join)
     tolerances = Tolerances { join, flag: min(12.0 * join, 1.0) }
-    report = check(pattern.outline, pattern.creases, tolerances, _ => true) catch _ { return none }
+    report = report_on(pattern, tolerances) catch _ { return none }
     size = pattern.size()
     blur = 2e-12 * size
     gaps = report.notices.filter(notice => notice.kind == :joined).map(notice => notice.gap)

@@ -1,7 +1,6 @@
 // Creases may run far past the sheet, and meet each other there in any way.
 
 import random
-import /foldflat { check }
 import /paper/drawing { Crease, Fold, Tolerances }
 import /paper/plane { Point, distance_to_rim, encloses, point }
 import ./jagged { jagged }
@@ -54,14 +53,14 @@ test "how creases meet off the sheet changes neither the verdict nor the faces" 
   for more in 0..5 {
     tolerances = Tolerances { join: [1e-5, 1e-4, 1e-3][rng.below(3)] }
     pattern = jagged(5 * seed + more)
-    plain = check(pattern.outline, pattern.creases, tolerances, _ => true) catch _ { continue }
+    plain = report_on(pattern, tolerances) catch _ { continue }
 
     clutter = pattern.clutter(edit rng, tolerances)
-    after = check(pattern.outline, pattern.creases + clutter, tolerances, _ => true)
+    after = report_on(Pattern { ..pattern, creases: pattern.creases + clutter }, tolerances)
     expect after.verdict == plain.verdict and after.faces == plain.faces
 
     // An end is joined to those that came before it.
-    before = check(pattern.outline, clutter + pattern.creases, tolerances, _ => true)
+    before = report_on(Pattern { ..pattern, creases: clutter + pattern.creases }, tolerances)
     expect before.faces == plain.faces
   }
 }

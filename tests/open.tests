@@ -2,14 +2,12 @@
 
 import /paper/drawing { Fold }
 import /paper/plane { point }
-import /report { Stretch, Verdict }
+import /report { Stretch }
 import ./judge { folds, redrawn, report_on }
 import ./patterns { Pattern, miura, on_150_mm, open, upright, valley, zigzag }
 
-fn Pattern.verdict(self) -> Verdict { report_on(self).verdict }
-
 fn Pattern.stretches(self) -> List<Stretch> {
-  :folds(stacking) = @verdict() else panic("it should fold")
+  :folds(stacking) = report_on(self).verdict else panic("it should fold")
   stacking.stretches
 }
 
@@ -58,7 +56,7 @@ test "stretches go by their first open creases, or by an earlier fixed one that 
 
 test "a vertex decides its open creases, or traps a wedge whatever they are" {
   expect four_arms().spelled("M?V?").chosen() == "VV"
-  expect four_arms().spelled("MM??").verdict() is :impossible([conflict])
+  expect report_on(four_arms().spelled("MM??")).verdict is :impossible([conflict])
     and conflict.flaw == :trapped_wedge
 }
 
@@ -74,13 +72,13 @@ test "vertices that want opposite things of the creases between them are a colli
       + [open(75, 100, 0, 137.5), open(75, 100, 150, 137.5)]
   )
 
-  expect pattern.verdict() is :impossible([conflict]) and conflict.flaw == :layers_collide
+  expect report_on(pattern).verdict is :impossible([conflict]) and conflict.flaw == :layers_collide
   expect not folds(pattern)
 }
 
 test "so are a mountain and a valley with an open piece between them" {
   pattern = upright([75]).in_pieces(3).spelled("M?V")
-  expect pattern.verdict() is :impossible([conflict])
+  expect report_on(pattern).verdict is :impossible([conflict])
     and (conflict.flaw, conflict.spot.creases) == (:layers_collide, [0, 1, 2])
 }
 
@@ -96,13 +94,14 @@ test "a fixed crease decides a stretch that it shares, even against its leaning"
 }
 
 test "an open crease is never left flat" {
-  expect on_150_mm([open(75, 0, 75, 100)]).verdict() is :impossible([conflict])
+  expect report_on(on_150_mm([open(75, 0, 75, 100)])).verdict is :impossible([conflict])
     and conflict.flaw == :odd_creases
-  expect on_150_mm([open(75, 0, 75, 149.9)]).verdict() is :undecided(:doubtful_vertices([_]))
+  expect report_on(on_150_mm([open(75, 0, 75, 149.9)])).verdict
+    is :undecided(:doubtful_vertices([_]))
 }
 
 test "a choice that grazes doesn't count as folding" {
-  expect upright([10.04, 20, 100]).spelled("VV?").verdict() is :undecided(:grazing(_))
+  expect report_on(upright([10.04, 20, 100]).spelled("VV?")).verdict is :undecided(:grazing(_))
   expect upright([10.04, 20, 100]).spelled("Vv?").chosen() is "M!M" | "M!V"
 }
 
@@ -110,15 +109,16 @@ test "a choice that grazes doesn't count as folding" {
 test "a vertex is doubtful if some choice passes with the wider allowance" {
   slip = each(2.0, 3.0)
   ends = [(150.0, 75.0), (75.0 + slip, 150.0), (0.0, 75.0 + slip), (75.0, 0.0)]
-  verdict = on_150_mm(ends.map(((x, y)) => open(75, 75, x, y))).spelled("MM??").verdict()
+  verdict = report_on(on_150_mm(ends.map(((x, y)) => open(75, 75, x, y))).spelled("MM??")).verdict
   expect (verdict is :undecided(:doubtful_vertices([_]))) == (slip == 2.0)
   expect (verdict is :impossible([conflict]) and conflict.flaw == :trapped_wedge) == (slip == 3.0)
 }
 
 test "the folds that are chosen for a Miura fold also fold when they're fixed" {
   pattern = miura().marked(_ => :open)
-  :folds(stacking) = pattern.verdict() else panic("it should fold")
-  expect stacking.stretches.size == 420 and redrawn(pattern, stacking).verdict() is :folds(_)
+  :folds(stacking) = report_on(pattern).verdict else panic("it should fold")
+  expect stacking.stretches.size == 420
+    and report_on(redrawn(pattern, stacking)).verdict is :folds(_)
 }
 
 test "no more creases are reversed than have to be" {

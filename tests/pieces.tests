@@ -2,7 +2,6 @@
 // That's the same pattern, so it has to get the same answer.
 
 import random
-import /foldflat { check }
 import /paper/drawing { Crease, Fold, Tolerances }
 import /paper/plane { Point, encloses }
 import /paper/vertices { Flaw }
@@ -42,7 +41,7 @@ test "in any number of pieces, a map folds as it does when it's drawn whole" (
   var rng = random.new(seed)
   whole = random_map(edit rng, 4, 3)
   pieces = whole.in_pieces(count).jumbled(edit rng)
-  report = check(pieces.outline, pieces.creases, Tolerances { join: 0.01, flag: 0.02 }, _ => true)
+  report = report_on(pieces, Tolerances { join: 0.01, flag: 0.02 })
   if not folds(whole) {
     expect report.verdict is :impossible([conflict]) and conflict.flaw == :layers_collide
     return
@@ -69,7 +68,7 @@ test "a vertex whose angles are off still fails when a crease has a break near i
 
   expect report_on(on_square(arms + last)).verdict is :undecided(:doubtful_vertices([_]))
   tight = Tolerances { flag: 1e-5 }
-  expect check(rectangle(1, 1), arms + last, tight, _ => true).verdict is :impossible([conflict])
+  expect report_on(on_square(arms + last), tight).verdict is :impossible([conflict])
     and conflict.flaw == :unbalanced_angles
 }
 

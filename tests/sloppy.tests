@@ -2,11 +2,10 @@
 // judged by the lines as they were drawn.
 
 import random
-import /foldflat { check }
 import /paper/drawing { BadPattern, Clash, Crease, Fold, Tolerances }
 import /paper/plane { Point, Segment, area, point }
-import /report { Report }
-import ./patterns { Pattern, rectangle }
+import ./judge { report_on }
+import ./patterns { Pattern, on_square, rectangle }
 
 // The points are on a coarse grid, and each is off it by up to `slip`. If `is_mixed`, the creases
 // don't all fold the same way, and some start just where the one before did.
@@ -60,14 +59,9 @@ pub fn Sketch.pattern(self) -> Pattern {
   sloppy(@seed, @tolerances().join * F64(@slip * @slip) / 4.0, @is_mixed)
 }
 
-pub fn Sketch.report(self) -> Report fails BadPattern {
-  pattern = @pattern()
-  check(pattern.outline, pattern.creases, @tolerances(), _ => true)
-}
-
 test "any drawing is reported on, or refused for a reason that's true" (sketch: Sketch) {
   for drawn in sketch.batch() {
-    report = drawn.report() catch reason {
+    report = report_on(drawn.pattern(), drawn.tolerances()) catch reason {
       expect is_true(reason, drawn.pattern(), drawn.tolerances())
       continue
     }
@@ -111,7 +105,7 @@ fn is_true(reason: BadPattern, pattern: Pattern, tolerances: Tolerances) -> Bool
 
 // A fault of the outline has to be there with no creases too.
 fn is_refused_bare(pattern: Pattern, tolerances: Tolerances) -> Bool {
-  _ = check(pattern.outline, [], tolerances, _ => true) catch _ { return true }
+  _ = report_on(Pattern { ..pattern, creases: [] }, tolerances) catch _ { return true }
   false
 }
 
@@ -139,7 +133,7 @@ test "a square with creases on a grid is refused just if a mountain lies on a va
     creases.any(other => one.fold != other.fold and share_a_stretch(one.segment(), other.segment()))
   })
 
-  _ = check(rectangle(1, 1), creases, Tolerances {}, _ => true) catch reason {
+  _ = report_on(on_square(creases)) catch reason {
     expect has_clash and reason is :mountain_on_valley(_)
     return
   }

@@ -2,7 +2,6 @@
 // point is to another line.
 
 import random
-import /foldflat { check }
 import /paper/drawing { Crease, Tolerances }
 import /paper/plane { point }
 import /report { Report }
@@ -10,10 +9,6 @@ import ./folded { Blank, folded_at_random }
 import ./jagged { jagged }
 import ./judge { report_on }
 import ./patterns { Pattern, mountain, on_150_mm, turned_and_rounded, valley }
-
-fn Pattern.report(self, join: F64) -> Report {
-  check(@outline, @creases, Tolerances { join }, _ => true)
-}
 
 // Two mountains are 2.9° to either side of a valley.
 fn narrow_fan() -> Pattern {
@@ -32,12 +27,13 @@ fn split_fan(x: F64, y: F64) -> Pattern {
 test "a crease folds when it's split within `join` of its neighbor" {
   (pattern, join) =
     each((narrow_fan(), 1e-5), (split_fan(75.02, 75.001), 1e-5), (split_fan(75.2, 75.01), 1e-4))
-  report = pattern.report(join)
+  report = report_on(pattern, Tolerances { join })
   expect report.verdict is :folds(_) and report.faces.size == 4
 }
 
 test "if it's open, its two pieces are one stretch" {
-  expect split_fan(75.2, 75.01).marked(_ => :open).report(1e-4).verdict is :folds(stacking)
+  expect report_on(split_fan(75.2, 75.01).marked(_ => :open), Tolerances { join: 1e-4 }).verdict
+      is :folds(stacking)
     and stacking.stretches.map(stretch => stretch.creases) == [[0], [1], [2], [3, 4]]
 }
 
@@ -74,7 +70,7 @@ fn Pattern.split(self, edit rng: random.Rng) -> Pattern {
 
 // How many faces and stretches a pattern has, if it folds.
 fn Pattern.counts(self, join: F64) -> (Int, Int)? {
-  report = @report(join) catch _ { return none }
+  report = report_on(self, Tolerances { join }) catch _ { return none }
   :folds(stacking) = report.verdict else return none
   (report.faces.size, stacking.stretches.size)
 }
