@@ -127,7 +127,7 @@ test "a sliver that's lost in the drawing's errors is undecided, and pointed out
 
 test "a check that's canceled at any call is undecided" {
   behind_a_graze = strip([1.002, 1, 1.002, 3, 2, 1, 2]).spelled("MMVMVV")
-  to_reverse = map(4, 3).marked(_ => :leans_valley)
+  to_reverse = map(4, 3).with_folds(_ => :leans_valley)
   to_free = star([0, 60, 120, 180, 240, 300]).spelled("M?VVVV")
   pattern = each(strip(List.filled(24, 1.0)), strip([3, 2, 3]), behind_a_graze, to_reverse, to_free)
   var calls = List<Progress>()
@@ -153,7 +153,7 @@ test "a check that's canceled at any call is undecided" {
 }
 
 test "so is one that's canceled while it tries to show a mark" {
-  pattern = each(strip([3, 4, 3]).spelled("VV"), map(4, 3).marked(_ => :leans_valley))
+  pattern = each(strip([3, 4, 3]).spelled("VV"), map(4, 3).with_folds(_ => :leans_valley))
   mark = each(front(0.5, 0.5), back(0.5, 0.5), back(3.5, 0.5))
   var calls = 0
   whole = check_marked(pattern.outline, pattern.creases, default_tolerances(), mark, _ => {

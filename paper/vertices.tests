@@ -99,9 +99,10 @@ test "a vertex has a choice just if trying them all finds one" (seed: u32) {
 
 test "a vertex with dozens of open creases is settled without trying each choice" {
   even = star(List.filled_by(60, at => 6 * at))
-  expect flaws(even.marked(at => if at < 29 { :open } else { :valley })) == []
+  expect flaws(even.with_folds(at => if at < 29 { :open } else { :valley })) == []
 
   // The wedge from 349 to 350 degrees is between two mountains.
   pinched = star(List.filled_by(56, at => 6 * at) + [338, 349, 350, 351])
-  expect flaws(pinched.marked(at => if at < 57 { :open } else { :mountain })) == [:trapped_wedge]
+  expect flaws(pinched.with_folds(at => if at < 57 { :open } else { :mountain }))
+    == [:trapped_wedge]
 }

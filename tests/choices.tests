@@ -3,13 +3,13 @@
 
 import random
 import /paper/drawing { Fold }
-import /paper/plane { Point, point }
+import /paper/plane { Point }
 import /paper/vertices { Flaw }
 import /report { Verdict }
 import ./collisions { with_chords }
 import ./folded { Blank, folded_at_random }
-import ./judge { folds, redrawn, report_on }
-import ./patterns { Pattern, half_star, map, star, strip }
+import ./judge { folds, redrawn, report_on, reversals, stretches_and_reversals }
+import ./patterns { Pattern, half_star, map, rough_vertex, star, strip }
 
 fn flaw_at(place: Point, verdict: Verdict) -> Flaw? {
   :impossible(conflicts) = verdict else return none
@@ -31,7 +31,7 @@ fn disagreement(pattern: Pattern) -> Text? {
 
     folding = pattern.choices().filter(choice => report_on(choice).verdict is :folds(_))
     fewest = folding.map(choice => pattern.reversals(choice)).min()
-    if stacking.stretches.count(it => it.is_reversed) != fewest { return "it reverses the fewest" }
+    if reversals(stacking) != fewest { return "it reverses the fewest" }
   }
 
   :impossible(conflicts) = verdict else return none
@@ -56,43 +56,30 @@ test "a pattern with open creases gets the answer of its best choice" (seed: u32
   ]
 
   for shape in shapes {
-    pattern = shape.marked_at_random(edit rng)
+    pattern = shape.with_random_folds(edit rng)
     expect folds(pattern) succeeds
     expect disagreement(pattern) == none
   }
 }
 
-// The errors in the angles blur the folded shape, so the layers may not show a wedge that's
-// trapped.
 test "so does a rough one, where a choice can fail at a vertex and still be stacked" (seed: u32) {
   var rng = random.new(seed)
-  for _ in 0..10 {
-    var pattern = star([0, 90, 180, 270]).marked_at_random(edit rng)
-    slip = 6e-4 * rng.float()
-    pattern.creases[1].to += point(slip, 0)
-    pattern.creases[2].to += point(0, slip + 2e-4 * rng.float())
-    expect disagreement(pattern) == none
-  }
+  for _ in 0..10 { expect disagreement(rough_vertex(edit rng)) == none }
 }
 
 test "so does one whose flaps may graze" (seed: u32) {
   var rng = random.new(seed)
   widths = List.filled_by(7, _ => [1.0, 1.0, 1.001, 1.002, 2.0][rng.below(5)])
-  expect disagreement(strip(widths).marked_at_random(edit rng)) == none
+  expect disagreement(strip(widths).with_random_folds(edit rng)) == none
 }
 
 test "so does a notched sheet with creases from edge to edge" (seed: u32, blank: Blank) {
   var rng = random.new(seed)
-  pattern = with_chords(blank, seed).marked_at_random(edit rng)
+  pattern = with_chords(blank, seed).with_random_folds(edit rng)
   expect folds(pattern) succeeds
   expect disagreement(pattern) == none
-  expect counts(pattern.in_pieces(3)) == counts(pattern)
-}
-
-// How many stretches are listed, and how many of those are reversed.
-fn counts(pattern: Pattern) -> (Int, Int)? {
-  :folds(stacking) = report_on(pattern).verdict else return none
-  (stacking.stretches.size, stacking.stretches.count(stretch => stretch.is_reversed))
+  expect stretches_and_reversals(report_on(pattern.in_pieces(3)))
+    == stretches_and_reversals(report_on(pattern))
 }
 
 test "what was really folded still folds with any of its creases open, and none is reversed" (
@@ -101,12 +88,12 @@ test "what was really folded still folds with any of its creases open, and none 
 ) {
   var rng = random.new(seed)
   shape = folded_at_random(blank, seed, 5, true)
-  pattern = shape.marked(at => {
+  pattern = shape.with_folds(at => {
     fold = shape.creases[at].fold
     [fold, :open, if fold == :mountain { :leans_mountain } else { :leans_valley }][rng.below(3)]
   })
 
-  expect folds(pattern) and counts(pattern) is some((_, 0))
+  expect folds(pattern) and stretches_and_reversals(report_on(pattern)) is some((_, 0))
 }
 
 // The right vertex needs a mountain in the middle, which barely traps a wedge at the left one.

@@ -7,7 +7,7 @@ import /paper/vertices { Flaw }
 import /report { Conflict, Spot }
 import ./folded { Blank, folded_at_random }
 import ./judge { report_on }
-import ./patterns { Pattern, mountain, on_150_mm, rectangle, turned_and_rounded, valley }
+import ./patterns { Pattern, mountain, on_150_mm, opposite, rectangle, turned_and_rounded, valley }
 
 fn Pattern.only_fails_for(self, flaw: Flaw, at: Point) -> Bool {
   report_on(self).verdict is :impossible([conflict])
@@ -116,7 +116,7 @@ test "saving to 0.01 mm makes no vertex a conflict that wasn't one" (
 ) {
   var design = folded_at_random(blank, seed, 4, true)
   if has_mistake and edit design.creases.last() is some(crease) {
-    crease.fold = Fold.all[1 - Int(crease.fold)]
+    crease.fold = opposite(crease.fold)
   }
 
   real = vertex_conflicts(design.moved(at => turned_and_rounded(at * 25.0, F64(turn), 1e9)))

@@ -5,23 +5,25 @@ import random
 import /foldflat { check_marked, default_tolerances }
 import /paper/drawing { Fold, Mark, Side }
 import /paper/plane { point }
-import /report { Stacking }
+import /report { Report }
+import ./judge { reversals, stacking_in, stretches_and_reversals }
 import ./patterns { Pattern, drawn_as, front, open, rectangle }
 
-// Returns none if it doesn't fold within that many calls, and also how many there were.
-fn Pattern.within(self, most: Int, mark: Mark? = none) -> (Stacking?, Int) {
+// Cancels the check after that many calls, and also returns how many there were.
+fn Pattern.within(self, most: Int, mark: Mark? = none) -> (Report, Int) {
   var calls = 0
   report = check_marked(@outline, @creases, default_tolerances(), mark, _ => {
     calls += 1
     calls <= most
   })
 
-  (if report.verdict is :folds(stacking) { stacking } else { none }, calls)
+  (report, calls)
 }
 
-// The stacking, if it takes at most five times the work of the same lines, all open and unmarked.
-fn Pattern.quickly(self, mark: Mark? = none) -> Stacking? {
-  (_, plain) = @marked(_ => :open).within(Int.max_value())
+// The check is canceled if it takes over five times the work of the same lines, all open and
+// unmarked.
+fn Pattern.quickly(self, mark: Mark? = none) -> Report {
+  (_, plain) = @with_folds(_ => :open).within(Int.max_value())
   @within(5 * plain, mark).0
 }
 
@@ -39,16 +41,12 @@ fn grid(columns: Int, rows: Int, fold_of: fn(Int) -> Fold) -> Pattern {
   Pattern { outline: rectangle(width, height), creases: upright + level }
 }
 
-fn counts(stacking: Stacking) -> (Int, Int) {
-  (stacking.stretches.size, stacking.stretches.count(stretch => stretch.is_reversed))
-}
-
 test "a map that leans like an accordion is quick, in any order" {
   (size, stretches, reversed) = each((12, 264, 61), (10, 180, 41))
   var rng = random.new(each(0..3))
   pattern = grid(size, size, at => if at % 2 == 0 { :leans_valley } else { :leans_mountain })
-  expect pattern.quickly().map(it => counts(it)) == (stretches, reversed)
-  expect pattern.jumbled(edit rng).quickly().map(it => counts(it)) == (stretches, reversed)
+  expect stretches_and_reversals(pattern.quickly()) == (stretches, reversed)
+  expect stretches_and_reversals(pattern.jumbled(edit rng).quickly()) == (stretches, reversed)
 }
 
 type Half = Int where 3 <= it <= 7
@@ -63,7 +61,7 @@ test "so is any such map with an even number of squares each way" (
   var rng = random.new(seed)
   (columns, rows, first) = (2 * across, 2 * up, rng.below(2))
   pattern = grid(columns, rows, at => [Fold.leans_valley, Fold.leans_mountain][(first + at) % 2])
-  expect pattern.jumbled(edit rng).quickly().map(it => counts(it).1)
+  expect stacking_in(pattern.jumbled(edit rng).quickly()).map(it => reversals(it))
     == ((columns - 1) * (rows - 1)).ceil_div(2)
 }
 
@@ -80,7 +78,7 @@ fn box_pleats(squares: Int) -> Pattern {
 
 test "a mark in the middle of a box-pleating grid is quick" {
   mark = each(front(57, 65), front(63, 65), front(57, 55))
-  expect box_pleats(12).quickly(mark)?.shows_mark == true
+  expect stacking_in(box_pleats(12).quickly(mark))?.shows_mark == true
 }
 
 // Each face of these grids folds onto one shape, so any of them can be brought to the outside.
@@ -95,5 +93,5 @@ test "so is any mark on an open grid, and it shows" (
   pattern = if is_pleated { box_pleats(squares) } else { grid(squares, squares, _ => :open) }
   corner = point(F64(rng.below(squares)), F64(rng.below(squares))) * 10.0
   mark = Mark { at: corner + if rng.chance(0.5) { point(5, 2) } else { point(5, 8) }, side }
-  expect pattern.jumbled(edit rng).quickly(mark)?.shows_mark == true
+  expect stacking_in(pattern.jumbled(edit rng).quickly(mark))?.shows_mark == true
 }

@@ -78,7 +78,7 @@ test "at no resolution do the rules forbid a way that paper can lie" (seed: u32)
   for more in 0..10 {
     pattern = jagged(10 * seed + more)
     expect stays_valid(pattern)
-    expect stays_valid(pattern.marked(_ => if rng.chance(0.5) { :leans_valley } else { :open }))
+    expect stays_valid(pattern.with_folds(_ => if rng.chance(0.5) { :leans_valley } else { :open }))
   }
 }
 

@@ -6,7 +6,7 @@ import /paper/drawing { Crease, Fold, Mark, Tolerances }
 import /paper/plane { Point, area, encloses, point }
 import /report { Conflict, Panel, Report, Spot, Stacking }
 import ./paper_model { Model, Untrue, require_that }
-import ./patterns { Pattern, mountain, polygon, strip }
+import ./patterns { Pattern, mountain, opposite, polygon, strip }
 
 pub fn report_on(pattern: Pattern, tolerances: Tolerances = default_tolerances()) -> Report {
   check(pattern.outline, pattern.creases, tolerances, _ => true)
@@ -18,6 +18,11 @@ pub fn marked_report_on(
   tolerances: Tolerances = default_tolerances(),
 ) -> Report {
   check_marked(pattern.outline, pattern.creases, tolerances, mark, _ => true)
+}
+
+// Returns none if the pattern isn't said to fold.
+pub fn stacking_in(report: Report) -> Stacking? {
+  if report.verdict is :folds(stacking) { stacking } else { none }
 }
 
 // Returns whether the library says that a pattern folds, and fails if real paper disagrees with its
@@ -59,6 +64,24 @@ fn judge(pattern: Pattern, report: Report) {
     }
     :undecided(_) => fail Untrue { what: "an exact pattern is decided" }
   }
+}
+
+// The listed folds as M and V, with a ! after each that's reversed.
+pub fn spelling(stacking: Stacking) -> Text {
+  var letters = ""
+  for stretch in stacking.stretches {
+    letters.add(if stretch.fold == :mountain { "M" } else { "V" })
+    if stretch.is_reversed { letters.add("!") }
+  }
+
+  letters
+}
+
+pub fn reversals(stacking: Stacking) -> Int { stacking.stretches.count(it => it.is_reversed) }
+
+pub fn stretches_and_reversals(report: Report) -> (Int, Int)? {
+  stacking = try stacking_in(report)
+  (stacking.stretches.size, reversals(stacking))
 }
 
 // The pattern that the application draws, with the listed stretches in place of the open creases.
@@ -210,6 +233,6 @@ test "the judge wants each open crease listed, with the fold that the stacking g
   expect objection_after(pattern, (edit it) => it.stretches.clear())
     == "the paper folds at just the creases"
   expect objection_after(pattern, (edit it) => {
-    it.stretches[0].fold = Fold.all[1 - Int(it.stretches[0].fold)]
+    it.stretches[0].fold = opposite(it.stretches[0].fold)
   }) == "paper can lie that way"
 }

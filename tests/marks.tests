@@ -4,7 +4,7 @@ import /foldflat { explain }
 import /paper/drawing { Mark, Side, Tolerances }
 import /paper/plane { encloses, point }
 import /report { Stacking }
-import ./judge { marked_report_on, redrawn, report_on, shows }
+import ./judge { marked_report_on, redrawn, report_on, shows, spelling, stacking_in }
 import ./patterns { Pattern, back, front, miura, on_150_mm, open, polygon, upright, valley }
 
 fn letter() -> Pattern { upright([45, 105]).spelled("VV") }
@@ -16,13 +16,7 @@ fn ell() -> Pattern {
 }
 
 fn Pattern.stacking(self, mark: Mark) -> Stacking {
-  :folds(stacking) = marked_report_on(self, mark).verdict else panic("it should fold")
-  stacking
-}
-
-// The listed folds, as M and V.
-fn Pattern.chosen(self, mark: Mark) -> Text {
-  @stacking(mark).stretches.map(it => if it.fold == :mountain { "M" } else { "V" }).join("")
+  stacking_in(marked_report_on(self, mark)) else panic("it should fold")
 }
 
 test "with no mark, none shows" {
@@ -105,37 +99,37 @@ test "a flap that's as long as the middle can lie outside it" {
 
 test "an open crease is folded to suit the mark" {
   (mark, fold) = each((front(20, 75), "M"), (back(20, 75), "V"))
-  expect shows(upright([60]), mark) and upright([60]).chosen(mark) == fold
+  expect shows(upright([60]), mark) and spelling(upright([60]).stacking(mark)) == fold
 }
 
 test "so is each half of one that a mountain crosses" {
   pattern = upright([75]).spelled("M")
   crossed = Pattern { ..pattern, creases: pattern.creases + [open(0, 75, 150, 75)] }
   (x, folds) = each((30.0, "MV"), (120.0, "VM"))
-  expect shows(crossed, front(x, 30)) and crossed.chosen(front(x, 30)) == folds
+  expect shows(crossed, front(x, 30)) and spelling(crossed.stacking(front(x, 30))) == folds
   expect not shows(crossed, back(x, 30))
 }
 
 test "so are those that could cover any part of a face that isn't convex" {
   mark = each(front(25, 100), front(25, 25), front(50, 25), front(25, 50))
-  expect shows(ell(), mark) and ell().chosen(mark) == "MM"
+  expect shows(ell(), mark) and spelling(ell().stacking(mark)) == "MM"
   expect not shows(ell().spelled("V?"), mark)
 }
 
 test "a mark doesn't reverse a leaning that could be kept" {
   pattern = upright([60]).spelled("v")
   expect shows(pattern, back(20, 75))
-  expect not shows(pattern, front(20, 75)) and pattern.chosen(front(20, 75)) == "V"
+  expect not shows(pattern, front(20, 75)) and spelling(pattern.stacking(front(20, 75))) == "V"
 }
 
 test "but it chooses which to reverse, if one has to be" {
   pattern = upright([60, 90]).spelled("vv")
-  (mark, folds) = each((front(20, 75), "MV"), (back(20, 75), "VM"))
-  expect shows(pattern, mark) and pattern.chosen(mark) == folds
+  (mark, folds) = each((front(20, 75), "M!V"), (back(20, 75), "VM!"))
+  expect shows(pattern, mark) and spelling(pattern.stacking(mark)) == folds
 }
 
 test "a corner of an open Miura fold shows, and still does when the chosen folds are fixed" {
-  (pattern, mark) = (miura().marked(_ => :open), each(front(147, 5), back(147, 5)))
+  (pattern, mark) = (miura().with_folds(_ => :open), each(front(147, 5), back(147, 5)))
   stacking = pattern.stacking(mark)
   expect stacking.shows_mark and redrawn(pattern, stacking).stacking(mark).shows_mark
 }

@@ -3,25 +3,17 @@
 import /paper/drawing { Fold }
 import /paper/plane { point }
 import /report { Stretch }
-import ./judge { folds, redrawn, report_on }
+import ./judge { folds, redrawn, report_on, spelling, stacking_in }
 import ./patterns { Pattern, miura, on_150_mm, open, upright, valley, zigzag }
 
 fn Pattern.stretches(self) -> List<Stretch> {
-  :folds(stacking) = report_on(self).verdict else panic("it should fold")
-  stacking.stretches
+  (stacking_in(report_on(self)) else panic("it should fold")).stretches
 }
 
-// The listed folds as M and V, with a ! after each that's reversed. Real paper has to agree.
+// Real paper has to agree with the folds.
 fn Pattern.chosen(self) -> Text {
   if not folds(self) { return "impossible" }
-
-  var letters = ""
-  for stretch in @stretches() {
-    letters.add(if stretch.fold == :mountain { "M" } else { "V" })
-    if stretch.is_reversed { letters.add("!") }
-  }
-
-  letters
+  spelling(stacking_in(report_on(self)) else panic("it folds"))
 }
 
 fn cross() -> Pattern { on_150_mm([open(75, 0, 75, 150), open(0, 75, 150, 75)]) }
@@ -115,7 +107,7 @@ test "a vertex is doubtful if some choice passes with the wider allowance" {
 }
 
 test "the folds that are chosen for a Miura fold also fold when they're fixed" {
-  pattern = miura().marked(_ => :open)
+  pattern = miura().with_folds(_ => :open)
   :folds(stacking) = report_on(pattern).verdict else panic("it should fold")
   expect stacking.stretches.size == 420
     and report_on(redrawn(pattern, stacking)).verdict is :folds(_)
@@ -148,7 +140,7 @@ test "just the mistakes in a Miura fold are reversed" {
   mistakes = each<List<(Int, Int)>>([], [(3, 3), (7, 8), (12, 5)])
   wrong = mistakes.map(((i, j)) => (zigzag(i, j), zigzag(i, j + 1)))
   drawn = miura().creases
-  pattern = miura().marked(at => {
+  pattern = miura().with_folds(at => {
     is_wrong = wrong.has((drawn[at].from, drawn[at].to))
     if (drawn[at].fold == :mountain) != is_wrong { Fold.leans_mountain } else { Fold.leans_valley }
   })

@@ -58,6 +58,14 @@ pub fn drawn_as(fold: Fold, x0: F64, y0: F64, x1: F64, y1: F64) -> Crease {
   Crease { from: point(x0, y0), to: point(x1, y1), fold }
 }
 
+pub fn opposite(fold: Fold) -> Fold {
+  match fold {
+    :mountain => :valley
+    :valley => :mountain
+    else => panic("only a fixed fold has an opposite")
+  }
+}
+
 pub fn front(x: F64, y: F64) -> Mark { Mark { at: point(x, y), side: :front } }
 pub fn back(x: F64, y: F64) -> Mark { Mark { at: point(x, y), side: :back } }
 
@@ -66,15 +74,15 @@ pub fn upright(places: [F64]) -> Pattern { on_150_mm(places.map(x => open(x, 0, 
 
 // Gives a pattern the folds that the bits of `choice` stand for.
 pub fn Pattern.assigned(self, choice: Int) -> Pattern {
-  @marked(index => Fold.all[(choice >> index) & 1])
+  @with_folds(index => Fold.all[(choice >> index) & 1])
 }
 
 // Reads folds that are written as M and V, or ? if they're open, or m and v if they lean.
 pub fn Pattern.spelled(self, folds: Str) -> Pattern {
-  @marked(index => Fold.all["MV?mv".find(folds[index]) else panic("that isn't a fold")])
+  @with_folds(index => Fold.all["MV?mv".find(folds[index]) else panic("that isn't a fold")])
 }
 
-pub fn Pattern.marked(self, fold_of: fn(Int) -> Fold) -> Pattern {
+pub fn Pattern.with_folds(self, fold_of: fn(Int) -> Fold) -> Pattern {
   creases = List.filled_by(@creases.size, at => Crease { ..@creases[at], fold: fold_of(at) })
   Pattern { outline: @outline, creases }
 }
@@ -82,12 +90,12 @@ pub fn Pattern.marked(self, fold_of: fn(Int) -> Fold) -> Pattern {
 pub fn Pattern.choices(self) -> List<Pattern> {
   at = @creases.find_where(crease => not crease.fold.is_fixed()) else return [self]
   [Fold.mountain, Fold.valley].flat_map(fold => {
-    @marked(index => if index == at { fold } else { @creases[index].fold }).choices()
+    @with_folds(index => if index == at { fold } else { @creases[index].fold }).choices()
   })
 }
 
-pub fn Pattern.marked_at_random(self, edit rng: random.Rng) -> Pattern {
-  @marked(_ => Fold.all[rng.below(5)])
+pub fn Pattern.with_random_folds(self, edit rng: random.Rng) -> Pattern {
+  @with_folds(_ => Fold.all[rng.below(5)])
 }
 
 pub fn Pattern.reversals(self, choice: Pattern) -> Int {
@@ -143,6 +151,16 @@ pub fn star(directions: [Int]) -> Pattern {
 // The same on the upper half of the square, which puts the vertex on the outline.
 pub fn half_star(directions: [Int]) -> Pattern {
   Pattern { ..star(directions), outline: polygon([(-1, 0), (1, 0), (1, 1), (-1, 1)]) }
+}
+
+// Four creases with any folds, whose right angles are a little off. That blurs the folded shape, so
+// the layers may not show a wedge that's trapped.
+pub fn rough_vertex(edit rng: random.Rng) -> Pattern {
+  var pattern = star([0, 90, 180, 270]).with_random_folds(edit rng)
+  slip = 6e-4 * rng.float()
+  pattern.creases[1].to += point(slip, 0)
+  pattern.creases[2].to += point(0, slip + 2e-4 * rng.float())
+  pattern
 }
 
 // A row of panels with the given widths.

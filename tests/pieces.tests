@@ -8,7 +8,9 @@ import /paper/vertices { Flaw }
 import ./folded { folded_at_random }
 import ./judge { folds, middle_of, report_on }
 import ./paper_model { Model }
-import ./patterns { Pattern, map, mountain, on_square, rectangle, star, turned_and_rounded, valley }
+import ./patterns {
+  Pattern, map, mountain, on_square, opposite, rectangle, star, turned_and_rounded, valley,
+}
 
 test "Justin's map still collides when it's drawn in short pieces, and saved to a micron" {
   exact = map(5, 2).spelled("VMMVMMMMMMVMM").in_pieces(60)
@@ -24,7 +26,7 @@ fn random_map(edit rng: random.Rng, columns: Int, rows: Int) -> Pattern {
     vertex = pattern.creases[at].from
     fan = pattern.creases.filter(crease => crease.from == vertex or crease.to == vertex)
     if fan.count(crease => crease.fold == :valley) % 2 == 0 {
-      pattern.creases[at].fold = Fold.all[1 - Int(pattern.creases[at].fold)]
+      pattern.creases[at].fold = opposite(pattern.creases[at].fold)
     }
   }
 

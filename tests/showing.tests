@@ -3,20 +3,17 @@
 
 import random
 import /paper/drawing { Mark, Side }
-import /paper/plane { point }
-import /report { Report, Stacking }
+import /report { Report }
 import ./collisions { with_chords }
 import ./folded { Blank, folded_at_random }
-import ./judge { marked_report_on, middle_of, redrawn, report_on, shows }
+import ./judge { marked_report_on, middle_of, redrawn, report_on, reversals, shows }
 import ./paper_model { Model }
-import ./patterns { Pattern, half_star, map, star, strip }
+import ./patterns { Pattern, half_star, map, rough_vertex, star, strip }
 import ./puzzles { permutations }
 
 fn marks_on(report: Report) -> List<Mark> {
   report.panels.flat_map(panel => Side.all.map(side => Mark { at: middle_of(panel.corners), side }))
 }
-
-fn reversed(stacking: Stacking) -> Int { stacking.stretches.count(it => it.is_reversed) }
 
 // Returns what a mark changes that it shouldn't, if anything.
 fn harm_from(mark: Mark, pattern: Pattern) -> Text? {
@@ -27,7 +24,7 @@ fn harm_from(mark: Mark, pattern: Pattern) -> Text? {
 
   :folds(after) = marked.verdict else return "it still folds"
   if (Report { ..marked, verdict: plain.verdict }) != plain { return "its shape is the same" }
-  if reversed(after) != reversed(before) { return "no more stretches are reversed" }
+  if reversals(after) != reversals(before) { return "no more stretches are reversed" }
   if not after.shows_mark and after != before { return "a hidden mark changes nothing" }
   none
 }
@@ -62,7 +59,7 @@ test "a mark shows just if some pile that reverses the fewest shows it" (seed: u
     half_star(rng.sample(List.filled_by(11, at => 15 * (at + 1)), 4)),
   ]
 
-  pattern = shapes[rng.below(shapes.size)].marked_at_random(edit rng)
+  pattern = shapes[rng.below(shapes.size)].with_random_folds(edit rng)
   report = report_on(pattern)
   expect marks_on(report).all(mark => harm_from(mark, pattern) is none)
   if report.verdict is not :folds(_) { return }
@@ -86,7 +83,7 @@ test "on a notched sheet, it shows just if it does for one of the best choices" 
   blank: Blank,
 ) {
   var rng = random.new(seed)
-  pattern = with_chords(blank, seed).marked_at_random(edit rng)
+  pattern = with_chords(blank, seed).with_random_folds(edit rng)
   report = report_on(pattern)
   mark = rng.choice(marks_on(report)) else return
   expect harm_from(mark, pattern) == none
@@ -98,10 +95,8 @@ test "on a notched sheet, it shows just if it does for one of the best choices" 
 test "so it does on a rough vertex, where folds that show it may fail and still be stacked" (
   seed: u32,
 ) {
-  var rng = random.new(seed), pattern = star([0, 90, 180, 270]).marked_at_random(edit rng)
-  slip = 6e-4 * rng.float()
-  pattern.creases[1].to += point(slip, 0)
-  pattern.creases[2].to += point(0, slip + 2e-4 * rng.float())
+  var rng = random.new(seed)
+  pattern = rough_vertex(edit rng)
   for mark in marks_on(report_on(pattern)) {
     expect harm_from(mark, pattern) == none
     :folds(stacking) = marked_report_on(pattern, mark).verdict else continue
@@ -116,7 +111,7 @@ test "what was really folded still folds with any mark, and is told truly if it 
 ) {
   var rng = random.new(seed)
   shape = folded_at_random(blank, seed, 4, true)
-  pattern = shape.marked(at => if rng.chance(0.5) { :open } else { shape.creases[at].fold })
+  pattern = shape.with_folds(at => if rng.chance(0.5) { :open } else { shape.creases[at].fold })
   mark = rng.choice(marks_on(report_on(pattern))) else panic("a sheet has a panel")
   expect shows(pattern, mark) succeeds
   expect harm_from(mark, pattern) == none

@@ -130,7 +130,9 @@ fn parting(one: Segment, other: Segment) -> F64 {
 test "a square with creases on a grid is refused just if a mountain lies on a valley" (seed: u32) {
   creases = sloppy(seed, 0.0, true).creases
   has_clash = creases.any(one => {
-    creases.any(other => one.fold != other.fold and share_a_stretch(one.segment(), other.segment()))
+    creases.any(
+      other => one.fold != other.fold and overlap_inside_square(one.segment(), other.segment())
+    )
   })
 
   _ = report_on(on_square(creases)) catch reason {
@@ -142,7 +144,7 @@ test "a square with creases on a grid is refused just if a mountain lies on a va
 }
 
 // Whether two lines on the grid lie on each other somewhere inside the square.
-fn share_a_stretch(one: Segment, other: Segment) -> Bool {
+fn overlap_inside_square(one: Segment, other: Segment) -> Bool {
   one.length() > 0.0 and parting(one, other) == 0.0 and any step in 0..72 {
     place = one.at((F64(step) + 0.5) / 72.0)
     other.length() > 0.0

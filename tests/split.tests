@@ -7,7 +7,7 @@ import /paper/plane { point }
 import /report { Report }
 import ./folded { Blank, folded_at_random }
 import ./jagged { jagged }
-import ./judge { report_on }
+import ./judge { report_on, stacking_in }
 import ./patterns { Pattern, mountain, on_150_mm, turned_and_rounded, valley }
 
 // Two mountains are 2.9° to either side of a valley.
@@ -32,7 +32,7 @@ test "a crease folds when it's split within `join` of its neighbor" {
 }
 
 test "if it's open, its two pieces are one stretch" {
-  expect report_on(split_fan(75.2, 75.01).marked(_ => :open), Tolerances { join: 1e-4 }).verdict
+  expect report_on(split_fan(75.2, 75.01).with_folds(_ => :open), Tolerances { join: 1e-4 }).verdict
       is :folds(stacking)
     and stacking.stretches.map(stretch => stretch.creases) == [[0], [1], [2], [3, 4]]
 }
@@ -69,9 +69,9 @@ fn Pattern.split(self, edit rng: random.Rng) -> Pattern {
 }
 
 // How many faces and stretches a pattern has, if it folds.
-fn Pattern.counts(self, join: F64) -> (Int, Int)? {
+fn Pattern.faces_and_stretches(self, join: F64) -> (Int, Int)? {
   report = report_on(self, Tolerances { join }) catch _ { return none }
-  :folds(stacking) = report.verdict else return none
+  stacking = try stacking_in(report)
   (report.faces.size, stacking.stretches.size)
 }
 
@@ -93,9 +93,9 @@ test "a pattern that folds still does, wherever its creases are split" (seed: u3
 
   for shape in shapes {
     for join in [1e-5, 1e-4] {
-      whole = if rng.chance(0.5) { shape } else { shape.marked(_ => :open) }
-      counts = whole.counts(join) else continue
-      expect whole.split(edit rng).counts(join) == counts
+      whole = if rng.chance(0.5) { shape } else { shape.with_folds(_ => :open) }
+      counts = whole.faces_and_stretches(join) else continue
+      expect whole.split(edit rng).faces_and_stretches(join) == counts
     }
   }
 }

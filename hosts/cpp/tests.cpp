@@ -9,6 +9,7 @@
 #include "patterns.hpp"
 
 using foldflat::items, foldflat::Progress;
+using namespace std::chrono_literals;
 
 template <class Error, class Action>
 bool throws(Action action) {
@@ -18,6 +19,14 @@ bool throws(Action action) {
     return true;
   }
   return false;
+}
+
+// Cancels the check if it isn't done in time.
+foldflat::Report check_within(std::chrono::seconds limit, const Pattern& pattern,
+                              std::optional<foldflat::Mark> mark = {}) {
+  auto deadline = std::chrono::steady_clock::now() + limit;
+  auto in_time = [&](const Progress&) { return std::chrono::steady_clock::now() < deadline; };
+  return pattern.check({.keep_going = in_time, .mark = mark});
 }
 
 void returns_the_folded_shape_and_its_order() {
@@ -136,10 +145,7 @@ void reverses_just_the_mistakes(int size, std::chrono::seconds limit) {
     pattern.creases[at] = (is_valley ? foldflat::leans_valley : foldflat::leans_mountain)(from, to);
   }
 
-  auto deadline = std::chrono::steady_clock::now() + limit;
-  auto report = pattern.check({.keep_going = [&](const Progress&) {
-    return std::chrono::steady_clock::now() < deadline;
-  }});
+  auto report = check_within(limit, pattern);
   EXPECT(report.stacking() && report.stacking()->stretches.size == pattern.creases.size());
   for (auto& stretch : items(report.stacking()->stretches)) {
     EXPECT(stretch.is_reversed == mistakes.contains(items(stretch.creases)[0]));
@@ -163,18 +169,9 @@ void refuses_a_bad_mark() {
 void shows_either_side(Pattern pattern, foldflat::Point at, std::chrono::seconds limit) {
   for (auto& crease : pattern.creases) crease = foldflat::open_crease(crease.from, crease.to);
   for (auto mark : {foldflat::front_at(at), foldflat::back_at(at)}) {
-    auto deadline = std::chrono::steady_clock::now() + limit;
-    auto in_time = [&](const Progress&) { return std::chrono::steady_clock::now() < deadline; };
-    auto report = pattern.check({.keep_going = in_time, .mark = mark});
+    auto report = check_within(limit, pattern, mark);
     EXPECT(report.stacking() && report.stacking()->shows_mark);
   }
-}
-
-// Cancels the check if it isn't done in ten seconds.
-foldflat::Report check_promptly(const Pattern& pattern, std::optional<foldflat::Mark> mark = {}) {
-  auto deadline = std::chrono::steady_clock::now() + std::chrono::seconds(10);
-  auto in_time = [&](const Progress&) { return std::chrono::steady_clock::now() < deadline; };
-  return pattern.check({.keep_going = in_time, .mark = mark});
 }
 
 void answers_a_map_that_leans_like_an_accordion() {
@@ -187,7 +184,7 @@ void answers_a_map_that_leans_like_an_accordion() {
 
   std::mt19937 random;
   for (int order = 0; order < 20; order++) {
-    auto report = check_promptly(pattern);
+    auto report = check_within(10s, pattern);
     EXPECT(report.stacking() && report.stacking()->stretches.size == 264);
     auto stretches = items(report.stacking()->stretches);
     EXPECT(std::ranges::count(stretches, true, &foldflat_Stretch::is_reversed) == 61);
@@ -208,7 +205,7 @@ void shows_a_mark_on_a_box_pleating_grid() {
   std::mt19937 random;
   for (int order = 0; order < 3; order++) {
     for (foldflat::Point at : {foldflat::Point{97, 105}, {103, 105}, {97, 95}}) {
-      auto report = check_promptly(pattern, foldflat::front_at(at));
+      auto report = check_within(10s, pattern, foldflat::front_at(at));
       EXPECT(report.stacking() && report.stacking()->shows_mark && report.faces.size == 800);
     }
     std::ranges::shuffle(pattern.creases, random);
@@ -218,7 +215,7 @@ void shows_a_mark_on_a_box_pleating_grid() {
 void takes_a_crease_in_very_many_pieces() {
   Pattern pattern(90000, 90000);
   for (double x = 0; x < 90000; x++) pattern.add({x, 40000}, {x + 1, 40000}, true);
-  auto report = check_promptly(pattern);
+  auto report = check_within(10s, pattern);
   EXPECT(report.stacking() && report.faces.size == 2);
 }
 
@@ -233,13 +230,13 @@ int main() {
   handles_large_patterns();
   finds_a_small_conflict_in_a_large_pattern();
   chooses_the_folds_of_large_patterns();
-  reverses_just_the_mistakes(15, std::chrono::seconds(10));
-  reverses_just_the_mistakes(64, std::chrono::seconds(120));
+  reverses_just_the_mistakes(15, 10s);
+  reverses_just_the_mistakes(64, 120s);
   answers_a_map_that_leans_like_an_accordion();
   refuses_a_bad_mark();
-  shows_either_side(miura(15, 0.4), {14.7, 0.5}, std::chrono::seconds(10));
-  shows_either_side(miura(64, 0.4), {63.7, 0.5}, std::chrono::seconds(120));
-  shows_either_side(miura(32, 0), {10.5, 20.5}, std::chrono::seconds(120));
+  shows_either_side(miura(15, 0.4), {14.7, 0.5}, 10s);
+  shows_either_side(miura(64, 0.4), {63.7, 0.5}, 120s);
+  shows_either_side(miura(32, 0), {10.5, 20.5}, 120s);
   shows_a_mark_on_a_box_pleating_grid();
   takes_a_crease_in_very_many_pieces();
 }
