@@ -1,5 +1,6 @@
 import math { tau }
 import ./paper/plane { encloses, point }
+import ./report { Conflict, Face, Stacking }
 import ./tests/judge { report_on }
 import ./tests/patterns {
   Pattern, back, front, map, mountain, on_square, polygon, rectangle, star, strip, valley,
