@@ -1,8 +1,8 @@
 // Checks whether an origami crease pattern folds flat.
 
 import ./check/asking { ask }
-import ./check/showing { uncovered }
-import ./check/stacking { fold }
+import ./check/showing { try_to_show }
+import ./check/stacking { layer_verdict }
 import ./check/unfolding { unfolded }
 import ./layers/layout { Torn }
 import ./paper/drawing { BadPattern, Crease, Drawing, Mark, Tolerances }
@@ -61,7 +61,7 @@ export fn check_marked(
   }
 
   // By the time that the search turns to the mark, the pattern is sure to fold.
-  claim if uncovered called {
+  claim if try_to_show called {
     succeeds and result.verdict is :folds(_) | :undecided(:canceled)
   }
 
@@ -102,12 +102,12 @@ fn examine(drawing: Drawing, edit report: Report, keep_going: fn(Progress) -> Bo
     }
   }
 
-  claim if uncovered called { fails Canceled or (succeeds and result is :folds(_)) }
+  claim if try_to_show called { fails Canceled or (succeeds and result is :folds(_)) }
 
   sheet = unfolded(drawing, edit report, keep_going)
   if sheet.vertex_verdict() is some(verdict) { return verdict }
 
-  fold(sheet, drawing.tolerances, edit report, keep_going) catch failure {
+  layer_verdict(sheet, drawing.tolerances, edit report, keep_going) catch failure {
     match failure {
       Torn(_) => :undecided(:imprecise(sheet.spot_at(least_balanced(sheet.mesh))))
       TooFine(fine) => :undecided(:too_fine(sheet.spot_at(fine.vertex)))

@@ -10,7 +10,7 @@ import /sheet { Sheet }
 
 // The verdict on a layout in which some panels were found to collide. A graze mustn't hide a deep
 // collision, so after each one the whole sheet is searched again, too coarsely to see it.
-pub fn collision(
+pub fn collision_verdict(
   sheet: Sheet,
   layout: Layout,
   found: [Int],

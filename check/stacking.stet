@@ -2,10 +2,9 @@
 
 import graph { Graph }
 import ./asking { ask, narrowed, solved }
-import ./choosing { mended }
-import ./collisions { collision }
-import ./showing { uncovered }
-import /choices { Choices, are_mountains }
+import ./choosing { Chooser }
+import ./collisions { collision_verdict }
+import ./showing { try_to_show }
 import /layers/contacts { puzzle_of, rules_each_fold }
 import /layers/layout { Layout }
 import /layers/puzzle { Above, Puzzle, is_valid }
@@ -20,7 +19,7 @@ import /promises {
 import /report { Panel, Report, Stacking, Verdict }
 import /sheet { Sheet }
 
-pub fn fold(
+pub fn layer_verdict(
   sheet: Sheet,
   tolerances: Tolerances,
   edit report: Report,
@@ -33,7 +32,7 @@ pub fn fold(
   }
 
   claim identical(report.notices, old report.notices)
-  claim if uncovered called { fails Canceled or (succeeds and result is :folds(_)) }
+  claim if try_to_show called { fails Canceled or (succeeds and result is :folds(_)) }
 
   layout = Layout(sheet.mesh, sheet.faces, tolerances, step => ask(keep_going, step))
   report.resolution = layout.resolution * sheet.frame.size
@@ -41,52 +40,46 @@ pub fn fold(
 
   // A coarser search can still find a collision, but an order that it finds may hide one.
   is_precise = layout.resolution <= tolerances.flag
-  choices = Choices(sheet.mesh, layout)
-  wishes: List<Above> = if is_precise { choices.wishes() } else { [] }
+  chooser = Chooser(sheet.mesh, layout, tolerances.join)
+  wishes: [Above] = if is_precise { chooser.wishes } else { [] }
   puzzle = puzzle_of(layout, step => ask(keep_going, step))
   match take solved(puzzle, wishes, none, none, keep_going) {
-    :order(first) => {
+    :order(order) => {
       if not is_precise {
         return :undecided(:imprecise(sheet.spot_at(layout.dent else least_balanced(sheet.mesh))))
       }
 
-      if not sheet.mesh.stretches.is_empty() {
-        return chosen(sheet, layout, choices, puzzle, first, wishes, tolerances.join, keep_going)
-      }
-
-      spec unmarked = puzzle
-      (order, shows_mark) =
-        uncovered(sheet, layout, choices, puzzle, first, wishes, tolerances.join, keep_going)
-      proof valid_order_folds_each_edge(report.panels, order, sheet, layout, unmarked)
-      :folds(Stacking { bottom_up: bottom_up(layout.leaves.size, order), order, shows_mark })
+      stacking_verdict(sheet, chooser, puzzle, order, keep_going)
     }
     :conflict(involved) => {
-      collision(sheet, layout, narrowed(puzzle, involved, keep_going), tolerances.flag, keep_going)
+      panels = narrowed(puzzle, involved, keep_going)
+      collision_verdict(sheet, layout, panels, tolerances.flag, keep_going)
     }
   }
 }
 
-// The verdict on a pattern with open creases, whose layers have an order. If only its vertices rule
-// out every choice, then what's wrong is too shallow for the layers to show.
-fn chosen(
+// The verdict on a pattern whose layers have an order. It folds, unless its vertices rule out every
+// choice for its open creases. Then what's wrong is too shallow for the layers to show.
+fn stacking_verdict(
   sheet: Sheet,
-  layout: Layout,
-  choices: Choices,
+  chooser: Chooser,
   take puzzle: Puzzle,
-  take first: List<Above>,
-  wishes: [Above],
-  join: F64,
+  take best: List<Above>,
   keep_going: fn(Progress) -> Bool,
 ) -> Verdict {
+  spec layout = chooser.layout
+  spec join = chooser.join
+
   proved require layout.hinges_each_fold(sheet.mesh), layout.has_true_edges(sheet.mesh)
-  proved require identical(choices.mesh, sheet.mesh), are_mountains(choices.mountains, layout)
+  proved require identical(chooser.choices.mesh, sheet.mesh)
   proved require rules_each_fold(puzzle.rules, layout.hinges, layout.leaves)
-  proved require choices.are_wishes(wishes), is_best(puzzle, first, wishes)
+  proved require is_best(puzzle, best, chooser.wishes)
   claim (ask failed _) == fails Canceled
   claim if succeeds and result is not :undecided(:grazing(_)) {
     result is :folds(stacking)
       and is_valid(old puzzle, stacking.order)
-      and is_best_of(layout, old puzzle, stacking.order, sheet, join)
+      and (sheet.mesh.stretches.is_empty()
+        or is_best_of(layout, old puzzle, stacking.order, sheet, join))
       and (stacking.shows_mark or stays_hidden(layout, old puzzle, stacking.order, sheet, join))
       and every panels: List<Panel> {
         if sheet.shows(panels, layout) {
@@ -97,35 +90,39 @@ fn chosen(
       }
   }
 
-  claim if uncovered called { fails Canceled or (succeeds and result is :folds(_)) }
+  claim if try_to_show called { fails Canceled or (succeeds and result is :folds(_)) }
 
-  match take mended(choices, first, edit puzzle, wishes, none, join, keep_going) {
-    :order(best) => {
-      (order, shows_mark) =
-        uncovered(sheet, layout, choices, puzzle, best, wishes, join, keep_going)
-      prove is_valid(old puzzle, order)
-      prove every panels: List<Panel> {
-        if sheet.shows(panels, layout) { folds_each_edge(panels, order, sheet) }
-      } by {
-        valid_order_folds_each_edge(panels, order, sheet, layout, old puzzle)
+  // With only fixed creases, the vertices have passed already, and there are no folds to list.
+  has_choices = not sheet.mesh.stretches.is_empty()
+  if has_choices {
+    match take chooser.search_until_vertices_pass(best, edit puzzle, none, keep_going) {
+      :order(passing) => best = passing
+      :conflict(involved) => {
+        panels = narrowed(puzzle, involved, keep_going)
+        return :undecided(:grazing(sheet.spot_of_panels(chooser.layout, panels)))
       }
-
-      prove every panels: List<Panel>, edge: Int {
-        if sheet.shows(panels, layout) and choices.fold_in(order, edge) is some(way) {
-          folds_as(way, edge, panels, order, sheet)
-        }
-      } by {
-        order_folds_as_chosen(panels, order, sheet, layout, choices, edge)
-      }
-
-      stretches = sheet.stretches_with(choices.folds_of(order))
-      pile = bottom_up(layout.leaves.size, order)
-      :folds(Stacking { bottom_up: pile, order, stretches, shows_mark })
-    }
-    :conflict(involved) => {
-      :undecided(:grazing(sheet.spot_of_panels(layout, narrowed(puzzle, involved, keep_going))))
     }
   }
+
+  (order, shows_mark) = try_to_show(sheet.mark, chooser, puzzle, best, keep_going)
+  prove is_valid(old puzzle, order)
+  prove every panels: List<Panel> {
+    if sheet.shows(panels, layout) { folds_each_edge(panels, order, sheet) }
+  } by {
+    valid_order_folds_each_edge(panels, order, sheet, layout, old puzzle)
+  }
+
+  prove every panels: List<Panel>, edge: Int {
+    if sheet.shows(panels, layout) and chooser.choices.fold_in(order, edge) is some(way) {
+      folds_as(way, edge, panels, order, sheet)
+    }
+  } by {
+    order_folds_as_chosen(panels, order, sheet, layout, chooser.choices, edge)
+  }
+
+  stretches = if has_choices { sheet.stretches_with(chooser.choices.folds_of(order)) } else { [] }
+  pile = bottom_up(chooser.layout.leaves.size, order)
+  :folds(Stacking { bottom_up: pile, order, stretches, shows_mark })
 }
 
 fn bottom_up(panel_count: Size, order: [Above]) -> List<Int> {
