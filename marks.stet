@@ -2,6 +2,7 @@
 
 import ./layers/layout { Layout, Leaf }
 import ./layers/puzzle { Above, Puzzle, above, avoids_each, held_among, is_valid }
+import ./layers/sweep { sweep_from }
 import ./paper/drawing { BadPattern, Mark, Side }
 import ./paper/faces { Faces }
 import ./paper/mesh { Mesh }
@@ -96,16 +97,6 @@ pub fn MarkedFace.cut_to(self, order: [Above], covers: [Above], layout: Layout) 
   })
 }
 
-// The marked face has to be outermost, and a search that only reaches it halfway up the sheet finds
-// that its earlier guesses clash with that. So this works outward from the face, row by row.
-fn MarkedFace.sweep_from(self, layout: Layout, sweep: [Int]) -> List<Int> {
-  start = layout.leaves.first_where(leaf => leaf.face == @face) else panic("a face has a panel")
-  sweep.sorted_by(panel => {
-    offset = layout.leaves[panel].middle - start.middle
-    offset.y.abs() + 0.001 * offset.x.abs()
-  })
-}
-
 // Whether `after` has just those valid orders of `before` that show the mark.
 pub spec fn MarkedFace.is_kept_bare(self, after: Puzzle, before: Puzzle, leaves: [Leaf]) -> Bool {
   every order: List<Above> {
@@ -126,5 +117,5 @@ pub fn MarkedFace.keep_bare(self, edit puzzle: Puzzle, covers: [Above], layout: 
   }
 
   puzzle.bans.append(bans)
-  puzzle.sweep = @sweep_from(layout, puzzle.sweep)
+  puzzle.sweep = sweep_from(@face, layout, puzzle.sweep)
 }

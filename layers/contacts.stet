@@ -4,6 +4,7 @@ import ./layout { Hinge, Layout, Leaf }
 import ./puzzle { Above, Puzzle, Rule, above }
 import ./relation { Relation }
 import ./shapes { Shape }
+import ./sweep { huddles_of, sweep_of }
 import /paper/drawing { Fold }
 import /paper/panels { TooFine }
 import /paper/plane {
@@ -74,28 +75,6 @@ pub fn puzzle_of(layout: Layout, tell: fn(Progress) fails Canceled) -> Puzzle {
 
   sweep = sweep_of(layout)
   Puzzle { shapes, overlaps, rules, huddles: huddles_of(layout, sweep), sweep }
-}
-
-// Open creases leave so much free that guesses about distant panels clash, and only show it much
-// later. So the search works up the sheet, at a slight slant to take each row from left to right.
-fn sweep_of(layout: Layout) -> List<Int> {
-  if not layout.hinges.any(hinge => hinge.fold == :open) { return [] }
-
-  heights = layout.leaves.map(leaf => leaf.middle.y + 0.001 * leaf.middle.x)
-  List.filled_by(heights.size, panel => panel).sorted_by(panel => heights[panel])
-}
-
-// A vertex with more panels than this is a hard puzzle by itself, and is left to the whole search.
-const largest_huddle = 8
-
-// The panels around each vertex, in the order that the sweep reaches the vertices.
-fn huddles_of(layout: Layout, sweep: [Int]) -> List<List<Int>> {
-  var around = Map<Int, List<Int>>()
-  for panel in sweep {
-    for vertex in layout.leaves[panel].rim { around.get_or_insert(vertex, []).push(panel) }
-  }
-
-  around.values().filter(panels => 2 < panels.size <= largest_huddle)
 }
 
 // A valley lays the other panel on the front of this one, and a mountain lays it on the back.
