@@ -42,19 +42,26 @@ type Search {
   lesson_limit: Int,
   // All of the ledger's wishes before this one hold.
   next_wish: Int = 0,
-  trial: Trial,
 }
 
-// The search among the facts of one huddle, and those wishes for them that are still to be met.
+// Each set of rivals that shares no wish with another proves one more miss. Found in any order,
+// they may get in each other's way, and the last miss can then take an argument about the whole
+// sheet. So a search starts with a trial, which takes them a huddle at a time, row by row, and so
+// packs them tightly.
 data Trial {
+  untried: [List<Int>],
+  // The facts of the huddle that's being tried, and the wishes among them that it has to meet.
   facts: List<Above> = [],
   wishes: List<Above> = [],
-  // The huddle to try next. It's past the last once they've all been tried, and the sweep has
-  // begun.
-  next: Int = 0,
   // The wishes that were asked, and haven't been merged or conceded.
   unspent: Set<Above>,
 }
+
+// What became of a wish that didn't hold.
+type Pursuit = guessed | conceded | merged(Merger)
+
+// Wishes that can't all hold, and the wish for all of them that has taken their place.
+data Merger { rivals: List<Above>, all: Above }
 
 pub fn search(
   puzzle: Puzzle,
@@ -67,6 +74,7 @@ pub fn search(
   claim if succeeds and result is :order(_, ledger) { ledger.is_about(puzzle, wishes) }
 
   var state = Search.new(puzzle, wishes, lesson_limit), restarts = 0, patience = restart_unit
+  var trial: Trial? = Trial { untried: puzzle.huddles, unspent: Set.of(wishes) }
   var dead_end = state.learn_bans(puzzle.bans) else state.board.apply_creases()
   loop {
     if dead_end is none { dead_end = state.board.deduce(tell) }
@@ -80,8 +88,12 @@ pub fn search(
       state.restart()
       restarts += 1
       patience = restart_unit * luby(restarts + 1)
-    } else if state.trial.next <= puzzle.huddles.size {
-      state.try_huddles(puzzle)
+    } else if edit trial is some(running) {
+      if state.try_huddle(edit running) { continue }
+      if not state.start_huddle(edit running, puzzle) {
+        trial = none
+        state.follow_sweep(puzzle)
+      }
     } else if state.unmet_wish() is some(wish) {
       _ = state.pursue(wish)
     } else if not state.guess() {
@@ -108,7 +120,6 @@ fn Search.new(puzzle: Puzzle, wishes: [Above], lesson_limit: Int) -> Search {
     is_settled: List.filled(size, false),
     is_involved: List.filled(puzzle.shapes.size, false),
     lesson_limit,
-    trial: Trial { unspent: Set.of(wishes) },
   }
 }
 
@@ -151,54 +162,64 @@ fn Search.unmet_wish(edit self) -> Above? {
   @ledger.wishes[@next_wish]
 }
 
-// Guesses a wish that doesn't hold yet, or else merges or concedes it. It returns the wishes that
-// are then gone.
-fn Search.pursue(edit self, wish: Above) -> List<Above> {
+// Guesses a wish that doesn't hold yet, or else merges or concedes it.
+fn Search.pursue(edit self, wish: Above) -> Pursuit {
   if @board.is_open(wish) {
     @board.guess(wish)
-    []
+    :guessed
   } else if @board.origin(wish).level > 0 {
     rivals = rivals_of(@board, wish, Set.of(@ledger.wishes))
-    @merge(rivals)
-    rivals
+    :merged(Merger { all: @merge(rivals), rivals })
   } else {
     steps = @settle([wish.flipped()])
     if not @ledger.concede(wish, steps) { panic("the search gave up on a wish that may hold") }
-    [wish]
+    :conceded
   }
 }
 
-// Each set of rivals that shares no wish with another proves one more miss. Found in any order,
-// they may get in each other's way, and the last miss can then take an argument about the whole
-// sheet. So they're first taken a huddle at a time, row by row, which packs them tightly. This
-// takes one step, and a huddle is done once its wishes all hold, or a miss is conceded.
-fn Search.try_huddles(edit self, puzzle: Puzzle) {
-  if @trial.wishes.find_where(wish => not @board.holds(wish)) is some(at) {
-    spent = @pursue(@trial.wishes[at])
-    for wish in spent { _ = @trial.unspent.swap_remove(wish) }
-    if spent.size == 1 { @trial.wishes = [] }
-    if spent.size > 1 { @trial.wishes = [@ledger.wishes[0]] }  // That's the wish for all of them.
-  } else if not @trial.wishes.is_empty()
-      and @trial.facts.find_where(fact => @board.is_open(fact)) is some(at) {
-    @board.guess(@trial.facts[at])
+// Takes one step in the huddle that's being tried. It returns false if that huddle is done, which
+// it is once a miss is conceded, or its wishes all hold with none of its facts left open.
+fn Search.try_huddle(edit self, edit trial: Trial) -> Bool {
+  if trial.wishes.is_empty() { return false }
+
+  if trial.wishes.first_where(wish => not @board.holds(wish)) is some(wish) {
+    trial.record(@pursue(wish), wish)
   } else {
-    @undo_to(0)
-    if puzzle.huddles.get(@trial.next) is some(huddle) {
-      @trial.facts = huddle.flat_map(upper => {
-        huddle.filter(lower => puzzle.overlaps.has(upper, lower)).map(lower => above(upper, lower))
-      })
+    @board.guess(trial.facts.first_where(fact => @board.is_open(fact)) else return false)
+  }
 
-      @trial.wishes = @trial.facts.filter(fact => @trial.unspent.has(fact))
-    } else {
-      @follow_sweep(puzzle)
+  true
+}
+
+fn Trial.record(edit self, pursuit: Pursuit, wish: Above) {
+  match pursuit {
+    :guessed => {}
+    :conceded => {
+      _ = @unspent.swap_remove(wish)
+      @wishes = []
     }
-
-    @trial.next += 1
+    :merged(merger) => {
+      for rival in merger.rivals { _ = @unspent.swap_remove(rival) }
+      @wishes = [merger.all]
+    }
   }
 }
 
-// Merges wishes two at a time, in a balanced tree, which leaves the wish for all of them first.
-fn Search.merge(edit self, take rivals: List<Above>) {
+// Takes back every guess, and turns to the next huddle. It returns false if they've all been tried.
+fn Search.start_huddle(edit self, edit trial: Trial, puzzle: Puzzle) -> Bool {
+  @undo_to(0)
+  huddle = trial.untried.first() else return false
+  trial.facts = huddle.flat_map(upper => {
+    huddle.filter(lower => puzzle.overlaps.has(upper, lower)).map(lower => above(upper, lower))
+  })
+
+  trial.wishes = trial.facts.filter(fact => trial.unspent.has(fact))
+  trial.untried = trial.untried[1..]
+  true
+}
+
+// Merges wishes two at a time, in a balanced tree, and returns the wish for all of them.
+fn Search.merge(edit self, take rivals: List<Above>) -> Above {
   @undo_to(0)
   for at in 0..rivals.size - 1 {
     first = @ledger.gates.size
@@ -209,6 +230,8 @@ fn Search.merge(edit self, take rivals: List<Above>) {
       for ban in @ledger.gates[id].bans(id) { _ = @learn_for_good(ban, :gate(id)) }
     }
   }
+
+  rivals[rivals.size - 1]
 }
 
 // Returns false if there's nothing left to guess at.
