@@ -7,8 +7,8 @@ import ./layers/puzzle { Above, Puzzle, above, is_valid, obeys_each_rule }
 import ./marks { MarkedFace }
 import ./paper/drawing { Crease, Drawing, Fold, Mark, Side, Tolerances }
 import ./paper/excuses { checks_each_vertex }
-import ./paper/joining { Network, lists_each_crease }
 import ./paper/mesh { Edge, Mesh, fold_as_drawn, has_piece, has_pieces }
+import ./paper/network { Network, lists_each_crease }
 import ./paper/notices { Notice, says_left_out, tells_each_loss }
 import ./report { Panel, Spot, Stacking, Verdict }
 import ./sheet { Sheet }

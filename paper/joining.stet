@@ -1,26 +1,12 @@
 // Finds where the drawn lines meet, and makes the lines that almost meet pass through one vertex.
 
 import ./drawing { BadPattern, Drawing, Tolerances }
+import ./network { Line, Network, lists_each_crease, unordered }
 import ./plane {
   Bounds, Point, Segment, distance_to_rim, each_touching_pair, encloses, segment, side_of,
 }
 import ./splits { Whole, split_again, wholes_of }
 import /progress { Canceled, Progress }
-
-// A side of the outline or a crease, and the vertices that it passes through, from start to end.
-pub data Line { drawn: Segment, crease: Int?, path: List<Int> }
-
-fn Line.new(drawn: Segment, crease: Int?, from: Int, to: Int) -> Line {
-  Line { drawn, crease, path: if from == to { [from] } else { [from, to] } }
-}
-
-// How far a line is moved by passing through one of its vertices, if that's at `place`.
-pub fn Line.displacement(self, vertex: Int, place: Point) -> F64 {
-  var gap = @drawn.distance(place)
-  if @path.first() == vertex { gap = max(gap, @drawn.from.distance(place)) }
-  if @path.last() == vertex { gap = max(gap, @drawn.to.distance(place)) }
-  gap
-}
 
 // Whether two lines keep the same distance apart, to within a few tolerances, for the whole length
 // of the shorter one. If they don't, then joining can't make it true that one lies on the other.
@@ -29,10 +15,6 @@ pub fn are_parallel(one: Segment, other: Segment, tolerance: F64) -> Bool {
     <= 4.0 * tolerance * max(one.length(), other.length())
 }
 
-// Lines that only meet at vertices, on the sheet and near it. The outline's sides come first, in
-// order. The vertices from `first_split` on are where a crease was split, and nothing else happens.
-pub data Network { points: List<Point>, lines: List<Line>, first_split: Int }
-
 // Bending a line to a vertex can bring it near another, so joining is repeated until nothing
 // changes. That takes two or three rounds, unless many lines crowd within the tolerance.
 const max_rounds = 32
@@ -40,13 +22,6 @@ const max_rounds = 32
 // Where lines cross at a shallow angle, a tiny error moves the crossing a long way. So a vertex
 // that's on both of them stands for their crossing up to this many tolerances away.
 const shallow_reach = 32.0
-
-// Whether the lines from `first` on are the creases, in order, and each has a vertex.
-pub spec fn lists_each_crease(lines: [Line], first: Int, count: Int) -> Bool {
-  lines.size == first + count and every index, line in lines {
-    index < first or (line.crease == index - first and line.path.size > 0)
-  }
-}
 
 pub fn join_lines(drawing: Drawing, tell: fn(Progress) fails Canceled) -> Network {
   claim if succeeds {
@@ -83,7 +58,7 @@ fn join_wholes(drawing: Drawing, wholes: [Whole], tell: fn(Progress) fails Cance
 
     unsettled = round.last_meeting
       else close_stubs(round.pieces, edit lines, vertices.points, drawing.tolerances)
-      else return Network { first_split: vertices.points.size, points: vertices.points, lines }
+      else break
     rounds += 1
     if round.is_stuck() or rounds == max_rounds {
       fail BadPattern.tangled(drawing.frame.outward(vertices.points[unsettled]))
@@ -91,6 +66,8 @@ fn join_wholes(drawing: Drawing, wholes: [Whole], tell: fn(Progress) fails Cance
 
     round.reroute(edit lines, vertices)
   }
+
+  Network { is_split: List.filled(vertices.points.size, false), points: vertices.points, lines }
 }
 
 // The sheet, and all that's within `reach` of it. Lines aren't joined anywhere else, since that
@@ -312,5 +289,3 @@ fn without_loops(path: [Int]) -> List<Int> {
 
   kept
 }
-
-pub fn unordered(a: Int, b: Int) -> (Int, Int) { (min(a, b), max(a, b)) }

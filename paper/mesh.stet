@@ -1,7 +1,8 @@
 // The crease pattern as a graph: the edges that lie on the sheet, once each, between its vertices.
 
 import ./drawing { BadPattern, Clash, Crease, Drawing, Fold }
-import ./joining { Line, Network, are_parallel, join_lines, unordered }
+import ./joining { are_parallel, join_lines }
+import ./network { Line, Network, unordered }
 import ./plane { Point, Segment, area, encloses, point, segment }
 import ./runs { Run, runs_of }
 import ./stretches { OpenStretch, follow_fixed, open_stretches }
@@ -20,8 +21,8 @@ pub data Scrap { crease: Int, step: Int, at: Point, is_on_outline: Bool }
 
 pub data Mesh {
   points: List<Point>,
-  // The points from this one on are only where a straight crease was split.
-  first_split: Int,
+  // Whether all that happens at each vertex is that a straight crease was split there.
+  is_split: List<Bool>,
   // The outline's come first, in order.
   edges: List<Edge>,
   // The edges at each vertex, counterclockwise. A vertex that's off the sheet has none.
@@ -131,15 +132,7 @@ pub fn Mesh.new(drawing: Drawing, network: Network) -> Mesh {
   runs = runs_of(network.points, edges, fans, drawing.tolerances.join)
   stretches = open_stretches(edges, fans, runs, drawing.creases)
   follow_fixed(edit edges, stretches, drawing.creases)
-  Mesh {
-    points: network.points,
-    first_split: network.first_split,
-    edges,
-    fans,
-    runs,
-    stretches,
-    scraps,
-  }
+  Mesh { points: network.points, is_split: network.is_split, edges, fans, runs, stretches, scraps }
 }
 
 // Says why a crease can't share an edge with others that fold the opposite way. If it isn't

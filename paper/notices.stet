@@ -1,8 +1,8 @@
 // Tells the designer where her drawing was changed, or may not be what she meant.
 
 import ./drawing { Drawing }
-import ./joining { Line, Network }
 import ./mesh { Mesh, Scrap }
+import ./network { Line, Network }
 import ./plane { Bounds, Point, each_touching_pair, rounding }
 import /progress { Canceled, Progress }
 

@@ -6,8 +6,8 @@
 
 import ./drawing { Fold }
 import ./faces { Faces }
-import ./joining { unordered }
 import ./mesh { Edge, Mesh }
+import ./network { unordered }
 import ./plane { Point, distance_to_rim, hull, rounding, segment, side_of }
 import /progress { Canceled, Progress }
 
@@ -80,7 +80,7 @@ pub fn Panels.new(
       tell(Progress { stage: :folding, done: face, total: faces.rims.size })
 
       // A cut to where a crease was split could leave a sliver that the whole crease doesn't.
-      kept = List.filled_by(rim.size, at => at).filter(at => rim[at] < mesh.first_split)
+      kept = List.filled_by(rim.size, at => at).filter(at => not mesh.is_split[rim[at]])
       corners = kept.map(at => mesh.points[rim[at]])
       (corner, dent) = deepest_dent(corners)
       deepest = kept[corner]

@@ -2,7 +2,8 @@
 // within `join` of another line. So creases are joined whole, and split again afterward.
 
 import ./drawing { Drawing, Fold }
-import ./joining { Line, Network, Vertices, lists_each_crease, unordered }
+import ./joining { Vertices }
+import ./network { Line, Network, lists_each_crease, unordered }
 import ./plane { Point, Segment, rounding, segment }
 
 // A crease, turned if need be to run the same way as the whole that it's part of.
@@ -60,7 +61,11 @@ pub fn wholes_of(drawing: Drawing) -> List<Whole> {
 
 // The vertices where wholes are split, between each pair of others that are next to each other.
 // They're in order from the lower-numbered of those two.
-type Splits { points: List<Point>, between: Map<(Int, Int), List<Int>> = Map() }
+type Splits {
+  points: List<Point>,
+  is_split: List<Bool>,
+  between: Map<(Int, Int), List<Int>> = Map(),
+}
 
 // Takes a network with a line for each whole, and gives each crease a line of its own. No line
 // moves, and none comes to meet another.
@@ -68,7 +73,7 @@ pub fn split_again(take network: Network, wholes: [Whole], drawing: Drawing) -> 
   claim lists_each_crease(result.lines, drawing.outline.size, drawing.creases.size)
 
   (sides, join) = (drawing.outline.size, drawing.tolerances.join)
-  var splits = Splits { points: take network.points }
+  var splits = Splits { points: take network.points, is_split: take network.is_split }
   stops = List.filled_by(wholes.size, at => splits.add(wholes[at], network.lines[sides + at], join))
 
   var paths = List.filled(drawing.creases.size, List<Int>())
@@ -92,7 +97,7 @@ pub fn split_again(take network: Network, wholes: [Whole], drawing: Drawing) -> 
     lines.push(Line { drawn: drawing.creases[crease].segment(), crease, path: paths[crease] })
   }
 
-  Network { points: splits.points, lines, first_split: network.first_split }
+  Network { points: splits.points, is_split: splits.is_split, lines }
 }
 
 // Returns the vertices before, between and after a whole's parts.
@@ -131,6 +136,7 @@ fn Splits.vertex_at(edit self, drawn: Point, from: Int, to: Int, join: F64) -> I
 
   inner.insert(at, @points.size)
   @points.push(place)
+  @is_split.push(true)
   @points.size - 1
 }
 
