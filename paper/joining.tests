@@ -1,5 +1,5 @@
 import ./drawing { Crease }
-import ./plane { point }
+import ./plane { point, segment }
 import /tests/patterns { mountain, on_square }
 
 fn joined(creases: [Crease]) -> Network {

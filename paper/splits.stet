@@ -2,9 +2,9 @@
 // within `join` of another line. So creases are joined whole, and split again afterward.
 
 import ./drawing { Drawing, Fold }
-import ./joining { Vertices }
 import ./network { Line, Network, lists_each_crease, unordered }
 import ./plane { Point, Segment, rounding, segment }
+import ./point_index { PointIndex }
 
 // A crease, turned if need be to run the same way as the whole that it's part of.
 pub data Part { crease: Int, along: Segment }
@@ -23,7 +23,7 @@ fn Whole.turned(self) -> Whole {
 // Each crease is in one whole, and they're in the order of their first creases.
 pub fn wholes_of(drawing: Drawing) -> List<Whole> {
   (creases, blur) = (drawing.creases[..], drawing.blur())
-  var tips = Vertices(blur), leaving = Map<(Int, Fold), List<Part>>()
+  var tips = PointIndex(blur), leaving = Map<(Int, Fold), List<Part>>()
   for index, crease in creases {
     for along in [crease.segment(), crease.segment().turned()] {
       leaving.get_or_insert((tips.at(along.from), crease.fold), [])
