@@ -121,14 +121,16 @@ fn Contacts.add_rules(self, index: Int, c: Int, edit rules: List<Rule>) {
     is_first_visit = index < other_index
     match (hinge.fold, other.fold) {
       (some(_), some(_)) => {
-        is_met = is_first_visit and c == other.left and @meet(hinge, other)
+        is_met = is_first_visit and c == other.left and @folds_meet(hinge, other)
         if is_met and @all_overlap(a, b, c, d) { rules.push(:nested(a, b, c, d)) }
       }
-      (none, none) => if is_first_visit and @overlaps.has(b, d) and @meet(hinge, other) {
+      (none, none) => if is_first_visit and @overlaps.has(b, d) and @seams_meet(hinge, other) {
         rules.push(:parallel(a, b, c, d))
       }
       // To a fold, a sheet with a seam in it is as solid as any other.
-      (some(_), none) => is_closed = is_closed or (@overlaps.has(b, c) and @meet(hinge, other))
+      (some(_), none) => if not is_closed and @overlaps.has(b, c) {
+        is_closed = @fold_meets_seam(fold: hinge, seam: other)
+      }
       (none, some(_)) => {}
     }
   }
@@ -140,36 +142,57 @@ fn Contacts.all_overlap(self, a: Int, b: Int, c: Int, d: Int) -> Bool {
   @overlaps.has(a, c) and @overlaps.has(a, d) and @overlaps.has(b, c) and @overlaps.has(b, d)
 }
 
-// Two hinges that are a hair apart needn't be in each other's way, since a face may end within that
-// hair. So this looks for paper that reaches from one to the other, along the part that they share.
-fn Contacts.meet(self, one: Hinge, other: Hinge) -> Bool {
-  shared = shared_part(one.line, other.line, @layout.resolution) else return false
-  [0.5, 0.25, 0.75, 0.05, 0.95].any(fraction => @meet_at(shared.at(fraction), one, other))
+fn Contacts.folds_meet(self, one: Hinge, other: Hinge) -> Bool {
+  @any_gap(one, other, gap => is_shut(gap) or @has_paper_past(gap, fold: one, other: other))
 }
 
-// `place` is on the first hinge, which is only a seam if the other is too.
-fn Contacts.meet_at(self, place: Point, one: Hinge, other: Hinge) -> Bool {
-  resolution = @layout.resolution
-  if one.fold is not none and other.fold is none {
-    // A face that only reaches as far as a fold fits inside it.
-    face = @layout.face_of(other.left)
-    if not encloses(face, place) or distance_to_rim(face, place) < resolution { return false }
-  }
+fn Contacts.seams_meet(self, one: Hinge, other: Hinge) -> Bool {
+  @any_gap(one, other, gap => is_shut(gap) or (@covers(one, gap.to) and @covers(other, gap.from)))
+}
 
-  beside = other.line.at(other.line.fraction(place))
-  if beside.distance(place) <= rounding { return true }
-  if one.fold is none { return @covers(one, beside) and @covers(other, place) }
+// The seam's face has to go on past the fold, since one that only reaches that far fits inside it.
+fn Contacts.fold_meets_seam(self, fold: Hinge, seam: Hinge) -> Bool {
+  face = @layout.corners_of_face(seam.left)
+  @any_gap(fold, seam, gap => {
+    encloses(face, gap.from)
+      and distance_to_rim(face, gap.from) >= @layout.resolution
+      and (is_shut(gap) or @has_paper_past(gap, fold: fold, other: seam))
+  })
+}
 
-  // A fold's paper is all on one side of it, and has to go on past both lines.
-  along = one.line.direction()
-  inward = point(-along.y, along.x) * if @layout.leaves[one.left].is_face_up { 1.0 } else { -1.0 }
-  inside = place + inward * (max((beside - place).dot(inward), 0.0) + 0.5 * resolution)
-  @covers(one, inside) and @covers(other, inside)
+// Where to look along the part that two hinges share. A face can taper, so its paper may only cross
+// the gap near one end. The middle comes first, since it settles hinges that meet all along. The
+// very ends are left out, since they may be a face's corners, which are neither in it nor out.
+// These are only samples: paper that crosses at none of them overlaps by two resolutions at most,
+// and counts as touching.
+const sample_fractions = [0.5, 0.25, 0.75, 0.05, 0.95]
+
+// Two hinges that are a hair apart needn't be in each other's way, since a face may end within that
+// hair. So this looks for a gap that paper crosses. Each runs from the first hinge to the second.
+fn Contacts.any_gap(self, one: Hinge, other: Hinge, is_crossed: fn(Segment) -> Bool) -> Bool {
+  shared = shared_part(one.line, other.line, @layout.resolution) else return false
+  sample_fractions.any(fraction => {
+    place = shared.at(fraction)
+    is_crossed(segment(place, other.line.at(other.line.fraction(place))))
+  })
+}
+
+fn is_shut(gap: Segment) -> Bool { gap.length() <= rounding }
+
+// A fold's paper is all on one side of it. This asks whether both hinges have paper on that side,
+// just past the gap that runs from the fold to the other hinge.
+fn Contacts.has_paper_past(self, gap: Segment, fold: Hinge, other: Hinge) -> Bool {
+  along = fold.line.direction()
+  inward = point(-along.y, along.x) * if @layout.leaves[fold.left].is_face_up { 1.0 } else { -1.0 }
+  depth = max((gap.to - gap.from).dot(inward), 0.0) + 0.5 * @layout.resolution
+  inside = gap.from + inward * depth
+  @covers(fold, inside) and @covers(other, inside)
 }
 
 // Whether the faces on both sides of a hinge have paper at a place.
 fn Contacts.covers(self, hinge: Hinge, place: Point) -> Bool {
-  encloses(@layout.face_of(hinge.left), place) and encloses(@layout.face_of(hinge.right), place)
+  encloses(@layout.corners_of_face(hinge.left), place)
+    and encloses(@layout.corners_of_face(hinge.right), place)
 }
 
 // The part of one hinge that lies on another, if any does. They may be two resolutions apart, and a

@@ -22,14 +22,14 @@ pub data Layout {
   leaves: List<Leaf>,
   hinges: List<Hinge>,
   // The corners of each whole face, once it's folded.
-  rims: List<List<Point>>,
+  folded_faces: List<List<Point>>,
   resolution: F64,
   // The vertex of the sheet's deepest dent, if that's a larger error than any tear.
   dent: Int?,
 }
 
-// The folded corners of the whole face that a panel is part of.
-pub fn Layout.face_of(self, panel: Int) -> [Point] { @rims[@leaves[panel].face] }
+// The corners of the whole face that a panel is part of, once it's folded.
+pub fn Layout.corners_of_face(self, panel: Int) -> [Point] { @folded_faces[@leaves[panel].face] }
 
 // Whether each edge that folds has a hinge that folds the same way, between panels that it borders.
 pub spec fn Layout.hinges_each_fold(self, mesh: Mesh) -> Bool {
@@ -126,7 +126,7 @@ fn laid_out(
     }
   })
 
-  rims = List.filled_by(faces.rims.size, face => {
+  folded_faces = List.filled_by(faces.rims.size, face => {
     faces.rims[face].map(vertex => placements[face].move(mesh.points[vertex]))
   })
 
@@ -137,7 +137,7 @@ fn laid_out(
   if finest > coarsest { fail TooFine { vertex: thinnest.rim[0] } }
 
   dent = if dented.dent > tear { dented.deepest } else { none }
-  Layout { resolution: join.clamp(finest, coarsest), leaves, hinges, rims, dent }
+  Layout { resolution: join.clamp(finest, coarsest), leaves, hinges, folded_faces, dent }
 }
 
 // The same panels at a coarser resolution. The paper is cut along any crease whose two sides are
@@ -148,7 +148,7 @@ pub fn Layout.coarsened(self, resolution: F64) -> Layout {
     hinge.fold is none or shapes[hinge.left].overlaps(shapes[hinge.right])
   })
 
-  Layout { leaves: @leaves, hinges, rims: @rims, resolution, dent: @dent }
+  Layout { leaves: @leaves, hinges, folded_faces: @folded_faces, resolution, dent: @dent }
 }
 
 pub spec fn Layout.has_in_face(self, panel: Int, face: Int) -> Bool {
@@ -204,5 +204,11 @@ pub fn Layout.coarse_part(self, panels: [Int], wanted: F64) -> Layout {
     resolution = min(resolution, thickness(@leaves[panel].corners) / thickness_margin)
   }
 
-  Layout { leaves, hinges, rims: @rims, resolution: max(resolution, @resolution), dent: @dent }
+  Layout {
+    leaves,
+    hinges,
+    folded_faces: @folded_faces,
+    resolution: max(resolution, @resolution),
+    dent: @dent,
+  }
 }
