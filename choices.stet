@@ -17,7 +17,7 @@ spec fn make_mountains(mountains: [Above?], layout: Layout) -> Bool {
   every edge, mountain in mountains {
     if mountain is some(fact) {
       any hinge in layout.hinges {
-        hinge.edges.has(edge) and makes_fold(fact, :mountain, hinge, layout.leaves)
+        hinge.edges.has(edge) and makes_fold(fact, :mountain, hinge, layout.panels)
       }
     }
   }

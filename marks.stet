@@ -1,6 +1,6 @@
 // Finds the face that a mark is on, and the ways that other paper could cover it.
 
-import ./layers/layout { Layout, Leaf }
+import ./layers/layout { Layout, FoldedPanel }
 import ./layers/puzzle { Above, Puzzle, above, avoids_each, held_among, is_valid }
 import ./layers/sweep { sweep_from }
 import ./paper/drawing { BadPattern, Mark, Side }
@@ -29,35 +29,40 @@ pub fn MarkedFace.new(mark: Mark, mesh: Mesh, faces: Faces, join: F64) -> Marked
 }
 
 // Whether a panel is part of the face, and has the marked side upward, or else downward.
-pub spec fn MarkedFace.is_on(self, leaves: [Leaf], panel: Int, is_upward: Bool) -> Bool {
-  leaf = leaves.get(panel) else return false
-  leaf.face == @face and is_upward == (leaf.is_face_up == (@side == :front))
+pub spec fn MarkedFace.is_on(self, panels: [FoldedPanel], panel: Int, is_upward: Bool) -> Bool {
+  folded = panels.get(panel) else return false
+  folded.face == @face and is_upward == (folded.is_face_up == (@side == :front))
 }
 
-pub spec fn MarkedFace.is_covered_by(self, pair: Above, leaves: [Leaf]) -> Bool {
-  @is_on(leaves, pair.lower, true) or @is_on(leaves, pair.upper, false)
+pub spec fn MarkedFace.is_covered_by(self, pair: Above, panels: [FoldedPanel]) -> Bool {
+  @is_on(panels, pair.lower, true) or @is_on(panels, pair.upper, false)
 }
 
-pub spec fn MarkedFace.shows_in(self, order: [Above], leaves: [Leaf]) -> Bool {
-  every pair in order { not @is_covered_by(pair, leaves) }
+pub spec fn MarkedFace.shows_in(self, order: [Above], panels: [FoldedPanel]) -> Bool {
+  every pair in order { not @is_covered_by(pair, panels) }
 }
 
-pub spec fn MarkedFace.has_covers(self, covers: [Above], leaves: [Leaf], puzzle: Puzzle) -> Bool {
+pub spec fn MarkedFace.has_covers(
+  self,
+  covers: [Above],
+  panels: [FoldedPanel],
+  puzzle: Puzzle,
+) -> Bool {
   every pair: Above {
     covers.has(pair)
-      == (puzzle.overlaps.has(pair.upper, pair.lower) and @is_covered_by(pair, leaves))
+      == (puzzle.overlaps.has(pair.upper, pair.lower) and @is_covered_by(pair, panels))
   }
 }
 
 // Returns each fact that would put a panel over the marked side of the face.
 pub fn MarkedFace.covers(self, layout: Layout, puzzle: Puzzle) -> List<Above> {
-  claim @has_covers(result, layout.leaves, puzzle)
+  claim @has_covers(result, layout.panels, puzzle)
 
   var covers = List<Above>()
-  for panel, leaf in layout.leaves {
-    if leaf.face != @face { continue }
+  for panel, folded in layout.panels {
+    if folded.face != @face { continue }
 
-    is_upward = leaf.is_face_up == (@side == :front)
+    is_upward = folded.is_face_up == (@side == :front)
     all = List.filled_by(puzzle.shapes.size, other => {
       if is_upward { above(other, panel) } else { above(panel, other) }
     })
@@ -84,9 +89,9 @@ pub fn MarkedFace.covers(self, layout: Layout, puzzle: Puzzle) -> List<Above> {
 // cards. If every face folds onto one shape, as on a map or a box-pleating grid, the folds still
 // nest, and only the creases between the two parts change. Otherwise it's seldom valid.
 pub fn MarkedFace.cut_to(self, order: [Above], covers: [Above], layout: Layout) -> List<Above> {
-  var is_moved = List.filled(layout.leaves.size, false)
+  var is_moved = List.filled(layout.panels.size, false)
   for cover in held_among(covers, order) {
-    is_from_above = layout.leaves[cover.lower].face == @face
+    is_from_above = layout.panels[cover.lower].face == @face
     is_moved[if is_from_above { cover.upper } else { cover.lower }] = true
   }
 
@@ -98,22 +103,27 @@ pub fn MarkedFace.cut_to(self, order: [Above], covers: [Above], layout: Layout) 
 }
 
 // Whether `after` has just those valid orders of `before` that show the mark.
-pub spec fn MarkedFace.is_kept_bare(self, after: Puzzle, before: Puzzle, leaves: [Leaf]) -> Bool {
+pub spec fn MarkedFace.is_kept_bare(
+  self,
+  after: Puzzle,
+  before: Puzzle,
+  panels: [FoldedPanel],
+) -> Bool {
   every order: List<Above> {
-    is_valid(after, order) == (is_valid(before, order) and @shows_in(order, leaves))
+    is_valid(after, order) == (is_valid(before, order) and @shows_in(order, panels))
   }
 }
 
 // Bans each of the covers.
 pub fn MarkedFace.keep_bare(self, edit puzzle: Puzzle, covers: [Above], layout: Layout) {
-  proved require @has_covers(covers, layout.leaves, puzzle)
-  claim @is_kept_bare(puzzle, old puzzle, layout.leaves)
+  proved require @has_covers(covers, layout.panels, puzzle)
+  claim @is_kept_bare(puzzle, old puzzle, layout.panels)
   claim identical(puzzle.overlaps, old puzzle.overlaps)
 
   bans: List<List<Above>> = covers.map(cover => [cover])
 
   prove every order: List<Above> {
-    if is_valid(puzzle, order) { avoids_each(bans, order) == @shows_in(order, layout.leaves) }
+    if is_valid(puzzle, order) { avoids_each(bans, order) == @shows_in(order, layout.panels) }
   }
 
   puzzle.bans.append(bans)

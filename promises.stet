@@ -169,7 +169,7 @@ pub spec fn costs_more(
   every other: List<Above> {
     if is_valid(puzzle, other)
         and choices.passes(other, join)
-        and marked.shows_in(other, layout.leaves) {
+        and marked.shows_in(other, layout.panels) {
       choices.reversals(other) > choices.reversals(order)
     }
   }
@@ -217,8 +217,8 @@ pub spec fn has_no_order(puzzle: Puzzle) -> Bool {
 
 pub spec fn is_only_at(spot: Spot, part: Layout, whole: Layout, sheet: Sheet) -> Bool {
   opaque
-  has_only_its_faces = every leaf in part.leaves {
-    spot.faces.has(leaf.face) and any each in whole.leaves { identical(each, leaf) }
+  has_only_its_faces = every panel in part.panels {
+    spot.faces.has(panel.face) and any each in whole.panels { identical(each, panel) }
   }
 
   has_only_its_faces and every hinge in part.hinges {
@@ -269,7 +269,7 @@ pub proof fn valid_order_folds_each_edge(
   puzzle: Puzzle,
 ) {
   require sheet.shows(panels, layout), layout.hinges_each_fold(sheet.mesh)
-  require rules_each_fold(puzzle.rules, layout.hinges, layout.leaves),
+  require rules_each_fold(puzzle.rules, layout.hinges, layout.panels),
     obeys_each_rule(puzzle, order)
   claim folds_each_edge(panels, order, sheet)
 }

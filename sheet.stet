@@ -1,6 +1,6 @@
 // The unfolded pattern, with what's needed to point at its parts in the designer's terms.
 
-import ./layers/layout { Hinge, Layout }
+import ./layers/layout { FoldedHinge, Layout }
 import ./marks { MarkedFace }
 import ./paper/drawing { Fold, Frame }
 import ./paper/excuses { Excuse, Fault, unexcused_flaw }
@@ -27,23 +27,23 @@ pub fn Sheet.places(self, vertices: [Int]) -> List<Point> {
 pub fn Sheet.panels_of(self, layout: Layout) -> List<Panel> {
   claim @shows(result, layout)
 
-  layout.leaves.map(leaf => Panel {
-    face: leaf.face,
-    corners: @places(leaf.rim),
-    folded: leaf.corners.map(corner => @frame.outward(corner)),
-    is_face_up: leaf.is_face_up,
+  layout.panels.map(panel => Panel {
+    face: panel.face,
+    corners: @places(panel.rim),
+    folded: panel.corners.map(corner => @frame.outward(corner)),
+    is_face_up: panel.is_face_up,
   })
 }
 
 // Whether these are the layout's panels, in the same order, and in the designer's coordinates.
 pub spec fn Sheet.shows(self, panels: [Panel], layout: Layout) -> Bool {
-  panels.size == layout.leaves.size and every index, leaf in layout.leaves {
+  panels.size == layout.panels.size and every index, laid in layout.panels {
     panel = panels[index]
-    panel.face == leaf.face
-      and panel.is_face_up == leaf.is_face_up
-      and identical(panel.folded, leaf.corners.map(corner => @frame.outward(corner)))
-      and panel.corners.size == leaf.rim.size
-      and every at, vertex in leaf.rim { @is_vertex(panel.corners[at], vertex) }
+    panel.face == laid.face
+      and panel.is_face_up == laid.is_face_up
+      and identical(panel.folded, laid.corners.map(corner => @frame.outward(corner)))
+      and panel.corners.size == laid.rim.size
+      and every at, vertex in laid.rim { @is_vertex(panel.corners[at], vertex) }
   }
 }
 
@@ -177,7 +177,7 @@ pub fn Sheet.spot_at(self, vertex: Int) -> Spot {
 }
 
 // Whether a spot names all the creases that a hinge is made of.
-pub spec fn Sheet.names(self, spot: Spot, hinge: Hinge) -> Bool {
+pub spec fn Sheet.names(self, spot: Spot, hinge: FoldedHinge) -> Bool {
   every index in hinge.edges {
     @mesh.edges.get(index) is some(edge)
       and every crease in edge.creases { spot.creases.has(crease) }
@@ -186,7 +186,7 @@ pub spec fn Sheet.names(self, spot: Spot, hinge: Hinge) -> Bool {
 
 // The spot is in the smallest of the panels, and has the creases that join them to each other.
 pub fn Sheet.spot_of_panels(self, layout: Layout, panels: [Int]) -> Spot {
-  claim every panel in panels { result.faces.has(layout.leaves[panel].face) }
+  claim every panel in panels { result.faces.has(layout.panels[panel].face) }
   claim every hinge in layout.hinges {
     if panels.has(hinge.left) and panels.has(hinge.right) { @names(result, hinge) }
   }
@@ -198,8 +198,8 @@ pub fn Sheet.spot_of_panels(self, layout: Layout, panels: [Int]) -> Spot {
     if hinge.is_between(involved) { edges.has(edge) }
   }
 
-  leaves = panels.map(panel => layout.leaves[panel])
-  smallest = leaves.min_by(leaf => area(leaf.corners).abs()) else panic("a conflict has panels")
-  faces = Set.of(leaves.map(leaf => leaf.face)).keys()
+  named = panels.map(panel => layout.panels[panel])
+  smallest = named.min_by(panel => area(panel.corners).abs()) else panic("a conflict has panels")
+  faces = Set.of(named.map(panel => panel.face)).keys()
   Spot { at: @frame.outward(smallest.middle), creases: @mesh.creases_of(edges), faces }
 }

@@ -26,7 +26,7 @@ pub fn try_to_show(
       and choices.are_decided(order)
       and (order == old best or choices.passes(order, chooser.join))
       and choices.reversals(order) <= choices.reversals(old best)
-      and shows == (marked is some(mark) and mark.shows_in(order, chooser.layout.leaves))
+      and shows == (marked is some(mark) and mark.shows_in(order, chooser.layout.panels))
       and (shows or costs_more(marked, chooser.layout, choices, old puzzle, order, chooser.join))
   }
 

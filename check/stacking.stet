@@ -72,7 +72,7 @@ fn stacking_verdict(
 
   proved require layout.hinges_each_fold(sheet.mesh), layout.has_true_edges(sheet.mesh)
   proved require identical(chooser.choices.mesh, sheet.mesh)
-  proved require rules_each_fold(puzzle.rules, layout.hinges, layout.leaves)
+  proved require rules_each_fold(puzzle.rules, layout.hinges, layout.panels)
   proved require is_best(puzzle, best, chooser.wishes)
   claim (ask failed _) == fails Canceled
   claim if succeeds and result is not :undecided(:grazing(_)) {
@@ -121,7 +121,7 @@ fn stacking_verdict(
   }
 
   stretches = if has_choices { sheet.stretches_with(chooser.choices.folds_of(order)) } else { [] }
-  pile = bottom_up(chooser.layout.leaves.size, order)
+  pile = bottom_up(chooser.layout.panels.size, order)
   :folds(Stacking { bottom_up: pile, order, stretches, shows_mark })
 }
 

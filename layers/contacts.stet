@@ -1,6 +1,6 @@
 // Finds where folded panels and hinges touch, and writes down the rule for each such place.
 
-import ./layout { Hinge, Layout, Leaf }
+import ./layout { FoldedHinge, Layout, FoldedPanel }
 import ./puzzle { Above, Puzzle, Rule, above }
 import ./relation { Relation }
 import ./shapes { Shape }
@@ -13,33 +13,33 @@ import /paper/plane {
 import /progress { Canceled, Progress }
 
 // Whether each hinge with a fixed fold has a rule that makes it fold the way it was drawn.
-pub spec fn rules_each_fold(rules: [Rule], hinges: [Hinge], leaves: [Leaf]) -> Bool {
+pub spec fn rules_each_fold(rules: [Rule], hinges: [FoldedHinge], panels: [FoldedPanel]) -> Bool {
   every hinge in hinges {
     if hinge.fold is some(fold) and fold.is_fixed() {
       any rule in rules {
-        rule is :crease(upper, lower) and makes_fold(above(upper, lower), fold, hinge, leaves)
+        rule is :crease(upper, lower) and makes_fold(above(upper, lower), fold, hinge, panels)
       }
     }
   }
 }
 
 // A mountain ends up with its two panels back to back, and a valley with them front to front.
-pub spec fn makes_fold(pair: Above, fold: Fold, hinge: Hinge, leaves: [Leaf]) -> Bool {
+pub spec fn makes_fold(pair: Above, fold: Fold, hinge: FoldedHinge, panels: [FoldedPanel]) -> Bool {
   (upper, lower) = (pair.upper, pair.lower)
   ((upper, lower) == (hinge.left, hinge.right) or (lower, upper) == (hinge.left, hinge.right))
-    and 0 <= upper < leaves.size
-    and 0 <= lower < leaves.size
-    and leaves[upper].is_face_up == (fold == :mountain)
-    and leaves[lower].is_face_up == (fold == :valley)
+    and 0 <= upper < panels.size
+    and 0 <= lower < panels.size
+    and panels[upper].is_face_up == (fold == :mountain)
+    and panels[lower].is_face_up == (fold == :valley)
 }
 
 pub fn puzzle_of(layout: Layout, tell: fn(Progress) fails Canceled) -> Puzzle {
-  claim if succeeds { rules_each_fold(result.rules, layout.hinges, layout.leaves) }
+  claim if succeeds { rules_each_fold(result.rules, layout.hinges, layout.panels) }
   claim if succeeds {
-    identical(result.shapes, layout.leaves.map(leaf => Shape(leaf.corners, layout.resolution)))
+    identical(result.shapes, layout.panels.map(panel => Shape(panel.corners, layout.resolution)))
   }
 
-  shapes = layout.leaves.map(leaf => Shape(leaf.corners, layout.resolution))
+  shapes = layout.panels.map(panel => Shape(panel.corners, layout.resolution))
   total = shapes.size + layout.hinges.size
   var overlaps = Relation(shapes.size)
   each_touching_pair(
@@ -56,7 +56,7 @@ pub fn puzzle_of(layout: Layout, tell: fn(Progress) fails Canceled) -> Puzzle {
   contacts = Contacts { layout, shapes, overlaps, hinges_of: hinges_by_panel(layout) }
   var rules = List<Rule>()
   for index, hinge in layout.hinges {
-    invariant rules_each_fold(rules, layout.hinges[..index], layout.leaves)
+    invariant rules_each_fold(rules, layout.hinges[..index], layout.panels)
 
     tell(Progress { stage: :overlapping, done: shapes.size + index, total })
     if hinge.fold is some(fold) {
@@ -67,7 +67,7 @@ pub fn puzzle_of(layout: Layout, tell: fn(Progress) fails Canceled) -> Puzzle {
     }
 
     for panel in overlaps.partners(hinge.left) {
-      invariant rules_each_fold(rules, layout.hinges[..=index], layout.leaves)
+      invariant rules_each_fold(rules, layout.hinges[..=index], layout.panels)
 
       contacts.add_rules(index, panel, edit rules)
     }
@@ -78,18 +78,18 @@ pub fn puzzle_of(layout: Layout, tell: fn(Progress) fails Canceled) -> Puzzle {
 }
 
 // A valley lays the other panel on the front of this one, and a mountain lays it on the back.
-pub fn folded_as(fold: Fold, hinge: Hinge, layout: Layout) -> Above {
-  claim if fold.is_fixed() { makes_fold(result, fold, hinge, layout.leaves) }
+pub fn folded_as(fold: Fold, hinge: FoldedHinge, layout: Layout) -> Above {
+  claim if fold.is_fixed() { makes_fold(result, fold, hinge, layout.panels) }
 
-  is_face_up = layout.leaves[hinge.left].is_face_up
-  if layout.leaves[hinge.right].is_face_up == is_face_up { panic("a crease turns the paper over") }
+  is_face_up = layout.panels[hinge.left].is_face_up
+  if layout.panels[hinge.right].is_face_up == is_face_up { panic("a crease turns the paper over") }
 
   is_right_above = (fold == :valley) == is_face_up
   if is_right_above { above(hinge.right, hinge.left) } else { above(hinge.left, hinge.right) }
 }
 
 fn hinges_by_panel(layout: Layout) -> List<List<Int>> {
-  var hinges_of = List.filled(layout.leaves.size, List<Int>())
+  var hinges_of = List.filled(layout.panels.size, List<Int>())
   for index, hinge in layout.hinges {
     hinges_of[hinge.left].push(index)
     hinges_of[hinge.right].push(index)
@@ -142,16 +142,16 @@ fn Contacts.all_overlap(self, a: Int, b: Int, c: Int, d: Int) -> Bool {
   @overlaps.has(a, c) and @overlaps.has(a, d) and @overlaps.has(b, c) and @overlaps.has(b, d)
 }
 
-fn Contacts.folds_meet(self, one: Hinge, other: Hinge) -> Bool {
+fn Contacts.folds_meet(self, one: FoldedHinge, other: FoldedHinge) -> Bool {
   @any_gap(one, other, gap => is_shut(gap) or @has_paper_past(gap, fold: one, other: other))
 }
 
-fn Contacts.seams_meet(self, one: Hinge, other: Hinge) -> Bool {
+fn Contacts.seams_meet(self, one: FoldedHinge, other: FoldedHinge) -> Bool {
   @any_gap(one, other, gap => is_shut(gap) or (@covers(one, gap.to) and @covers(other, gap.from)))
 }
 
 // The seam's face has to go on past the fold, since one that only reaches that far fits inside it.
-fn Contacts.fold_meets_seam(self, fold: Hinge, seam: Hinge) -> Bool {
+fn Contacts.fold_meets_seam(self, fold: FoldedHinge, seam: FoldedHinge) -> Bool {
   face = @layout.corners_of_face(seam.left)
   @any_gap(fold, seam, gap => {
     encloses(face, gap.from)
@@ -169,7 +169,12 @@ const sample_fractions = [0.5, 0.25, 0.75, 0.05, 0.95]
 
 // Two hinges that are a hair apart needn't be in each other's way, since a face may end within that
 // hair. So this looks for a gap that paper crosses. Each runs from the first hinge to the second.
-fn Contacts.any_gap(self, one: Hinge, other: Hinge, is_crossed: fn(Segment) -> Bool) -> Bool {
+fn Contacts.any_gap(
+  self,
+  one: FoldedHinge,
+  other: FoldedHinge,
+  is_crossed: fn(Segment) -> Bool,
+) -> Bool {
   shared = shared_part(one.line, other.line, @layout.resolution) else return false
   sample_fractions.any(fraction => {
     place = shared.at(fraction)
@@ -181,16 +186,16 @@ fn is_shut(gap: Segment) -> Bool { gap.length() <= rounding }
 
 // A fold's paper is all on one side of it. This asks whether both hinges have paper on that side,
 // just past the gap that runs from the fold to the other hinge.
-fn Contacts.has_paper_past(self, gap: Segment, fold: Hinge, other: Hinge) -> Bool {
+fn Contacts.has_paper_past(self, gap: Segment, fold: FoldedHinge, other: FoldedHinge) -> Bool {
   along = fold.line.direction()
-  inward = point(-along.y, along.x) * if @layout.leaves[fold.left].is_face_up { 1.0 } else { -1.0 }
+  inward = point(-along.y, along.x) * if @layout.panels[fold.left].is_face_up { 1.0 } else { -1.0 }
   depth = max((gap.to - gap.from).dot(inward), 0.0) + 0.5 * @layout.resolution
   inside = gap.from + inward * depth
   @covers(fold, inside) and @covers(other, inside)
 }
 
 // Whether the faces on both sides of a hinge have paper at a place.
-fn Contacts.covers(self, hinge: Hinge, place: Point) -> Bool {
+fn Contacts.covers(self, hinge: FoldedHinge, place: Point) -> Bool {
   encloses(@layout.corners_of_face(hinge.left), place)
     and encloses(@layout.corners_of_face(hinge.right), place)
 }

@@ -4,23 +4,38 @@ import ./shapes { Shape, thickness }
 import /paper/drawing { Fold, Tolerances }
 import /paper/faces { Faces }
 import /paper/mesh { Edge, Mesh }
-import /paper/panels { Panels, TooFine, has_ends, joins_each_fold, lie_on_their_edges }
+import /paper/panels { Paneling, TooFine, has_ends, joins_each_fold, lie_on_their_edges }
 import /paper/placing { Placement, place_faces, widest_tear }
 import /paper/plane { Point, Segment, rounding, segment }
 import /progress { Canceled, Progress }
 
-// A panel's vertices, their middle on the sheet, and where they are once it's folded.
-pub data Leaf { face: Int, rim: List<Int>, middle: Point, corners: List<Point>, is_face_up: Bool }
+// A panel's vertices, their middle on the sheet, and its corners once it's folded.
+pub data FoldedPanel {
+  face: Int,
+  rim: List<Int>,
+  middle: Point,
+  corners: List<Point>,
+  is_face_up: Bool,
+}
 
-// A joint between two panels, and where it is once it's folded. A seam has no fold and no edges.
-pub data Hinge { left: Int, right: Int, line: Segment, fold: Fold?, edges: List<Int>, vertex: Int }
+// A hinge, and where its line is once it's folded. A seam has no fold and no edges.
+pub data FoldedHinge {
+  left: Int,
+  right: Int,
+  line: Segment,
+  fold: Fold?,
+  edges: List<Int>,
+  vertex: Int,
+}
 
-pub fn Hinge.is_between(self, panels: Set<Int>) -> Bool { panels.has(@left) and panels.has(@right) }
+pub fn FoldedHinge.is_between(self, panels: Set<Int>) -> Bool {
+  panels.has(@left) and panels.has(@right)
+}
 
 // Folded edges that are within `resolution` of each other count as lying on each other.
 pub data Layout {
-  leaves: List<Leaf>,
-  hinges: List<Hinge>,
+  panels: List<FoldedPanel>,
+  hinges: List<FoldedHinge>,
   // The corners of each whole face, once it's folded.
   folded_faces: List<List<Point>>,
   resolution: F64,
@@ -29,7 +44,7 @@ pub data Layout {
 }
 
 // The corners of the whole face that a panel is part of, once it's folded.
-pub fn Layout.corners_of_face(self, panel: Int) -> [Point] { @folded_faces[@leaves[panel].face] }
+pub fn Layout.corners_of_face(self, panel: Int) -> [Point] { @folded_faces[@panels[panel].face] }
 
 // Whether each edge that folds has a hinge that folds the same way, between panels that it borders.
 pub spec fn Layout.hinges_each_fold(self, mesh: Mesh) -> Bool {
@@ -49,7 +64,7 @@ pub spec fn Layout.has_true_edges(self, mesh: Mesh) -> Bool {
 }
 
 pub spec fn Layout.borders(self, panel: Int, edge: Edge) -> Bool {
-  0 <= panel < @leaves.size and has_ends(@leaves[panel].rim, edge)
+  0 <= panel < @panels.size and has_ends(@panels[panel].rim, edge)
 }
 
 // The folded faces come apart by more than the tolerances allow.
@@ -81,48 +96,54 @@ pub fn Layout.new(
   laid_out(
     mesh,
     faces,
-    Panels(mesh, faces, join, tell),
+    Paneling(mesh, faces, join, tell),
     placements,
     tear,
     join,
   ) catch TooFine { .. } {
-    laid_out(mesh, faces, Panels(mesh, faces, min(tear, join), tell), placements, tear, join)
+    laid_out(mesh, faces, Paneling(mesh, faces, min(tear, join), tell), placements, tear, join)
   }
 }
 
 fn laid_out(
   mesh: Mesh,
   faces: Faces,
-  panels: Panels,
+  paneling: Paneling,
   placements: [Placement],
   tear: F64,
   join: F64,
 ) -> Layout {
-  claim if succeeds and joins_each_fold(panels.joints, mesh.edges, panels.patches) {
+  claim if succeeds and joins_each_fold(paneling.hinges, mesh.edges, paneling.panels) {
     result.hinges_each_fold(mesh)
   }
 
-  claim if succeeds and lie_on_their_edges(panels.joints, mesh.edges, panels.patches) {
+  claim if succeeds and lie_on_their_edges(paneling.hinges, mesh.edges, paneling.panels) {
     result.has_true_edges(mesh)
   }
 
-  leaves = panels.patches.map(patch => {
-    placement = placements[patch.face]
-    corners = patch.rim.map(vertex => placement.move(mesh.points[vertex]))
-    middle = mesh.middle_of(patch.rim)
-    Leaf { face: patch.face, rim: patch.rim, middle, corners, is_face_up: placement.is_face_up() }
+  panels = paneling.panels.map(panel => {
+    placement = placements[panel.face]
+    corners = panel.rim.map(vertex => placement.move(mesh.points[vertex]))
+    middle = mesh.middle_of(panel.rim)
+    FoldedPanel {
+      face: panel.face,
+      rim: panel.rim,
+      middle,
+      corners,
+      is_face_up: placement.is_face_up(),
+    }
   })
 
-  hinges = panels.joints.map(joint => {
-    placement = placements[leaves[joint.left].face]
-    line = segment(placement.move(mesh.points[joint.from]), placement.move(mesh.points[joint.to]))
-    Hinge {
-      left: joint.left,
-      right: joint.right,
+  hinges = paneling.hinges.map(hinge => {
+    placement = placements[panels[hinge.left].face]
+    line = segment(placement.move(mesh.points[hinge.from]), placement.move(mesh.points[hinge.to]))
+    FoldedHinge {
+      left: hinge.left,
+      right: hinge.right,
       line,
-      fold: joint.fold,
-      edges: joint.edges,
-      vertex: joint.from,
+      fold: hinge.fold,
+      edges: hinge.edges,
+      vertex: hinge.from,
     }
   })
 
@@ -130,45 +151,45 @@ fn laid_out(
     faces.rims[face].map(vertex => placements[face].move(mesh.points[vertex]))
   })
 
-  thinnest = leaves.min_by(leaf => thickness(leaf.corners)) else panic("a sheet has a panel")
-  dented = panels.patches.max_by(patch => patch.dent) else panic("a sheet has a panel")
+  thinnest = panels.min_by(panel => thickness(panel.corners)) else panic("a sheet has a panel")
+  dented = paneling.panels.max_by(panel => panel.dent) else panic("a sheet has a panel")
   finest = max(tear, dented.dent) * error_margin
   coarsest = thickness(thinnest.corners) / thickness_margin
   if finest > coarsest { fail TooFine { vertex: thinnest.rim[0] } }
 
   dent = if dented.dent > tear { dented.deepest } else { none }
-  Layout { resolution: join.clamp(finest, coarsest), leaves, hinges, folded_faces, dent }
+  Layout { resolution: join.clamp(finest, coarsest), panels, hinges, folded_faces, dent }
 }
 
 // The same panels at a coarser resolution. The paper is cut along any crease whose two sides are
 // then too narrow to overlap.
 pub fn Layout.coarsened(self, resolution: F64) -> Layout {
-  shapes = @leaves.map(leaf => Shape(leaf.corners, resolution))
+  shapes = @panels.map(panel => Shape(panel.corners, resolution))
   hinges = @hinges.filter(hinge => {
     hinge.fold is none or shapes[hinge.left].overlaps(shapes[hinge.right])
   })
 
-  Layout { leaves: @leaves, hinges, folded_faces: @folded_faces, resolution, dent: @dent }
+  Layout { panels: @panels, hinges, folded_faces: @folded_faces, resolution, dent: @dent }
 }
 
 pub spec fn Layout.has_in_face(self, panel: Int, face: Int) -> Bool {
-  0 <= panel < @leaves.size and @leaves[panel].face == face
+  0 <= panel < @panels.size and @panels[panel].face == face
 }
 
-// Whether a hinge of `part` is one of this layout's, between the same two leaves.
-pub spec fn Layout.has_as(self, mine: Hinge, part: Layout, hinge: Hinge) -> Bool {
-  identical(Hinge { ..hinge, left: mine.left, right: mine.right }, mine)
-    and identical(part.leaves.get(hinge.left), @leaves.get(mine.left))
-    and identical(part.leaves.get(hinge.right), @leaves.get(mine.right))
+// Whether a hinge of `part` is one of this layout's, between the same two panels.
+pub spec fn Layout.has_as(self, mine: FoldedHinge, part: Layout, hinge: FoldedHinge) -> Bool {
+  identical(FoldedHinge { ..hinge, left: mine.left, right: mine.right }, mine)
+    and identical(part.panels.get(hinge.left), @panels.get(mine.left))
+    and identical(part.panels.get(hinge.right), @panels.get(mine.right))
 }
 
 // The faces that some panels belong to, and the creases between those panels, numbered afresh. The
 // faces are kept whole, since a fold that runs along a seam is stopped by the paper on both sides.
 // The resolution is as near to `wanted` as the given panels' thickness allows.
 pub fn Layout.coarse_part(self, panels: [Int], wanted: F64) -> Layout {
-  claim every leaf in result.leaves {
-    (any mine in @leaves { identical(mine, leaf) })
-      and any panel in panels { @has_in_face(panel, leaf.face) }
+  claim every each in result.panels {
+    (any mine in @panels { identical(mine, each) })
+      and any panel in panels { @has_in_face(panel, each.face) }
   }
 
   claim every hinge in result.hinges {
@@ -178,34 +199,34 @@ pub fn Layout.coarse_part(self, panels: [Int], wanted: F64) -> Layout {
     }
   }
 
-  (involved, faces) = (Set.of(panels), Set.of(panels.map(panel => @leaves[panel].face)))
-  var leaves = List<Leaf>(), numbers = Map<Int, Int>()
-  for panel, leaf in @leaves {
-    invariant every each in leaves {
-      faces.has(each.face) and any mine in @leaves { identical(mine, each) }
+  (involved, faces) = (Set.of(panels), Set.of(panels.map(panel => @panels[panel].face)))
+  var kept = List<FoldedPanel>(), numbers = Map<Int, Int>()
+  for panel, folded in @panels {
+    invariant every each in kept {
+      faces.has(each.face) and any mine in @panels { identical(mine, each) }
     }
 
     invariant every old_number, number in numbers {
-      0 <= number < leaves.size and identical(leaves.get(number), @leaves.get(old_number))
+      0 <= number < kept.size and identical(kept.get(number), @panels.get(old_number))
     }
 
-    if not faces.has(leaf.face) { continue }
-    numbers[panel] = leaves.size
-    leaves.push(leaf)
+    if not faces.has(folded.face) { continue }
+    numbers[panel] = kept.size
+    kept.push(folded)
   }
 
   hinges = @hinges.filter_map(hinge => {
     if hinge.fold is not none and not hinge.is_between(involved) { return none }
-    Hinge { ..hinge, left: try numbers.get(hinge.left), right: try numbers.get(hinge.right) }
+    FoldedHinge { ..hinge, left: try numbers.get(hinge.left), right: try numbers.get(hinge.right) }
   })
 
   var resolution = wanted
   for panel in panels {
-    resolution = min(resolution, thickness(@leaves[panel].corners) / thickness_margin)
+    resolution = min(resolution, thickness(@panels[panel].corners) / thickness_margin)
   }
 
   Layout {
-    leaves,
+    panels: kept,
     hinges,
     folded_faces: @folded_faces,
     resolution: max(resolution, @resolution),

@@ -10,11 +10,11 @@ pub data Above { upper: Int, lower: Int }
 pub fn above(upper: Int, lower: Int) -> Above { Above { upper, lower } }
 pub fn Above.flipped(self) -> Above { above(@lower, @upper) }
 
-// What the joints between panels demand. The numbers are panels.
+// What the hinges between panels demand. The numbers are panels.
 pub type Rule =
   // A crease puts the first above the second.
   | crease(Int, Int)
-  // The first two are joined, and the third would have to pass through that joint to get between
+  // The first two are joined, and the third would have to pass through that hinge to get between
   // them.
   | closed(Int, Int, Int)
   // The first two fold along the same line as the last two, so one fold is inside or clear of the

@@ -14,7 +14,7 @@ fn height(place: Point) -> F64 { place.y + slant * place.x }
 pub fn sweep_of(layout: Layout) -> List<Int> {
   if not layout.hinges.any(hinge => hinge.fold == :open) { return [] }
 
-  heights = layout.leaves.map(leaf => height(leaf.middle))
+  heights = layout.panels.map(panel => height(panel.middle))
   List.filled_by(heights.size, panel => panel).sorted_by(panel => heights[panel])
 }
 
@@ -22,9 +22,9 @@ pub fn sweep_of(layout: Layout) -> List<Int> {
 // that its earlier guesses clash with that. So this reorders a sweep to work outward from the face,
 // row by row.
 pub fn sweep_from(face: Int, layout: Layout, sweep: [Int]) -> List<Int> {
-  start = layout.leaves.first_where(leaf => leaf.face == face) else panic("a face has a panel")
+  start = layout.panels.first_where(panel => panel.face == face) else panic("a face has a panel")
   sweep.sorted_by(panel => {
-    offset = layout.leaves[panel].middle - start.middle
+    offset = layout.panels[panel].middle - start.middle
     height(point(offset.x.abs(), offset.y.abs()))
   })
 }
@@ -36,7 +36,7 @@ const largest_huddle = 8
 pub fn huddles_of(layout: Layout, sweep: [Int]) -> List<List<Int>> {
   var around = Map<Int, List<Int>>()
   for panel in sweep {
-    for vertex in layout.leaves[panel].rim { around.get_or_insert(vertex, []).push(panel) }
+    for vertex in layout.panels[panel].rim { around.get_or_insert(vertex, []).push(panel) }
   }
 
   around.values().filter(panels => 2 < panels.size <= largest_huddle)

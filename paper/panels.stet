@@ -13,15 +13,15 @@ import /progress { Canceled, Progress }
 
 // Its vertices run counterclockwise. `dent` is how far they fall short of being convex, and
 // `deepest` is the one that falls that far.
-pub data Patch { face: Int, rim: List<Int>, dent: F64, deepest: Int }
+pub data UnfoldedPanel { face: Int, rim: List<Int>, dent: F64, deepest: Int }
 
 // The whole side where two panels are attached, between two vertices. If it folds, it's one or more
 // edges of the mesh, and otherwise it's a seam inside a face. It has to be whole, since folds that
 // only run together for a short way are taken to touch.
-pub data Joint { left: Int, right: Int, from: Int, to: Int, edges: List<Int>, fold: Fold? }
+pub data UnfoldedHinge { left: Int, right: Int, from: Int, to: Int, edges: List<Int>, fold: Fold? }
 
-// Lengthens a joint by another edge that's between the same panels, and so is in line with it.
-fn Joint.add_edge(edit self, mesh: Mesh, edge: Int) {
+// Lengthens a hinge by another edge that's between the same panels, and so is in line with it.
+fn UnfoldedHinge.add_edge(edit self, mesh: Mesh, edge: Int) {
   claim @left == old @left and @right == old @right and @fold == old @fold
   claim @edges == old @edges + [edge]
 
@@ -33,47 +33,54 @@ fn Joint.add_edge(edit self, mesh: Mesh, edge: Int) {
   }
 }
 
-pub data Panels { patches: List<Patch>, joints: List<Joint> }
+// The panels of a whole sheet, and the hinges between them.
+pub data Paneling { panels: List<UnfoldedPanel>, hinges: List<UnfoldedHinge> }
 
 // The paper around this vertex has a shape that only the tolerance let through.
 pub data TooFine { vertex: Int }
 
-// Whether a joint folds as an edge does, and is between two panels that have both the edge's ends.
-pub spec fn is_joint_at(joint: Joint, edge: Edge, patches: [Patch]) -> Bool {
-  joint.fold == edge.fold
-    and 0 <= joint.left < patches.size
-    and 0 <= joint.right < patches.size
-    and has_ends(patches[joint.left].rim, edge)
-    and has_ends(patches[joint.right].rim, edge)
+// Whether a hinge folds as an edge does, and is between two panels that have both the edge's ends.
+pub spec fn is_hinge_at(hinge: UnfoldedHinge, edge: Edge, panels: [UnfoldedPanel]) -> Bool {
+  hinge.fold == edge.fold
+    and 0 <= hinge.left < panels.size
+    and 0 <= hinge.right < panels.size
+    and has_ends(panels[hinge.left].rim, edge)
+    and has_ends(panels[hinge.right].rim, edge)
 }
 
 pub spec fn has_ends(rim: [Int], edge: Edge) -> Bool { rim.has(edge.from) and rim.has(edge.to) }
 
-pub spec fn joins_each_fold(joints: [Joint], edges: [Edge], patches: [Patch]) -> Bool {
+pub spec fn joins_each_fold(
+  hinges: [UnfoldedHinge],
+  edges: [Edge],
+  panels: [UnfoldedPanel],
+) -> Bool {
   every edge in edges {
-    edge.fold is none or any joint in joints { is_joint_at(joint, edge, patches) }
+    edge.fold is none or any hinge in hinges { is_hinge_at(hinge, edge, panels) }
   }
 }
 
-pub spec fn lie_on_their_edges(joints: [Joint], edges: [Edge], patches: [Patch]) -> Bool {
-  every joint in joints, index in joint.edges {
-    0 <= index < edges.size and is_joint_at(joint, edges[index], patches)
+pub spec fn lie_on_their_edges(
+  hinges: [UnfoldedHinge],
+  edges: [Edge],
+  panels: [UnfoldedPanel],
+) -> Bool {
+  every hinge in hinges, index in hinge.edges {
+    0 <= index < edges.size and is_hinge_at(hinge, edges[index], panels)
   }
 }
 
 // A dent that's no deeper than `tolerance` is left in.
-pub fn Panels.new(
+pub fn Paneling.new(
   mesh: Mesh,
   faces: Faces,
   tolerance: F64,
   tell: fn(Progress) fails Canceled,
-) -> Panels {
-  claim if succeeds { joins_each_fold(result.joints, mesh.edges, result.patches) }
-  claim if succeeds {
-    lie_on_their_edges(result.joints, mesh.edges, result.patches)
-  }
+) -> Paneling {
+  claim if succeeds { joins_each_fold(result.hinges, mesh.edges, result.panels) }
+  claim if succeeds { lie_on_their_edges(result.hinges, mesh.edges, result.panels) }
 
-  var patches = List<Patch>()
+  var panels = List<UnfoldedPanel>()
   for face, whole in faces.rims {
     var rims: List<List<Int>> = [whole]
     while rims.pop() is some(rim) {
@@ -85,7 +92,7 @@ pub fn Panels.new(
       (corner, dent) = deepest_dent(corners)
       deepest = kept[corner]
       if dent <= tolerance {
-        patches.push(Patch { face, rim, dent, deepest: rim[deepest] })
+        panels.push(UnfoldedPanel { face, rim, dent, deepest: rim[deepest] })
         continue
       }
 
@@ -96,7 +103,7 @@ pub fn Panels.new(
     }
   }
 
-  Panels { joints: joints_between(mesh, patches), patches }
+  Paneling { hinges: hinges_between(mesh, panels), panels }
 }
 
 // Returns the right-turning corner that's farthest inside the hull, and how far that is.
@@ -145,28 +152,28 @@ fn clearance(corners: [Point], start: Int, end: Int) -> F64 {
   least
 }
 
-// The joint that two panels have with a fold, by its index.
-type JointBetween = Map<((Int, Int), Fold?), Int>
+// The hinge that two panels have with a fold, by its index.
+type HingeBetween = Map<((Int, Int), Fold?), Int>
 
-fn joints_between(mesh: Mesh, patches: [Patch]) -> List<Joint> {
-  claim if succeeds { joins_each_fold(result, mesh.edges, patches) }
-  claim if succeeds { lie_on_their_edges(result, mesh.edges, patches) }
+fn hinges_between(mesh: Mesh, panels: [UnfoldedPanel]) -> List<UnfoldedHinge> {
+  claim if succeeds { joins_each_fold(result, mesh.edges, panels) }
+  claim if succeeds { lie_on_their_edges(result, mesh.edges, panels) }
 
-  var panel_left_of = Map<(Int, Int), Int>(), joints = List<Joint>()
-  for panel, patch in patches {
-    invariant has_true_sides(panel_left_of, patches)
+  var panel_left_of = Map<(Int, Int), Int>(), hinges = List<UnfoldedHinge>()
+  for index, panel in panels {
+    invariant has_true_sides(panel_left_of, panels)
 
-    for at, from in patch.rim {
-      panel_left_of[(from, patch.rim[(at + 1) % patch.rim.size])] = panel
+    for at, from in panel.rim {
+      panel_left_of[(from, panel.rim[(at + 1) % panel.rim.size])] = index
     }
   }
 
-  var joint_between = JointBetween()
+  var hinge_between = HingeBetween()
   for index, edge in mesh.edges {
-    invariant has_true_sides(panel_left_of, patches)
-    invariant joins_each_fold(joints, mesh.edges[..index], patches)
-    invariant lie_on_their_edges(joints, mesh.edges, patches)
-    invariant finds_each_joint(joint_between, joints)
+    invariant has_true_sides(panel_left_of, panels)
+    invariant joins_each_fold(hinges, mesh.edges[..index], panels)
+    invariant lie_on_their_edges(hinges, mesh.edges, panels)
+    invariant finds_each_hinge(hinge_between, hinges)
 
     if edge.fold is none { continue }
 
@@ -176,32 +183,32 @@ fn joints_between(mesh: Mesh, patches: [Patch]) -> List<Joint> {
     left = panel_left_of.swap_remove((from, to)) else fail TooFine { vertex: from }
     right = panel_left_of.swap_remove((to, from)) else fail TooFine { vertex: from }
     key = (unordered(left, right), edge.fold)
-    if joint_between.get(key) is some(known) {
-      joints[known].add_edge(mesh, index)
+    if hinge_between.get(key) is some(known) {
+      hinges[known].add_edge(mesh, index)
     } else {
-      joint_between[key] = joints.size
-      joints.push(Joint { left, right, from, to, edges: [index], fold: edge.fold })
+      hinge_between[key] = hinges.size
+      hinges.push(UnfoldedHinge { left, right, from, to, edges: [index], fold: edge.fold })
     }
   }
 
   for (from, to), left in panel_left_of {
     if from < to and panel_left_of.get((to, from)) is some(right) {
-      joints.push(Joint { left, right, from, to, edges: [], fold: none })
+      hinges.push(UnfoldedHinge { left, right, from, to, edges: [], fold: none })
     }
   }
 
-  joints
+  hinges
 }
 
-spec fn finds_each_joint(joint_between: JointBetween, joints: [Joint]) -> Bool {
-  every key, index in joint_between {
-    0 <= index < joints.size
-      and key == (unordered(joints[index].left, joints[index].right), joints[index].fold)
+spec fn finds_each_hinge(hinge_between: HingeBetween, hinges: [UnfoldedHinge]) -> Bool {
+  every key, index in hinge_between {
+    0 <= index < hinges.size
+      and key == (unordered(hinges[index].left, hinges[index].right), hinges[index].fold)
   }
 }
 
-spec fn has_true_sides(panel_left_of: Map<(Int, Int), Int>, patches: [Patch]) -> Bool {
+spec fn has_true_sides(panel_left_of: Map<(Int, Int), Int>, panels: [UnfoldedPanel]) -> Bool {
   every side, panel in panel_left_of {
-    0 <= panel < patches.size and patches[panel].rim.has(side.0) and patches[panel].rim.has(side.1)
+    0 <= panel < panels.size and panels[panel].rim.has(side.0) and panels[panel].rim.has(side.1)
   }
 }
