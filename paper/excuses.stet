@@ -4,7 +4,7 @@ import ./drawing { Drawing, Tolerances }
 import ./mesh { Mesh }
 import ./notices { Notice }
 import ./plane { Point }
-import ./runs { strays_of }
+import ./rows { strays_of }
 import ./vertices { Flaw, flaw_with, is_flaw_at, vertex_flaw }
 import /progress { Canceled, Progress }
 

@@ -5,7 +5,7 @@ import ./junctions { Piece, Vertices }
 import ./network { Line, Network, lists_each_crease, unordered }
 import ./plane { Point, Segment, each_touching_pair, side_of }
 import ./point_index { shallow_reach }
-import ./splits { Whole, split_again, wholes_of }
+import ./splits { WholeCrease, split_again, wholes_of }
 import /progress { Canceled, Progress }
 
 // Whether two lines keep the same distance apart, to within a few tolerances, for the whole length
@@ -28,8 +28,12 @@ pub fn join_lines(drawing: Drawing, tell: fn(Progress) fails Canceled) -> Networ
   split_again(join_wholes(drawing, wholes, tell), wholes, drawing)
 }
 
-// The outline's sides are followed by a line for each whole.
-fn join_wholes(drawing: Drawing, wholes: [Whole], tell: fn(Progress) fails Canceled) -> Network {
+// The outline's sides are followed by a line for each whole crease.
+fn join_wholes(
+  drawing: Drawing,
+  wholes: [WholeCrease],
+  tell: fn(Progress) fails Canceled,
+) -> Network {
   var vertices = Vertices(drawing), lines = List<Line>()
   for index in 0..drawing.outline.size {
     side = side_of(drawing.outline, index)

@@ -4,7 +4,7 @@ import ./drawing { BadPattern, Clash, Crease, Drawing, Fold }
 import ./joining { are_parallel, join_lines }
 import ./network { Line, Network, unordered }
 import ./plane { Point, Segment, area, encloses, point, segment }
-import ./runs { Run, runs_of }
+import ./rows { StretchEnds, stretch_ends_of }
 import ./stretches { OpenStretch, follow_fixed, open_stretches }
 import /progress { Canceled, Progress }
 
@@ -27,8 +27,9 @@ pub data Mesh {
   edges: List<Edge>,
   // The edges at each vertex, counterclockwise. A vertex that's off the sheet has none.
   fans: List<List<Int>>,
-  // The straight run that each edge is part of.
-  runs: List<Run>,
+  // The ends of the stretch that each edge is part of.
+  stretch_ends: List<StretchEnds>,
+  // Just the stretches that have an open crease in them.
   stretches: List<OpenStretch>,
   scraps: List<Scrap>,
 }
@@ -129,10 +130,18 @@ pub fn Mesh.new(drawing: Drawing, network: Network) -> Mesh {
   }
 
   fans = fans_of(network.points, edges)
-  runs = runs_of(network.points, edges, fans, drawing.tolerances.join)
-  stretches = open_stretches(edges, fans, runs, drawing.creases)
+  stretch_ends = stretch_ends_of(network.points, edges, fans, drawing.tolerances.join)
+  stretches = open_stretches(edges, fans, stretch_ends, drawing.creases)
   follow_fixed(edit edges, stretches, drawing.creases)
-  Mesh { points: network.points, is_split: network.is_split, edges, fans, runs, stretches, scraps }
+  Mesh {
+    points: network.points,
+    is_split: network.is_split,
+    edges,
+    fans,
+    stretch_ends,
+    stretches,
+    scraps,
+  }
 }
 
 // Says why a crease can't share an edge with others that fold the opposite way. If it isn't
@@ -185,14 +194,15 @@ pub fn Mesh.segment(self, edge: Int) -> Segment {
   segment(@points[@edges[edge].from], @points[@edges[edge].to])
 }
 
-pub fn Mesh.run(self, edge: Int) -> Segment {
-  segment(@points[@runs[edge].from], @points[@runs[edge].to])
+// The line of the whole stretch that an edge is part of.
+pub fn Mesh.stretch_line(self, edge: Int) -> Segment {
+  segment(@points[@stretch_ends[edge].from], @points[@stretch_ends[edge].to])
 }
 
-// The way from one end of an edge, along it, to the end of its run.
+// The way from one end of an edge, along it, to the end of its stretch.
 pub fn Mesh.arm(self, edge: Int, vertex: Int) -> Point {
-  run = @run(edge)
-  (if vertex == @edges[edge].from { run.to } else { run.from }) - @points[vertex]
+  line = @stretch_line(edge)
+  (if vertex == @edges[edge].from { line.to } else { line.from }) - @points[vertex]
 }
 
 pub fn Mesh.middle_of(self, vertices: [Int]) -> Point {

@@ -53,7 +53,7 @@ pub fn place_faces(mesh: Mesh, faces: Faces) -> List<Placement> {
     for (edge, face) in crossings[route.face] {
       if placements[face] is not none { continue }
 
-      crease = mesh.run(edge)
+      crease = mesh.stretch_line(edge)
       doubt = route.doubt + 1.0 / crease.length()
       routes.push(Route { face, placement: route.placement.across(crease), doubt }, is_surer)
     }

@@ -6,22 +6,22 @@ import ./network { Line, Network, lists_each_crease, unordered }
 import ./plane { Point, Segment, rounding, segment }
 import ./point_index { PointIndex }
 
-// A crease, turned if need be to run the same way as the whole that it's part of.
+// A crease, turned if need be to run the same way as the whole crease that it's part of.
 pub data Part { crease: Int, along: Segment }
 
 // Creases with one fold, that lie end to end and exactly in line. Most are a single crease.
-pub data Whole { parts: List<Part> }
+pub data WholeCrease { parts: List<Part> }
 
-pub fn Whole.segment(self) -> Segment {
+pub fn WholeCrease.segment(self) -> Segment {
   segment(@parts[0].along.from, @parts[@parts.size - 1].along.to)
 }
 
-fn Whole.turned(self) -> Whole {
-  Whole { parts: @parts.reversed().map(part => Part { ..part, along: part.along.turned() }) }
+fn WholeCrease.turned(self) -> WholeCrease {
+  WholeCrease { parts: @parts.reversed().map(part => Part { ..part, along: part.along.turned() }) }
 }
 
-// Each crease is in one whole, and they're in the order of their first creases.
-pub fn wholes_of(drawing: Drawing) -> List<Whole> {
+// Each drawn crease is part of one whole crease, and those are in the order of their first parts.
+pub fn wholes_of(drawing: Drawing) -> List<WholeCrease> {
   (creases, blur) = (drawing.creases[..], drawing.blur())
   var tips = PointIndex(blur), leaving = Map<(Int, Fold), List<Part>>()
   for index, crease in creases {
@@ -31,11 +31,11 @@ pub fn wholes_of(drawing: Drawing) -> List<Whole> {
     }
   }
 
-  var wholes = List<Whole>(), is_taken = List.filled(creases.size, false)
+  var wholes = List<WholeCrease>(), is_taken = List.filled(creases.size, false)
   for index, crease in creases {
     if replace(edit is_taken[index], true) { continue }
 
-    var whole = Whole { parts: [Part { crease: index, along: crease.segment() }] }
+    var whole = WholeCrease { parts: [Part { crease: index, along: crease.segment() }] }
     for _ in 0..2 {
       loop {
         line = whole.segment()
@@ -59,17 +59,17 @@ pub fn wholes_of(drawing: Drawing) -> List<Whole> {
   wholes
 }
 
-// The vertices where wholes are split, between each pair of others that are next to each other.
-// They're in order from the lower-numbered of those two.
+// The vertices where whole creases are split, between each pair of others that are next to each
+// other. They're in order from the lower-numbered of those two.
 type Splits {
   points: List<Point>,
   is_split: List<Bool>,
   between: Map<(Int, Int), List<Int>> = Map(),
 }
 
-// Takes a network with a line for each whole, and gives each crease a line of its own. No line
+// Takes a network with a line for each whole crease, and gives each part a line of its own. No line
 // moves, and none comes to meet another.
-pub fn split_again(take network: Network, wholes: [Whole], drawing: Drawing) -> Network {
+pub fn split_again(take network: Network, wholes: [WholeCrease], drawing: Drawing) -> Network {
   claim lists_each_crease(result.lines, drawing.outline.size, drawing.creases.size)
 
   (sides, join) = (drawing.outline.size, drawing.tolerances.join)
@@ -100,8 +100,8 @@ pub fn split_again(take network: Network, wholes: [Whole], drawing: Drawing) -> 
   Network { points: splits.points, is_split: splits.is_split, lines }
 }
 
-// Returns the vertices before, between and after a whole's parts.
-fn Splits.add(edit self, whole: Whole, line: Line, join: F64) -> List<Int> {
+// Returns the vertices before, between and after a whole crease's parts.
+fn Splits.add(edit self, whole: WholeCrease, line: Line, join: F64) -> List<Int> {
   path = line.path[..]
   if path.size == 1 { return List.filled(whole.parts.size + 1, path[0]) }
 

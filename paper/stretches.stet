@@ -2,28 +2,28 @@
 
 import ./drawing { Crease, Fold }
 import ./mesh { Edge }
-import ./runs { Run, stretch_through }
+import ./rows { StretchEnds, stretch_through }
 
-// A straight row of edges between two vertices, and the creases that they're part of, in order.
+// A stretch's ends, its edges, and the creases that those are part of, in order.
 pub data OpenStretch { from: Int, to: Int, edges: List<Int>, creases: List<Int>, leaning: Fold? }
 
 pub fn open_stretches(
   edges: [Edge],
   fans: [List<Int>],
-  runs: [Run],
+  ends: [StretchEnds],
   drawn: [Crease],
 ) -> List<OpenStretch> {
   var stretches = List<OpenStretch>(), is_listed = List.filled(edges.size, false)
   for index, edge in edges {
     if is_listed[index] or edge.creases.all(crease => drawn[crease].fold.is_fixed()) { continue }
 
-    chain = stretch_through(index, edges, fans, runs)
-    for each in chain.edges { is_listed[each] = true }
-    creases = Set.of(chain.edges.flat_map(each => edges[each].creases)).keys().sorted()
+    row = stretch_through(index, edges, fans, ends)
+    for each in row.edges { is_listed[each] = true }
+    creases = Set.of(row.edges.flat_map(each => edges[each].creases)).keys().sorted()
     stretches.push(OpenStretch {
-      from: chain.vertices[0],
-      to: chain.vertices[chain.edges.size],
-      edges: chain.edges,
+      from: row.vertices[0],
+      to: row.vertices[row.edges.size],
+      edges: row.edges,
       leaning: unopposed(creases.filter_map(crease => leaning_of(drawn[crease].fold))),
       creases,
     })

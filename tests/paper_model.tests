@@ -89,7 +89,7 @@ fn bond_at(pattern: Pattern, panels: [Panel], one: Int, side: Int, other: Int) -
   Bond { one, other, line, crease }
 }
 
-// A point in each stretch of a line between the places where other lines meet it.
+// A point in each part of a line between the places where other lines meet it.
 fn samples(line: Segment, lines: [Segment]) -> List<Point> {
   var stops: List<F64> = [0.0, 1.0]
   for other in lines {

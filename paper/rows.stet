@@ -1,33 +1,42 @@
-// Finds the straight creases that were drawn in pieces. A short piece says little about which way
-// its crease runs, so angles and reflections go by the whole run.
+// Follows rows of edges that lie end to end, and finds the stretches, which are their straight
+// parts. A short edge says little about which way its crease runs, so angles and reflections go by
+// its whole stretch.
 
 import ./mesh { Edge, Mesh }
 import ./plane { Point, segment }
 
-// The vertices at the ends of a row of edges that's straight, and that nothing else meets.
-pub data Run { from: Int, to: Int }
+// Edges that lie end to end, and the vertices before, between and after them.
+pub data Row { vertices: List<Int>, edges: List<Int> }
 
-// Returns the run that each edge is part of, in the edge's own direction. An edge of the outline is
-// a run by itself, and so is one in a ring that nothing else meets.
-pub fn runs_of(points: [Point], edges: [Edge], fans: [List<Int>], tolerance: F64) -> List<Run> {
-  var runs = edges.map(edge => Run { from: edge.from, to: edge.to })
+// The vertices at the ends of a stretch.
+pub data StretchEnds { from: Int, to: Int }
+
+// Returns the ends of the stretch that each edge is part of, in the edge's own direction. An edge
+// of the outline is a stretch by itself, and so is one in a ring that nothing else meets.
+pub fn stretch_ends_of(
+  points: [Point],
+  edges: [Edge],
+  fans: [List<Int>],
+  tolerance: F64,
+) -> List<StretchEnds> {
+  var ends = edges.map(edge => StretchEnds { from: edge.from, to: edge.to })
   for start, fan in fans {
     if is_break(fan, edges) { continue }
 
     for first in fan {
-      chain = chain_from(start, first, edges, fans, _ => false)
-      for (low, high) in straight_parts(chain.vertices.map(vertex => points[vertex]), tolerance) {
+      row = row_from(start, first, edges, fans, _ => false)
+      for (low, high) in straight_parts(row.vertices.map(vertex => points[vertex]), tolerance) {
         for at in low..high {
-          // A chain is followed from both ends, and each edge is set on the way that it points.
-          if edges[chain.edges[at]].from == chain.vertices[at] {
-            runs[chain.edges[at]] = Run { from: chain.vertices[low], to: chain.vertices[high] }
+          // A row is followed from both ends, and each edge is set on the way that it points.
+          if edges[row.edges[at]].from == row.vertices[at] {
+            ends[row.edges[at]] = StretchEnds { from: row.vertices[low], to: row.vertices[high] }
           }
         }
       }
     }
   }
 
-  runs
+  ends
 }
 
 // Returns, for each vertex inside a row of edges, how far the whole row strays from the straight
@@ -40,9 +49,9 @@ pub fn strays_of(mesh: Mesh, is_end: fn(Int) -> Bool) -> List<F64> {
     if is_done[start] or not is_break(fan, mesh.edges) or is_end(start) { continue }
 
     // The row is followed to one of its ends, and then all the way back.
-    ahead = chain_from(start, fan[0], mesh.edges, mesh.fans, is_end)
+    ahead = row_from(start, fan[0], mesh.edges, mesh.fans, is_end)
     (end, last) = (ahead.vertices[ahead.edges.size], ahead.edges[ahead.edges.size - 1])
-    row = chain_from(end, last, mesh.edges, mesh.fans, is_end).vertices
+    row = row_from(end, last, mesh.edges, mesh.fans, is_end).vertices
     (chord, breaks) = (segment(points[end], points[row[row.size - 1]]), row[1..row.size - 1])
     var stray = 0.0
     for vertex in breaks { stray = max(stray, chord.distance(points[vertex])) }
@@ -52,16 +61,15 @@ pub fn strays_of(mesh: Mesh, is_end: fn(Int) -> Bool) -> List<F64> {
   strays
 }
 
-// The edges that run straight on from one, both ways, until something else meets them. They're in
-// that edge's own direction.
-pub fn stretch_through(edge: Int, edges: [Edge], fans: [List<Int>], runs: [Run]) -> Chain {
-  back = chain_from(edges[edge].to, edge, edges, fans, vertex => ends_a_run(vertex, fans, runs))
+// The whole stretch that an edge is part of, in that edge's own direction.
+pub fn stretch_through(edge: Int, edges: [Edge], fans: [List<Int>], ends: [StretchEnds]) -> Row {
+  back = row_from(edges[edge].to, edge, edges, fans, vertex => ends_a_stretch(vertex, fans, ends))
   (start, first) = (back.vertices[back.edges.size], back.edges[back.edges.size - 1])
-  chain_from(start, first, edges, fans, vertex => ends_a_run(vertex, fans, runs))
+  row_from(start, first, edges, fans, vertex => ends_a_stretch(vertex, fans, ends))
 }
 
-fn ends_a_run(vertex: Int, fans: [List<Int>], runs: [Run]) -> Bool {
-  fans[vertex].any(edge => runs[edge].from == vertex or runs[edge].to == vertex)
+fn ends_a_stretch(vertex: Int, fans: [List<Int>], ends: [StretchEnds]) -> Bool {
+  fans[vertex].any(edge => ends[edge].from == vertex or ends[edge].to == vertex)
 }
 
 // Whether all that happens at a vertex is that one crease takes over from another.
@@ -69,22 +77,19 @@ fn is_break(fan: [Int], edges: [Edge]) -> Bool {
   fan.size == 2 and fan.all(edge => edges[edge].fold is not none)
 }
 
-// Edges that lie end to end, and the vertices before, between and after them.
-pub data Chain { vertices: List<Int>, edges: List<Int> }
-
-fn chain_from(
+fn row_from(
   start: Int,
   first: Int,
   edges: [Edge],
   fans: [List<Int>],
   is_end: fn(Int) -> Bool,
-) -> Chain {
-  var chain = Chain { vertices: [start], edges: [] }, vertex = start, edge = first
+) -> Row {
+  var row = Row { vertices: [start], edges: [] }, vertex = start, edge = first
   loop {
     vertex = edges[edge].other_end(vertex)
-    chain.vertices.push(vertex)
-    chain.edges.push(edge)
-    if vertex == start or not is_break(fans[vertex], edges) or is_end(vertex) { return chain }
+    row.vertices.push(vertex)
+    row.edges.push(edge)
+    if vertex == start or not is_break(fans[vertex], edges) or is_end(vertex) { return row }
 
     edge = if fans[vertex][0] == edge { fans[vertex][1] } else { fans[vertex][0] }
   }
