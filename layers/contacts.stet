@@ -1,5 +1,6 @@
 // Finds where folded panels and hinges touch, and writes down the rule for each such place.
 
+import hint
 import ./layout { FoldedHinge, Layout, FoldedPanel }
 import ./puzzle { Above, Puzzle, Rule, above }
 import ./relation { Relation }
@@ -175,6 +176,8 @@ fn Contacts.any_gap(
   other: FoldedHinge,
   is_crossed: fn(Segment) -> Bool,
 ) -> Bool {
+  hint.no_inline()  // This keeps the loop in `add_rules` small, which is faster.
+
   shared = shared_part(one.line, other.line, @layout.resolution) else return false
   sample_fractions.any(fraction => {
     place = shared.at(fraction)
@@ -203,7 +206,7 @@ fn Contacts.covers(self, hinge: FoldedHinge, place: Point) -> Bool {
 // The part of one hinge that lies on another, if any does. They may be two resolutions apart, and a
 // hinge that's one resolution inside a panel has entered it, so no distance escapes both tests.
 // Where both apply, the rules for entering imply the ones for running together.
-fn shared_part(one: Segment, other: Segment, resolution: F64) -> Segment? {
+inline fn shared_part(one: Segment, other: Segment, resolution: F64) -> Segment? {
   (from, to) = (one.fraction(other.from), one.fraction(other.to))
   (start, end) = (max(min(from, to), 0.0), min(max(from, to), 1.0))
   length = one.length()

@@ -85,7 +85,8 @@ fn Round.new(lines: [Line]) -> Round {
   Round { stops: List.filled(pieces.size, List<Int>()), pieces }
 }
 
-fn Round.join(edit self, a: Int, b: Int, lines: [Line], edit vertices: Vertices) {
+// This runs for every pair of pieces that are near each other, so a call would show in the time.
+inline fn Round.join(edit self, a: Int, b: Int, lines: [Line], edit vertices: Vertices) {
   (first, second) = (@pieces[a], @pieces[b])
   var is_touching = false
   for (piece, end) in [(a, second.from), (a, second.to), (b, first.from), (b, first.to)] {
