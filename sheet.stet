@@ -152,6 +152,7 @@ pub fn Sheet.vertex_verdict(self) -> Verdict? {
 
   var certain = List<Conflict>(), doubtful = List<Spot>()
   for vertex in 0..@mesh.points.size {
+    // The conflicts are at just the certain vertices so far.
     invariant @lists_certain(certain, vertex)
 
     // With the line above, this puts each failing vertex so far in just one of the two lists.
