@@ -57,7 +57,7 @@ These are the ones that neither SPEC.md nor README.md gives.
 ### Layers
 - "Folds flat" means that a flat state exists, for paper with no thickness, whether or not fingers can
   reach it.
-- The largest face stays where it is, front up, and "above" means toward someone who faces it.
+- The largest face stays where it is, and "above" means toward someone who faces its front.
 - The layers aren't searched until every vertex passes.
 - An error in the folded shape is a gap between faces, or a dent of up to `join` that's left in one.
   It calls for a resolution of four times its size.
