@@ -1,6 +1,5 @@
 // Finds where folded panels and hinges touch, and writes down the rule for each such place.
 
-import hint
 import ./layout { FoldedHinge, Layout, FoldedPanel }
 import ./puzzle { Above, Puzzle, Rule, above }
 import ./relation { Relation }
@@ -112,35 +111,35 @@ fn Contacts.add_rules(self, index: Int, c: Int, edit rules: List<Rule>) {
   claim rules.size >= (old rules).size and rules[..(old rules).size] == old rules
 
   hinge = @layout.hinges[index]
-  (a, b, resolution) = (hinge.left, hinge.right, @layout.resolution)
+  (a, b) = (hinge.left, hinge.right)
   if c == b { return }
 
-  var is_closed = @overlaps.has(b, c) and @shapes[c].is_entered_by(hinge.line, resolution)
+  // A panel is only in a fold's way if it overlaps both of its sides.
+  is_on_both = @overlaps.has(b, c)
+  if hinge.fold is not none and not is_on_both { return }
+
+  var is_closed = is_on_both and @shapes[c].is_entered_by(hinge.line, @layout.resolution)
   for other_index in @hinges_of[c] {
     other = @layout.hinges[other_index]
-    d = if other.left == c { other.right } else { other.left }
     is_first_visit = index < other_index
     match (hinge.fold, other.fold) {
-      (some(_), some(_)) => {
-        is_met = is_first_visit and c == other.left and @folds_meet(hinge, other)
-        if is_met and @all_overlap(a, b, c, d) { rules.push(:nested(a, b, c, d)) }
+      (some(_), some(_)) => if is_first_visit and c == other.left and @folds_meet(hinge, other) {
+        d = other.right
+        if @overlaps.has(a, d) and @overlaps.has(b, d) { rules.push(:nested(a, b, c, d)) }
       }
-      (none, none) => if is_first_visit and @overlaps.has(b, d) and @seams_meet(hinge, other) {
-        rules.push(:parallel(a, b, c, d))
+      (none, none) => {
+        d = if other.left == c { other.right } else { other.left }
+        if is_first_visit and @overlaps.has(b, d) and @seams_meet(hinge, other) {
+          rules.push(:parallel(a, b, c, d))
+        }
       }
       // To a fold, a sheet with a seam in it is as solid as any other.
-      (some(_), none) => if not is_closed and @overlaps.has(b, c) {
-        is_closed = @fold_meets_seam(fold: hinge, seam: other)
-      }
+      (some(_), none) => is_closed = is_closed or @fold_meets_seam(fold: hinge, seam: other)
       (none, some(_)) => {}
     }
   }
 
   if is_closed { rules.push(:closed(a, b, c)) }
-}
-
-fn Contacts.all_overlap(self, a: Int, b: Int, c: Int, d: Int) -> Bool {
-  @overlaps.has(a, c) and @overlaps.has(a, d) and @overlaps.has(b, c) and @overlaps.has(b, d)
 }
 
 fn Contacts.folds_meet(self, one: FoldedHinge, other: FoldedHinge) -> Bool {
@@ -176,8 +175,6 @@ fn Contacts.any_gap(
   other: FoldedHinge,
   is_crossed: fn(Segment) -> Bool,
 ) -> Bool {
-  hint.no_inline()  // This keeps the loop in `add_rules` small, which is faster.
-
   shared = shared_part(one.line, other.line, @layout.resolution) else return false
   sample_fractions.any(fraction => {
     place = shared.at(fraction)

@@ -62,7 +62,7 @@ pub fn thickness(corners: [Point]) -> F64 {
 }
 
 // Whether some of a line lies at least `depth` inside the shape.
-pub fn Shape.is_entered_by(self, line: Segment, depth: F64) -> Bool {
+pub inline fn Shape.is_entered_by(self, line: Segment, depth: F64) -> Bool {
   clip(line, whole, @walls, depth) is not none
 }
 
@@ -92,7 +92,7 @@ data Span { start: F64, end: F64 }
 const whole = Span { start: 0.0, end: 1.0 }
 
 // Returns the part of a span that's at least `depth` behind every wall.
-fn clip(line: Segment, span: Span, walls: [Wall], depth: F64) -> Span? {
+inline fn clip(line: Segment, span: Span, walls: [Wall], depth: F64) -> Span? {
   var start = span.start, end = span.end
   for wall in walls {
     (first, last) = (wall.depth(line.from) - depth, wall.depth(line.to) - depth)
